@@ -1,0 +1,30 @@
+// Networks for tests.
+import random
+import ./mains { Bore, Junction, Mains, Pipe }
+import ./network { Network, OpenTap, Tank }
+
+// A run of pipe between any two junctions.
+pub type Run = (Junction, Junction, Bore)
+
+pub fn pipes_of(runs: [Run]) -> List<Pipe> {
+  var laid = Mains()
+  for (start, end, bore) in runs { laid.set_between(start, end, bore) }
+  laid.pipes
+}
+
+// A network that's often looped, and sometimes in pieces, whose tank is often at a limit.
+pub fn tangle(seed: Int) -> Network {
+  var dice = random.new(seed)
+  runs: List<Run> = List.filled_by(
+    dice.below(16),
+    at => (if at % 5 == 2 { 0 } else { dice.below(54) }, dice.below(54), Bore.all[dice.below(2)]),
+  )
+  taps = List.filled_by(dice.below(18), _ => OpenTap {
+    junction: dice.below(54),
+    thirst: if dice.below(4) == 0 { 24_000 } else { 1000 + dice.below(2000) },
+  })
+
+  level = [0, 1, 700, dice.below(60_000), 59_999, 60_000][dice.below(6)]
+  tank = Tank { junction: dice.below(54), level }
+  Network { pipes: pipes_of(runs), taps, tank: if seed % 4 == 0 { none } else { tank } }
+}
