@@ -5,7 +5,7 @@ import ./mains { Junction, Pipe }
 pub const tank_capacity = 60_000
 
 pub type TankLevel = Int where 0 <= it <= tank_capacity
-pub data Tank { junction: Junction, level: TankLevel }
+pub data Tank { junction: Junction, level: TankLevel } where junction != mains.pump_junction
 
 // The milliliters that an outlet would draw in one step, at full pressure.
 pub type Thirst = Int where 1000 <= it <= 30_000

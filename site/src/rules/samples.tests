@@ -25,6 +25,6 @@ pub fn tangle(seed: Int) -> Network {
   })
 
   level = [0, 1, 700, dice.below(60_000), 59_999, 60_000][dice.below(6)]
-  tank = Tank { junction: dice.below(54), level }
+  tank = Tank { junction: 1 + dice.below(53), level }
   Network { pipes: pipes_of(runs), taps, tank: if seed % 4 == 0 { none } else { tank } }
 }
