@@ -13,10 +13,13 @@ pub data OpenTap { junction: Junction, thirst: Thirst }
 
 pub data Network { pipes: List<Pipe>, taps: List<OpenTap>, tank: Tank? = none }
 
+// A tank with less than this is dry. Rounding always leaves a few drops in the bottom.
+pub const dregs = 50
+
 // The pump is always a supply, and the tank is one while it holds water.
 pub fn supplies(tank: Tank?) -> List<Junction> {
   match tank {
-    some(filled) if filled.level > 0 => [mains.pump_junction, filled.junction]
+    some(filled) if filled.level >= dregs => [mains.pump_junction, filled.junction]
     else => [mains.pump_junction]
   }
 }

@@ -1,0 +1,145 @@
+// Plays a piece: opens the marked taps, solves the network and says how each note fares.
+import ./mains
+import ./network { Network, OpenTap, Tank, TankLevel }
+import ./piece { Piece }
+import ./reach
+import ./score { Fitting, Outlet, Site, Step, junction_under }
+import ./water { Pressure, Water }
+
+pub const starved_below = 750
+
+// A dry outlet has no path to a supply. Only a whistle can be starved.
+pub type Condition = flowing | starved(thirstiest: Site) | dry
+
+// One open outlet, during one step.
+pub data Reading {
+  key site: Site,
+  fitting: Fitting,
+  drawn: Int,
+  pressure: Pressure,
+  condition: Condition,
+}
+
+// All that happens during one step.
+pub data Beat { water: Water, readings: List<Reading>, tank_after: TankLevel }
+
+pub fn Beat.at(self, site: Site) -> read Reading? { @readings.first_where(it => it.site == site) }
+
+fn tank_of(music: Piece, level: TankLevel) -> Tank? {
+  Tank { junction: junction_under(try music.tank), level }
+}
+
+// Whether pipes lead from a site to the pump, or to a tank that holds water.
+pub spec fn is_supplied(music: Piece, level: TankLevel, site: Site) -> Bool {
+  supplies = match music.tank {
+    some(house) if level >= network.dregs => [mains.pump_junction, junction_under(house)]
+    else => [mains.pump_junction]
+  }
+
+  reach.has_path(music.mains.pipes, supplies, junction_under(site))
+}
+
+// `level` is what the tank holds as the step begins.
+pub fn play(music: Piece, step: Step, level: TankLevel) -> Beat {
+  // Taps open on exactly their marked steps.
+  claim every site: Site {
+    result.readings.any(it => it.site == site) == music.score.is_marked(site, step)
+  }
+
+  // The water that balances is the water in this piece's pipes, and it leaves by those taps alone.
+  claim result.water.flows.size == music.mains.pipes.size
+  claim every at, pipe in music.mains.pipes { result.water.flows[at].trench == pipe.trench }
+  claim result.water.taps.size == result.readings.size
+  claim every at, reading in result.readings {
+    result.water.taps[at].junction == junction_under(reading.site)
+      and result.water.taps[at].amount == reading.drawn
+  }
+
+  // The tank loses just what it gives.
+  claim result.tank_after == level - result.water.from_tank
+
+  // An outlet is dry just when it has no path to a supply, and then it gets no water.
+  claim every reading in result.readings {
+    (reading.condition == :dry) == (not is_supplied(music, level, reading.site))
+  }
+
+  claim every reading in result.readings { reading.condition != :dry or reading.drawn == 0 }
+
+  // A whistle that has water is flagged just when its pressure is low.
+  claim every reading in result.readings {
+    (reading.condition is :starved(_))
+      == (reading.fitting is :whistle(_)
+        and reading.condition != :dry
+        and reading.pressure < starved_below)
+  }
+
+  // A starved note names the open outlet that's drawing the most water.
+  claim every note in result.readings {
+    if note.condition is :starved(named) { draws_most(result.readings, named) }
+  }
+
+  open = music.score.outlets.filter(outlet => outlet.marks.has(step))
+  solved = Water(Network {
+    pipes: music.mains.pipes,
+    taps: open.map(it => OpenTap {
+      junction: junction_under(it.site),
+      thirst: it.fitting.thirst(),
+    }),
+    tank: tank_of(music, level),
+  })
+
+  Beat { readings: read_outlets(open, solved), tank_after: level - solved.from_tank, water: solved }
+}
+
+pub spec fn draws_most(readings: [Reading], site: Site) -> Bool {
+  any most in readings {
+    most.site == site and (every other in readings { other.drawn <= most.drawn })
+  }
+}
+
+fn read_outlets(open: [Outlet], solved: Water) -> List<Reading> {
+  thirstiest = largest_draw(solved.taps)
+  List.filled_by(open.size, at => {
+    (site, fitting) = (open[at].site, open[at].fitting)
+    pressure = solved.pressures[junction_under(site)]
+    condition: Condition = if not solved.reaches(junction_under(site)) {
+      :dry
+    } else if fitting is :whistle(_) and pressure < starved_below {
+      :starved(open[thirstiest].site)
+    } else {
+      :flowing
+    }
+
+    Reading { site, fitting, drawn: solved.taps[at].amount, pressure, condition }
+  })
+}
+
+// A tie goes to the outlet that's nearest the pump's end of the street.
+fn largest_draw(taps: [water.Draw]) -> Size {
+  claim taps.is_empty() or result < taps.size
+  claim every tap in taps { tap.amount <= taps[result].amount }
+
+  var largest: Size = 0
+  for at, tap in taps {
+    if tap.amount > taps[largest].amount { largest = at }
+  }
+
+  largest
+}
+
+// Plays once round the loop. What the tank has left after each step is what it has for the next.
+pub fn play_round(music: Piece, starting_level: TankLevel) -> List<Beat> {
+  claim result.size == music.length.steps
+  claim every step, beat in result {
+    every site: Site {
+      beat.readings.any(it => it.site == site) == music.score.is_marked(site, step)
+    }
+  }
+
+  var beats = List<Beat>()
+  for step in 0..music.length.steps {
+    beats.push(play(music, step, beats.last()?.tank_after else starting_level))
+  }
+
+  beats
+}

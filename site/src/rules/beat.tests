@@ -1,0 +1,62 @@
+import ./score { Whistle }
+import ./tone
+
+const full = network.tank_capacity
+
+// Six narrow lengths run past a hydrant at 3 to a whistle at 6, which draws 2.4 liters. The whistle
+// at 10 has no pipe. Both whistles play steps 0 and 1, and the hydrant opens on 1 and 2.
+fn little_street() -> Piece {
+  var music = Piece {}
+  music.mains.set_between(mains.pump_junction, junction_under(6), :narrow)
+  music.score.fit(3, :hydrant(:half))
+  for house in [6, 10] {
+    music.score.fit(house, :whistle(Whistle { pitch: 60, voice: :flute }))
+  }
+
+  for (site, step) in [(6, 0), (6, 1), (10, 0), (10, 1), (3, 1), (3, 2)] {
+    music.score.mark(site, step, true)
+  }
+
+  music
+}
+
+fn conditions(played: Beat) -> List<(Site, Condition)> {
+  played.readings.map(it => (it.site, it.condition))
+}
+
+test "a hydrant starves a whistle, and a whistle with no pipe is dry" {
+  beats = play_round(little_street(), full)
+  expect conditions(beats[0]) == [(6, :flowing), (10, :dry)]
+  expect conditions(beats[1]) == [(3, :flowing), (6, :starved(3)), (10, :dry)]
+  expect conditions(beats[2]) == [(3, :flowing)]
+  expect beats[3..].all(it => it.readings.is_empty() and it.water.from_pump == 0)
+}
+
+test "a starved whistle sags and softens, and a dry one is left out of the chord" {
+  beats = play_round(little_street(), full)
+  expect tone.chord_of(beats[0]).tones.map(it => (it.site, it.cents, it.strength))
+    == [(6, 6000, 966)]
+  expect tone.chord_of(beats[1]).tones.map(it => (it.site, it.cents, it.strength))
+    == [(6, 5934, 592)]
+}
+
+test "the outlet that's named is the one that gets the most, and not the biggest" {
+  var music = little_street()
+  music.score.fit(9, :hydrant(:full))
+  music.score.mark(9, 1, true)
+  expect play(music, 1, full).at(6)?.condition == Condition.starved(3)
+}
+
+test "a tank on the roof holds a whistle up, and fills again in the rests" {
+  beats = play_round(Piece { ..little_street(), tank: 6 }, full)
+  expect beats[1].at(6)?.condition == Condition.flowing
+  expect beats[2].tank_after < full - 10_000 and beats[15].tank_after == full
+}
+
+test "a whistle that has only a tank sings until that runs dry" {
+  music = Piece { ..little_street(), tank: 10 }
+  first = play_round(music, 3000)
+  expect first[0].at(10)?.condition == Condition.flowing
+  expect first[1].at(10)?.condition == Condition.starved(3)
+  expect play_round(music, first[15].tank_after)[0].at(10)?.condition == Condition.dry
+}
