@@ -1,0 +1,61 @@
+// The streets that come with the page.
+import ./mains { Bore, Column, Mains, Row, junction_at }
+import ./piece { Piece }
+import ./score { Opening, Pitch, Score, Site, Voice, Whistle }
+
+// A run of pipe from one column and row to another.
+type Run = (Column, Row, Column, Row, Bore)
+
+fn laid(runs: [Run]) -> Mains {
+  var street = Mains()
+  for (column, row, end_column, end_row, bore) in runs {
+    street.set_between(junction_at(column, row), junction_at(end_column, end_row), bore)
+  }
+
+  street
+}
+
+// The whistles go on the houses in order. A part has a character for each step, which is a house's
+// number, a hydrant's letter, or a dot for a rest.
+fn scored(whistles: [(Pitch, Voice)], hydrants: Opening, parts: [Str]) -> Score {
+  var written = Score()
+  for at, (pitch, voice) in whistles { written.fit(2 * at + 2, :whistle(Whistle { pitch, voice })) }
+  for line in parts {
+    for step, symbol in line.bytes {
+      if symbol == '.' { continue }
+      site: Site = if symbol.is_digit() { 2 * Int(symbol - '0') } else { 2 * Int(symbol - 'A') + 1 }
+      if not symbol.is_digit() { written.fit(site, :hydrant(hydrants)) }
+      written.mark(site, step, true)
+    }
+  }
+
+  written
+}
+
+pub fn swoon_street() -> Piece {
+  Piece {
+    mains: laid([
+      (0, 0, 8, 0, :narrow),
+      (0, 0, 0, 2, :wide),
+      (0, 2, 10, 0, :wide),
+      (10, 0, 16, 0, :narrow),
+      (10, 1, 16, 0, :narrow),
+    ]),
+    score: scored(
+      [
+        (53, :calliope), (57, :calliope), (60, :calliope), (64, :calliope), (72, :flute),
+        (74, :flute), (76, :flute), (79, :warbler),
+      ],
+      :half,
+      [
+        "77.88.76555.676.77.88.786676555.",
+        "444444444444444.444444444444444.",
+        "333333333333333.333333333333333.",
+        "111111111111111.222222222222222.",
+        "B...B...B...B...B...B...B...B...",
+      ],
+    ),
+    tank: 14,
+    length: :long_march,
+  }
+}

@@ -1,0 +1,33 @@
+.underground {
+  display: block;
+  width: 100%;
+  background:
+    radial-gradient(circle, #ffffff0a 2px, transparent 3px) 7px 11px / 47px 37px,
+    radial-gradient(circle, #00000026 3px, transparent 4px) 0 0 / 71px 53px,
+    linear-gradient(#45303a, #2b1f2e);
+}
+
+.peg { fill: #97777c; }
+
+path { fill: none; stroke-linecap: round; }
+.casing { stroke: #140f1c; stroke-width: 12; stroke-linecap: butt; }
+.water { stroke: #6d6276; stroke-width: 7; transition: stroke 0.12s; }
+.bore-wide .casing { stroke-width: 23; }
+.bore-wide .water { stroke-width: 17; }
+.wet .water { stroke: color-mix(in oklab, var(--water), var(--starved) var(--starvation)); }
+
+.bubbles {
+  stroke: #ffffffd0;
+  stroke-width: 3.5;
+  stroke-dasharray: 0.1 15.4;
+  animation: drift 0.6s linear infinite var(--motion);
+}
+.bubbles.rushing { stroke-dasharray: 5 10.5; animation-duration: 0.2s; }
+.bore-wide .bubbles { stroke-width: 5; }
+
+@keyframes drift { to { stroke-dashoffset: -15.5; } }
+
+.gauge circle { fill: #fdf6e3; stroke: var(--brass); stroke-width: 3; }
+.gauge text { fill: var(--ink); font-size: 12px; font-weight: 700; text-anchor: middle; letter-spacing: -0.5px; }
+.gauge.low circle { fill: #ffc9a3; stroke: var(--starved); }
+.gauge.dry circle { fill: #b4abbb; stroke: #6d6276; }

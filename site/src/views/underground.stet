@@ -1,0 +1,82 @@
+// The cutaway below the street, with the pipes and the water in them.
+import ../rules/beat { starved_below }
+import ../rules/mains { Bore, Junction, junction_count, pump_junction }
+import ../rules/names
+import ../rules/score { junction_under }
+import ../rules/water { Flow, Pressure }
+import ../state/player
+import ../state/studio
+import ./layout { street_width, x_of, y_of }
+
+// The junctions that have something standing on them.
+live risers = Set.of(
+  studio.piece.score.outlets.map(outlet => junction_under(outlet.site))
+    + [pump_junction, player.now.water.tank_junction else pump_junction]
+)
+
+pub view Underground() {
+  <svg class="underground" viewBox="0 0 {street_width} 180" role="img" aria-label="The mains">
+    for junction in 0..junction_count {
+      <circle class="peg" cx={x_of(junction)} cy={y_of(junction)} r="3.5"/>
+    }
+    for junction in @risers { <Riser junction={junction}/> }
+    for flow in player.now.water.flows key (flow.trench.from, flow.trench.to) {
+      bore = studio.piece.mains.bore_in(flow.trench) else continue
+      <PipeLength flow={flow} bore={bore}/>
+    }
+    for junction in @risers { <Gauge junction={junction}/> }
+  </svg>
+}
+
+// Water turns from blue to orange as its pressure passes the point where a whistle starves.
+fn starvation(pressure: Pressure) -> Int {
+  ((starved_below + 80 - pressure) * 100 / 160).clamp(0, 100)
+}
+
+view PipeLength(flow: Flow, bore: Bore) {
+  (from, to) = (flow.trench.from, flow.trench.to)
+  pressure = (player.now.water.pressures[from] + player.now.water.pressures[to]) / 2
+  (upstream, downstream) = if flow.amount < 0 { (to, from) } else { (from, to) }
+  course = "M{x_of(upstream)} {y_of(upstream)}L{x_of(downstream)} {y_of(downstream)}"
+
+  <g
+    id="pipe-{from}-{to}"
+    class="pipe bore-{bore.name}"
+    class.wet={player.now.water.reaches(from)}
+    style.--starvation="{starvation(pressure)}%"
+  >
+    <path class="casing" d={course}/>
+    <path class="water" d={course}/>
+    if flow.amount.abs() >= 100 {
+      <path class="bubbles" class.rushing={flow.amount.abs() >= 6000} d={course}/>
+    }
+  </g>
+}
+
+view Riser(junction: Junction) {
+  <g
+    class="riser"
+    class.wet={player.now.water.reaches(junction)}
+    style.--starvation="{starvation(player.now.water.pressures[junction])}%"
+  >
+    <path class="casing" d="M{x_of(junction)} 0V{y_of(junction)}"/>
+    <path class="water" d="M{x_of(junction)} 0V{y_of(junction)}"/>
+  </g>
+}
+
+view Gauge(junction: Junction) {
+  pressure = player.now.water.pressures[junction]
+  is_wet = player.now.water.reaches(junction)
+
+  <g
+    class="gauge"
+    class.low={pressure < starved_below}
+    class.dry={not is_wet}
+    transform="translate({x_of(junction)} {y_of(junction)})"
+  >
+    <circle r="19"/>
+    <text y="4">
+      if is_wet { {names.percent(pressure)} } else { "dry" }
+    </text>
+  </g>
+}
