@@ -12,3 +12,14 @@
   --ink: #221a33;
   --motion: paused;
 }
+
+/* Each house has a color, which its row of the grid shares. Hydrants keep their red. */
+.organ { --paint: var(--hydrant); }
+.paint-2 { --paint: #c9a2f2; }
+.paint-4 { --paint: #f5a3c7; }
+.paint-6 { --paint: #9db4fa; }
+.paint-8 { --paint: #f3e3b5; }
+.paint-10 { --paint: #7fd8c4; }
+.paint-12 { --paint: #e9dc74; }
+.paint-14 { --paint: #8ccdf2; }
+.paint-16 { --paint: #aee08a; }

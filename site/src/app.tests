@@ -8,3 +8,10 @@ test "the page opens on a street that has water in it" {
   expect tab.count(css(".pipe.wet.bore-narrow")) == 21
   expect tab.count(css(".pipe.wet.bore-wide")) == 14
 }
+
+test "on the downbeat the hydrant sprays, the chord swoons and the melody sings" {
+  tab = open_tab("/")
+  expect tab.count(css("#site-3 .spray")) == 1
+  expect tab.texts(css(".mood-swooning .tuning")) == ["F3", "C4", "E4"]
+  expect tab.texts(css(".mood-singing .tuning")) == ["E5"]
+}

@@ -10,9 +10,9 @@
 .peg { fill: #97777c; }
 
 path { fill: none; stroke-linecap: round; }
-.casing { stroke: #140f1c; stroke-width: 12; stroke-linecap: butt; }
+.casing { stroke: #140f1c; stroke-width: 12; }
 .water { stroke: #6d6276; stroke-width: 7; transition: stroke 0.12s; }
-.bore-wide .casing { stroke-width: 23; }
+.casing.bore-wide { stroke-width: 23; }
 .bore-wide .water { stroke-width: 17; }
 .wet .water { stroke: color-mix(in oklab, var(--water), var(--starved) var(--starvation)); }
 

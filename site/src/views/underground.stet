@@ -19,6 +19,7 @@ pub view Underground() {
     for junction in 0..junction_count {
       <circle class="peg" cx={x_of(junction)} cy={y_of(junction)} r="3.5"/>
     }
+    <Casings/>
     for junction in @risers { <Riser junction={junction}/> }
     for flow in player.now.water.flows key (flow.trench.from, flow.trench.to) {
       bore = studio.piece.mains.bore_in(flow.trench) else continue
@@ -26,6 +27,18 @@ pub view Underground() {
     }
     for junction in @risers { <Gauge junction={junction}/> }
   </svg>
+}
+
+fn line(from: Junction, to: Junction) -> Text { "M{x_of(from)} {y_of(from)}L{x_of(to)} {y_of(to)}" }
+
+// These are all drawn before any water, so that the water runs unbroken through each joint.
+view Casings() {
+  for junction in @risers {
+    <path class="casing" d="M{x_of(junction)} 0V{y_of(junction)}"/>
+  }
+  for pipe in studio.piece.mains.pipes key (pipe.trench.from, pipe.trench.to) {
+    <path class="casing bore-{pipe.bore.name}" d={line(pipe.trench.from, pipe.trench.to)}/>
+  }
 }
 
 // Water turns from blue to orange as its pressure passes the point where a whistle starves.
@@ -36,8 +49,7 @@ fn starvation(pressure: Pressure) -> Int {
 view PipeLength(flow: Flow, bore: Bore) {
   (from, to) = (flow.trench.from, flow.trench.to)
   pressure = (player.now.water.pressures[from] + player.now.water.pressures[to]) / 2
-  (upstream, downstream) = if flow.amount < 0 { (to, from) } else { (from, to) }
-  course = "M{x_of(upstream)} {y_of(upstream)}L{x_of(downstream)} {y_of(downstream)}"
+  course = if flow.amount < 0 { line(to, from) } else { line(from, to) }
 
   <g
     id="pipe-{from}-{to}"
@@ -45,7 +57,6 @@ view PipeLength(flow: Flow, bore: Bore) {
     class.wet={player.now.water.reaches(from)}
     style.--starvation="{starvation(pressure)}%"
   >
-    <path class="casing" d={course}/>
     <path class="water" d={course}/>
     if flow.amount.abs() >= 100 {
       <path class="bubbles" class.rushing={flow.amount.abs() >= 6000} d={course}/>
@@ -59,7 +70,6 @@ view Riser(junction: Junction) {
     class.wet={player.now.water.reaches(junction)}
     style.--starvation="{starvation(player.now.water.pressures[junction])}%"
   >
-    <path class="casing" d="M{x_of(junction)} 0V{y_of(junction)}"/>
     <path class="water" d="M{x_of(junction)} 0V{y_of(junction)}"/>
   </g>
 }
