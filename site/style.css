@@ -2,7 +2,15 @@
 
 @palette { color: #f4c152 }
 
+/* It's always dusk on this street, so the page is dark whatever the device prefers. */
 :root {
+  --background: #16132a;
+  --card: #201c38;
+  --popover: #292446;
+  --muted: #292446;
+  --secondary: #2d284d;
+  --accent: #332d57;
+  --border: #353057;
   --radius: 10px;
   --font-heading: "Iowan Old Style", Palatino, Georgia, "DejaVu Serif", serif;
   --water: #4cc9f0;

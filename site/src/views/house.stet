@@ -30,11 +30,11 @@ fn swoon_at(site: Site) -> F64 {
 pub view House(site: Site) {
   height = wall_heights[site / 2 - 1]
   mood = mood_of(player.now.at(site))
-  fitting = studio.piece.score.at(site)?.fitting
+  fitting = studio.music.score.at(site)?.fitting
 
   <g id="site-{site}" class="house paint-{site} mood-{mood.name}">
     <g class="body" style.--swoon={swoon_at(site)}>
-      if studio.piece.tank == site { <Tank roof={-height}/> }
+      if studio.music.tank == site { <Tank roof={-height}/> }
       if fitting is some(:whistle(whistle)) {
         <RoofWhistle whistle={whistle} roof={-height} is_sounding={mood is :singing | :swooning}/>
       }

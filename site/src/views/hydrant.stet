@@ -8,7 +8,7 @@ pub view Curb(site: Site) {
   drawn = player.now.at(site)?.drawn else 0
 
   <g id="site-{site}" class="curb">
-    if studio.piece.score.at(site) is not none {
+    if studio.music.score.at(site) is not none {
       if drawn > 0 { <Spray drawn={drawn}/> }
       <Hydrant/>
       <text y="21">{names.address(site)}</text>

@@ -10,7 +10,7 @@ import ./layout { street_width, x_of, y_of }
 
 // The junctions that have something standing on them.
 live risers = Set.of(
-  studio.piece.score.outlets.map(outlet => junction_under(outlet.site))
+  studio.music.score.outlets.map(outlet => junction_under(outlet.site))
     + [pump_junction, player.now.water.tank_junction else pump_junction]
 )
 
@@ -22,7 +22,7 @@ pub view Underground() {
     <Casings/>
     for junction in @risers { <Riser junction={junction}/> }
     for flow in player.now.water.flows key (flow.trench.from, flow.trench.to) {
-      bore = studio.piece.mains.bore_in(flow.trench) else continue
+      bore = studio.music.mains.bore_in(flow.trench) else continue
       <PipeLength flow={flow} bore={bore}/>
     }
     for junction in @risers { <Gauge junction={junction}/> }
@@ -36,7 +36,7 @@ view Casings() {
   for junction in @risers {
     <path class="casing" d="M{x_of(junction)} 0V{y_of(junction)}"/>
   }
-  for pipe in studio.piece.mains.pipes key (pipe.trench.from, pipe.trench.to) {
+  for pipe in studio.music.mains.pipes key (pipe.trench.from, pipe.trench.to) {
     <path class="casing bore-{pipe.bore.name}" d={line(pipe.trench.from, pipe.trench.to)}/>
   }
 }

@@ -1,0 +1,53 @@
+import test_tabs { BrowserTab, css, open_tab }
+
+with test_tabs
+
+// A row of the grid as it's drawn, with an x for each marked step.
+fn marks(tab: BrowserTab, site: Int) -> Text {
+  List
+    .filled_by(8, step => {
+      if tab.attribute(css("#cell-{site}-{step}"), "aria-pressed") == "true" { "x" } else { "." }
+    })
+    .join("")
+}
+
+test "a click marks a step, and another clears it" {
+  tab = open_tab("/")
+  tab.click("No. 2, step 3")
+  expect marks(tab, 4) == "..x....." and tab.count(css("#site-4 .puff")) == 3
+  tab.click("No. 2, step 3")
+  expect marks(tab, 4) == "........" and tab.count(css("#site-4 .puff")) == 0
+  tab.right_click("No. 2, step 3")
+  expect marks(tab, 4) == "........"
+}
+
+test "a drag marks every step that it crosses, and stops at the end of the row" {
+  tab = open_tab("/")
+  tab.point_at("No. 2, step 4", 10.0, 10.0)
+  tab.pointer_down()
+  tab.point_at("No. 2, step 4", -150.0, 40.0)
+  tab.pointer_up()
+  tab.hover("No. 2, step 7")
+  expect marks(tab, 4) == "xxxx...." and marks(tab, 6) == "xxxxxxxx"
+}
+
+test "a touch that's interrupted leaves no mark" {
+  tab = open_tab("/")
+  tab.finger_down("No. 2, step 4", 10.0, 10.0)
+  expect marks(tab, 4) == "...x...."
+  tab.cancel_touch()
+  expect marks(tab, 4) == "........"
+  tab.tap("No. 2, step 2")
+  expect marks(tab, 4) == ".x......"
+}
+
+test "a starved note droops and names the hydrant, until the hydrant is shut" {
+  tab = open_tab("/")
+  expect tab.attribute("No. 4, step 1", "data-tip")
+    == "Starved at 43%. Hydrant B is drawing the most water, 8.2 L."
+  expect tab.count(css("#cell-8-0 .starved")) == 1
+  expect tab.bounding_box(css("#cell-8-4 path")).y > tab.bounding_box(css("#cell-8-2 path")).y + 3.0
+  tab.click("Hydrant B, step 1")
+  expect tab.attribute("No. 4, step 1", "data-tip") is none
+  expect tab.count(css("#cell-8-0 .starved")) == 0
+}

@@ -1,0 +1,51 @@
+// The drag that's under way. A second pointer that goes down ends the first one's stroke.
+import ../rules/score { Site, Step }
+import ./player
+import ./studio
+
+type Stroke = marking(site: Site, first: Step, is_open: Bool)
+
+var stroke: Stroke? = none
+var pointer = 0
+
+fn begin(event: PointerEvent, begun: Stroke) {
+  studio.begin_draft()
+  @stroke = begun
+  @pointer = event.id
+}
+
+fn stroke_of(event: PointerEvent) -> Stroke? {
+  if event.id == @pointer { @stroke } else { none }
+}
+
+pub fn finish(event: PointerEvent) {
+  if stroke_of(event) is none { return }
+  @stroke = none
+  studio.keep_draft()
+}
+
+// The browser cancels a touch that turns out to be a scroll, and that shouldn't leave a mark.
+pub fn cancel(event: PointerEvent) {
+  if stroke_of(event) is none { return }
+  @stroke = none
+  studio.drop_draft()
+}
+
+// A stroke that begins on an empty step marks all that it crosses, and any other clears them.
+pub fn begin_marking(event: PointerEvent, site: Site, step: Step) {
+  if event.button != 0 { return }
+  begin(event, :marking(site, step, not studio.music.score.is_marked(site, step)))
+  mark_through(event, step)
+}
+
+pub fn mark_through(event: PointerEvent, reached: Int) {
+  some(:marking(site, first, is_open)) = stroke_of(event) else return
+  last = reached.clamp(0, studio.music.length.steps - 1)
+  for step in min(first, last)..=max(first, last) {
+    if studio.music.score.is_marked(site, step) != is_open {
+      studio.change_draft(it => it.score.mark(site, step, is_open))
+    }
+  }
+
+  player.look_at(last)
+}

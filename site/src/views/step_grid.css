@@ -1,0 +1,55 @@
+.step-grid {
+  --name-width: 6.25rem;
+  position: relative;
+  min-width: calc(var(--name-width) + var(--steps) * 1.4rem);
+  user-select: none;
+}
+
+.lane {
+  display: grid;
+  grid-template-columns: var(--name-width) repeat(var(--steps), minmax(0, 1fr));
+  height: 1.65rem;
+}
+
+.lane button { min-width: 0; min-height: 0; height: 100%; padding: 0; border-radius: 0; outline-offset: -2px; }
+
+.lane .lane-name {
+  position: sticky;
+  left: 0;
+  z-index: 2;
+  display: flex;
+  align-items: center;
+  justify-content: space-between;
+  padding: 0 0.6rem;
+  border-left: 5px solid var(--paint);
+  background: var(--card);
+  font-size: 0.8rem;
+  white-space: nowrap;
+}
+
+.ruler { color: var(--muted-foreground); --paint: transparent; }
+.ruler button { font-size: 0.7rem; text-align: center; justify-content: center; }
+.ruler [aria-current="true"] { background: var(--brass); color: var(--ink); border-radius: 6px 6px 0 0; font-weight: 700; }
+
+.cell { position: relative; background: #ffffff10; box-shadow: inset -1px -1px var(--card); cursor: pointer; }
+.cell.shaded { background: #ffffff07; }
+.cell:hover { background: #ffffff2a; }
+.cell svg { position: absolute; inset: 0; z-index: 1; width: 100%; height: 100%; overflow: visible; pointer-events: none; }
+
+.ribbon { fill: none; stroke: var(--paint); stroke-linecap: round; vector-effect: non-scaling-stroke; }
+.ribbon.starved { stroke: var(--starved); }
+.ribbon.dry { stroke: #a79fb8; stroke-dasharray: 0.1 5; }
+
+.playhead {
+  position: absolute;
+  inset: 0 auto 0 var(--name-width);
+  width: calc((100% - var(--name-width)) / var(--steps));
+  translate: calc(var(--step) * 100%);
+  border-radius: 6px 6px 0 0;
+  background: #f4c15238;
+}
+
+@media (pointer: coarse) {
+  .step-grid { min-width: calc(var(--name-width) + var(--steps) * 1.9rem); }
+  .lane { height: 2.1rem; }
+}
