@@ -31,3 +31,12 @@
 .paint-12 { --paint: #e9dc74; }
 .paint-14 { --paint: #8ccdf2; }
 .paint-16 { --paint: #aee08a; }
+
+/* Bubbles, puffs and spray only move while the music does. */
+@media (prefers-reduced-motion: no-preference) {
+  .playing { --motion: running; }
+}
+
+@media (prefers-reduced-motion: reduce) {
+  .organ svg * { transition: none !important; animation: none !important; }
+}

@@ -1,11 +1,16 @@
 import widgets/tooltips
+import ./audio/speaker { BrowserSpeaker, Speaker }
+import ./state/player
 import ./views/skyline { Skyline }
 import ./views/step_grid { StepGrid }
+import ./views/transport { Transport }
 import ./views/underground { Underground }
 
+with Speaker = BrowserSpeaker {}
+
 view Page() {
-  <div class="organ dark">
-    <header><h1>"Hydrant Street Organ"</h1></header>
+  <div class="organ dark" class.playing={player.is_playing}>
+    <header><h1>"Hydrant Street Organ"</h1><Transport/></header>
     <main>
       <section class="street" aria-label="Street and pipes">
         <div class="scroller"><div class="scene"><Skyline/><Underground/></div></div>

@@ -1,15 +1,89 @@
 // Where the performance has got to, and what the water is doing there.
+import ../audio/speaker { Speaker }
 import ../rules/beat
-import ../rules/network { tank_capacity }
+import ../rules/network { TankLevel, tank_capacity }
 import ../rules/score { Step }
+import ../rules/tone { Chord, chord_of }
 import ./studio
 
-var playhead: Step = 0
+// The tank's water carries over from one round of the loop to the next, so no two rounds need
+// sound alike. `starting_level` is what it held when this one began.
+data Position { step: Step = 0, starting_level: TankLevel = tank_capacity }
 
-pub live beats = beat.play_round(studio.music, tank_capacity)
+var position = Position {}
+
+pub live starting_level = @position.starting_level
+pub live beats = beat.play_round(studio.music, @starting_level)
 
 // The loop may have been shortened since the playhead last moved.
-pub live step: Step = min(@playhead, @beats.size - 1)
+pub live step: Step = min(@position.step, @beats.size - 1)
 pub live now = @beats[@step]
+pub live is_playing = perform.running
 
-pub fn look_at(wanted: Step) { @playhead = wanted }
+fn upcoming() -> (Position, Chord) {
+  if @step + 1 < @beats.size {
+    return (Position { ..@position, step: @step + 1 }, chord_of(@beats[@step + 1]))
+  }
+
+  level = @now.tank_after
+  (Position { starting_level: level }, chord_of(beat.play(studio.music, 0, level)))
+}
+
+// A browser with no sound device never answers, and the show goes on without it.
+fn open_speaker() { _ = await Speaker.open() }
+
+fn sleep_for(seconds: F64) {
+  await sleep(Duration.from_float_seconds(seconds) else panic("a step lasts for under a second"))
+}
+
+action perform() {
+  restart if running
+
+  audition.stop()
+  await open_speaker()
+  var (next, chord) = (@position, chord_of(@now))
+  loop {
+    seconds = studio.music.step_seconds()
+    await sleep_for(Speaker.play(chord, seconds))
+    @position = next
+
+    // The next step is worked out as late as it can be, so that it has the latest edits.
+    await sleep_for(seconds - speaker.cue_seconds)
+    (next, chord) = upcoming()
+  }
+}
+
+// Sounds the step that's showing, and lets it ring out.
+action audition() {
+  restart if running
+
+  await open_speaker()
+  _ = Speaker.play(chord_of(@now), 0.3)
+  _ = Speaker.play(Chord {}, 0.8)
+}
+
+pub fn play_or_pause() {
+  if not perform.running { return perform() }
+  perform.stop()
+  Speaker.hush()
+}
+
+// Goes back to the first step, with a full tank.
+pub fn rewind() {
+  @position = Position {}
+  if perform.running { perform() }
+}
+
+pub fn jump_to(wanted: Step) {
+  @position.step = wanted
+  if perform.running { perform() } else { audition() }
+}
+
+// These two show and sound what an edit did, unless that would interrupt the music.
+pub fn look_at(wanted: Step) {
+  if not perform.running { @position.step = wanted }
+}
+
+pub fn try_out() {
+  if not perform.running { audition() }
+}

@@ -22,6 +22,7 @@ pub fn finish(event: PointerEvent) {
   if stroke_of(event) is none { return }
   @stroke = none
   studio.keep_draft()
+  player.try_out()
 }
 
 // The browser cancels a touch that turns out to be a scroll, and that shouldn't leave a mark.

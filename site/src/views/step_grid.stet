@@ -22,7 +22,7 @@ pub view StepGrid() {
           tabindex="-1"
           aria-label="Look at step {step + 1}"
           aria-current={step == player.step}
-          on.click={player.look_at(step)}
+          on.click={player.jump_to(step)}
         >
           "{step + 1}"
         </button>

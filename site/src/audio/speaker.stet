@@ -1,0 +1,81 @@
+// Sends the synthesizer's samples to the browser, a step at a time. Each step is timed by the
+// audio clock to begin on the sample after the last one ends.
+import browser
+import ../rules/tone { Chord }
+import ./synth { Stereo, Synth }
+
+// It's a port so that a test can listen in.
+pub port Speaker {
+  // Starts afresh. A browser only allows this during a click or a key press.
+  open() within 2s
+
+  // Queues a chord after those before it, and returns the seconds until it begins.
+  play(chord: Chord, seconds: F64) -> F64
+
+  hush()
+}
+
+// A step is queued this long before it's due, which is all of a step at the fastest tempo.
+pub const cue_seconds = 0.15
+
+// The time that's allowed for a first step to reach the sound card, in seconds.
+const head_start = 0.04
+const fade_seconds = 0.02
+
+// One unbroken stretch of sound.
+type Output { context: AudioContext, volume: GainNode, synth: Synth, next_sample: F64 = 0.0 }
+
+var context: AudioContext? = none
+var output: Output? = none
+
+pub data BrowserSpeaker {}
+
+pub BrowserSpeaker is Speaker {
+  fn open(self) -> Speaker.open {
+    await open_output()
+    :ok
+  }
+
+  fn play(self, chord: Chord, seconds: F64) -> F64 { queue(chord, seconds) }
+  fn hush(self) { fade_out() }
+}
+
+fn open_output() {
+  fade_out()
+  if @context is none and window.supports("AudioContext") { @context = AudioContext() }
+  audio = @context else return
+  volume = GainNode(audio)
+  volume.connect(audio.destination)
+  @output = Output { context: audio, volume, synth: Synth(audio.sample_rate) }
+  await audio.resume() catch _ {}
+}
+
+// With no sound to be had, the street plays in mime.
+fn queue(chord: Chord, seconds: F64) -> F64 {
+  if edit @output is some(output) and output.context.state == :running {
+    return output.append(output.synth.play(chord, seconds))
+  }
+
+  cue_seconds
+}
+
+fn Output.append(edit self, sound: Stereo) -> F64 {
+  rate = @synth.rate
+  buffer = AudioBuffer(length: sound.left.size, number_of_channels: 2, sample_rate: rate)
+  buffer.copy_to_channel(sound.left, 0)
+  buffer.copy_to_channel(sound.right, 1)
+  source = AudioBufferSourceNode(@context, buffer: buffer)
+  source.connect(@volume)
+
+  now = @context.current_time
+  if @next_sample <= now * rate { @next_sample = ((now + head_start) * rate).round() }
+  start = @next_sample / rate
+  source.start(start)
+  @next_sample += F64(sound.left.size)
+  start - now
+}
+
+fn fade_out() {
+  finished = @output.take() else return
+  finished.volume.gain.set_target_at_time(0.0, finished.context.current_time, fade_seconds)
+}

@@ -1,0 +1,40 @@
+// The controls for playing the piece.
+import icons { Icon }
+import ../rules/piece { Length, Tempo, fastest_tempo, slowest_tempo }
+import ../state/player
+import ../state/studio
+
+fn set_tempo(tempo: Tempo) { studio.change(it => it.tempo = tempo) }
+fn set_length(length: Length) { studio.change(it => it.length = length) }
+
+pub view Transport() {
+  <div class="row transport">
+    <button class="primary play" on.click={player.play_or_pause()}>
+      if player.is_playing {
+        <Icon name={icons.pause}/>"Pause"
+      } else {
+        <Icon name={icons.play}/>"Play"
+      }
+    </button>
+    <button
+      class="ghost icon"
+      aria-label="Rewind"
+      data-tip="Back to step 1, with a full tank"
+      on.click={player.rewind()}
+    >
+      <Icon name={icons.skip_back}/>
+    </button>
+    <input
+      type="range"
+      aria-label="Tempo"
+      min={slowest_tempo}
+      max={fastest_tempo}
+      value={studio.music.tempo}
+      on.input={set_tempo(value)}
+    />
+    <span class="tempo muted">"{studio.music.tempo} bpm"</span>
+    <select aria-label="Length" value={studio.music.length} on.change={set_length(value)}>
+      for length in Length.all { <option value={length.name}>{length.label}</option> }
+    </select>
+  </div>
+}
