@@ -3,6 +3,7 @@ import ./audio/speaker { BrowserSpeaker, Speaker }
 import ./state/player
 import ./views/skyline { Skyline }
 import ./views/step_grid { StepGrid }
+import ./views/toolbox { Toolbox }
 import ./views/transport { Transport }
 import ./views/underground { Underground }
 
@@ -14,6 +15,7 @@ view Page() {
     <main>
       <section class="street" aria-label="Street and pipes">
         <div class="scroller"><div class="scene"><Skyline/><Underground/></div></div>
+        <Toolbox/>
       </section>
       <section class="score" aria-label="Step grid">
         <div class="scroller"><StepGrid/></div>

@@ -17,6 +17,14 @@ pub fn junction_at(column: Column, row: Row) -> Junction { column * row_count + 
 pub fn column_of(junction: Junction) -> Column { junction / row_count }
 pub fn row_of(junction: Junction) -> Row { junction % row_count }
 
+// This stops at the edges of the grid.
+pub fn moved(junction: Junction, across: Int, down: Int) -> Junction {
+  junction_at(
+    (column_of(junction) + across).clamp(0, column_count - 1),
+    (row_of(junction) + down).clamp(0, row_count - 1),
+  )
+}
+
 // A place for a pipe, from a junction to the one below it or the one on its right.
 pub data Trench { from: Junction, to: Junction }
   where to == from + row_count or (to == from + 1 and to % row_count != 0)

@@ -1,9 +1,22 @@
 // The drag that's under way. A second pointer that goes down ends the first one's stroke.
+import ../rules/mains { Bore, Junction }
 import ../rules/score { Site, Step }
 import ./player
 import ./studio
 
-type Stroke = marking(site: Site, first: Step, is_open: Bool)
+pub table Tool | label: Str    | bore: Bore? {
+  narrow       | "Narrow pipe" | :narrow
+  wide         | "Wide main"   | :wide
+  dig          | "Dig up"      | none
+}
+
+// If a laying stroke ends without reaching another junction, it was a click, and works on the
+// trench from `last` to `clicked`.
+type Stroke =
+  | marking(site: Site, first: Step, is_open: Bool)
+  | laying(last: Junction, clicked: Junction)
+
+pub var tool = Tool.narrow
 
 var stroke: Stroke? = none
 var pointer = 0
@@ -19,7 +32,8 @@ fn stroke_of(event: PointerEvent) -> Stroke? {
 }
 
 pub fn finish(event: PointerEvent) {
-  if stroke_of(event) is none { return }
+  finished = stroke_of(event) else return
+  if finished is :laying(last, clicked) { lay(last, clicked) }
   @stroke = none
   studio.keep_draft()
   player.try_out()
@@ -49,4 +63,21 @@ pub fn mark_through(event: PointerEvent, reached: Int) {
   }
 
   player.look_at(last)
+}
+
+pub fn pick_up(chosen: Tool) { @tool = chosen }
+
+pub fn begin_laying(event: PointerEvent, nearest: Junction, far: Junction) {
+  if event.button == 0 { begin(event, :laying(nearest, far)) }
+}
+
+pub fn lay_to(event: PointerEvent, reached: Junction) {
+  some(:laying(last, _)) = stroke_of(event) else return
+  if reached == last { return }
+  lay(last, reached)
+  @stroke = :laying(reached, reached)
+}
+
+fn lay(start: Junction, end: Junction) {
+  studio.change_draft(it => it.mains.set_between(start, end, @tool.bore))
 }

@@ -1,6 +1,9 @@
 .underground {
   display: block;
   width: 100%;
+  cursor: crosshair;
+  touch-action: none;
+  outline-offset: -2px;
   background:
     radial-gradient(circle, #ffffff0a 2px, transparent 3px) 7px 11px / 47px 37px,
     radial-gradient(circle, #00000026 3px, transparent 4px) 0 0 / 71px 53px,
@@ -31,3 +34,7 @@ path { fill: none; stroke-linecap: round; }
 .gauge text { fill: var(--ink); font-size: 12px; font-weight: 700; text-anchor: middle; letter-spacing: -0.5px; }
 .gauge.low circle { fill: #ffc9a3; stroke: var(--starved); }
 .gauge.dry circle { fill: #b4abbb; stroke: #6d6276; }
+
+.cursor { fill: none; stroke: #fdf6e3; stroke-width: 2; stroke-dasharray: 5 4; opacity: 0; }
+.underground:hover .cursor, .underground:focus-visible .cursor { opacity: 0.8; }
+.underground:focus:not(:focus-visible) { outline: none; }

@@ -5,7 +5,9 @@ import ../rules/names
 import ../rules/score { junction_under }
 import ../rules/water { Flow, Pressure }
 import ../state/player
+import ../state/strokes
 import ../state/studio
+import ./arrows
 import ./layout { street_width, x_of, y_of }
 
 // The junctions that have something standing on them.
@@ -14,8 +16,41 @@ live risers = Set.of(
     + [pump_junction, player.now.water.tank_junction else pump_junction]
 )
 
+// The junction that the pointer or the arrow keys were last at.
+var cursor: Junction = pump_junction
+
+fn steer(event: KeyEvent) {
+  (across, down) = arrows.direction(event.key) else return
+  event.prevent_default()
+  (start, end) = (@cursor, mains.moved(@cursor, across, down))
+  @cursor = end
+  if event.shift {
+    studio.change(it => it.mains.set_between(start, end, strokes.tool.bore))
+  }
+}
+
+fn follow(event: PointerEvent) {
+  @cursor = layout.nearest_junction(event)
+  strokes.lay_to(event, @cursor)
+}
+
 pub view Underground() {
-  <svg class="underground" viewBox="0 0 {street_width} 180" role="img" aria-label="The mains">
+  <svg
+    class="underground"
+    viewBox="0 0 {street_width} 180"
+    role="application"
+    tabindex="0"
+    aria-label="The mains. The arrow keys move, and use the tool while Shift is held."
+    on.keydown={steer(event)}
+    on.pointerdown={strokes.begin_laying(
+      event,
+      layout.nearest_junction(event),
+      layout.far_junction(event),
+    )}
+    on.pointermove={follow(event)}
+    on.pointerup={strokes.finish(event)}
+    on.pointercancel={strokes.cancel(event)}
+  >
     for junction in 0..junction_count {
       <circle class="peg" cx={x_of(junction)} cy={y_of(junction)} r="3.5"/>
     }
@@ -26,6 +61,7 @@ pub view Underground() {
       <PipeLength flow={flow} bore={bore}/>
     }
     for junction in @risers { <Gauge junction={junction}/> }
+    <circle class="cursor" cx={x_of(@cursor)} cy={y_of(@cursor)} r="23"/>
   </svg>
 }
 
@@ -79,6 +115,7 @@ view Gauge(junction: Junction) {
   is_wet = player.now.water.reaches(junction)
 
   <g
+    id="gauge-{junction}"
     class="gauge"
     class.low={pressure < starved_below}
     class.dry={not is_wet}

@@ -1,0 +1,18 @@
+// What page tests do to the street, and read from it.
+import test_tabs { BrowserTab, css }
+
+// Columns and rows can be fractions, to point between the pegs.
+pub fn point_at_peg(tab: BrowserTab, column: F64, row: F64) {
+  tab.point_at(css("svg.underground"), 54.0 + 62.0 * column, 50.0 + 50.0 * row)
+}
+
+pub fn drag_through(tab: BrowserTab, pegs: [(F64, F64)]) {
+  for at, (column, row) in pegs {
+    point_at_peg(tab, column, row)
+    if at == 0 { tab.pointer_down() }
+  }
+
+  tab.pointer_up()
+}
+
+pub fn gauge(tab: BrowserTab, site: Int) -> Text { tab.texts(css("#gauge-{site * 3}")).join("") }
