@@ -1,6 +1,9 @@
 import widgets/tooltips
 import ./audio/speaker { BrowserSpeaker, Speaker }
 import ./state/player
+import ./state/selection
+import ./state/studio
+import ./views/fitting { FittingPanel }
 import ./views/skyline { Skyline }
 import ./views/step_grid { StepGrid }
 import ./views/toolbox { Toolbox }
@@ -16,6 +19,11 @@ view Page() {
       <section class="street" aria-label="Street and pipes">
         <div class="scroller"><div class="scene"><Skyline/><Underground/></div></div>
         <Toolbox/>
+      </section>
+      <section class="notes" aria-label="Details">
+        if selection.site is some(site) and studio.music.score.at(site) is some(outlet) {
+          <FittingPanel key={site} outlet={outlet}/>
+        }
       </section>
       <section class="score" aria-label="Step grid">
         <div class="scroller"><StepGrid/></div>

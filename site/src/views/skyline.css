@@ -26,3 +26,11 @@
 @keyframes turn { to { transform: rotate(1turn); } }
 
 .skyline :global(text) { fill: #fdf6e3; font-size: 14px; font-weight: 700; text-anchor: middle; }
+
+.lot { cursor: pointer; outline: none; }
+.lot:hover { filter: brightness(1.12); }
+.reach, .plaque { fill: transparent; }
+.plus { stroke: #cfc8e2; stroke-width: 2.5; stroke-linecap: round; }
+.lot:hover .plaque, .selected .plaque { fill: var(--ink); }
+.selected .plaque { stroke: var(--brass); stroke-width: 2; }
+.lot:focus-visible .plaque { stroke: #fff; stroke-width: 3; }

@@ -1,6 +1,9 @@
 // The street above ground: the pump house, the houses and the curbs between them.
 import ../rules/mains { column_count }
-import ../rules/score { is_house }
+import ../rules/names
+import ../rules/score { Site, is_house }
+import ../state/selection
+import ../state/studio
 import ./house { House }
 import ./hydrant { Curb }
 import ./layout { column_x, street_width }
@@ -13,12 +16,39 @@ pub view Skyline() {
     <g transform="translate({column_x(0)} {ground})"><PumpHouse/></g>
     // The curbs come last, so that a hydrant sprays in front of its neighbors.
     for site in 1..column_count if is_house(site) {
-      <g transform="translate({column_x(site)} {ground})"><House site={site}/></g>
+      <Lot site={site}><House site={site}/></Lot>
     }
     for site in 1..column_count if not is_house(site) {
-      <g transform="translate({column_x(site)} {ground})"><Curb site={site}/></g>
+      <Lot site={site}><Curb site={site}/></Lot>
     }
   </svg>
+}
+
+fn invitation(site: Site, is_bare: Bool) -> Text {
+  if not is_bare { return "Adjust {names.site(site)}" }
+  if is_house(site) { "Attach a whistle to {names.site(site)}" } else { "Add {names.site(site)}" }
+}
+
+// Makes a house or a curb into a button.
+view Lot(site: Site, children: view()) {
+  is_bare = studio.music.score.at(site) is none
+
+  <g
+    class="lot"
+    class.selected={selection.site == site and not is_bare}
+    transform="translate({column_x(site)} {ground})"
+    role="button"
+    tabindex="0"
+    aria-label={invitation(site, is_bare)}
+    data-tip={invitation(site, is_bare)}
+    on.click={selection.select(site)}
+    on.keydown.enter={selection.select(site)}
+  >
+    <rect class="reach" x="-21" y="-56" width="42" height="84"/>
+    <rect class="plaque" x="-20" y="6" width="40" height="20" rx="10"/>
+    children()
+    if is_bare { <path class="plus" d="M-5 16h10M0 11v10"/> }
+  </g>
 }
 
 view Backdrop() {

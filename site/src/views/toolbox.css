@@ -2,3 +2,4 @@
 .hint { flex: 1 1 12rem; font-size: 0.8rem; }
 .sample { width: 1.1rem; height: 4px; border-radius: 5px; background: var(--water); }
 .sample-wide { height: 10px; }
+select { width: auto; }

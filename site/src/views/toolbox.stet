@@ -1,6 +1,10 @@
 // The tools for working on the mains.
 import icons { Icon }
+import ../rules/mains { column_count }
+import ../rules/names
+import ../rules/piece { House }
 import ../state/strokes { Tool }
+import ../state/studio
 
 pub view Toolbox() {
   <div class="row toolbox">
@@ -16,6 +20,22 @@ pub view Toolbox() {
         </button>
       }
     </div>
+    <TankChooser/>
     <p class="muted hint">"Drag between the pegs. Click a house or a curb to fit it out."</p>
   </div>
+}
+
+view TankChooser() {
+  chosen: Int = studio.music.tank else 0
+
+  <select
+    aria-label="Rooftop tank"
+    value={chosen}
+    on.change={studio.change(it => it.tank = House.of(value))}
+  >
+    <option value="0">"No rooftop tank"</option>
+    for house in 2..column_count by 2 {
+      <option value={house}>"Tank on {names.site(house)}"</option>
+    }
+  </select>
 }

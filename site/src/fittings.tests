@@ -1,0 +1,52 @@
+import test_tabs { css, open_tab, wait }
+import ./audio/speaker { Speaker }
+import ./hands { gauge }
+import ./listener { Listener }
+
+with test_tabs, Speaker = Listener {}
+
+test "a retuned whistle is relabeled, and heard on its first marked step" {
+  tab = open_tab("/")
+  tab.click("Adjust No. 8")
+  tab.click("Flute")
+  tab.type("Pitch", "C6")
+  wait(1s)
+  expect tab.texts(css("#site-16 .tuning")) == ["C6"]
+  expect tab.texts(css(".paint-16 .lane-name")) == ["No. 8 C6"]
+  expect tab.is_visible("At full pressure it draws 1.2 L a step.")
+  expect tab.texts(css(".ruler [aria-current=true]")) == ["4"]
+  last = Speaker.play.calls.flat_map(call => call.args.chord.tones).last() else panic("no sound")
+  expect last.site == 16 and last.voice == :flute and last.cents == 8400
+}
+
+test "a whistle that's removed leaves the grid, and a new one starts with no marks" {
+  tab = open_tab("/")
+  tab.click("Adjust No. 3")
+  tab.click("Remove")
+  expect tab.count(css(".lane.paint-6")) == 0 and tab.count(css("#site-6 .whistle")) == 0
+  tab.press_in("Attach a whistle to No. 3", "enter")
+  expect tab.count(css(".lane.paint-6 [aria-pressed=false]")) == 32
+  expect tab.count(css("#site-6 .whistle")) == 1
+}
+
+test "a new hydrant takes its place in the grid, and takes more pressure the wider it opens" {
+  tab = open_tab("/")
+  tab.click("Add Hydrant A")
+  expect tab.texts(css(".lane-name"))[1..4] == ["Hydrant A", "No. 1 F3", "Hydrant B"]
+  tab.type("Rooftop tank", "No rooftop tank")
+  tab.click("Hydrant A, step 32")
+
+  // With nothing else open, that's 1 / (1 + 0.0012 × 12²), and then the same for 22.
+  expect gauge(tab, 1) == "85%"
+  tab.click("Wide open")
+  expect gauge(tab, 1) == "63%"
+}
+
+test "the tank moves from roof to roof" {
+  tab = open_tab("/")
+  tab.type("Rooftop tank", "Tank on No. 4")
+  expect tab.count(css(".tank")) == 1 and tab.count(css("#site-8 .tank")) == 1
+  expect gauge(tab, 8) > "70%"
+  tab.type("Rooftop tank", "No rooftop tank")
+  expect tab.count(css(".tank")) == 0 and gauge(tab, 8) == "43%"
+}

@@ -1,0 +1,61 @@
+// The settings of the whistle or hydrant that's selected.
+import icons { Icon }
+import ../rules/names
+import ../rules/score { Opening, Outlet, Voice, Whistle, highest_pitch, lowest_pitch }
+import ../state/selection
+
+pub view FittingPanel(outlet: Outlet) {
+  <div class="stack">
+    match outlet.fitting {
+      :whistle(whistle) => {
+        <h2>"The whistle at {names.site(outlet.site)}"</h2>
+        <WhistleSettings whistle={whistle}/>
+      }
+      :hydrant(opening) => {
+        <h2>{names.site(outlet.site)}</h2>
+        <HydrantSettings opening={opening}/>
+      }
+    }
+    <p class="muted">"At full pressure it draws {names.liters(outlet.fitting.thirst())} a step."</p>
+    <div class="row">
+      <button class="ghost" on.click={selection.remove()}>
+        <Icon name={icons.trash}/>"Remove"
+      </button>
+      <button class="end" on.click={selection.clear()}>"Done"</button>
+    </div>
+  </div>
+}
+
+view WhistleSettings(whistle: Whistle) {
+  <label>
+    "Pitch"
+    <select
+      value={whistle.pitch}
+      on.change={selection.refit(:whistle(Whistle { ..whistle, pitch: value }))}
+    >
+      for pitch in reverse lowest_pitch..=highest_pitch {
+        <option value={pitch}>{names.pitch(pitch)}</option>
+      }
+    </select>
+  </label>
+  <div class="segmented" role="group" aria-label="Voice">
+    for voice in Voice.all {
+      <button
+        aria-pressed={voice == whistle.voice}
+        on.click={selection.refit(:whistle(Whistle { ..whistle, voice }))}
+      >
+        {voice.label}
+      </button>
+    }
+  </div>
+}
+
+view HydrantSettings(opening: Opening) {
+  <div class="segmented" role="group" aria-label="How far it opens">
+    for choice in Opening.all {
+      <button aria-pressed={choice == opening} on.click={selection.refit(:hydrant(choice))}>
+        {choice.label}
+      </button>
+    }
+  </div>
+}
