@@ -12,6 +12,7 @@ main {
 section { min-width: 0; overflow: hidden; border: 1px solid var(--border); border-radius: 14px; background: var(--card); }
 .street { grid-area: street; }
 .notes { grid-area: notes; padding: 1rem; }
+.readings { grid-area: readings; padding: 0.75rem 1rem 0.5rem; }
 .score { grid-area: score; align-self: start; padding-top: 0.25rem; }
 
 .scroller { overflow: auto hidden; }

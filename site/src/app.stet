@@ -4,8 +4,9 @@ import ./state/player
 import ./state/selection
 import ./state/studio
 import ./views/fitting { FittingPanel }
+import ./views/readings { Readings }
 import ./views/skyline { Skyline }
-import ./views/step_grid { StepGrid }
+import ./views/step_grid { Legend, StepGrid }
 import ./views/toolbox { Toolbox }
 import ./views/transport { Transport }
 import ./views/underground { Underground }
@@ -27,7 +28,9 @@ view Page() {
       </section>
       <section class="score" aria-label="Step grid">
         <div class="scroller"><StepGrid/></div>
+        <Legend/>
       </section>
+      <section class="readings" aria-label="Readings"><Readings/></section>
     </main>
     <tooltips.Tooltips/>
   </div>

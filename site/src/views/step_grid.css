@@ -49,6 +49,12 @@
   background: #f4c15238;
 }
 
+.legend { padding: 0.5rem 0.75rem; font-size: 0.8rem; column-gap: 1rem; }
+.count::before { content: ""; display: inline-block; width: 1.1rem; margin-right: 0.4rem; vertical-align: middle; }
+.count.steady::before { height: 10px; border-radius: 5px; background: linear-gradient(90deg, #c9a2f2, #7fd8c4); }
+.count.starved::before { height: 6px; border-radius: 3px; background: var(--starved); }
+.count.dry::before { border-top: 3px dotted #a79fb8; }
+
 @media (pointer: coarse) {
   .step-grid { min-width: calc(var(--name-width) + var(--steps) * 1.9rem); }
   .lane { height: 2.1rem; }

@@ -2,6 +2,7 @@
 import ../rules/beat { Reading }
 import ../rules/names
 import ../rules/score { Outlet, Site, Step }
+import ../rules/tally { Tally }
 import ../rules/tone
 import ../state/player
 import ../state/strokes
@@ -29,6 +30,23 @@ pub view StepGrid() {
       }
     </div>
     for outlet in studio.music.score.outlets { <Lane outlet={outlet}/> }
+  </div>
+}
+
+pub view Legend() {
+  live tally = Tally.of(player.beats, _ => true)
+
+  <div class="row legend">
+    if studio.music.score.outlets.is_empty() {
+      <p>
+        "There are no taps yet. Click a house to give it a whistle, and its row will appear here."
+      </p>
+    } else {
+      <span class="count steady">"{@tally.steady} steady"</span>
+      <span class="count starved">"{@tally.starved} starved"</span>
+      <span class="count dry">"{@tally.dry} dry"</span>
+      <p class="muted end">"Click or drag to open a tap. Marks that touch make one held note."</p>
+    }
   </div>
 }
 

@@ -1,0 +1,78 @@
+// The figures for the step that's showing: what each open outlet gets, and where that comes from.
+import fields
+import extra/data_table { column }
+import ../rules/beat { Beat, Reading }
+import ../rules/names
+import ../rules/network { tank_capacity }
+import ../rules/tone
+import ../state/player
+import ./words
+
+data Line { outlet: Text, pressure: Text, water: Text, sound: Text, is_starved: Bool }
+
+pub Line is fields.Fields
+
+fn line_of(reading: Reading) -> Line {
+  Line {
+    outlet: names.site(reading.site),
+    pressure: names.percent(reading.pressure),
+    water: names.liters(reading.drawn),
+    sound: sound_of(reading),
+    is_starved: reading.condition is :starved(_),
+  }
+}
+
+fn sound_of(reading: Reading) -> Text {
+  if reading.condition == :dry { return "silent" }
+  if reading.fitting is :hydrant(_) { return "splash" }
+  cents = tone.cents_flat(reading.pressure)
+  if cents == 0 { "in tune" } else { "{cents}¢ flat" }
+}
+
+pub view Readings() {
+  live columns = [
+    column("outlet", "Outlet", sortable: false),
+    column("pressure", "Pressure", sortable: false, numeric: true),
+    column("water", "Water", sortable: false, numeric: true),
+    column("sound", "Sound", sortable: false, numeric: true),
+  ]
+  live lines = player.now.readings.map(line_of)
+  live table = data_table.table(@lines, line => line.outlet, @columns)
+
+  <h2>"Step {player.step + 1}"</h2>
+  <p class="verdict">{words.verdict(player.now)}</p>
+  <Ledger played={player.now}/>
+  <div class="outlets">
+    <data_table.Table table={@table} label="Open outlets" empty="No outlet is open." cards={false}>
+      view cell(line, field) {
+        <span class.starved={line.is_starved}>{@table.cell_text(line, field)}</span>
+      }
+    </data_table.Table>
+  </div>
+}
+
+// These are shown to the milliliter, so that they can be seen to add up.
+view Ledger(played: Beat) {
+  from_tank = played.water.from_tank
+  has_tank = played.water.tank_junction is not none
+
+  <dl class="ledger">
+    <Entry label="From pump" milliliters={played.water.from_pump}/>
+    if has_tank {
+      <Entry
+        label={if from_tank < 0 { "− into tank" } else { "+ from tank" }}
+        milliliters={from_tank.abs()}
+      />
+    }
+    <Entry label="= out of taps" milliliters={played.readings.sum(it => it.drawn)}/>
+  </dl>
+  if has_tank {
+    <p class="tank-level muted">
+      "The tank holds {names.liters(played.tank_after)} of {names.liters(tank_capacity)}."
+    </p>
+  }
+}
+
+view Entry(label: Str, milliliters: Int) {
+  <div><dt class="muted">{label}</dt><dd>"{(F64(milliliters) / 1000.0).to_fixed(3)} L"</dd></div>
+}
