@@ -1,7 +1,7 @@
 .organ { max-width: 100rem; margin: 0 auto; padding: 0.75rem 1rem 1rem; }
 
 header { display: flex; flex-wrap: wrap; align-items: center; gap: 0.5rem 1.25rem; margin-bottom: 0.75rem; }
-h1 { color: var(--brass); font-size: 1.4rem; }
+h1 { margin: 0; color: var(--brass); font-size: 1.4rem; }
 
 main {
   display: grid;

@@ -51,3 +51,13 @@ test "a starved note droops and names the hydrant, until the hydrant is shut" {
   expect tab.attribute("No. 4, step 1", "data-tip") is none
   expect tab.count(css("#cell-8-0 .starved")) == 0
 }
+
+test "the arrow keys cross the grid, and Enter marks a step once" {
+  tab = open_tab("/")
+  tab.focus("No. 1, step 1")
+  for key in ["up", "left", "down", "down", "right", "enter"] { tab.press(key) }
+  expect tab.is_focused("No. 2, step 2") and marks(tab, 4) == ".x......"
+  tab.click(css(".paint-4 .lane-name"))
+  tab.click("Remove")
+  expect tab.count(css(".cell[tabindex='0']")) == 1
+}

@@ -1,7 +1,7 @@
 .skyline {
   display: block;
   width: 100%;
-  background: linear-gradient(#1f2150, #54407e 45%, #c46f86 75%, #f6b27c 90%);
+  background: linear-gradient(#1f2150, #54407e 45%, #c46f86 75%, #f6b27c 90%, #4f4868 92%);
 }
 
 .star { fill: #fff; opacity: 0.6; }

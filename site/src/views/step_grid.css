@@ -34,11 +34,6 @@
 .cell { position: relative; background: #ffffff10; box-shadow: inset -1px -1px var(--card); cursor: pointer; }
 .cell.shaded { background: #ffffff07; }
 .cell:hover { background: #ffffff2a; }
-.cell svg { position: absolute; inset: 0; z-index: 1; width: 100%; height: 100%; overflow: visible; pointer-events: none; }
-
-.ribbon { fill: none; stroke: var(--paint); stroke-linecap: round; vector-effect: non-scaling-stroke; }
-.ribbon.starved { stroke: var(--starved); }
-.ribbon.dry { stroke: #a79fb8; stroke-dasharray: 0.1 5; }
 
 .playhead {
   position: absolute;
@@ -53,7 +48,7 @@
 .count::before { content: ""; display: inline-block; width: 1.1rem; margin-right: 0.4rem; vertical-align: middle; }
 .count.steady::before { height: 10px; border-radius: 5px; background: linear-gradient(90deg, #c9a2f2, #7fd8c4); }
 .count.starved::before { height: 6px; border-radius: 3px; background: var(--starved); }
-.count.dry::before { border-top: 3px dotted #a79fb8; }
+.count.dry::before { height: 9px; border: 1.5px dotted #a79fb8; border-radius: 5px; }
 
 @media (pointer: coarse) {
   .step-grid { min-width: calc(var(--name-width) + var(--steps) * 1.9rem); }

@@ -1,16 +1,41 @@
-// The step grid, with a row for each tap. A note is a ribbon, which droops and thins as it starves.
-import ../rules/beat { Reading }
+// The step grid, with a row for each tap.
 import ../rules/names
 import ../rules/score { Outlet, Site, Step }
 import ../rules/tally { Tally }
-import ../rules/tone
 import ../state/player
+import ../state/selection
 import ../state/strokes
 import ../state/studio
+import ./arrows
+import ./ribbon { Ribbon }
 import ./words
 
 live step_count = studio.music.length.steps
 live bar_steps = studio.music.length.bar
+
+// Tab stops at just one cell, and the arrow keys go from there to the others.
+var last_focused: (Site, Step) = (1, 0)
+
+live tab_stop = {
+  (site, step) = @last_focused
+  row = studio.music.score.at(site)?.site else (studio.music.score.outlets.first()?.site else site)
+  (row, min(step, @step_count - 1))
+}
+
+fn steer(event: KeyEvent, site: Site, step: Step) {
+  (across, down) = arrows.direction(event.key) else return
+  event.prevent_default()
+  outlets = studio.music.score.outlets
+  row = outlets.find_where(it => it.site == site) else return
+  target = outlets.get(row + down) else return
+  Window.focus("cell-{target.site}-{(step + across).clamp(0, @step_count - 1)}")
+}
+
+fn toggle(site: Site, step: Step) {
+  studio.change(it => it.score.mark(site, step, not it.score.is_marked(site, step)))
+  player.look_at(step)
+  player.try_out()
+}
 
 pub view StepGrid() {
   <div class="step-grid" style.--steps={@step_count}>
@@ -56,10 +81,10 @@ view Lane(outlet: Outlet) {
     role="group"
     aria-label="Steps for {names.site(outlet.site)}"
   >
-    <span class="lane-name">
+    <button class="plain lane-name" tabindex="-1" on.click={selection.select(outlet.site)}>
       {names.site(outlet.site)}
       if outlet.fitting is :whistle(whistle) { " " <b>{names.pitch(whistle.pitch)}</b> }
-    </span>
+    </button>
     for step in 0..@step_count { <Cell site={outlet.site} step={step}/> }
   </div>
 }
@@ -75,6 +100,11 @@ view Cell(site: Site, step: Step) {
     aria-label="{names.site(site)}, step {step + 1}"
     aria-pressed={reading is not none}
     data-tip={if reading is some(open) { words.trouble(open, played) } else { none }}
+    tabindex={if @tab_stop == (site, step) { 0 } else { -1 }}
+    on.focus={@last_focused = (site, step)}
+    on.keydown={steer(event, site, step)}
+    // A click with no count came from a key or a screen reader. The others have had their stroke.
+    on.click={if event.click_count == 0 { toggle(site, step) }}
     on.pointerdown={strokes.begin_marking(event, site, step)}
     on.pointermove={strokes.mark_through(event, step + cells_crossed(event))}
     on.pointerup={strokes.finish(event)}
@@ -87,30 +117,4 @@ view Cell(site: Site, step: Step) {
 // The cell where a drag began goes on hearing it, however far along the row it goes.
 fn cells_crossed(event: PointerEvent) -> Int {
   (event.x / max(event.width, 1.0)).floor().to_int_clamped(-score.most_steps, score.most_steps)
-}
-
-// How far down its cell a ribbon hangs, or none if the tap is shut on that step.
-fn hang(site: Site, step: Int) -> F64? {
-  reading = try (try player.beats.get(step)).at(site)
-  is_level = reading.fitting is :hydrant(_) or reading.condition == :dry
-  sag = if is_level { 0 } else { min(tone.cents_flat(reading.pressure), 150) }
-  9.5 + F64(sag) / 14.0
-}
-
-view Ribbon(reading: Reading, step: Step) {
-  y = hang(reading.site, step) else return
-
-  // Neighboring marks are one held note, so their ribbons meet halfway.
-  start = hang(reading.site, step - 1).map(before => "0 {(before + y) / 2.0}") else "8 {y}"
-  end = hang(reading.site, step + 1).map(after => "24 {(after + y) / 2.0}") else "16 {y}"
-
-  <svg viewBox="0 0 24 24" preserveAspectRatio="none" aria-hidden="true">
-    <path
-      class="ribbon"
-      class.starved={reading.condition is :starved(_)}
-      class.dry={reading.condition == :dry}
-      d="M{start}Q8 {y} 12 {y}T{end}"
-      stroke-width={3.0 + F64(reading.pressure) / 100.0}
-    />
-  </svg>
 }

@@ -1,0 +1,61 @@
+// What's drawn in a marked cell of the grid. A note is a ribbon, which droops as it goes flat and
+// thins as it softens.
+import ../rules/beat { Reading }
+import ../rules/score { Site, Step }
+import ../rules/tone
+import ../state/player
+
+// The top and bottom of a ribbon, in a cell that's 24 units square.
+data Band { top: F64, bottom: F64 }
+
+fn band_of(reading: Reading) -> Band {
+  if reading.condition == :dry { return Band { top: 7.0, bottom: 15.0 } }
+  top = 3.0 + F64(min(tone.cents_flat(reading.pressure), 200)).sqrt() * 1.1
+  Band { top, bottom: top + 2.0 + F64(reading.pressure) * 0.012 }
+}
+
+// Marks that touch are one held note, so their ribbons meet halfway.
+fn joint(band: Band, site: Site, neighbor: Int) -> Band? {
+  other = band_of(try (try player.beats.get(neighbor)).at(site))
+  Band { top: (band.top + other.top) / 2.0, bottom: (band.bottom + other.bottom) / 2.0 }
+}
+
+// The outline goes clockwise from the middle of the top, and is rounded where the note ends.
+fn outline(reading: Reading, step: Step) -> Text {
+  band = band_of(reading)
+  (top, bottom) = (band.top, band.bottom)
+  right = match joint(band, reading.site, step + 1) {
+    some(edge) => "Q19 {top} 24.4 {edge.top}V{edge.bottom}Q19 {bottom} 12 {bottom}"
+    none => "C24 {top} 24 {bottom} 12 {bottom}"
+  }
+
+  left = match joint(band, reading.site, step - 1) {
+    some(edge) => "Q5 {bottom} 0 {edge.bottom}V{edge.top}Q5 {top} 12 {top}"
+    none => "C0 {bottom} 0 {top} 12 {top}"
+  }
+
+  "M12 {top}{right}{left}"
+}
+
+pub view Ribbon(reading: Reading, step: Step) {
+  <svg
+    viewBox="0 0 24 24"
+    preserveAspectRatio={if reading.fitting is :whistle(_) { "none" } else { "xMidYMid" }}
+    aria-hidden="true"
+  >
+    if reading.fitting is :whistle(_) {
+      <path
+        class="ribbon"
+        class.starved={reading.condition is :starved(_)}
+        class.dry={reading.condition == :dry}
+        d={outline(reading, step)}
+      />
+    } else {
+      <path
+        class="drop"
+        class.dry={reading.condition == :dry}
+        d="M12 3Q18 11 18 15a6 6 0 0 1 -12 0Q6 11 12 3"
+      />
+    }
+  </svg>
+}
