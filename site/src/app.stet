@@ -1,3 +1,4 @@
+import icons { Icon }
 import widgets/tooltips
 import ./audio/speaker { BrowserSpeaker, Speaker }
 import ./state/player
@@ -7,6 +8,7 @@ import ./views/fitting { FittingPanel }
 import ./views/readings { Readings }
 import ./views/skyline { Skyline }
 import ./views/step_grid { Legend, StepGrid }
+import ./views/street_card { StreetCard, StreetMenu }
 import ./views/toolbox { Toolbox }
 import ./views/transport { Transport }
 import ./views/underground { Underground }
@@ -15,7 +17,11 @@ with Speaker = BrowserSpeaker {}
 
 view Page() {
   <div class="organ dark" class.playing={player.is_playing}>
-    <header><h1>"Hydrant Street Organ"</h1><Transport/></header>
+    <header>
+      <h1>"Hydrant Street Organ"</h1>
+      <Transport/>
+      <div class="row end"><UndoButtons/><StreetMenu/></div>
+    </header>
     <main>
       <section class="street" aria-label="Street and pipes">
         <div class="scroller"><div class="scene"><Skyline/><Underground/></div></div>
@@ -24,6 +30,8 @@ view Page() {
       <section class="notes" aria-label="Details">
         if selection.site is some(site) and studio.music.score.at(site) is some(outlet) {
           <FittingPanel key={site} outlet={outlet}/>
+        } else {
+          <StreetCard/>
         }
       </section>
       <section class="score" aria-label="Step grid">
@@ -34,4 +42,25 @@ view Page() {
     </main>
     <tooltips.Tooltips/>
   </div>
+}
+
+view UndoButtons() {
+  <button
+    class="ghost icon"
+    aria-label="Undo"
+    data-tip="Undo"
+    disabled={not studio.can_undo}
+    on.click={studio.undo()}
+  >
+    <Icon name={icons.undo_2}/>
+  </button>
+  <button
+    class="ghost icon"
+    aria-label="Redo"
+    data-tip="Redo"
+    disabled={not studio.can_redo}
+    on.click={studio.redo()}
+  >
+    <Icon name={icons.redo_2}/>
+  </button>
 }

@@ -1,5 +1,5 @@
 // What page tests do to the street, and read from it.
-import test_tabs { BrowserTab, css }
+import test_tabs { BrowserTab, css, role }
 
 // Columns and rows can be fractions, to point between the pegs.
 pub fn point_at_peg(tab: BrowserTab, column: F64, row: F64) {
@@ -16,3 +16,12 @@ pub fn drag_through(tab: BrowserTab, pegs: [(F64, F64)]) {
 }
 
 pub fn gauge(tab: BrowserTab, site: Int) -> Text { tab.texts(css("#gauge-{site * 3}")).join("") }
+
+pub fn go_to(tab: BrowserTab, street: Str) {
+  tab.click("Streets")
+  tab.click(role(:menuitemradio, street))
+}
+
+pub fn is_marked(tab: BrowserTab, cell: Str) -> Bool {
+  tab.attribute(cell, "aria-pressed") == "true"
+}

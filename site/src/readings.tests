@@ -54,6 +54,7 @@ test "the ledger adds up as the tank gives and as it fills" {
 }
 
 test "a tank that's cut off lasts into the second round, and Rewind fills it again" {
+  set_time_limit(120s)
   tab = open_tab("/")
   tab.click("Dig up")
   drag_through(tab, [(4.0, 2.0), (5.0, 2.0)])

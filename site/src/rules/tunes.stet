@@ -59,3 +59,40 @@ pub fn swoon_street() -> Piece {
     length: :long_march,
   }
 }
+
+pub fn water_tower_waltz() -> Piece {
+  Piece {
+    mains: laid([(0, 0, 16, 0, :narrow)]),
+    score: scored(
+      [
+        (53, :calliope), (48, :calliope), (60, :calliope), (67, :flute), (69, :flute), (72, :flute),
+        (74, :flute), (77, :warbler),
+      ],
+      :half,
+      [
+        "5566887766556655446666..",
+        "..3.3...3.3...3.3...3.3.",
+        "11....11....22....22....",
+        "C.....C.....C.....C.....",
+      ],
+    ),
+    tank: 12,
+    tempo: 150,
+    length: :long_waltz,
+  }
+}
+
+// The tune is "Twinkle, Twinkle, Little Star".
+pub fn the_last_drop() -> Piece {
+  Piece {
+    mains: laid([(0, 0, 1, 0, :narrow), (2, 0, 12, 0, :narrow)]),
+    score: scored(
+      [(74, :flute), (76, :flute), (78, :flute), (79, :flute), (81, :flute), (83, :warbler)],
+      :half,
+      ["1.1.5.5.6.6.55..4.4.3.3.2.2.11.."],
+    ),
+    tank: 10,
+    tempo: 120,
+    length: :long_march,
+  }
+}

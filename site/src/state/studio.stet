@@ -1,13 +1,22 @@
-// The piece that's being arranged.
+// The piece that's being arranged. Every change is saved in the browser, and can be undone.
+import storage
+import extra/undo { History }
 import ../rules/piece { Piece }
-import ../rules/tunes
+import ../rules/shelf { Shelf, Street }
 
-var kept = tunes.swoon_street()
+live saved = storage.slot("streets", Shelf {}, on.outside_change: forget_history())
+
+var history = History<Piece>.new()
 
 // A drag works on a draft, which is seen and heard at once, but is only kept when the drag ends.
 var draft: Piece? = none
 
+pub live street = @saved.value.current
+pub live kept = @saved.value.open_piece()
 pub live music = @draft else @kept
+pub live is_edited = @kept != @street.original()
+pub live can_undo = @history.can_undo()
+pub live can_redo = @history.can_redo()
 
 pub fn change(make_change: fn(edit Piece)) {
   begin_draft()
@@ -22,9 +31,53 @@ pub fn begin_draft() {
 
 // This does nothing once the draft has been kept or dropped.
 pub fn change_draft(make_change: fn(edit Piece)) {
-  if edit @draft is some(draft) { make_change(edit draft) }
+  var changed = @draft.take() else return
+  make_change(edit changed)
+  @draft = changed
 }
 
-pub fn keep_draft() { @kept = @draft.take() else return }
+// This is for a slider, whose drag has no event that marks its beginning.
+pub fn preview(make_change: fn(edit Piece)) {
+  if @draft is none { begin_draft() }
+  change_draft(make_change)
+}
+
+pub fn keep_draft() {
+  finished = @draft.take() else return
+  if finished == @kept { return }
+  @history.record(@kept)
+  save(finished)
+}
 
 pub fn drop_draft() { @draft = none }
+
+fn save(latest: Piece) {
+  place = @street
+  @saved.change(it => it.edited[place] = copy latest)
+}
+
+pub fn undo() {
+  keep_draft()
+  var earlier = copy @kept
+  if @history.undo(edit earlier) { save(earlier) }
+}
+
+pub fn redo() {
+  keep_draft()
+  var later = copy @kept
+  if @history.redo(edit later) { save(later) }
+}
+
+pub fn start_over() { change(it => it = @street.original()) }
+
+pub fn visit(chosen: Street) {
+  if chosen == @street { return }
+  keep_draft()
+  forget_history()
+  @saved.change(it => it.current = chosen)
+}
+
+fn forget_history() {
+  @history.clear()
+  @draft = none
+}

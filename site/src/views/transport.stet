@@ -4,7 +4,7 @@ import ../rules/piece { Length, Tempo, fastest_tempo, slowest_tempo }
 import ../state/player
 import ../state/studio
 
-fn set_tempo(tempo: Tempo) { studio.change(it => it.tempo = tempo) }
+fn set_tempo(tempo: Tempo) { studio.preview(it => it.tempo = tempo) }
 fn set_length(length: Length) { studio.change(it => it.length = length) }
 
 pub view Transport() {
@@ -31,6 +31,7 @@ pub view Transport() {
       max={fastest_tempo}
       value={studio.music.tempo}
       on.input={set_tempo(value)}
+      on.change={studio.keep_draft()}
     />
     <span class="tempo muted">"{studio.music.tempo} bpm"</span>
     <select aria-label="Length" value={studio.music.length} on.change={set_length(value)}>

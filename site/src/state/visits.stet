@@ -1,0 +1,20 @@
+// Going from one street to another.
+import ../rules/shelf { Street }
+import ./player
+import ./selection
+import ./studio
+
+pub fn go_to(street: Street) {
+  studio.visit(street)
+  arrive()
+}
+
+pub fn start_over() {
+  studio.start_over()
+  arrive()
+}
+
+fn arrive() {
+  selection.clear()
+  player.rewind()
+}

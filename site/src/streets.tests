@@ -1,0 +1,65 @@
+// Each street does what its card says that it does.
+import test_tabs { BrowserTab, css, open_tab, wait }
+import ./audio/speaker { Speaker }
+import ./hands { drag_through, go_to }
+import ./listener { Listener }
+import ./rules/beat
+import ./rules/network { TankLevel, tank_capacity }
+import ./rules/tally { Tally }
+import ./rules/tunes
+
+with test_tabs, Speaker = Listener {}
+
+fn starved_at_far_end(tab: BrowserTab) -> Int {
+  [10, 12, 14, 16].sum(site => tab.count(css(".paint-{site} .ribbon.starved")))
+}
+
+test "a hydrant among the far houses starves the melody of Swoon Street" {
+  tab = open_tab("/")
+  expect starved_at_far_end(tab) == 0
+  for target in ["Add Hydrant H", "Wide open", "Hydrant H, step 4"] { tab.click(target) }
+  expect starved_at_far_end(tab) == 1
+}
+
+test "the waltz's tank keeps up, round after round" {
+  var level: TankLevel = tank_capacity
+  for _ in 0..30 {
+    beats = beat.play_round(tunes.water_tower_waltz(), level)
+    expect Tally.of(beats, site => site >= 8) == Tally { steady: 22 }
+    level = beats[23].tank_after
+  }
+}
+
+test "the waltz's melody needs its tank, or else a loop" {
+  tab = open_tab("/")
+  go_to(tab, "Water Tower Waltz")
+  expect starved_at_far_end(tab) == 0
+  tab.type("Rooftop tank", "No rooftop tank")
+  expect starved_at_far_end(tab) == 4
+  tab.click("Wide main")
+  drag_through(tab, [(0.0, 0.0), (0.0, 1.0), (16.0, 1.0), (16.0, 0.0)])
+  expect starved_at_far_end(tab) == 0
+}
+
+test "the lullaby runs dry, and comes back when the gap is mended" {
+  set_time_limit(120s)
+  tab = open_tab("/")
+  go_to(tab, "The Last Drop")
+  tab.click("Play")
+  wait(33s)
+  expect tab.texts(css(".count")) == ["0 steady", "0 starved", "16 dry"]
+  drag_through(tab, [(1.0, 0.0), (2.0, 0.0)])
+  expect tab.texts(css(".count")) == ["16 steady", "0 starved", "0 dry"]
+}
+
+test "an empty street is built by following its card" {
+  tab = open_tab("/")
+  go_to(tab, "Your Own Street")
+  expect tab.has_text(css(".legend"), "There are no taps yet.")
+    and tab.is_visible("No outlet is open.")
+  tab.click("Attach a whistle to No. 2")
+  tab.click("No. 2, step 1")
+  expect tab.texts(css(".outlets tbody tr")) == ["No. 2 0% 0.0 L silent"]
+  drag_through(tab, [(0.0, 0.0), (4.0, 0.0)])
+  expect tab.texts(css(".outlets tbody tr")) == ["No. 2 97% 2.3 L in tune"]
+}
