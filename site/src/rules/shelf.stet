@@ -1,5 +1,6 @@
 // The streets that can be visited. Each keeps its own edits, so leaving one never loses work.
 import json { Json }
+import ./jobs { Goal }
 import ./piece { Piece }
 import ./tunes
 
@@ -8,7 +9,12 @@ pub table Street | title: Str {
   waltz          | "Water Tower Waltz"
   last_drop      | "The Last Drop"
   empty          | "Your Own Street"
+  dry_end | "Job 1: The Dry End"
+  wobble | "Job 2: Keep the Wobble"
+  fire_drill | "Job 3: Fire Drill"
 }
+
+pub fn Street.next(self) -> Street { Street.all[(Int(self) + 1) % Street.all.size] }
 
 pub fn Street.original(self) -> Piece {
   match self {
@@ -16,6 +22,19 @@ pub fn Street.original(self) -> Piece {
     :waltz => tunes.water_tower_waltz()
     :last_drop => tunes.the_last_drop()
     :empty => Piece {}
+    :dry_end => tunes.the_dry_end()
+    :wobble => tunes.keep_the_wobble()
+    :fire_drill => tunes.fire_drill()
+  }
+}
+
+// A street with no goals is just for play.
+pub fn Street.goals(self) -> List<Goal> {
+  match self {
+    :dry_end => [:steady_from(1), :costs_at_most(18), :same_tune]
+    :wobble => [:steady_from(8), :swoons_through(6), :costs_at_most(24), :same_tune]
+    :fire_drill => [:steady_from(1), :hydrants_get(17_000), :costs_at_most(23), :same_tune]
+    else => []
   }
 }
 

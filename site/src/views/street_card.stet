@@ -4,6 +4,7 @@ import widgets/menus
 import ../rules/shelf { Street }
 import ../state/studio
 import ../state/visits
+import ./checklist { Checklist }
 
 pub view StreetMenu() {
   <menus.Menu>
@@ -22,9 +23,13 @@ pub view StreetCard() {
   <div class="street-card">
     <h2>{studio.street.title}</h2>
     <Story street={studio.street}/>
+    <Checklist/>
     <div class="row buttons">
       <button class="ghost small" disabled={not studio.is_edited} on.click={visits.start_over()}>
         <Icon name={icons.rotate_ccw}/>"Start over"
+      </button>
+      <button class="small end" on.click={visits.go_to(studio.street.next())}>
+        "Next street"<Icon name={icons.arrow_right}/>
       </button>
     </div>
   </div>
@@ -74,5 +79,17 @@ view Story(street: Street) {
         <li>"Click a + between the houses for a hydrant, and mark it on the downbeat."</li>
       </ol>
     }
+    :dry_end => <p>
+      "The pipe gives out halfway through Frère Jacques. Finish it, and then find where one length "
+      "of wide main does the most good."
+    </p>
+    :wobble => <p>
+      "The first three houses love to swoon, but the rest are getting seasick. Spare the melody "
+      "without spoiling the fun."
+    </p>
+    :fire_drill => <p>
+      "The fire brigade opens two hydrants at once, and even the pump can't keep up. No width of "
+      "pipe will save this tune."
+    </p>
   }
 }

@@ -1,0 +1,65 @@
+// Plumbing jobs, in which a given tune has to be made to play well on a budget.
+import ./beat { Beat }
+import ./mains { Bore }
+import ./network { tank_capacity }
+import ./piece { Piece }
+import ./score { Outlet, Site }
+import ./tally { Tally }
+
+pub const tank_price = 5
+
+pub table pipe_price(bore: Bore) -> Int {
+  :narrow => 1
+  :wide => 3
+}
+
+pub fn cost(music: Piece) -> Int {
+  music.mains.pipes.sum(pipe => pipe_price(pipe.bore)) + (if music.tank is none { 0 } else { tank_price })
+}
+
+// A job is judged over several rounds, so that a tank can't pass it by slowly running dry.
+pub const rounds_judged = 8
+
+pub type Goal =
+  // No note is starved or dry, from this house to the end of the street.
+  | steady_from(Site)
+  // Up to this house, the notes are starved while a hydrant is open, and steady otherwise.
+  | swoons_through(Site)
+  // Each hydrant gets this many milliliters whenever it opens.
+  | hydrants_get(Int)
+  | costs_at_most(Int)
+  | same_tune
+
+pub data Check { goal: Goal, is_met: Bool }
+
+pub fn inspect(music: Piece, original: Piece, goals: [Goal]) -> List<Check> {
+  if goals.is_empty() { return [] }
+  var beats = List<Beat>()
+  for _ in 0..rounds_judged {
+    beats.append(beat.play_round(music, beats.last()?.tank_after else tank_capacity))
+  }
+
+  goals.map(goal => Check { goal, is_met: is_met(goal, music, original, beats) })
+}
+
+fn is_met(goal: Goal, music: Piece, original: Piece, beats: [Beat]) -> Bool {
+  match goal {
+    :steady_from(first) => {
+      tally = Tally.of(beats, site => site >= first)
+      tally.starved == 0 and tally.dry == 0
+    }
+    :swoons_through(last) => beats.all(played => swoons(played, last))
+    :hydrants_get(least) => beats.all(played => played.readings.all(it => it.fitting is :whistle(_) or it.drawn >= least))
+    :costs_at_most(budget) => cost(music) <= budget
+    :same_tune => music.length == original.length and parts(music) == parts(original)
+  }
+}
+
+fn swoons(played: Beat, last: Site) -> Bool {
+  is_splashing = played.readings.any(it => it.fitting is :hydrant(_))
+  chord = played.readings.filter(it => it.site <= last and it.fitting is :whistle(_))
+  chord.all(note => if is_splashing { note.condition is :starved(_) } else { note.condition == :flowing })
+}
+
+// A stray click can add a whistle or a hydrant, but it isn't in the tune until it has a mark.
+fn parts(music: Piece) -> List<Outlet> { music.score.outlets.filter(it => not it.marks.is_empty()) }
