@@ -40,3 +40,5 @@
 @media (prefers-reduced-motion: reduce) {
   .organ svg * { transition: none !important; animation: none !important; }
 }
+
+.toast { overflow-wrap: anywhere; }

@@ -1,8 +1,12 @@
 import icons { Icon }
+import router
+import widgets/menus
+import widgets/toasts
 import widgets/tooltips
 import ./audio/speaker { BrowserSpeaker, Speaker }
 import ./state/player
 import ./state/selection
+import ./state/sharing
 import ./state/studio
 import ./views/fitting { FittingPanel }
 import ./views/readings { Readings }
@@ -15,12 +19,18 @@ import ./views/underground { Underground }
 
 with Speaker = BrowserSpeaker {}
 
+task open_links {
+  restart on router.fragment()
+
+  sharing.open_link(router.fragment())
+}
+
 view Page() {
   <div class="organ dark" class.playing={player.is_playing}>
     <header>
       <h1>"Hydrant Street Organ"</h1>
       <Transport/>
-      <div class="row end"><UndoButtons/><StreetMenu/></div>
+      <div class="row end"><UndoButtons/><StreetMenu/><ShareMenu/></div>
     </header>
     <main>
       <section class="street" aria-label="Street and pipes">
@@ -40,6 +50,7 @@ view Page() {
       </section>
       <section class="readings" aria-label="Readings"><Readings/></section>
     </main>
+    <toasts.ToastList/>
     <tooltips.Tooltips/>
   </div>
 }
@@ -63,4 +74,11 @@ view UndoButtons() {
   >
     <Icon name={icons.redo_2}/>
   </button>
+}
+
+view ShareMenu() {
+  <menus.Menu>
+    view label() { <Icon name={icons.share_2}/>"Share" }
+    <menus.MenuItem on.click={sharing.copy_link()}>"Copy a link"</menus.MenuItem>
+  </menus.Menu>
 }

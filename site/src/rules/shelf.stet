@@ -12,16 +12,19 @@ pub table Street | title: Str {
   dry_end | "Job 1: The Dry End"
   wobble | "Job 2: Keep the Wobble"
   fire_drill | "Job 3: Fire Drill"
+  shared | "A Friend's Street"
 }
 
-pub fn Street.next(self) -> Street { Street.all[(Int(self) + 1) % Street.all.size] }
+pub fn Street.next(self) -> Street {
+  if self is :fire_drill | :shared { :swoon } else { Street.all[Int(self) + 1] }
+}
 
 pub fn Street.original(self) -> Piece {
   match self {
     :swoon => tunes.swoon_street()
     :waltz => tunes.water_tower_waltz()
     :last_drop => tunes.the_last_drop()
-    :empty => Piece {}
+    :empty | :shared => Piece {}
     :dry_end => tunes.the_dry_end()
     :wobble => tunes.keep_the_wobble()
     :fire_drill => tunes.fire_drill()
@@ -38,8 +41,13 @@ pub fn Street.goals(self) -> List<Goal> {
   }
 }
 
-pub data Shelf { current: Street = :swoon, edited: Map<Street, Piece> = Map() }
+// `received` is the piece in the last link that was opened.
+pub data Shelf { current: Street = :swoon, edited: Map<Street, Piece> = Map(), received: Piece? = none }
 
 pub Shelf is Json
 
-pub fn Shelf.open_piece(self) -> Piece { @edited.get(@current) else @current.original() }
+pub fn Shelf.original(self) -> Piece {
+  if @current == :shared and @received is some(received) { received } else { @current.original() }
+}
+
+pub fn Shelf.open_piece(self) -> Piece { @edited.get(@current) else @original() }

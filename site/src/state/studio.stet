@@ -14,7 +14,8 @@ var draft: Piece? = none
 pub live street = @saved.value.current
 pub live kept = @saved.value.open_piece()
 pub live music = @draft else @kept
-pub live is_edited = @kept != @street.original()
+pub live is_edited = @kept != @saved.value.original()
+pub live has_received = @saved.value.received is not none
 pub live can_undo = @history.can_undo()
 pub live can_redo = @history.can_redo()
 
@@ -68,13 +69,20 @@ pub fn redo() {
   if @history.redo(edit later) { save(later) }
 }
 
-pub fn start_over() { change(it => it = @street.original()) }
+pub fn start_over() { change(it => it = @saved.value.original()) }
 
 pub fn visit(chosen: Street) {
   if chosen == @street { return }
   keep_draft()
   forget_history()
   @saved.change(it => it.current = chosen)
+}
+
+// This takes the place of the last link's piece, which Undo brings back.
+pub fn receive(sent: Piece) {
+  visit(:shared)
+  if @has_received { change(it => it = copy sent) }
+  @saved.change(it => it.received = copy sent)
 }
 
 fn forget_history() {

@@ -1,4 +1,5 @@
 // Going from one street to another.
+import ../rules/piece { Piece }
 import ../rules/shelf { Street }
 import ./player
 import ./selection
@@ -11,6 +12,11 @@ pub fn go_to(street: Street) {
 
 pub fn start_over() {
   studio.start_over()
+  arrive()
+}
+
+pub fn receive(sent: Piece) {
+  studio.receive(sent)
   arrive()
 }
 

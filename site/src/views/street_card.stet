@@ -11,7 +11,7 @@ pub view StreetMenu() {
     view label() {
       <Icon name={icons.signpost}/>"Streets"<Icon name={icons.chevron_down}/>
     }
-    for street in Street.all {
+    for street in Street.all if street != :shared or studio.has_received {
       <menus.RadioItem checked={street == studio.street} on.click={visits.go_to(street)}>
         {street.title}
       </menus.RadioItem>
@@ -79,6 +79,7 @@ view Story(street: Street) {
         <li>"Click a + between the houses for a hydrant, and mark it on the downbeat."</li>
       </ol>
     }
+    :shared => <p>"This street came in a link. Press " <b>"Play"</b> " to hear it, and change whatever you like."</p>
     :dry_end => <p>
       "The pipe gives out halfway through Frère Jacques. Finish it, and then find where one length "
       "of wide main does the most good."

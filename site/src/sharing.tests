@@ -1,0 +1,45 @@
+import test_tabs { BrowserTab, open_tab }
+import ./audio/speaker { Speaker }
+import ./hands { go_to, is_marked }
+import ./listener { Listener }
+
+with test_tabs, Speaker = Listener {}
+
+fn copy_link(tab: BrowserTab) -> Text {
+  tab.click("Share")
+  tab.click("Copy a link")
+  copied = tab.copied() else panic("nothing was copied")
+  "/#{copied.cut('#').1 else ""}"
+}
+
+test "a friend gets the street from a link, and keeps their edits to it" {
+  mine = open_tab("/")
+  mine.click("No. 2, step 3")
+  theirs = open_tab(copy_link(mine), browser: "friend")
+  expect theirs.is_visible("A Friend's Street") and is_marked(theirs, "No. 2, step 3")
+  theirs.click("No. 2, step 5")
+  theirs.reload()
+  expect is_marked(theirs, "No. 2, step 5")
+  theirs.click("Start over")
+  expect is_marked(theirs, "No. 2, step 3") and not is_marked(theirs, "No. 2, step 5")
+  go_to(theirs, "Swoon Street")
+  expect not is_marked(theirs, "No. 2, step 3")
+}
+
+test "opening a second link can be undone" {
+  tab = open_tab("/")
+  first = copy_link(tab)
+  tab.type("Tempo", "60")
+  second = copy_link(tab)
+  tab.visit(first)
+  tab.visit(second)
+  expect tab.is_visible("60 bpm")
+  tab.click("Undo")
+  expect tab.is_visible("110 bpm")
+}
+
+test "a damaged link is explained" {
+  tab = open_tab("/#tune=AW4D")
+  expect tab.is_visible("That link is damaged. It may have been cut short.")
+    and tab.is_visible("Swoon Street")
+}

@@ -1,0 +1,33 @@
+// Sending a piece to a friend, and opening one of theirs.
+import router
+import widgets/toasts
+import ../rules/link
+import ./studio
+import ./visits
+import browser
+
+const prefix = "tune="
+
+pub action copy_link() {
+  skip if running
+
+  (page_address, _) = window.location.href.cut('#')
+  address = "{page_address}#{prefix}{link.encode(studio.music)}"
+  if await Clipboard.write(address) {
+    toasts.show("A link to this street has been copied.", kind: :success)
+  } else {
+    toasts.show("This browser wouldn't copy the link, so here it is: {address}", duration: 0s)
+  }
+}
+
+pub fn open_link(fragment: Str) {
+  code = fragment.strip_prefix(prefix) else return
+  if link.decode(code) is some(music) {
+    visits.receive(music)
+  } else {
+    toasts.show("That link is damaged. It may have been cut short.", kind: :error)
+  }
+
+  // Otherwise a reload would open the link again, over any edits.
+  router.replace("#")
+}
