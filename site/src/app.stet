@@ -80,5 +80,6 @@ view ShareMenu() {
   <menus.Menu>
     view label() { <Icon name={icons.share_2}/>"Share" }
     <menus.MenuItem on.click={sharing.copy_link()}>"Copy a link"</menus.MenuItem>
+    <menus.MenuItem on.click={sharing.download_recording()}>"Download a recording"</menus.MenuItem>
   </menus.Menu>
 }

@@ -1,4 +1,4 @@
-import test_tabs { BrowserTab, open_tab }
+import test_tabs { BrowserTab, open_tab, wait }
 import ./audio/speaker { Speaker }
 import ./hands { go_to, is_marked }
 import ./listener { Listener }
@@ -42,4 +42,15 @@ test "a damaged link is explained" {
   tab = open_tab("/#tune=AW4D")
   expect tab.is_visible("That link is damaged. It may have been cut short.")
     and tab.is_visible("Swoon Street")
+}
+
+test "a recording has four rounds of the piece as it stands" {
+  tab = open_tab("/")
+  tab.type("Tempo", "200")
+  tab.type("Length", "12 steps, waltz")
+  tab.click("Share")
+  tab.click("Download a recording")
+  wait(1s)
+  expect tab.downloads().map(it => (it.name, it.body.size))
+    == [("Swoon Street.wav", 44 + 4 * (48 * 6615 + 44_100))]
 }

@@ -1,12 +1,15 @@
 // Sending a piece to a friend, and opening one of theirs.
+import browser
 import router
 import widgets/toasts
+import worker
+import ../audio/recording
 import ../rules/link
 import ./studio
 import ./visits
-import browser
 
 const prefix = "tune="
+const rounds_recorded = 4
 
 pub action copy_link() {
   skip if running
@@ -17,6 +20,18 @@ pub action copy_link() {
     toasts.show("A link to this street has been copied.", kind: :success)
   } else {
     toasts.show("This browser wouldn't copy the link, so here it is: {address}", duration: 0s)
+  }
+}
+
+pub action download_recording() {
+  skip if running
+
+  (music, title) = (studio.music, studio.street.title)
+  toasts.show("Recording {rounds_recorded} times round the loop…")
+  if await worker.run(() => recording.wav_of(music, rounds_recorded)) is some(wav) {
+    Files.download(File([Uint8Array(wav)], "{title}.wav", type: "audio/wav"))
+  } else {
+    toasts.show("The recording couldn't be made.", kind: :error)
   }
 }
 

@@ -1,0 +1,29 @@
+import ../rules/mains { Mains }
+import ../rules/score { Whistle }
+
+// One whistle, on step 5 of 12. A step is 0.15 s, which is 6,615 frames.
+fn one_note() -> Piece {
+  var music = Piece { tempo: 200, length: :short_waltz }
+  music.mains.set_between(0, 6, :narrow)
+  music.score.fit(2, :whistle(Whistle { pitch: 72, voice: :flute }))
+  music.score.mark(2, 5, true)
+  music
+}
+
+test "the header describes the sound that follows it" {
+  wav = wav_of(one_note(), 2)
+  expect wav.size == 44 + 4 * (24 * 6615 + 44_100)
+  expect wav.starts_with("RIFF")
+    and wav.le32(4) == u32(wav.size - 8)
+    and wav[8..16] == "WAVEfmt ".bytes
+  expect wav.le16(22) == 2 and wav.le32(24) == 44_100 and wav.le32(40) == u32(wav.size - 44)
+}
+
+test "a note begins within a millisecond of its step" {
+  first_sound = wav_of(one_note(), 1)[44..].find_where(byte => byte != 0) else panic("it's silent")
+  expect 0 <= first_sound / 4 - 5 * 6615 < 44
+}
+
+test "with no pipe, every sample is zero" {
+  expect wav_of(Piece { ..one_note(), mains: Mains() }, 1)[44..].all(byte => byte == 0)
+}
