@@ -4,11 +4,13 @@ import widgets/menus
 import widgets/toasts
 import widgets/tooltips
 import ./audio/speaker { BrowserSpeaker, Speaker }
+import ./state/commands
 import ./state/player
 import ./state/selection
 import ./state/sharing
 import ./state/studio
 import ./views/fitting { FittingPanel }
+import ./views/help { HelpButton }
 import ./views/readings { Readings }
 import ./views/skyline { Skyline }
 import ./views/step_grid { Legend, StepGrid }
@@ -26,11 +28,11 @@ task open_links {
 }
 
 view Page() {
-  <div class="organ dark" class.playing={player.is_playing}>
+  <div class="organ dark" class.playing={player.is_playing} on.keydown={commands.hear(event)}>
     <header>
       <h1>"Hydrant Street Organ"</h1>
       <Transport/>
-      <div class="row end"><UndoButtons/><StreetMenu/><ShareMenu/></div>
+      <div class="row end"><UndoButtons/><HelpButton/><StreetMenu/><ShareMenu/></div>
     </header>
     <main>
       <section class="street" aria-label="Street and pipes">

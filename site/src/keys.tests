@@ -1,0 +1,40 @@
+import test_tabs { css, open_tab }
+import ./audio/speaker { Speaker }
+import ./hands { is_marked, point_at_peg }
+import ./listener { Listener }
+
+with test_tabs, Speaker = Listener {}
+
+test "Space plays, without pressing the cell that has the focus, even if it's held" {
+  tab = open_tab("/")
+  tab.click("No. 2, step 3")
+  tab.key_down("space")
+  tab.key_repeat("space")
+  tab.key_up("space")
+  expect tab.is_visible("Pause") and is_marked(tab, "No. 2, step 3")
+  tab.press_in("Pause", "space")
+  expect tab.count(css(".playing")) == 0
+}
+
+test "Escape or Undo in the middle of a drag ends it, and lays nothing" {
+  tab = open_tab("/")
+  point_at_peg(tab, 2.0, 1.0)
+  tab.pointer_down()
+  point_at_peg(tab, 4.0, 1.0)
+  expect tab.count(css(".pipe")) == 37
+  tab.press(each("escape", "ctrl+z"))
+  point_at_peg(tab, 6.0, 1.0)
+  tab.pointer_up()
+  expect tab.count(css(".pipe")) == 35
+}
+
+test "the number keys pick tools, but not while the help is open" {
+  tab = open_tab("/")
+  tab.press("3")
+  tab.click("How it works")
+  expect tab.has_text(css("dialog"), "Below 75%")
+  tab.press("1")
+  tab.press("escape")
+  expect tab.texts(css(".toolbox [aria-pressed=true]")) == ["Dig up"]
+    and tab.count(css("dialog")) == 0
+}

@@ -1,0 +1,32 @@
+// The keyboard's shortcuts.
+import widgets/shortcuts { Command }
+import ./player
+import ./strokes { Tool }
+import ./studio
+
+pub type Order = play_or_pause | rewind | pick_up(Tool) | undo | redo | abandon_drag
+
+pub const all: List<Command<Order>> = [
+  Command { id: :play_or_pause, label: "Play or pause", keys: "space" },
+  Command { id: :rewind, label: "Rewind, and fill the tank", keys: "r" },
+  Command { id: :pick_up(:narrow), label: "Narrow pipe", keys: "1" },
+  Command { id: :pick_up(:wide), label: "Wide main", keys: "2" },
+  Command { id: :pick_up(:dig), label: "Dig up", keys: "3" },
+  Command { id: :undo, label: "Undo", keys: "mod+z" },
+  Command { id: :redo, label: "Redo", keys: "mod+shift+z" },
+  Command { id: :abandon_drag, label: "Abandon a drag", keys: "escape" },
+]
+
+var listener = shortcuts.Listener()
+
+pub fn hear(event: KeyEvent) {
+  order = @listener.press(event, all) else return
+  match order {
+    :play_or_pause => if not event.repeat { player.play_or_pause() }
+    :rewind => player.rewind()
+    :pick_up(tool) => strokes.pick_up(tool)
+    :undo => studio.undo()
+    :redo => studio.redo()
+    :abandon_drag => studio.drop_draft()
+  }
+}

@@ -1,0 +1,44 @@
+// A page of explanation, and the button that opens it.
+import icons { Icon }
+import widgets/dialog
+import widgets/shortcuts
+import ../rules/beat { starved_below }
+import ../rules/names
+import ../state/commands
+
+pub view HelpButton() {
+  var is_open = false
+
+  <button class="ghost icon" aria-label="How it works" data-tip="How it works" on.click={@is_open = true}>
+    <Icon name={icons.info}/>
+  </button>
+  if @is_open {
+    <dialog.Dialog aria-label="How the organ works" on.close={@is_open = false}>
+      <div class="stack">
+        <div class="row">
+          <h2>"How the organ works"</h2>
+          <button class="end" on.click={@is_open = false}>"Close"</button>
+        </div>
+        <Explanation/>
+        <shortcuts.Sheet commands={commands.all}/>
+      </div>
+    </dialog.Dialog>
+  }
+}
+
+view Explanation() {
+  <p>
+    "Every open tap takes pressure from the rest, and a whistle with less pressure plays flatter "
+    "and softer. Below {names.percent(starved_below)} it's " <b>"starved"</b> ", and turns orange. "
+    "Click a step's number to see who's drawing the most water. 100¢ flat is one semitone."
+  </p>
+  <p>
+    "A " <b>"wide main"</b> " loses far less pressure than a narrow pipe. A " <b>"loop"</b>
+    " gives the water a second way round. The " <b>"tank"</b> " pours out when the pressure "
+    "drops, and fills when the street is quiet."
+  </p>
+  <p>
+    "On the grid, the arrow keys move and Enter marks a step. Among the pipes, hold Shift with an "
+    "arrow key to use the tool."
+  </p>
+}
