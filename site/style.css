@@ -15,6 +15,7 @@
   --font-heading: "Iowan Old Style", Palatino, Georgia, "DejaVu Serif", serif;
   --water: #4cc9f0;
   --starved: #ff8a3d;
+  --dry: #6d6276;
   --hydrant: #f0484f;
   --brass: #f4c152;
   --ink: #221a33;

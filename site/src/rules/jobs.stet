@@ -10,11 +10,12 @@ pub const tank_price = 5
 
 pub table pipe_price(bore: Bore) -> Int {
   :narrow => 1
-  :wide => 3
+  :wide   => 3
 }
 
 pub fn cost(music: Piece) -> Int {
-  music.mains.pipes.sum(pipe => pipe_price(pipe.bore)) + (if music.tank is none { 0 } else { tank_price })
+  music.mains.pipes.sum(pipe => pipe_price(pipe.bore))
+    + (if music.tank is none { 0 } else { tank_price })
 }
 
 // A job is judged over several rounds, so that a tank can't pass it by slowly running dry.
@@ -49,7 +50,8 @@ fn is_met(goal: Goal, music: Piece, original: Piece, beats: [Beat]) -> Bool {
       tally.starved == 0 and tally.dry == 0
     }
     :swoons_through(last) => beats.all(played => swoons(played, last))
-    :hydrants_get(least) => beats.all(played => played.readings.all(it => it.fitting is :whistle(_) or it.drawn >= least))
+    :hydrants_get(least) =>
+      beats.all(played => played.readings.all(it => it.fitting is :whistle(_) or it.drawn >= least))
     :costs_at_most(budget) => cost(music) <= budget
     :same_tune => music.length == original.length and parts(music) == parts(original)
   }
@@ -58,7 +60,11 @@ fn is_met(goal: Goal, music: Piece, original: Piece, beats: [Beat]) -> Bool {
 fn swoons(played: Beat, last: Site) -> Bool {
   is_splashing = played.readings.any(it => it.fitting is :hydrant(_))
   chord = played.readings.filter(it => it.site <= last and it.fitting is :whistle(_))
-  chord.all(note => if is_splashing { note.condition is :starved(_) } else { note.condition == :flowing })
+  chord.all(note => if is_splashing {
+    note.condition is :starved(_)
+  } else {
+    note.condition == :flowing
+  })
 }
 
 // A stray click can add a whistle or a hydrant, but it isn't in the tune until it has a mark.

@@ -9,10 +9,10 @@ pub table Street | title: Str {
   waltz          | "Water Tower Waltz"
   last_drop      | "The Last Drop"
   empty          | "Your Own Street"
-  dry_end | "Job 1: The Dry End"
-  wobble | "Job 2: Keep the Wobble"
-  fire_drill | "Job 3: Fire Drill"
-  shared | "A Friend's Street"
+  dry_end        | "Job 1: The Dry End"
+  wobble         | "Job 2: Keep the Wobble"
+  fire_drill     | "Job 3: Fire Drill"
+  shared         | "A Friend's Street"
 }
 
 pub fn Street.next(self) -> Street {
@@ -42,7 +42,11 @@ pub fn Street.goals(self) -> List<Goal> {
 }
 
 // `received` is the piece in the last link that was opened.
-pub data Shelf { current: Street = :swoon, edited: Map<Street, Piece> = Map(), received: Piece? = none }
+pub data Shelf {
+  current: Street = :swoon,
+  edited: Map<Street, Piece> = Map(),
+  received: Piece? = none,
+}
 
 pub Shelf is Json
 

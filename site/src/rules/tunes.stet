@@ -102,7 +102,10 @@ pub fn the_dry_end() -> Piece {
   Piece {
     mains: laid([(0, 0, 10, 0, :narrow)]),
     score: scored(
-      [(48, :calliope), (55, :calliope), (60, :calliope), (72, :flute), (74, :flute), (76, :flute), (77, :flute), (79, :flute)],
+      [
+        (48, :calliope), (55, :calliope), (60, :calliope), (72, :flute), (74, :flute), (76, :flute),
+        (77, :flute), (79, :flute),
+      ],
       :half,
       [
         "4455664.4455664.6677888.6677888.",
@@ -120,7 +123,10 @@ pub fn keep_the_wobble() -> Piece {
   Piece {
     mains: laid([(0, 0, 16, 0, :narrow)]),
     score: scored(
-      [(57, :calliope), (60, :calliope), (64, :calliope), (69, :flute), (72, :flute), (74, :flute), (76, :flute), (79, :warbler)],
+      [
+        (57, :calliope), (60, :calliope), (64, :calliope), (69, :flute), (72, :flute), (74, :flute),
+        (76, :flute), (79, :warbler),
+      ],
       :half,
       [
         "44.577.68876.54.",
@@ -138,7 +144,10 @@ pub fn fire_drill() -> Piece {
   Piece {
     mains: laid([(0, 0, 3, 0, :wide), (3, 0, 12, 0, :narrow)]),
     score: scored(
-      [(62, :calliope), (67, :calliope), (69, :calliope), (71, :calliope), (72, :calliope), (74, :warbler)],
+      [
+        (62, :calliope), (67, :calliope), (69, :calliope), (71, :calliope), (72, :calliope),
+        (74, :warbler),
+      ],
       :full,
       [
         "2.22112.22334.44336.6611",

@@ -1,8 +1,8 @@
 // Sending a piece to a friend, and opening one of theirs.
 import browser
 import router
-import widgets/toasts
 import worker
+import widgets/toasts
 import ../audio/recording
 import ../rules/link
 import ./studio

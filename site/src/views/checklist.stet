@@ -25,7 +25,9 @@ pub view Checklist() {
     for at, check in @checks key at {
       <li class.met={check.is_met}>
         <Icon name={if check.is_met { icons.circle_check } else { icons.circle }}/>
-        <span class="sr-only">if check.is_met { "Done: " } else { "To do: " }</span>
+        <span class="sr-only">
+          if check.is_met { "Done: " } else { "To do: " }
+        </span>
         <span class="goal">{wording(check.goal)}</span>
       </li>
     }

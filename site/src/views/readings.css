@@ -5,6 +5,6 @@
 dt, .tank-level { font-size: 0.75rem; }
 dd { margin: 0; color: var(--water); font-weight: 600; font-variant-numeric: tabular-nums; }
 
-.outlets { --background: var(--card); min-height: 10rem; margin-top: 0.4rem; }
-.outlets :global(th), .outlets :global(td) { height: 1.6rem; padding: 0 0.3rem; font-size: 0.8rem; }
+.outlets { min-height: 9.5rem; margin-top: 0.4rem; }
+.outlets :global(th), .outlets :global(td) { height: 1.55rem; padding: 0 0.3rem; font-size: 0.8rem; }
 .starved { color: var(--starved); }

@@ -2,4 +2,4 @@ svg { position: absolute; inset: 0; z-index: 1; width: 100%; height: 100%; overf
 
 path { fill: var(--paint); }
 .starved { fill: var(--starved); }
-.dry { fill: none; stroke: #a79fb8; stroke-width: 1.5; stroke-dasharray: 2 2; vector-effect: non-scaling-stroke; }
+.dry { fill: var(--dry); }

@@ -20,17 +20,18 @@ fn joint(band: Band, site: Site, neighbor: Int) -> Band? {
   Band { top: (band.top + other.top) / 2.0, bottom: (band.bottom + other.bottom) / 2.0 }
 }
 
-// The outline goes clockwise from the middle of the top, and is rounded where the note ends.
+// The outline goes clockwise from the middle of the top, and is rounded where the note ends. It
+// overlaps the cell before it by a hair, so that no seam shows.
 fn outline(reading: Reading, step: Step) -> Text {
   band = band_of(reading)
   (top, bottom) = (band.top, band.bottom)
   right = match joint(band, reading.site, step + 1) {
-    some(edge) => "Q19 {top} 24.4 {edge.top}V{edge.bottom}Q19 {bottom} 12 {bottom}"
+    some(edge) => "Q19 {top} 24 {edge.top}V{edge.bottom}Q19 {bottom} 12 {bottom}"
     none => "C24 {top} 24 {bottom} 12 {bottom}"
   }
 
   left = match joint(band, reading.site, step - 1) {
-    some(edge) => "Q5 {bottom} 0 {edge.bottom}V{edge.top}Q5 {top} 12 {top}"
+    some(edge) => "Q5 {bottom} -0.8 {edge.bottom}V{edge.top}Q5 {top} 12 {top}"
     none => "C0 {bottom} 0 {top} 12 {top}"
   }
 

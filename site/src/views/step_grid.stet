@@ -1,5 +1,6 @@
 // The step grid, with a row for each tap.
 import ../rules/names
+import ../rules/piece { Length }
 import ../rules/score { Outlet, Site, Step }
 import ../rules/tally { Tally }
 import ../state/player
@@ -62,6 +63,13 @@ pub view Legend() {
   live tally = Tally.of(player.beats, _ => true)
 
   <div class="row legend">
+    <select
+      aria-label="Length"
+      value={studio.music.length}
+      on.change={studio.change(it => it.length = value)}
+    >
+      for length in Length.all { <option value={length.name}>{length.label}</option> }
+    </select>
     if studio.music.score.outlets.is_empty() {
       <p>
         "There are no taps yet. Click a house to give it a whistle, and its row will appear here."
@@ -70,7 +78,11 @@ pub view Legend() {
       <span class="count steady">"{@tally.steady} steady"</span>
       <span class="count starved">"{@tally.starved} starved"</span>
       <span class="count dry">"{@tally.dry} dry"</span>
-      <p class="muted end">"Click or drag to open a tap. Marks that touch make one held note."</p>
+      <p class="muted end">
+        "Click"
+        <span class="mouse-only">" or drag"</span>
+        " to open a tap. Marks that touch make one held note."
+      </p>
     }
   </div>
 }

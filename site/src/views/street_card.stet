@@ -79,7 +79,11 @@ view Story(street: Street) {
         <li>"Click a + between the houses for a hydrant, and mark it on the downbeat."</li>
       </ol>
     }
-    :shared => <p>"This street came in a link. Press " <b>"Play"</b> " to hear it, and change whatever you like."</p>
+    :shared => <p>
+      "This street came in a link. Press "
+      <b>"Play"</b>
+      " to hear it, and change whatever you like."
+    </p>
     :dry_end => <p>
       "The pipe gives out halfway through Frère Jacques. Finish it, and then find where one length "
       "of wide main does the most good."

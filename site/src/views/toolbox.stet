@@ -21,7 +21,10 @@ pub view Toolbox() {
       }
     </div>
     <TankChooser/>
-    <p class="muted hint">"Drag between the pegs. Click a house or a curb to fit it out."</p>
+    <p class="muted hint">
+      "Drag between the pegs. Click a house or a curb to fit it out."
+      <span class="narrow-only">" Swipe the sky to see the rest of the street."</span>
+    </p>
   </div>
 }
 

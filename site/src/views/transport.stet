@@ -1,11 +1,10 @@
 // The controls for playing the piece.
 import icons { Icon }
-import ../rules/piece { Length, Tempo, fastest_tempo, slowest_tempo }
+import ../rules/piece { Tempo, fastest_tempo, slowest_tempo }
 import ../state/player
 import ../state/studio
 
 fn set_tempo(tempo: Tempo) { studio.preview(it => it.tempo = tempo) }
-fn set_length(length: Length) { studio.change(it => it.length = length) }
 
 pub view Transport() {
   <div class="row transport">
@@ -34,8 +33,5 @@ pub view Transport() {
       on.change={studio.keep_draft()}
     />
     <span class="tempo muted">"{studio.music.tempo} bpm"</span>
-    <select aria-label="Length" value={studio.music.length} on.change={set_length(value)}>
-      for length in Length.all { <option value={length.name}>{length.label}</option> }
-    </select>
   </div>
 }

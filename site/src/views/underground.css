@@ -14,7 +14,7 @@
 
 path { fill: none; stroke-linecap: round; }
 .casing { stroke: #140f1c; stroke-width: 12; }
-.water { stroke: #6d6276; stroke-width: 7; transition: stroke 0.12s; }
+.water { stroke: var(--dry); stroke-width: 7; transition: stroke 0.12s; }
 .casing.bore-wide { stroke-width: 23; }
 .bore-wide .water { stroke-width: 17; }
 .wet .water { stroke: color-mix(in oklab, var(--water), var(--starved) var(--starvation)); }
@@ -31,9 +31,9 @@ path { fill: none; stroke-linecap: round; }
 @keyframes drift { to { stroke-dashoffset: -15.5; } }
 
 .gauge circle { fill: #fdf6e3; stroke: var(--brass); stroke-width: 3; }
-.gauge text { fill: var(--ink); font-size: 12px; font-weight: 700; text-anchor: middle; letter-spacing: -0.5px; }
+.gauge text { fill: var(--ink); font-size: 13px; font-weight: 700; text-anchor: middle; letter-spacing: -0.5px; }
 .gauge.low circle { fill: #ffc9a3; stroke: var(--starved); }
-.gauge.dry circle { fill: #b4abbb; stroke: #6d6276; }
+.gauge.dry circle { fill: #b4abbb; stroke: var(--dry); }
 
 .cursor { fill: none; stroke: #fdf6e3; stroke-width: 2; stroke-dasharray: 5 4; opacity: 0; }
 .underground:hover .cursor, .underground:focus-visible .cursor { opacity: 0.8; }
