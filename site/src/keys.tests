@@ -38,3 +38,14 @@ test "the number keys pick tools, but not while the help is open" {
   expect tab.texts(css(".toolbox [aria-pressed=true]")) == ["Dig up"]
     and tab.count(css("dialog")) == 0
 }
+
+test "a drag on the grid that's abandoned doesn't go on moving the playhead, or sound" {
+  tab = open_tab("/")
+  tab.point_at("No. 2, step 4", 10.0, 10.0)
+  tab.pointer_down()
+  tab.press("escape")
+  tab.point_at("No. 2, step 4", 90.0, 10.0)
+  tab.pointer_up()
+  expect not is_marked(tab, "No. 2, step 4") and Speaker.play.calls.is_empty()
+  expect tab.texts(css(".ruler [aria-current=true]")) == ["4"]
+}

@@ -27,8 +27,9 @@ fn begin(event: PointerEvent, begun: Stroke) {
   @pointer = event.id
 }
 
+// A stroke is over once its draft has gone, as it does on Escape or Undo.
 fn stroke_of(event: PointerEvent) -> Stroke? {
-  if event.id == @pointer { @stroke } else { none }
+  if event.id == @pointer and studio.has_draft { @stroke } else { none }
 }
 
 pub fn finish(event: PointerEvent) {

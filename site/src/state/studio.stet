@@ -16,6 +16,7 @@ pub live kept = @saved.value.open_piece()
 pub live music = @draft else @kept
 pub live is_edited = @kept != @saved.value.original()
 pub live has_received = @saved.value.received is not none
+pub live has_draft = @draft is not none
 pub live can_undo = @history.can_undo()
 pub live can_redo = @history.can_redo()
 
