@@ -55,7 +55,14 @@ pub fn play(music: Piece, step: Step, level: TankLevel) -> Beat {
       and result.water.taps[at].amount == reading.drawn
   }
 
-  // The tank loses just what it gives.
+  // Each reading is of the fitting that's at its site, and has the pressure that's under it.
+  claim every reading in result.readings {
+    music.score.outlets.any(it => it.site == reading.site and it.fitting == reading.fitting)
+      and reading.pressure == result.water.pressures[junction_under(reading.site)]
+  }
+
+  // The tank's water goes in and out under its own house, and it loses just what it gives.
+  claim result.water.tank_junction == music.tank.map(house => junction_under(house))
   claim result.tank_after == level - result.water.from_tank
 
   // An outlet is dry just when it has no path to a supply, and then it gets no water.

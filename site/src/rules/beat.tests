@@ -60,3 +60,19 @@ test "a whistle that has only a tank sings until that runs dry" {
   expect first[1].at(10)?.condition == Condition.starved(3)
   expect play_round(music, first[15].tank_after)[0].at(10)?.condition == Condition.dry
 }
+
+test "any piece plays, and no water is made or lost over a round" (music: Piece, level: TankLevel) {
+  beats = play_round(music, level)
+  let_out = beats.sum(played => played.readings.sum(it => it.drawn))
+  expect level + beats.sum(it => it.water.from_pump) == let_out + beats[beats.size - 1].tank_after
+}
+
+test "a whistle that starves by itself names itself" {
+  var music = Piece { ..little_street(), tank: 10 }
+  music.score.remove(6)
+  expect conditions(play(music, 0, 500)) == [(10, :starved(10))]
+}
+
+test "a tie goes to the first outlet" {
+  expect largest_draw([3, 7, 7].map(amount => water.Draw { junction: 3, amount })) == 1
+}
