@@ -1,4 +1,4 @@
-import test_tabs { css, open_tab }
+import test_tabs { BrowserTab, css, open_tab }
 
 with test_tabs
 
@@ -14,6 +14,29 @@ test "on the downbeat the hydrant sprays, the chord swoons and the melody sings"
   expect tab.count(css("#site-3 .spray")) == 1
   expect tab.texts(css(".mood-swooning .tuning")) == ["F3", "C4", "E4"]
   expect tab.texts(css(".mood-singing .tuning")) == ["E5"]
+}
+
+// The number in an element's style, which is all that's there.
+fn style_number(tab: BrowserTab, selector: Str) -> F64 {
+  style = tab.attribute(css(selector), "style") else ""
+  (style.cut(':').1 else "").replace(";", "").replace("%", "").trim().to_float()
+    else panic("no number")
+}
+
+test "houses lean and pipes turn orange by the pressure that they've lost" {
+  tab = open_tab("/")
+  expect (style_number(tab, "#site-8 .body") - 0.565).abs() < 0.006
+  expect (style_number(tab, "#site-16 .body") - 0.045).abs() < 0.006
+  expect style_number(tab, "#pipe-21-24") == 100.0 and style_number(tab, "#pipe-30-33") == 0.0
+  expect tab.texts(css(".gauge.low")) == ["59%", "46%", "46%", "44%", "43%"]
+}
+
+test "the tank is drawn as full as it is" {
+  tab = open_tab("/")
+  for _ in 0..2 { tab.click("Next street") }
+
+  // The lullaby's first note takes 1.63 of its 60 liters.
+  expect (style_number(tab, ".tank .level") - 58.37 / 60.0).abs() < 0.001
 }
 
 test "the page fits a phone" {
