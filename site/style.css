@@ -4,12 +4,12 @@
 
 /* It's always dusk on this street, so the page is dark whatever the device prefers. */
 :root {
-  --background: #16132a;
-  --card: #201c38;
-  --popover: #292446;
-  --muted: #292446;
-  --secondary: #2d284d;
-  --accent: #332d57;
+  --background: light-dark(white, #16132a);
+  --card: light-dark(white, #201c38);
+  --popover: light-dark(white, #292446);
+  --muted: light-dark(white, #292446);
+  --secondary: light-dark(white, #2d284d);
+  --accent: light-dark(white, #332d57);
   --border: #353057;
   --radius: 10px;
   --font-heading: "Iowan Old Style", Palatino, Georgia, "DejaVu Serif", serif;
