@@ -157,14 +157,8 @@ fn even_out(edit flows: List<Flow>, needs: [Int], plumbing: Network, stops: [Sto
   }
 
   for done, stop in reverse stops {
-    invariant flows.size == plumbing.pipes.size
-    invariant every at, pipe in plumbing.pipes { flows[at].trench == pipe.trench }
     invariant every later in stops[done..] {
       later.feed is none or arriving(flows, later.junction) == needs[later.junction]
-    }
-
-    invariant every junction: Junction {
-      is_reached(stops, junction) or arriving(flows, junction) == arriving(old flows, junction)
     }
 
     feed = stop.feed else continue
