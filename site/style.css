@@ -9,7 +9,7 @@
   --popover: light-dark(white, #292446);
   --muted: light-dark(white, #292446);
   --secondary: light-dark(white, #2d284d);
-  --accent: light-dark(white, #332d57);
+  --accent: light-dark(white, #2f2952);
   --border: #353057;
   --radius: 10px;
   --font-heading: "Iowan Old Style", Palatino, Georgia, "DejaVu Serif", serif;
