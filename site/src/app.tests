@@ -14,6 +14,8 @@ test "on the downbeat the hydrant sprays, the chord swoons and the melody sings"
   expect tab.count(css("#site-3 .spray")) == 1
   expect tab.texts(css(".mood-swooning .tuning")) == ["F3", "C4", "E4"]
   expect tab.texts(css(".mood-singing .tuning")) == ["E5"]
+  tab.click("Look at step 2")
+  expect tab.count(css(".spray")) == 0 and tab.count(css(".mood-singing")) == 4
 }
 
 // The number in an element's style, which is all that's there.

@@ -61,3 +61,9 @@ test "the arrow keys cross the grid, and Enter marks a step once" {
   tab.click("Remove")
   expect tab.count(css(".cell[tabindex='0']")) == 1
 }
+
+test "the playhead lies over the step that's showing" {
+  tab = open_tab("/")
+  tab.click("Look at step 21")
+  expect (tab.bounding_box(css(".playhead")).x - tab.bounding_box("No. 1, step 21").x).abs() < 1.0
+}

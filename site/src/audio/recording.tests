@@ -27,3 +27,12 @@ test "a note begins within a millisecond of its step" {
 test "with no pipe, every sample is zero" {
   expect wav_of(Piece { ..one_note(), mains: Mains() }, 1)[44..].all(byte => byte == 0)
 }
+
+test "a tank runs dry in a recording, as it does on the page" {
+  var music = Piece { ..one_note(), mains: Mains(), tank: 2 }
+  for step in 0..12 { music.score.mark(2, step, true) }
+
+  // At 1.7 liters a step it's dry in the third round, and the echo has gone by the fifth.
+  (sound, round) = (wav_of(music, 5), 4 * 12 * 6615)
+  expect sound[2 * round..3 * round].any(it => it != 0) and sound[4 * round..].all(it => it == 0)
+}
