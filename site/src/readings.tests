@@ -71,3 +71,10 @@ test "a tank that's cut off lasts into the second round, and Rewind fills it aga
   tab.click("Rewind")
   expect tab.texts(css(".count.dry")) == ["0 dry"]
 }
+
+test "the readings are as tall in a rest as in a chord" {
+  tab = open_tab("/")
+  height = tab.bounding_box(css(".readings")).height
+  tab.click("Look at step 16")
+  expect tab.bounding_box(css(".readings")).height == height
+}

@@ -43,11 +43,16 @@ pub view Readings() {
   <p class="verdict">{words.verdict(player.now)}</p>
   <Ledger played={player.now}/>
   <div class="outlets">
-    <data_table.Table table={@table} label="Open outlets" empty="No outlet is open." cards={false}>
-      view cell(line, field) {
-        <span class.starved={line.is_starved}>{@table.cell_text(line, field)}</span>
-      }
-    </data_table.Table>
+    // The table's own empty state is tall, and would make the page jump at each rest.
+    if @lines.is_empty() {
+      <p class="muted">"No outlet is open."</p>
+    } else {
+      <data_table.Table table={@table} label="Open outlets" cards={false}>
+        view cell(line, field) {
+          <span class.starved={line.is_starved}>{@table.cell_text(line, field)}</span>
+        }
+      </data_table.Table>
+    }
   </div>
 }
 
