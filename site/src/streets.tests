@@ -58,8 +58,12 @@ test "an empty street is built by following its card" {
   expect tab.has_text(css(".legend"), "There are no taps yet.")
     and tab.is_visible("No outlet is open.")
   tab.click("Attach a whistle to No. 2")
+  expect tab.has_text(css(".notes"), "It has no water.")
   tab.click("No. 2, step 1")
   expect tab.texts(css(".outlets tbody tr")) == ["No. 2 0% 0.0 L silent"]
   drag_through(tab, [(0.0, 0.0), (4.0, 0.0)])
   expect tab.texts(css(".outlets tbody tr")) == ["No. 2 97% 2.3 L in tune"]
+  expect not tab.has_text(css(".notes"), "It has no water.")
+  tab.click("No. 2, step 1")
+  expect tab.has_text(css(".notes"), "Its tap never opens.")
 }

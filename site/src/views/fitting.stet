@@ -2,6 +2,7 @@
 import icons { Icon }
 import ../rules/names
 import ../rules/score { Opening, Outlet, Voice, Whistle, highest_pitch, lowest_pitch }
+import ../state/player
 import ../state/selection
 
 pub view FittingPanel(outlet: Outlet) {
@@ -17,6 +18,7 @@ pub view FittingPanel(outlet: Outlet) {
       }
     }
     <p class="muted">"At full pressure it draws {names.liters(outlet.fitting.thirst())} a step."</p>
+    <p class="advice">{advice(outlet)}</p>
     <div class="row">
       <button class="ghost" on.click={selection.remove()}>
         <Icon name={icons.trash}/>"Remove"
@@ -24,6 +26,17 @@ pub view FittingPanel(outlet: Outlet) {
       <button class="end" on.click={selection.clear()}>"Done"</button>
     </div>
   </div>
+}
+
+// This panel covers the street's card, so it says what a new fitting needs next.
+fn advice(outlet: Outlet) -> Text {
+  if not player.now.water.reaches(score.junction_under(outlet.site)) {
+    "It has no water. Drag a pipe from the pump to the gauge below it."
+  } else if outlet.marks.is_empty() {
+    "Its tap never opens. Mark some steps in its row of the grid."
+  } else {
+    ""
+  }
 }
 
 view WhistleSettings(whistle: Whistle) {
