@@ -150,7 +150,7 @@ pub fn fire_drill() -> Piece {
       ],
       :full,
       [
-        "2.22112.22334.44336.6611",
+        "2.22112.22334.44336.6543",
         "A.....A.....A.....A.....",
         "B.....B.....B.....B.....",
       ],
