@@ -15,7 +15,7 @@
   --font-heading: "Iowan Old Style", Palatino, Georgia, "DejaVu Serif", serif;
   --water: #4cc9f0;
   --starved: #ff8a3d;
-  --dry: #6d6276;
+  --dry: #958ca3;
   --hydrant: #f0484f;
   --brass: #f4c152;
   --ink: #221a33;
