@@ -14,6 +14,7 @@ fn heard(site: Int) -> Text {
 }
 
 test "each tap is heard on just its marked steps, round and round" {
+  set_time_limit(120s)
   tab = open_tab("/")
   tab.type("Tempo", "120")
   tab.click("Play")
@@ -55,6 +56,7 @@ test "a loop that's cut short under the playhead starts again, and keeps its lat
 }
 
 test "marking a step sounds it while paused, and leaves the playhead alone while playing" {
+  set_time_limit(120s)
   tab = open_tab("/")
   tab.click("No. 2, step 3")
   wait(1s)

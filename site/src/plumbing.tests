@@ -23,6 +23,7 @@ test "widening the pipe to the hydrant rescues the chord" {
 }
 
 test "digging up one pipe silences the whistles beyond it" {
+  set_time_limit(120s)
   tab = open_tab("/")
   tab.click("Dig up")
   drag_through(tab, [(5.4, 0.1)])

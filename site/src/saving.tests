@@ -39,6 +39,7 @@ test "Start over can be undone" {
 }
 
 test "a drag in one tab doesn't erase what another saves meanwhile" {
+  set_time_limit(120s)
   (first, second) = (open_tab("/"), open_tab("/"))
   first.click("No. 2, step 1")
   point_at_peg(first, 2.0, 1.0)

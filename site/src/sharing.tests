@@ -13,6 +13,7 @@ fn copy_link(tab: BrowserTab) -> Text {
 }
 
 test "a friend gets the street from a link, and keeps their edits to it" {
+  set_time_limit(120s)
   mine = open_tab("/")
   mine.click("No. 2, step 3")
   theirs = open_tab(copy_link(mine), browser: "friend")

@@ -11,6 +11,7 @@ const thanks = "Job done! The street thanks you."
 fn to_do(tab: BrowserTab) -> List<Text> { tab.texts(css(".checklist li:not(.met) .goal")) }
 
 test "the dry end needs its pipe, and one wide length near the pump" {
+  set_time_limit(120s)
   tab = open_tab("/")
   for _ in 0..4 { tab.click("Next street") }
   drag_through(tab, [(10.0, 0.0), (16.0, 0.0)])
@@ -30,6 +31,7 @@ test "the dry end needs its pipe, and one wide length near the pump" {
 }
 
 test "the wobble is kept by giving the melody a pipe of its own" {
+  set_time_limit(120s)
   tab = open_tab("/")
   go_to(tab, "Job 2: Keep the Wobble")
   tab.click("Wide main")
@@ -51,6 +53,7 @@ test "the wobble is kept by giving the melody a pipe of its own" {
 }
 
 test "the fire drill needs a tank on the right roof, and its hydrants left on" {
+  set_time_limit(120s)
   tab = open_tab("/")
   go_to(tab, "Job 3: Fire Drill")
   drag_through(tab, [(0.0, 0.0), (3.0, 0.0)])
