@@ -29,10 +29,11 @@ fn tank_of(music: Piece, level: TankLevel) -> Tank? {
   Tank { junction: junction_under(try music.tank), level }
 }
 
-// Whether pipes lead from a site to the pump, or to a tank that holds water.
+// Whether pipes lead from a site to the pump, or to a tank that holds water. The claims spell out
+// README.md's numbers, so that changing one of the code's constants can't change a rule too.
 pub spec fn is_supplied(music: Piece, level: TankLevel, site: Site) -> Bool {
   supplies = match music.tank {
-    some(house) if level >= network.dregs => [mains.pump_junction, junction_under(house)]
+    some(house) if level >= 50 => [mains.pump_junction, junction_under(house)]
     else => [mains.pump_junction]
   }
 
@@ -75,9 +76,7 @@ pub fn play(music: Piece, step: Step, level: TankLevel) -> Beat {
   // A whistle that has water is flagged just when its pressure is low.
   claim every reading in result.readings {
     (reading.condition is :starved(_))
-      == (reading.fitting is :whistle(_)
-        and reading.condition != :dry
-        and reading.pressure < starved_below)
+      == (reading.fitting is :whistle(_) and reading.condition != :dry and reading.pressure < 750)
   }
 
   // A starved note names the open outlet that's drawing the most water.

@@ -68,11 +68,31 @@ test "any piece plays, and no water is made or lost over a round" (music: Piece,
 }
 
 test "a whistle that starves by itself names itself" {
-  var music = Piece { ..little_street(), tank: 10 }
-  music.score.remove(6)
-  expect conditions(play(music, 0, 500)) == [(10, :starved(10))]
+  expect conditions(on_tank_alone(500)) == [(10, :starved(10))]
 }
 
 test "a tie goes to the first outlet" {
   expect largest_draw([3, 7, 7].map(amount => water.Draw { junction: 3, amount })) == 1
+}
+
+// The whistle at 10 by itself, with only a tank that holds this much.
+fn on_tank_alone(level: TankLevel) -> Beat {
+  var music = Piece { ..little_street(), tank: 10 }
+  music.score.remove(6)
+  play(music, 0, level)
+}
+
+// The whistle gets all that's in the tank, so its pressure is (level / 2400)².
+test "a note is starved at 74.9%, and steady at 75%" {
+  expect on_tank_alone(2077).readings.map(it => (it.pressure, it.condition))
+    == [(749, :starved(10))]
+  expect on_tank_alone(2078).readings.map(it => (it.pressure, it.condition)) == [(750, :flowing)]
+}
+
+test "a tank is a supply with 50 mL, and not with 49" {
+  (enough, too_little) = (on_tank_alone(50), on_tank_alone(49))
+  expect conditions(enough) == [(10, :starved(10))] and enough.tank_after == 0
+  expect tone.chord_of(enough).tones.size == 1
+  expect conditions(too_little) == [(10, :dry)] and too_little.tank_after == 49
+  expect tone.chord_of(too_little).tones.is_empty()
 }

@@ -29,4 +29,4 @@ pub fn liters(milliliters: Int) -> Text { "{(F64(milliliters) / 1000.0).to_fixed
 
 expect pitch(60) == "C4" and pitch(59) == "B3" and pitch(70) == "B♭4"
 expect site(1) == "Hydrant A" and site(17) == "Hydrant I" and site(16) == "No. 8"
-expect percent(749) == "74%" and liters(12_360) == "12.4 L"
+expect percent(749) == "74%" and percent(750) == "75%" and liters(12_360) == "12.4 L"

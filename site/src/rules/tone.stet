@@ -57,6 +57,6 @@ pub proof fn only_open_supplied_whistles_sound(music: Piece, step: Step, level: 
 // Less pressure never sharpens a note, and a starved note is at least a quarter of a semitone flat.
 pub proof fn starved_notes_sag(low: Pressure, high: Pressure) {
   claim if low <= high { cents_flat(low) >= cents_flat(high) }
-  claim if low < beat.starved_below { cents_flat(low) >= 25 }
-  claim cents_flat(full_pressure) == 0
+  claim if low < 750 { cents_flat(low) >= 25 }
+  claim cents_flat(1000) == 0 and cents_flat(0) == 400
 }
