@@ -1,7 +1,8 @@
-import test_tabs { BrowserTab, open_tab, wait }
+import test_tabs { BrowserTab, css, open_tab, wait }
 import ./audio/speaker { Speaker }
 import ./hands { go_to, is_marked }
 import ./listener { Listener }
+import ./rules/samples { sampler_link }
 
 with test_tabs, Speaker = Listener {}
 
@@ -25,6 +26,17 @@ test "a friend gets the street from a link, and keeps their edits to it" {
   expect is_marked(theirs, "No. 2, step 3") and not is_marked(theirs, "No. 2, step 5")
   go_to(theirs, "Swoon Street")
   expect not is_marked(theirs, "No. 2, step 3")
+}
+
+test "a link that was shared before opens the same street, and is copied as it came" {
+  set_time_limit(120s)
+  tab = open_tab("/#tune={sampler_link}")
+  expect tab.texts(css(".lane-name"))
+    == ["Step", "Hydrant A", "No. 1 C3", "Hydrant B", "No. 2 C♯4", "No. 8 C6", "Hydrant I"]
+  expect tab.is_visible("137 bpm") and tab.count(css(".ruler button")) == 24
+  expect tab.count(css(".pipe")) == 4 and tab.count(css("#site-4 .tank")) == 1
+  expect is_marked(tab, "No. 2, step 8") and not is_marked(tab, "No. 2, step 7")
+  expect copy_link(tab) == "/#tune={sampler_link}"
 }
 
 test "opening a second link can be undone" {

@@ -65,6 +65,11 @@ pub fn decode(text: Str) -> Piece? {
     for step in 0..most_steps { music.score.mark(site, step, (marks >> step) & 1 == 1) }
   }
 
+  // A pipe that leaves the grid isn't laid, and a repeated pipe or outlet replaces the first.
+  if music.mains.pipes.size != pipe_count or music.score.outlets.size != outlet_count {
+    return none
+  }
+
   music
 }
 

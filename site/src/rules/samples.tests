@@ -1,7 +1,9 @@
-// Networks for tests.
+// Networks and pieces for tests.
 import random
 import ./mains { Bore, Junction, Mains, Pipe }
 import ./network { Network, OpenTap, Tank }
+import ./piece { Piece }
+import ./score { Fitting, Site, Whistle }
 
 // A run of pipe between any two junctions.
 pub type Run = (Junction, Junction, Bore)
@@ -27,4 +29,29 @@ pub fn tangle(seed: Int) -> Network {
   level = [0, 1, 700, dice.below(60_000), 59_999, 60_000][dice.below(6)]
   tank = Tank { junction: 1 + dice.below(53), level }
   Network { pipes: pipes_of(runs), taps, tank: if seed % 4 == 0 { none } else { tank } }
+}
+
+// The sampler in the first version of links. This was packed by hand, and not by `link.encode`.
+pub const sampler_link = "AYkCBAQGAQwO0wEAAAEAAAACADACAQAAAwEAAAAAAAQBPYAAAQAQAlT_____EQIAAACAgA"
+
+// Has every voice and opening, and both bores laid both across and down.
+pub fn sampler() -> Piece {
+  var music = Piece { tempo: 137, length: :long_waltz, tank: 4 }
+  runs: List<Run> = [(0, 3, :wide), (3, 6, :narrow), (3, 4, :narrow), (52, 53, :wide)]
+  for (start, end, bore) in runs { music.mains.set_between(start, end, bore) }
+
+  outlets: List<(Site, Fitting, Text)> = [
+    (1, :hydrant(:crack), "x"),
+    (2, :whistle(Whistle { pitch: 48, voice: :flute }), ".x......x"),
+    (3, :hydrant(:half), ""),
+    (4, :whistle(Whistle { pitch: 61, voice: :calliope }), ".......x........x"),
+    (16, :whistle(Whistle { pitch: 84, voice: :warbler }), "x".repeat(32)),
+    (17, :hydrant(:full), ".......................x.......x"),
+  ]
+  for (site, fitting, marks) in outlets {
+    music.score.fit(site, fitting)
+    for step, mark in marks.bytes { music.score.mark(site, step, mark == 'x') }
+  }
+
+  music
 }
