@@ -34,6 +34,8 @@ type Link { route: Route, resistance: F64, is_wet: Bool, flow: F64 = 0.0 }
 pub data Estimate { pressures: List<F64>, flows: List<Int>, draws: List<Int>, from_tank: Int }
 
 pub fn estimate(plumbing: Network, stops: [Stop]) -> Estimate {
+  claim if plumbing.tank is some(tank) { 0 <= tank.level - result.from_tank <= tank_capacity }
+
   var links = links_of(plumbing, stops)
   (pressures, from_tank) = match plumbing.tank {
     some(tank) if is_reached(stops, tank.junction) => solve_with_tank(edit links, tank)
@@ -45,7 +47,7 @@ pub fn estimate(plumbing: Network, stops: [Stop]) -> Estimate {
   Estimate {
     pressures,
     flows: links[..first_tap].map(link => nearest_milliliters(link.flow)),
-    // These round down, so that together they never ask a tank for more than it holds.
+    // These round down, so that a tank's last drops go round without any tap being cut short.
     draws: taps.map(link => whole((link.flow * 1000.0).floor())),
     from_tank,
   }

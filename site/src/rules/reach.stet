@@ -40,13 +40,21 @@ pub spec fn is_forest(pipes: [Pipe], supplies: [Junction], stops: [Stop]) -> Boo
   }
 }
 
-// A later supply only starts a tree of its own if no earlier one reaches it.
+// No pipe joins these stops to any other junction.
+pub spec fn is_sealed(pipes: [Pipe], stops: [Stop]) -> Bool {
+  every pipe in pipes {
+    is_reached(stops, pipe.trench.from) == is_reached(stops, pipe.trench.to)
+  }
+}
+
 pub fn explore(pipes: [Pipe], supplies: [Junction]) -> List<Stop> {
   claim is_forest(pipes, supplies, result)
   claim every supply in supplies { is_reached(result, supply) }
-  claim every pipe in pipes {
-    is_reached(result, pipe.trench.from) == is_reached(result, pipe.trench.to)
-  }
+  claim is_sealed(pipes, result)
+
+  // A later supply only starts a tree of its own once the earlier ones can reach no further.
+  claim supplies.is_empty() or result[0].junction == supplies[0]
+  claim every at, stop in result { stop.feed is not none or is_sealed(pipes, result[..at]) }
 
   var stops = List<Stop>(), places: List<Size?> = List.filled(mains.junction_count, none)
   loop {
@@ -75,6 +83,15 @@ fn next_stop(pipes: [Pipe], supplies: [Junction], places: [Size?]) -> Stop? {
   Stop { junction: try supplies.first_where(supply => places[supply] is none), feed: none }
 }
 
+// The stops that the first supply reaches.
+pub fn first_tree(stops: [Stop]) -> [Stop] {
+  for at in 1..stops.size {
+    if stops[at].feed is none { return stops[..at] }
+  }
+
+  stops
+}
+
 proof fn stop_has_path(pipes: [Pipe], supplies: [Junction], stops: [Stop], at: Size) {
   require is_forest(pipes, supplies, stops) and at < stops.size
   claim has_path(pipes, supplies, stops[at].junction)
@@ -97,10 +114,7 @@ proof fn stop_has_path(pipes: [Pipe], supplies: [Junction], stops: [Stop], at: S
 
 proof fn path_is_reached(pipes: [Pipe], stops: [Stop], path: [Junction], at: Int) {
   require is_path(pipes, path) and 0 <= at < path.size and is_reached(stops, path[0])
-  require every pipe in pipes {
-    is_reached(stops, pipe.trench.from) == is_reached(stops, pipe.trench.to)
-  }
-
+  require is_sealed(pipes, stops)
   claim is_reached(stops, path[at])
 
   if at > 0 { path_is_reached(pipes, stops, path, at - 1) }

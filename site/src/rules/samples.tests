@@ -31,6 +31,18 @@ pub fn tangle(seed: Int) -> Network {
   Network { pipes: pipes_of(runs), taps, tank: if seed % 4 == 0 { none } else { tank } }
 }
 
+// A tangle that's cut off from the pump, and whose tank is about to run dry.
+pub fn last_drops(seed: Int) -> Network {
+  var dice = random.new(seed), plumbing = tangle(seed)
+  plumbing.pipes.retain(pipe => pipe.trench.from != mains.pump_junction)
+  plumbing.tank = Tank {
+    junction: 1 + dice.below(53),
+    level: [50, 51, 50 + dice.below(5000)][seed % 3],
+  }
+
+  plumbing
+}
+
 // The sampler in the first version of links. This was packed by hand, and not by `link.encode`.
 pub const sampler_link = "AYkCBAQGAQwO0wEAAAEAAAACADACAQAAAwEAAAAAAAQBPYAAAQAQAlT_____EQIAAACAgA"
 

@@ -3,7 +3,9 @@
 import ./mains { Junction, Pipe, Trench, junction_count, pump_junction }
 import ./network { Network, supplies }
 import ./pressure
-import ./reach { Stop, has_path, is_forest, is_reached }
+import ./reach { Stop, has_path, is_forest, is_reached, is_sealed }
+
+part proofs/water
 
 // A pressure is in thousandths of what the pump gives when nothing is open.
 pub const full_pressure = 1000
@@ -65,6 +67,12 @@ pub fn Water.new(plumbing: Network) -> Water {
     tap.amount >= 0 and (result.reaches(tap.junction) or tap.amount == 0)
   }
 
+  // The tank is never overdrawn or overfilled, whatever the floating point comes to.
+  claim match plumbing.tank {
+    some(tank) => 0 <= tank.level - result.from_tank <= 60_000
+    none => result.from_tank == 0
+  }
+
   stops = reach.explore(plumbing.pipes, supplies(plumbing.tank))
   prove every junction: Junction {
     is_reached(stops, junction) == has_path(plumbing.pipes, sources, junction)
@@ -73,13 +81,8 @@ pub fn Water.new(plumbing: Network) -> Water {
   }
 
   estimate = pressure.estimate(plumbing, stops)
-  taps = List.filled_by(plumbing.taps.size, at => {
-    junction = plumbing.taps[at].junction
-    Draw {
-      junction,
-      amount: if is_reached(stops, junction) { max(estimate.draws[at], 0) } else { 0 },
-    }
-  })
+  pumped = reach.first_tree(stops)
+  taps = ration(estimate.draws, plumbing, stops, pumped)
 
   tank_junction = plumbing.tank?.junction
   needs = List.filled_by(junction_count, junction => {
@@ -99,6 +102,29 @@ pub fn Water.new(plumbing: Network) -> Water {
 
   even_out(edit flows, needs, plumbing, stops)
 
+  prove is_sealed(plumbing.pipes, pumped) and is_reached(pumped, pump_junction)
+  prove every junction: Junction {
+    junction == pump_junction
+      or tank_junction == junction
+      or arriving(flows, junction) == drawn(taps, junction)
+  }
+
+  // A tank that the pump reaches gives just what the solver asked of it. Any other gives what the
+  // taps on its own pipes draw, and those have been rationed.
+  prove every tank: Junction {
+    if tank_junction == tank and is_reached(pumped, tank) {
+      drawn(taps, tank) - arriving(flows, tank) == estimate.from_tank
+    }
+  }
+
+  prove every tank: Junction {
+    if tank_junction == tank and not is_reached(pumped, tank) {
+      drawn(taps, tank) - arriving(flows, tank) == drawn_beyond(taps, pumped)
+    }
+  } by {
+    lone_tank_feeds_its_taps(flows, taps, pumped, tank)
+  }
+
   Water {
     pressures: estimate.pressures.map(
       share => (share * F64(full_pressure)).round().to_int_clamped(0, full_pressure)
@@ -110,6 +136,38 @@ pub fn Water.new(plumbing: Network) -> Water {
     tank_junction,
     stops,
   }
+}
+
+// What's drawn by the taps that the pump doesn't reach.
+spec fn drawn_beyond(taps: [Draw], pumped: [Stop]) -> Int {
+  taps.sum(tap => if is_reached(pumped, tap.junction) { 0 } else { tap.amount })
+}
+
+// Gives each tap what it asks for, except that those beyond the pump share what's in the tank.
+fn ration(asked: [Int], plumbing: Network, stops: [Stop], pumped: [Stop]) -> List<Draw> {
+  claim result.size == plumbing.taps.size
+  claim every at, tap in plumbing.taps { result[at].junction == tap.junction }
+  claim every tap in result {
+    tap.amount >= 0 and (is_reached(stops, tap.junction) or tap.amount == 0)
+  }
+
+  claim 0 <= drawn_beyond(result, pumped) <= (plumbing.tank?.level else 0)
+
+  var taps = List<Draw>(), in_tank: Int = plumbing.tank?.level else 0
+  for at, tap in plumbing.taps {
+    invariant 0 <= in_tank <= (plumbing.tank?.level else 0)
+    invariant drawn_beyond(taps, pumped) + in_tank == (plumbing.tank?.level else 0)
+
+    var amount = if is_reached(stops, tap.junction) { max(asked[at], 0) } else { 0 }
+    if not is_reached(pumped, tap.junction) {
+      amount = min(amount, in_tank)
+      in_tank -= amount
+    }
+
+    taps.push(Draw { junction: tap.junction, amount })
+  }
+
+  taps
 }
 
 // What a supply at this junction has to give.

@@ -28,6 +28,35 @@ test "evening out hardly moves the solver's flows, and never overdraws or overfi
   }
 }
 
+// Rationing would hide a solver that asked for too much, so this checks that it has nothing to do.
+test "each tap gets just what the solver gave it, even from a tank's last drops" {
+  var emptied = 0
+  for seed in 0..1000 {
+    for plumbing in [samples.tangle(seed), samples.last_drops(seed)] {
+      found = Water(plumbing)
+      asked = pressure.estimate(plumbing, found.stops).draws
+      expect found.taps.map(it => it.amount) == asked.map(it => max(it, 0))
+      if plumbing.tank is some(tank) and tank.level - found.from_tank < 50 <= tank.level {
+        emptied += 1
+      }
+    }
+  }
+
+  expect emptied > 500
+}
+
+test "taps that ask a tank for too much get what it has, and the pump's taps aren't touched" {
+  plumbing = Network {
+    pipes: samples.pipes_of([(0, 3, :narrow), (6, 12, :narrow)]),
+    taps: [6, 3, 9, 12, 15].map(junction => network.OpenTap { junction, thirst: 1000 }),
+    tank: network.Tank { junction: 6, level: 100 },
+  }
+
+  stops = reach.explore(plumbing.pipes, supplies(plumbing.tank))
+  given = ration([70, 900, 70, 70, 70], plumbing, stops, reach.first_tree(stops))
+  expect given.map(it => it.amount) == [70, 900, 30, 0, 0]
+}
+
 test "opening one more tap never raises the pressure anywhere" {
   for seed in 0..1000 {
     var plumbing = samples.tangle(seed)
