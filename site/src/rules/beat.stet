@@ -2,6 +2,7 @@
 import ./mains
 import ./network { Network, OpenTap, Tank, TankLevel }
 import ./piece { Piece }
+import ./pressure
 import ./reach
 import ./score { Fitting, Outlet, Site, Step, junction_under }
 import ./water { Pressure, Water }
@@ -84,6 +85,10 @@ pub fn play(music: Piece, step: Step, level: TankLevel) -> Beat {
     if note.condition is :starved(named) { draws_most(result.readings, named) }
   }
 
+  // Only the floating point can stop a tune, by a flow that's not a number or is far too large.
+  claim terminates
+  claim never panics except [pressure.whole, water.plus, water.minus]
+
   open = music.score.outlets.filter(outlet => outlet.marks.has(step))
   solved = Water(Network {
     pipes: music.mains.pipes,
@@ -104,6 +109,8 @@ pub spec fn draws_most(readings: [Reading], site: Site) -> Bool {
 }
 
 fn read_outlets(open: [Outlet], solved: Water) -> List<Reading> {
+  proved require solved.taps.size == open.size and solved.pressures.size == mains.junction_count
+
   thirstiest = largest_draw(solved.taps)
   List.filled_by(open.size, at => {
     (site, fitting) = (open[at].site, open[at].fitting)

@@ -5,6 +5,7 @@ import ./mains { Junction, Trench, junction_count, row_count }
 const band_width = row_count + 1
 
 pub type Equations { band: List<F64>, inflows: List<F64> }
+  claim @band.size == junction_count * band_width and @inflows.size == junction_count
 
 pub fn Equations.new() -> Equations {
   Equations {
@@ -33,6 +34,8 @@ pub fn Equations.pour(edit self, junction: Junction, amount: F64) { @inflows[jun
 
 // Solves by Gaussian elimination. A junction that nothing was joined to has no pressure.
 pub fn Equations.solve(take self) -> List<F64> {
+  claim result.size == junction_count
+
   for pivot in 0..junction_count { @eliminate(pivot) }
 
   var pressures = List.filled(junction_count, 0.0)

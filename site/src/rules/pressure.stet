@@ -34,6 +34,8 @@ type Link { route: Route, resistance: F64, is_wet: Bool, flow: F64 = 0.0 }
 pub data Estimate { pressures: List<F64>, flows: List<Int>, draws: List<Int>, from_tank: Int }
 
 pub fn estimate(plumbing: Network, stops: [Stop]) -> Estimate {
+  claim result.pressures.size == mains.junction_count
+  claim result.flows.size == plumbing.pipes.size and result.draws.size == plumbing.taps.size
   claim if plumbing.tank is some(tank) { 0 <= tank.level - result.from_tank <= tank_capacity }
 
   var links = links_of(plumbing, stops)
@@ -90,7 +92,7 @@ fn solve_with_tank(edit links: List<Link>, tank: Tank) -> (List<F64>, Int) {
   route = Route.out_of(tank.junction, tank_pressure(tank))
   links.push(Link { route, resistance: tank_resistance, is_wet: true })
   pressures = solve(edit links, Equations())
-  wanted = -nearest_milliliters(links.remove(links.size - 1).flow)
+  wanted = nearest_milliliters(-links.remove(links.size - 1).flow)
   given = wanted.clamp(tank.level - tank_capacity, tank.level)
   if given == wanted { return (pressures, given) }
 
@@ -101,6 +103,8 @@ fn solve_with_tank(edit links: List<Link>, tank: Tank) -> (List<F64>, Int) {
 
 // Sets each link's flow, and returns the pressures. `fixed` has any flow that's already known.
 fn solve(edit links: List<Link>, fixed: Equations) -> List<F64> {
+  claim links.size == (old links).size
+
   var pressures = List<F64>()
   for round in 0..most_rounds {
     slowest = if round == 0 { first_round_flow } else { least_flow }

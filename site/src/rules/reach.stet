@@ -58,6 +58,7 @@ pub fn explore(pipes: [Pipe], supplies: [Junction]) -> List<Stop> {
 
   var stops = List<Stop>(), places: List<Size?> = List.filled(mains.junction_count, none)
   loop {
+    decreases places.count(place => place is none)
     invariant every i in 0..stops.size { places[stops[i].junction] == i }
     invariant every j in 0..places.size {
       if places[j] is some(i) { i < stops.size and stops[i].junction == j }

@@ -58,6 +58,7 @@ pub fn Water.new(plumbing: Network) -> Water {
   }
 
   claim result.flows.size == plumbing.pipes.size and result.taps.size == plumbing.taps.size
+  claim result.pressures.size == junction_count
   claim result.tank_junction == plumbing.tank?.junction
   claim every at, pipe in plumbing.pipes { result.flows[at].trench == pipe.trench }
   claim every at, tap in plumbing.taps { result.taps[at].junction == tap.junction }
@@ -86,13 +87,17 @@ pub fn Water.new(plumbing: Network) -> Water {
 
   tank_junction = plumbing.tank?.junction
   needs = List.filled_by(junction_count, junction => {
-    total_drawn(taps, junction) - (if tank_junction == junction { estimate.from_tank } else { 0 })
+    minus(
+      total_drawn(taps, junction),
+      if tank_junction == junction { estimate.from_tank } else { 0 },
+    )
   })
 
-  var flows = List.filled_by(plumbing.pipes.size, at => {
-    trench = plumbing.pipes[at].trench
-    Flow { trench, amount: if is_reached(stops, trench.from) { estimate.flows[at] } else { 0 } }
-  })
+  var flows = List<Flow>()
+  for at, pipe in plumbing.pipes {
+    amount = if is_reached(stops, pipe.trench.from) { estimate.flows[at] } else { 0 }
+    flows.push(Flow { trench: pipe.trench, amount })
+  }
 
   prove every junction: Junction {
     if not is_reached(stops, junction) {
@@ -145,6 +150,7 @@ spec fn drawn_beyond(taps: [Draw], pumped: [Stop]) -> Int {
 
 // Gives each tap what it asks for, except that those beyond the pump share what's in the tank.
 fn ration(asked: [Int], plumbing: Network, stops: [Stop], pumped: [Stop]) -> List<Draw> {
+  proved require asked.size == plumbing.taps.size
   claim result.size == plumbing.taps.size
   claim every at, tap in plumbing.taps { result[at].junction == tap.junction }
   claim every tap in result {
@@ -172,7 +178,7 @@ fn ration(asked: [Int], plumbing: Network, stops: [Stop], pumped: [Stop]) -> Lis
 
 // What a supply at this junction has to give.
 fn shortfall(flows: [Flow], taps: [Draw], junction: Junction) -> Int {
-  total_drawn(taps, junction) - net_inflow(flows, junction)
+  minus(total_drawn(taps, junction), net_inflow(flows, junction))
 }
 
 fn total_drawn(taps: [Draw], junction: Int) -> Int {
@@ -180,7 +186,7 @@ fn total_drawn(taps: [Draw], junction: Int) -> Int {
 
   var total = 0
   for tap in taps {
-    if tap.junction == junction { total += tap.amount }
+    if tap.junction == junction { total = plus(total, tap.amount) }
   }
 
   total
@@ -191,8 +197,8 @@ fn net_inflow(flows: [Flow], junction: Int) -> Int {
 
   var total = 0
   for flow in flows {
-    if flow.trench.to == junction { total += flow.amount }
-    if flow.trench.from == junction { total -= flow.amount }
+    if flow.trench.to == junction { total = plus(total, flow.amount) }
+    if flow.trench.from == junction { total = minus(total, flow.amount) }
   }
 
   total
@@ -202,7 +208,7 @@ fn net_inflow(flows: [Flow], junction: Int) -> Int {
 // hands its surplus back along the pipe that it was reached by, until that gets to a supply.
 fn even_out(edit flows: List<Flow>, needs: [Int], plumbing: Network, stops: [Stop]) {
   proved require is_forest(plumbing.pipes, supplies(plumbing.tank), stops)
-  proved require flows.size == plumbing.pipes.size
+  proved require flows.size == plumbing.pipes.size and needs.size == junction_count
   proved require every at, pipe in plumbing.pipes { flows[at].trench == pipe.trench }
   claim flows.size == plumbing.pipes.size
   claim every at, pipe in plumbing.pipes { flows[at].trench == pipe.trench }
@@ -220,9 +226,9 @@ fn even_out(edit flows: List<Flow>, needs: [Int], plumbing: Network, stops: [Sto
     }
 
     feed = stop.feed else continue
-    surplus = net_inflow(flows, stop.junction) - needs[stop.junction]
+    surplus = minus(net_inflow(flows, stop.junction), needs[stop.junction])
     is_inward = plumbing.pipes[feed.pipe].trench.to == stop.junction
-    add_flow(edit flows, feed.pipe, if is_inward { -surplus } else { surplus })
+    add_flow(edit flows, feed.pipe, if is_inward { minus(0, surplus) } else { surplus })
   }
 }
 
@@ -234,5 +240,9 @@ fn add_flow(edit flows: List<Flow>, pipe: Size, amount: Int) {
       == arriving(old flows, junction) + share_of(flows[pipe].trench, amount, junction)
   }
 
-  flows[pipe].amount += amount
+  flows[pipe].amount = plus(flows[pipe].amount, amount)
 }
+
+// Flows are added up by these two, so that a claim can allow their overflow and no other panic.
+fn plus(a: Int, b: Int) -> Int { a + b }
+fn minus(a: Int, b: Int) -> Int { a - b }
