@@ -1,6 +1,5 @@
 // Records a piece as a WAV file, with the same synthesizer that plays it on the page.
 import ../rules/beat
-import ../rules/network { TankLevel, tank_capacity }
 import ../rules/piece { Piece }
 import ../rules/tone { Chord, chord_of }
 import ./synth { Stereo, Synth }
@@ -11,13 +10,10 @@ const sample_bits = 16
 const frame_bytes = channels * sample_bits / 8
 const ring_out_seconds = 1.0
 
-pub fn wav_of(music: Piece, rounds: Int) -> List<u8> {
-  var organ = Synth(F64(rate)), frames = List<u8>(), level: TankLevel = tank_capacity
-  for _ in 0..rounds {
-    for played in beat.play_round(music, level) {
-      put_frames(edit frames, organ.play(chord_of(played), music.step_seconds()))
-      level = played.tank_after
-    }
+pub fn wav_of(music: Piece, rounds: Size) -> List<u8> {
+  var organ = Synth(F64(rate)), frames = List<u8>()
+  for played in beat.play_rounds(music, rounds) {
+    put_frames(edit frames, organ.play(chord_of(played), music.step_seconds()))
   }
 
   put_frames(edit frames, organ.play(Chord {}, ring_out_seconds))

@@ -41,11 +41,49 @@ pub spec fn is_supplied(music: Piece, level: TankLevel, site: Site) -> Bool {
   reach.has_path(music.mains.pipes, supplies, junction_under(site))
 }
 
+// An outlet is dry just when it has no path to a supply, and then it gets no water.
+spec fn dry_outlets_are_flagged(music: Piece, level: TankLevel, readings: [Reading]) -> Bool {
+  every reading in readings {
+    (reading.condition == :dry) == (not is_supplied(music, level, reading.site))
+      and (reading.condition != :dry or reading.drawn == 0)
+  }
+}
+
+// A whistle that has water is flagged just when it has less than 75% of full pressure.
+spec fn starved_notes_are_flagged(readings: [Reading]) -> Bool {
+  every reading in readings {
+    (reading.condition is :starved(_))
+      == (reading.fitting is :whistle(_) and reading.condition != :dry and reading.pressure < 750)
+  }
+}
+
+// A starved note names the open outlet that's drawing the most water.
+spec fn starved_notes_name_the_thirstiest(readings: [Reading]) -> Bool {
+  every note in readings {
+    if note.condition is :starved(named) { draws_most(readings, named) }
+  }
+}
+
+// A tie goes to the outlet that's nearest the pump's end of the street.
+spec fn draws_most(readings: [Reading], site: Site) -> Bool {
+  any most in readings {
+    most.site == site
+      and (every other in readings {
+        other.drawn < most.drawn or (other.drawn == most.drawn and other.site >= site)
+      })
+  }
+}
+
 // `level` is what the tank holds as the step begins.
 pub fn play(music: Piece, step: Step, level: TankLevel) -> Beat {
   // Taps open on exactly their marked steps.
   claim every site: Site {
     result.readings.any(it => it.site == site) == music.score.is_marked(site, step)
+  }
+
+  // No outlet is read twice.
+  claim every later in 0..result.readings.size {
+    every earlier in 0..later { result.readings[earlier].site < result.readings[later].site }
   }
 
   // The water that balances is the water in this piece's pipes, and it leaves by those taps alone.
@@ -67,23 +105,9 @@ pub fn play(music: Piece, step: Step, level: TankLevel) -> Beat {
   claim result.water.tank_junction == music.tank.map(house => junction_under(house))
   claim result.tank_after == level - result.water.from_tank
 
-  // An outlet is dry just when it has no path to a supply, and then it gets no water.
-  claim every reading in result.readings {
-    (reading.condition == :dry) == (not is_supplied(music, level, reading.site))
-  }
-
-  claim every reading in result.readings { reading.condition != :dry or reading.drawn == 0 }
-
-  // A whistle that has water is flagged just when its pressure is low.
-  claim every reading in result.readings {
-    (reading.condition is :starved(_))
-      == (reading.fitting is :whistle(_) and reading.condition != :dry and reading.pressure < 750)
-  }
-
-  // A starved note names the open outlet that's drawing the most water.
-  claim every note in result.readings {
-    if note.condition is :starved(named) { draws_most(result.readings, named) }
-  }
+  claim dry_outlets_are_flagged(music, level, result.readings)
+  claim starved_notes_are_flagged(result.readings)
+  claim starved_notes_name_the_thirstiest(result.readings)
 
   // Only the floating point can stop a tune, by a flow that's not a number or is far too large.
   claim terminates
@@ -100,12 +124,6 @@ pub fn play(music: Piece, step: Step, level: TankLevel) -> Beat {
   })
 
   Beat { readings: read_outlets(open, solved), tank_after: level - solved.from_tank, water: solved }
-}
-
-pub spec fn draws_most(readings: [Reading], site: Site) -> Bool {
-  any most in readings {
-    most.site == site and (every other in readings { other.drawn <= most.drawn })
-  }
 }
 
 fn read_outlets(open: [Outlet], solved: Water) -> List<Reading> {
@@ -127,10 +145,10 @@ fn read_outlets(open: [Outlet], solved: Water) -> List<Reading> {
   })
 }
 
-// A tie goes to the outlet that's nearest the pump's end of the street.
 fn largest_draw(taps: [water.Draw]) -> Size {
   claim taps.is_empty() or result < taps.size
   claim every tap in taps { tap.amount <= taps[result].amount }
+  claim every earlier in 0..result { taps[earlier].amount < taps[result].amount }
 
   var largest: Size = 0
   for at, tap in taps {
@@ -140,18 +158,58 @@ fn largest_draw(taps: [water.Draw]) -> Size {
   largest
 }
 
-// Plays once round the loop. What the tank has left after each step is what it has for the next.
+// What the tank holds as `beats[at]` begins, which is what the step before it left there.
+pub spec fn level_before(beats: [Beat], at: Size, starting_level: TankLevel) -> TankLevel {
+  require at <= beats.size
+
+  if at == 0 { starting_level } else { beats[at - 1].tank_after }
+}
+
+// The beats go round and round the loop from its first step, and each is played with what the last
+// one left in the tank. So all that `play` claims is true of each, at that level.
+pub spec fn is_performance(music: Piece, starting_level: TankLevel, beats: [Beat]) -> Bool {
+  every at, played in beats {
+    played == play(music, at % music.length.steps, level_before(beats, at, starting_level))
+  }
+}
+
+// Plays once round the loop.
 pub fn play_round(music: Piece, starting_level: TankLevel) -> List<Beat> {
   claim result.size == music.length.steps
+  claim is_performance(music, starting_level, result)
   claim every step, beat in result {
     every site: Site {
       beat.readings.any(it => it.site == site) == music.score.is_marked(site, step)
     }
   }
 
+  claim every step, beat in result {
+    dry_outlets_are_flagged(music, level_before(result, step, starting_level), beat.readings)
+      and starved_notes_are_flagged(beat.readings)
+      and starved_notes_name_the_thirstiest(beat.readings)
+  }
+
+  // No water appears in the tank between steps, and none vanishes.
+  claim result[result.size - 1].tank_after == starting_level - result.sum(it => it.water.from_tank)
+
+  play_steps(music, starting_level, music.length.steps)
+}
+
+// Plays several times round the loop, starting with a full tank.
+pub fn play_rounds(music: Piece, rounds: Size) -> List<Beat> {
+  claim result.size == rounds * music.length.steps
+  claim is_performance(music, 60_000, result)
+
+  play_steps(music, network.tank_capacity, rounds * music.length.steps)
+}
+
+fn play_steps(music: Piece, starting_level: TankLevel, count: Size) -> List<Beat> {
   var beats = List<Beat>()
-  for step in 0..music.length.steps {
-    beats.push(play(music, step, beats.last()?.tank_after else starting_level))
+  for at in 0..count {
+    invariant level_before(beats, beats.size, starting_level)
+      == starting_level - beats.sum(it => it.water.from_tank)
+
+    beats.push(play(music, at % music.length.steps, beats.last()?.tank_after else starting_level))
   }
 
   beats

@@ -61,6 +61,14 @@ test "a whistle that has only a tank sings until that runs dry" {
   expect play_round(music, first[15].tank_after)[0].at(10)?.condition == Condition.dry
 }
 
+test "each round goes on with what the last one left in the tank" {
+  music = Piece { ..little_street(), tank: 10 }
+  first = play_round(music, 60_000)
+  expect first[15].tank_after < 56_000
+  expect play_rounds(music, 2) == first + play_round(music, first[15].tank_after)
+  expect play_rounds(music, 0).is_empty()
+}
+
 test "any piece plays, and no water is made or lost over a round" (music: Piece, level: TankLevel) {
   beats = play_round(music, level)
   let_out = beats.sum(played => played.readings.sum(it => it.drawn))

@@ -1,7 +1,6 @@
 // Plumbing jobs, in which a given tune has to be made to play well on a budget.
 import ./beat { Beat }
 import ./mains { Bore }
-import ./network { tank_capacity }
 import ./piece { Piece }
 import ./score { Outlet, Site }
 import ./tally { Tally }
@@ -35,11 +34,7 @@ pub data Check { goal: Goal, is_met: Bool }
 
 pub fn inspect(music: Piece, original: Piece, goals: [Goal]) -> List<Check> {
   if goals.is_empty() { return [] }
-  var beats = List<Beat>()
-  for _ in 0..rounds_judged {
-    beats.append(beat.play_round(music, beats.last()?.tank_after else tank_capacity))
-  }
-
+  beats = beat.play_rounds(music, rounds_judged)
   goals.map(goal => Check { goal, is_met: is_met(goal, music, original, beats) })
 }
 
