@@ -2,7 +2,7 @@
 import ./beat { Beat, Reading }
 import ./network { TankLevel }
 import ./piece { Piece }
-import ./score { Site, Step, Voice }
+import ./score { Site, Step, Voice, Whistle, junction_under }
 import ./water { Pressure, full_pressure }
 
 // A whistle with no pressure at all would be this many cents flat, which is a major third.
@@ -31,6 +31,14 @@ fn tone_of(reading: Reading) -> Tone? {
 // All that's heard during one step. `spray` is the milliliters that the hydrants let out.
 pub data Chord { tones: List<Tone> = [], spray: Int = 0 }
 
+// The tone has the whistle's voice and pitch. It's as strong as the pressure, and is flat by a
+// major third times the square of the share that's been lost.
+spec fn is_sound_of(tone: Tone, whistle: Whistle, pressure: Pressure) -> Bool {
+  tone.voice == whistle.voice
+    and tone.cents == 100 * whistle.pitch - 400 * (1000 - pressure) * (1000 - pressure) / 1_000_000
+    and tone.strength == pressure
+}
+
 pub fn chord_of(played: Beat) -> Chord {
   // The whistles that sound are just the open ones that aren't dry.
   claim every site: Site {
@@ -38,6 +46,17 @@ pub fn chord_of(played: Beat) -> Chord {
       it => it.site == site and it.fitting is :whistle(_) and it.condition != :dry
     )
   }
+
+  // Each tone is its own whistle's, sagged and softened by its own pressure.
+  claim every tone in result.tones {
+    any reading in played.readings {
+      reading.site == tone.site
+        and reading.fitting is :whistle(whistle)
+        and is_sound_of(tone, whistle, reading.pressure)
+    }
+  }
+
+  claim result.spray == played.readings.filter(it => it.fitting is :hydrant(_)).sum(it => it.drawn)
 
   Chord {
     tones: played.readings.filter_map(tone_of),
@@ -54,9 +73,36 @@ pub proof fn only_open_supplied_whistles_sound(music: Piece, step: Step, level: 
   }
 }
 
+// From the piece to the chord: every marked whistle that has a path to a supply is heard, and each
+// tone is that of the whistle at its site, at the pressure that's under that house.
+pub proof fn whistles_sound_as_tuned(music: Piece, step: Step, level: TankLevel) {
+  claim if beat.play(music, step, level) returns played and chord_of(played) returns chord {
+    every outlet in music.score.outlets {
+      if outlet.fitting is :whistle(_)
+          and outlet.marks.has(step)
+          and beat.is_supplied(music, level, outlet.site) {
+        chord.tones.any(tone => tone.site == outlet.site)
+      }
+    }
+  }
+
+  claim if beat.play(music, step, level) returns played and chord_of(played) returns chord {
+    every tone in chord.tones {
+      any outlet in music.score.outlets {
+        outlet.site == tone.site
+          and outlet.fitting is :whistle(whistle)
+          and is_sound_of(tone, whistle, played.water.pressures[junction_under(tone.site)])
+      }
+    }
+  }
+}
+
 // Less pressure never sharpens a note, and a starved note is at least a quarter of a semitone flat.
 pub proof fn starved_notes_sag(low: Pressure, high: Pressure) {
   claim if low <= high { cents_flat(low) >= cents_flat(high) }
   claim if low < 750 { cents_flat(low) >= 25 }
   claim cents_flat(1000) == 0 and cents_flat(0) == 400
+
+  // A note that's shown as steady is never sharp, or more than a quarter of a semitone flat.
+  claim if high >= 750 { 0 <= cents_flat(high) <= 25 }
 }
