@@ -17,6 +17,20 @@ test "the header describes the sound that follows it" {
     and wav.le32(4) == u32(wav.size - 8)
     and wav[8..16] == "WAVEfmt ".bytes
   expect wav.le16(22) == 2 and wav.le32(24) == 44_100 and wav.le32(40) == u32(wav.size - 44)
+  expect wav.le16(20) == 1 and wav.le32(28) == 176_400 and wav.le16(32) == 4 and wav.le16(34) == 16
+}
+
+test "the samples are the synthesizer's, left and then right" {
+  var organ = Synth(44_100.0)
+  for _ in 0..5 { _ = organ.play(Chord {}, 0.15) }
+  note = organ.play(chord_of(beat.play(one_note(), 5, 0)), 0.15)
+  frames = wav_of(one_note(), 1)[44 + 4 * 5 * 6615..]
+  for at in 0..6615 {
+    for side, sample in [note.left[at], note.right[at]] {
+      written = i16.wrap(frames.le16(4 * at + 2 * side) else panic("it's cut short"))
+      expect (F64(written) - F64(sample) * 32_767.0).abs() < 1.0
+    }
+  }
 }
 
 test "a note begins within a millisecond of its step" {

@@ -1,3 +1,4 @@
+import math { tau }
 import ../rules/score { Voice }
 import ../rules/tone { Tone }
 
@@ -33,6 +34,55 @@ test "a weak tone is flatter and softer" {
   (strong, weak) = (held(solo(6900, 1000)).left, held(solo(6800, 500)).left)
   expect (cycles(weak) - 415).abs() <= 1
   expect 0.3 < loudness(weak) / loudness(strong) < 0.7
+}
+
+// The amplitude of all that's within 2% of a frequency, in one second of sound.
+fn amplitude_near(samples: [F32], hertz: Int) -> F64 {
+  var power = 0.0
+  for probe in hertz * 98 / 100..=hertz * 102 / 100 {
+    // This is Goertzel's way to work out one term of a Fourier series.
+    turn = 2.0 * (tau * F64(probe) / rate).cos()
+    var last = 0.0, before = 0.0
+    for sample in samples { (last, before) = (F64(sample) + turn * last - before, last) }
+    power += last * last + before * before - turn * last * before
+  }
+
+  2.0 * power.sqrt() / F64(samples.size)
+}
+
+test "in a chord, every house is heard at its own pitch and strength" {
+  // The notes are C3, E3, G♯3, C♯4, F4, A4, D5 and F♯5.
+  notes: List<(Int, Int)> = [
+    (4800, 131), (5200, 165), (5600, 208), (6100, 277), (6500, 349), (6900, 440), (7400, 587),
+    (7800, 740),
+  ]
+  tones = List.filled_by(8, at => Tone {
+    site: 2 * at + 2,
+    voice: :flute,
+    cents: notes[at].0,
+    strength: 400 + 50 * at,
+  })
+
+  sound = held(Chord { tones })
+  for at, (_, hertz) in notes {
+    heard = amplitude_near(sound.left, hertz).hypot(amplitude_near(sound.right, hertz))
+
+    // A whistle at full strength is 0.24, and the echo adds to some pitches and takes from others.
+    expect 0.75 < heard / (0.24 * F64(tones[at].strength) / 1000.0) < 1.3
+  }
+}
+
+test "in a chord, each whistle keeps its own voice" {
+  sound = held(Chord {
+    tones: [
+      Tone { site: 2, voice: :flute, cents: 6000, strength: 1000 },
+      Tone { site: 4, voice: :calliope, cents: 6900, strength: 1000 },
+    ],
+  }).left
+
+  // A calliope is reedy, with a far stronger third harmonic than a flute's.
+  expect amplitude_near(sound, 785) < 0.1 * amplitude_near(sound, 262)
+  expect amplitude_near(sound, 1320) > 0.3 * amplitude_near(sound, 440)
 }
 
 test "an empty chord is silent, and a note dies away once its tap shuts" {
