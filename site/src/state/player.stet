@@ -1,33 +1,18 @@
 // Where the performance has got to, and what the water is doing there.
 import ../audio/speaker { Speaker }
 import ../rules/beat
-import ../rules/network { TankLevel, tank_capacity }
+import ../rules/playhead { Cue, Position }
 import ../rules/score { Step }
 import ../rules/tone { Chord, chord_of }
 import ./studio
-
-// The tank's water carries over from one round of the loop to the next, so no two rounds need
-// sound alike. `starting_level` is what it held when this one began.
-data Position { step: Step = 0, starting_level: TankLevel = tank_capacity }
 
 var position = Position {}
 
 pub live starting_level = @position.starting_level
 pub live beats = beat.play_round(studio.music, @starting_level)
-
-// The loop may have been shortened since the playhead last moved.
-pub live step: Step = min(@position.step, @beats.size - 1)
+pub live step = @position.step_in(studio.music)
 pub live now = @beats[@step]
 pub live is_playing = perform.running
-
-fn upcoming() -> (Position, Chord) {
-  if @step + 1 < @beats.size {
-    return (Position { ..@position, step: @step + 1 }, chord_of(@beats[@step + 1]))
-  }
-
-  level = @now.tank_after
-  (Position { starting_level: level }, chord_of(beat.play(studio.music, 0, level)))
-}
 
 // A browser with no sound device never answers, and the show goes on without it.
 fn open_speaker() { _ = await Speaker.open() }
@@ -41,15 +26,15 @@ action perform() {
 
   audition.stop()
   await open_speaker()
-  var (next, chord) = (@position, chord_of(@now))
+  var cue = Cue { position: @position, chord: chord_of(@now) }
   loop {
     seconds = studio.music.step_seconds()
-    await sleep_for(Speaker.play(chord, seconds))
-    @position = next
+    await sleep_for(Speaker.play(cue.chord, seconds))
+    @position = cue.position
 
     // The next step is worked out as late as it can be, so that it has the latest edits.
     await sleep_for(seconds - speaker.cue_seconds)
-    (next, chord) = upcoming()
+    cue = @position.next(studio.music, @beats)
   }
 }
 
