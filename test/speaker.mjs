@@ -1,0 +1,139 @@
+#!/usr/bin/env node
+// Listens to the built page through Chromium's Web Audio, which the page tests can't hear.
+import assert from "node:assert/strict";
+import { after, test } from "node:test";
+import { installBench } from "./support/bench.mjs";
+import { startBrowser } from "./support/chromium.mjs";
+
+// One loop of 12 steps at three tempos. It has a hydrant, a held note, and a tune on a tank.
+const slow = { seconds: 30 / 50, link: "ATIABAIDAAwBAQBBAAAAAgE8_w8AAAQASCYIAAA" };
+const middling = { seconds: 30 / 110, link: "AW4ABAIDAAwBAQBBAAAAAgE8_w8AAAQASCYIAAA" };
+const fast = { seconds: 30 / 200, link: "AcgABAIDAAwBAQBBAAAAAgE8_w8AAAQASCYIAAA" };
+
+// Samples run to 32,767, and the two ways of rounding them to that can differ by 1.
+const audible = 2000;
+const rounding = 1;
+
+const browser = await startBrowser(process.env.SITE);
+after(() => browser.close());
+
+function inPage(options, steps) {
+  return browser.visit(`tune=${options.link}`, installBench, options, steps);
+}
+
+// The samples of silence between each step and the next. An overlap is negative.
+function gaps(queued) {
+  return queued.slice(1).map((step, at) => step.first - queued[at].first - queued[at].length);
+}
+
+for (const [name, piece] of Object.entries({ slow, middling, fast })) {
+  test(`a ${name} tune is heard just as it's recorded, into its second round`, async () => {
+    const found = await inPage(piece, async ({ seconds }) => {
+      await bench.click("Play");
+      await bench.wait(15 * seconds);
+      const { first } = bench.queued[0];
+      const heard = (await bench.heard()).subarray(2 * first);
+      const difference = bench.largestDifference(heard, await bench.recorded());
+      return { first, peak: bench.peak(heard), difference };
+    });
+    assert.equal(found.first, 0.04 * 44_100);
+    assert.ok(found.peak > audible && found.difference <= rounding, JSON.stringify(found));
+  });
+}
+
+test("on a faster sound card, steps keep their length and the playhead keeps up", async () => {
+  const { queued, shown } = await inPage({ ...fast, rate: 48_000 }, async () => {
+    await bench.click("Play");
+    await bench.wait(0.04);
+
+    // This looks 10 ms after each step begins, and 10 ms before it ends.
+    const shown = [];
+    for (let step = 0; step < 14; step++) {
+      await bench.wait(0.01);
+      const early = bench.playhead();
+      await bench.wait(0.13);
+      shown.push(early === bench.playhead() ? early : "moved");
+      await bench.wait(0.01);
+    }
+    return { queued: bench.queued, shown };
+  });
+  assert.equal(shown.join(" "), "1 2 3 4 5 6 7 8 9 10 11 12 1 2");
+  assert.deepEqual(queued.map(step => step.length), Array(15).fill(7200));
+  assert.deepEqual(gaps(queued), Array(14).fill(0));
+});
+
+test("after a stall there's one gap, and no step is lost or piled on another", async () => {
+  const { queued, difference } = await inPage(fast, async () => {
+    await bench.click("Play");
+    await bench.wait(0.25);
+    bench.stall(1);
+    await bench.wait(0.55);
+    const heard = (await bench.heard()).subarray(2 * bench.queued[3].first);
+    const recorded = (await bench.recorded()).subarray(2 * 3 * 6615);
+    return { queued: bench.queued, difference: bench.largestDifference(heard, recorded) };
+  });
+
+  // The third step ends at 0.49 s. The page wakes at 1.25 s, its next timer is 3 ms late, and it
+  // allows a head start of 0.04 s.
+  assert.deepEqual(gaps(queued), [0, 0, Math.round(0.803 * 44_100), 0, 0, 0, 0]);
+  assert.ok(difference <= rounding, `it's out by ${difference}`);
+});
+
+test("Pause silences a step that's already queued, and Play brings the sound back", async () => {
+  const [playing, paused, resumed] = await inPage(slow, async () => {
+    for (const [button, seconds] of [["Play", 0.55], ["Pause", 1], ["Play", 0.5]]) {
+      await bench.click(button);
+      await bench.wait(seconds);
+    }
+    const heard = await bench.heard();
+    const spans = [[0, 0.55], [0.8, 1.55], [1.55, 2.05]];
+    return spans.map(([from, to]) => bench.peak(heard.subarray(from * 88_200, to * 88_200)));
+  });
+  assert.ok(playing > audible && resumed > audible);
+  assert.equal(paused, 0);
+});
+
+test("Rewind starts afresh, with nothing left over from before", async () => {
+  const difference = await inPage(slow, async () => {
+    await bench.click("Play");
+    await bench.wait(0.56);
+    await bench.click("Rewind");
+    await bench.wait(2);
+
+    // The new sound begins at 0.6 s, and the old one has 0.2 s more to fade.
+    const heard = (await bench.heard()).subarray(2 * 35_280);
+    return bench.largestDifference(heard, (await bench.recorded()).subarray(2 * 8820));
+  });
+  assert.ok(difference <= rounding, `it's out by ${difference}`);
+});
+
+for (const device of ["missing", "stuck"]) {
+  test(`with a ${device} sound device, the street plays in mime`, async () => {
+    const found = await inPage({ ...slow, device }, async ({ device }) => {
+      await bench.click("Play");
+
+      // The page waits two seconds for a device to answer.
+      await bench.wait(device === "stuck" ? 4.1 : 2.1);
+      return [bench.playhead(), bench.queued];
+    });
+    assert.deepEqual(found, ["4", []]);
+  });
+}
+
+test("with the browser's own clock and sound device, Play makes a sound", async () => {
+  await inPage({ ...middling, device: "real" }, async () => {
+    const connect = AudioNode.prototype.connect;
+    let ear;
+    AudioNode.prototype.connect = function (to, ...rest) {
+      if (to === this.context.destination) connect.call(this, ear = new AnalyserNode(this.context));
+      return connect.call(this, to, ...rest);
+    };
+
+    await bench.click("Play");
+    const samples = new Float32Array(2048);
+    await bench.until("a sound", () => {
+      ear?.getFloatTimeDomainData(samples);
+      return bench.peak(samples) > 0.05;
+    });
+  });
+});
