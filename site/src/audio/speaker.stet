@@ -2,6 +2,7 @@
 // audio clock to begin on the sample after the last one ends.
 import browser
 import ../rules/tone { Chord }
+import ./schedule { Schedule }
 import ./synth { Stereo, Synth }
 
 // It's a port so that a test can listen in.
@@ -23,7 +24,12 @@ const head_start = 0.04
 const fade_seconds = 0.02
 
 // One unbroken stretch of sound.
-type Output { context: AudioContext, volume: GainNode, synth: Synth, next_sample: F64 = 0.0 }
+type Output {
+  context: AudioContext,
+  volume: GainNode,
+  synth: Synth,
+  schedule: Schedule = Schedule(),
+}
 
 var context: AudioContext? = none
 var output: Output? = none
@@ -68,10 +74,10 @@ fn Output.append(edit self, sound: Stereo) -> F64 {
   source.connect(@volume)
 
   now = @context.current_time
-  if @next_sample <= now * rate { @next_sample = ((now + head_start) * rate).round() }
-  start = @next_sample / rate
+  first_sample =
+    @schedule.book(sound.left.size, @synth.samples_in(now), @synth.samples_in(head_start))
+  start = F64(first_sample) / rate
   source.start(start)
-  @next_sample += F64(sound.left.size)
   start - now
 }
 

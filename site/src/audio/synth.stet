@@ -34,8 +34,12 @@ pub fn Synth.new(rate: F64) -> Synth {
   }
 }
 
+pub fn Synth.samples_in(self, seconds: F64) -> Size {
+  (seconds * @rate).round().to_int(0) else panic("a time is finite, and isn't negative")
+}
+
 pub fn Synth.play(edit self, chord: Chord, seconds: F64) -> Stereo {
-  count = (seconds * @rate).round().to_int(0) else panic("a chord lasts for a finite time")
+  count = @samples_in(seconds)
   var left = @spray(chord.spray, count)
   var right = copy left
   for site in 0..column_count {
