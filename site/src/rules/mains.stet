@@ -70,6 +70,11 @@ pub fn Mains.bore_in(self, trench: Trench) -> Bore? {
 
 // Lays a pipe in place of whatever the trench held. With no bore, it digs the trench up.
 pub fn Mains.set(edit self, trench: Trench, bore: Bore?) {
+  claim every pipe: Pipe {
+    @pipes.has(pipe)
+      == (if pipe.trench == trench { pipe.bore == bore } else { (old @pipes).has(pipe) })
+  }
+
   match (@pipes.find_where(pipe => pipe.trench == trench), bore) {
     (some(at), some(new_bore)) => @pipes[at].bore = new_bore
     (none, some(new_bore)) => @pipes.push(Pipe { trench, bore: new_bore })

@@ -65,6 +65,11 @@ pub fn Score.is_marked(self, site: Site, step: Step) -> Bool {
 // Adds a fitting, or changes the one that's there and keeps its marks.
 pub fn Score.fit(edit self, site: Site, fitting: Fitting) {
   require is_house(site) == (fitting is :whistle(_))
+  claim @outlets.any(it => it.site == site and it.fitting == fitting)
+  claim every outlet in old @outlets { outlet.site == site or @outlets.has(outlet) }
+  claim every place: Site {
+    every step: Step { @is_marked(place, step) == (old self).is_marked(place, step) }
+  }
 
   at = @outlets.find_where(outlet => outlet.site >= site) else @outlets.size
   if at < @outlets.size and @outlets[at].site == site {
@@ -75,11 +80,27 @@ pub fn Score.fit(edit self, site: Site, fitting: Fitting) {
 }
 
 pub fn Score.remove(edit self, site: Site) {
+  claim @at(site) is none
+  claim every place: Site {
+    every step: Step {
+      @is_marked(place, step) == (place != site and (old self).is_marked(place, step))
+    }
+  }
+
   at = @outlets.find_where(outlet => outlet.site == site) else return
   _ = @outlets.remove(at)
 }
 
 pub fn Score.mark(edit self, site: Site, step: Step, is_open: Bool) {
+  // Just this step of this outlet changes. A site with no outlet takes no marks.
+  claim @is_marked(site, step) == (is_open and (old @outlets).any(it => it.site == site))
+  claim every place: Site {
+    every other: Step {
+      (place == site and other == step)
+        or @is_marked(place, other) == (old self).is_marked(place, other)
+    }
+  }
+
   at = @outlets.find_where(outlet => outlet.site == site) else return
   if is_open { @outlets[at].marks.add(step) } else { @outlets[at].marks.swap_remove(step) }
 }
