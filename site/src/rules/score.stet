@@ -7,7 +7,12 @@ import ./network { Thirst }
 pub type Site = Int where 1 <= it < mains.column_count
 
 pub fn is_house(site: Int) -> Bool { site % 2 == 0 }
-pub fn junction_under(site: Site) -> Junction { mains.junction_at(site, 0) }
+
+pub fn junction_under(site: Site) -> Junction {
+  claim mains.column_of(result) == site and mains.row_of(result) == 0
+
+  mains.junction_at(site, 0)
+}
 
 pub const most_steps = 32
 
