@@ -1,0 +1,34 @@
+import ./score { Whistle }
+import ./tunes
+
+fn keeps_the_tune(change: fn(edit Piece)) -> Bool {
+  var music = tunes.fire_drill()
+  change(edit music)
+  inspect(music, tunes.fire_drill(), [:same_tune])[0].is_met
+}
+
+test "the tune is changed by its length, its marks and its fittings" {
+  expect not keeps_the_tune(it => it.length = :long_march)
+  expect not keeps_the_tune(it => it.score.mark(1, 0, false))
+  expect not keeps_the_tune(it => it.score.remove(1))
+  expect not keeps_the_tune(it => it.score.fit(1, :hydrant(:crack)))
+  expect not keeps_the_tune(it => it.score.fit(2, :whistle(Whistle {
+    pitch: 84,
+    voice: :calliope,
+  })))
+}
+
+test "the tune isn't changed by its tempo, an outlet with no marks, or a mark that's put back" {
+  expect keeps_the_tune(it => it.tempo = 50)
+  expect keeps_the_tune(it => it.score.fit(5, :hydrant(:half)))
+  expect keeps_the_tune(it => {
+    it.score.mark(1, 0, false)
+    it.score.mark(1, 0, true)
+  })
+}
+
+test "narrow pipe costs 1, wide main 3 and a tank 5" {
+  // The fire drill has three wide lengths and nine narrow ones.
+  expect cost(tunes.fire_drill()) == 18 and cost(Piece { ..tunes.fire_drill(), tank: 2 }) == 23
+  expect cost(Piece {}) == 0
+}
