@@ -49,8 +49,10 @@ test "a tank fills while the street rests, but only to the brim" {
 }
 
 test "in any network, every pipe and tap follows the square law to the milliliter" {
-  for seed in 0..2000 {
-    plumbing = if seed < 1500 { samples.tangle(seed) } else { samples.last_drops(seed) }
+  networks = List.filled_by(1500, seed => samples.tangle(seed))
+    + List.filled_by(500, seed => samples.last_drops(seed))
+    + List.filled_by(500, seed => samples.crowded(seed))
+  for plumbing in networks {
     found = estimated(plumbing)
     expect found.pressures.all(it => -0.000001 <= it <= 1.000001)
     for at, pipe in plumbing.pipes {

@@ -43,6 +43,24 @@ pub fn last_drops(seed: Int) -> Network {
   plumbing
 }
 
+// Nearly every trench has a pipe, and from none to all of the sites have a tap open.
+pub fn crowded(seed: Int) -> Network {
+  var dice = random.new(seed), runs = List<Run>()
+  for from in seed % 2..mains.junction_count {
+    for to in [mains.moved(from, 1, 0), mains.moved(from, 0, 1)] {
+      runs.push((from, to, if dice.below(4) < seed % 5 { :wide } else { :narrow }))
+    }
+  }
+
+  taps = List.filled_by(dice.below(18), at => OpenTap {
+    junction: score.junction_under(17 - at),
+    thirst: if at % 2 == 0 { 22_000 } else { 1200 },
+  })
+
+  level = [0, 49, 50, 60_000][dice.below(4)]
+  Network { pipes: pipes_of(runs), taps, tank: Tank { junction: 6 + 6 * dice.below(8), level } }
+}
+
 // The sampler in the first version of links. This was packed by hand, and not by `link.encode`.
 pub const sampler_link = "AYkCBAQGAQwO0wEAAAEAAAACADACAQAAAwEAAAAAAAQBPYAAAQAQAlT_____EQIAAACAgA"
 
