@@ -52,7 +52,5 @@ pub proof fn what_is_heard_is_shown(music: Piece, position: Position) {
       and position.next(music, round) returns cue
       and beat.play_round(music, cue.position.starting_level) returns shown {
     cue.chord == chord_of(shown[cue.position.step])
-  } by {
-    cases position.step + 1 < music.length.steps
   }
 }

@@ -114,6 +114,12 @@ pub fn Water.new(plumbing: Network) -> Water {
       or arriving(flows, junction) == drawn(taps, junction)
   }
 
+  // In the pump's tree, only the pump has no feed, so every other junction has been evened out.
+  prove every stop in pumped { stop.junction == pump_junction or stop.feed is not none }
+  prove every stop in pumped {
+    stop.junction == pump_junction or arriving(flows, stop.junction) == needs[stop.junction]
+  }
+
   // A tank that the pump reaches gives just what the solver asked of it. Any other gives what the
   // taps on its own pipes draw, and those have been rationed.
   prove every tank: Junction {

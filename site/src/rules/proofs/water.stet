@@ -1,7 +1,7 @@
 part of water
 
 // Where the pump doesn't reach, all that the taps draw comes from the tank. That's shown by adding
-// up the balance of each junction there. Every pipe counts once at each end, and so cancels out.
+// up the balance of each junction there.
 proof fn lone_tank_feeds_its_taps(flows: [Flow], taps: [Draw], pumped: [Stop], tank: Junction) {
   require not is_reached(pumped, tank) and others_balance(flows, taps, pumped, tank)
   require every flow in flows {
@@ -11,8 +11,9 @@ proof fn lone_tank_feeds_its_taps(flows: [Flow], taps: [Draw], pumped: [Stop], t
   claim drawn(taps, tank) - arriving(flows, tank) == drawn_beyond(taps, pumped)
 
   balances_add_up(flows, taps, pumped, tank, junction_count)
+
+  // Every pipe counts once at each end, and so cancels out.
   prove arriving_before(flows, pumped, junction_count) == 0
-  prove drawn_before(taps, pumped, junction_count) == drawn_beyond(taps, pumped)
 }
 
 spec fn others_balance(flows: [Flow], taps: [Draw], pumped: [Stop], tank: Junction) -> Bool {
@@ -47,7 +48,11 @@ proof fn balances_add_up(flows: [Flow], taps: [Draw], pumped: [Stop], tank: Junc
 
   if end > 0 {
     balances_add_up(flows, taps, pumped, tank, end - 1)
+
+    // One more junction adds what its taps draw to one side,
     drawn_at_one_more(taps, pumped, end - 1)
+
+    // and what its pipes bring to the other.
     arriving_at_one_more(flows, pumped, end - 1)
   }
 }
