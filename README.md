@@ -6,10 +6,10 @@ whole chord swoon. The page solves the pressure at every step, and synthesizes i
 
 It's written in Stet, whose pages are experimental. It has only been tried in Chromium.
 
-    stet run --watch    # serves the page, and prints its address
-    stet test           # runs the tests
-    stet prove          # proves the claims
-    stet release        # writes the site to site/dist
+    stet run --watch      # serves the page, and prints its address
+    stet test --scripts   # runs the tests, and listens to the built page
+    stet prove            # proves the claims
+    stet release          # writes the site to site/dist
 
 ## Using it
 
@@ -25,45 +25,74 @@ It's written in Stet, whose pages are experimental. It has only been tried in Ch
 
 ## The rules that it keeps
 
-These are proved for every street, step and level of the tank. The proofs cover each step that's
-solved. That solving always finishes without a panic is only tested.
+These are proved for every street, step and level of the tank, whatever the floating point gives.
 
 1. **Flow into each junction balances flow out,** to the milliliter, counting the pump, the tank and
-   the taps. The tank loses just what it gives.
+   the taps. The tank loses just what it gives, and is never overdrawn or overfilled.
 2. **A whistle with no path to a supply stays silent.** It draws no water, and is left out of the
    step's chord. Every open whistle that does have a path is in that chord.
-3. **Taps open on exactly their marked steps.**
+3. **Taps open on exactly their marked steps.** Marking a step changes no other mark, and retuning
+   a whistle changes none.
 4. **A starved note names the open outlet that's drawing the most water.** A note is flagged just
    when it has a path to a supply and less than 75% of full pressure.
-
-It's also proved that the curve from pressure to pitch never rises as the pressure falls.
+5. **Each tone in a chord has its own whistle's voice and pitch,** sagged and softened by the
+   pressure under its own house. Less pressure never sharpens a note. A steady note is at most a
+   quarter of a semitone flat, and a starved one at least that.
+6. **Each step starts with what the last one left in the tank,** within a round and from one round
+   to the next, and the rules above hold at that level. That covers the rounds that the grid, the
+   recording and the jobs are given.
+7. **The playhead's next step is the one after it, or the first after the last.** The chord that's
+   cued is that step's.
+8. **No step is scheduled over the last one, or in the past.** One that's queued in time begins on
+   the sample after the last one ends.
+9. **A job's goal for notes or hydrants is met just when it holds on every step of eight rounds,**
+   from a full tank.
 
 Where the brief was silent, we decided this:
 
 - The supplies are the pump, and the tank while it holds at least 50 mL. The tank starts with 60
   liters, and carries its level from one round of the loop to the next. Rewind fills it.
+- An edit works the whole round out again, from the level that it began with. So the tank can jump.
+- A pressure is rounded to the nearest 0.1% before a note is judged by it.
 - Water is measured by the step, so the tempo doesn't change the plumbing.
 - The outlet that's named is the thirstiest on the whole street. That may be the starved whistle
   itself, or one on other pipes. A tie goes to the one nearest the pump's end.
+- A step that's queued too late leaves a gap, and isn't skipped.
+- A link that has been shared keeps its meaning. One that doesn't describe a street is refused, but
+  there's no checksum, so damage can turn a link into another street's.
+
+## Where the proofs stop
+
+- **They cover each step that's solved.** Solving is proved to end, and to panic only if the
+  floating point gives a flow that isn't a number, or flows too large to add up in 64 bits. Those
+  two are checked at run time, and no test has met either.
+- **They end at the chord, and at the sample that it's due on.** The code in state/ and the speaker,
+  which passes the rules their values and acts on their answers, is only tested.
 
 ## What's only tested
 
 - **The pressures, and how the water divides.** They come from Newton's method in floating point.
   Tests compare them with networks worked out by hand, and check each pipe and tap against the
-  square law in 1,500 random ones. Proved code then evens out the rounding. It would balance wrong
-  flows too, so a test checks that it moves none by more than 20 mL.
-- **That the tank never overflows or is overdrawn.** This is also checked on every step.
-- **The sound.** Tests measure the samples' pitch, loudness, timing and silence, and check which
-  chords the page sends to its speaker. Handing the samples to Web Audio with no gaps was measured
-  once in Chromium, and has no test.
-- **All that the page shows,** and its gestures, Undo, saving, links and jobs.
+  square law in 2,500 random ones. Proved code then rations the tank and evens out the rounding. It
+  would balance wrong flows too, so tests check that it cuts no tap short, and moves no flow by more
+  than 20 mL.
+- **The sound.** Tests measure the samples' pitch, voice, loudness, timing and silence, and check
+  which chords the page sends to its speaker.
+- **That steps reach Web Audio in time.** test/speaker.mjs plays the built page in Chromium, and
+  compares what comes out with the page's WAV file, sample for sample. It also tries a stall, Pause,
+  Rewind and a missing sound device. It keeps its own clock, so it doesn't show that a given machine
+  is fast enough. On the real clock it checks only that there's sound.
+- **Links.** Besides round trips, tests read and write fixed links that have every voice, opening,
+  length and kind of pipe.
+- **A job's cost, and whether its tune has been changed.**
+- **All that the page shows,** and its gestures, Undo and saving.
 
 ## The code
 
 | In site/src | What it has |
 |-|-|
 | rules/ | Plain functions, and the claims. Start at beat.stet, which plays one step. reach.stet finds the paths, pressure.stet solves, and water.stet balances |
-| audio/ | The synthesizer, the speaker and the WAV file |
+| audio/ | The synthesizer, the speaker and its schedule, and the WAV file |
 | state/ | The piece that's open, the playhead and the drag that's under way |
 | views/ | The drawings and controls, with their styles beside them |
 | *.tests | Page tests, which use it as a person would |
