@@ -51,6 +51,15 @@ test "opening a second link can be undone" {
   expect tab.is_visible("110 bpm")
 }
 
+test "a link doesn't erase the edits to a friend's street, even if it's the same link" {
+  first = open_tab("/#tune={sampler_link}")
+  first.press_in("No. 2, step 3", "enter")
+  first.close()
+  open_tab("/#tune={each(sampler_link, "ATIAAAAA")}").close()
+  later = open_tab("/")
+  expect later.is_visible("137 bpm") and is_marked(later, "No. 2, step 3")
+}
+
 test "a damaged link is explained" {
   tab = open_tab("/#tune=AW4D")
   expect tab.is_visible("That link is damaged. It may have been cut short.")
