@@ -50,8 +50,21 @@ pub data Shelf {
 
 pub Shelf is Json
 
-pub fn Shelf.original(self) -> Piece {
-  if @current == :shared and @received is some(received) { received } else { @current.original() }
+pub fn Shelf.original(self, street: Street) -> Piece {
+  if street == :shared and @received is some(received) { received } else { street.original() }
 }
 
-pub fn Shelf.open_piece(self) -> Piece { @edited.get(@current) else @original() }
+pub fn Shelf.piece(self, street: Street) -> Piece { @edited.get(street) else @original(street) }
+
+pub fn Shelf.is_edited(self, street: Street) -> Bool { @piece(street) != @original(street) }
+
+// Puts a link's piece on A Friend's Street.
+pub fn Shelf.receive(edit self, sent: Piece) {
+  // No link erases what someone has made, on any street.
+  claim every street, made in old @edited {
+    @edited.get(street) == made or (street == :shared and old @received == made)
+  }
+
+  @edited[:shared] = sent
+  @received = sent
+}

@@ -12,9 +12,9 @@ var history = History<Piece>.new()
 var draft: Piece? = none
 
 pub live street = @saved.value.current
-pub live kept = @saved.value.open_piece()
+pub live kept = @saved.value.piece(@street)
 pub live music = @draft else @kept
-pub live is_edited = @kept != @saved.value.original()
+pub live is_edited = @saved.value.is_edited(@street)
 pub live has_received = @saved.value.received is not none
 pub live has_draft = @draft is not none
 pub live can_undo = @history.can_undo()
@@ -70,7 +70,7 @@ pub fn redo() {
   if @history.redo(edit later) { save(later) }
 }
 
-pub fn start_over() { change(it => it = @saved.value.original()) }
+pub fn start_over() { change(it => it = @saved.value.original(@street)) }
 
 pub fn visit(chosen: Street) {
   if chosen == @street { return }
@@ -82,8 +82,9 @@ pub fn visit(chosen: Street) {
 // This takes the place of the last link's piece, which Undo brings back.
 pub fn receive(sent: Piece) {
   visit(:shared)
-  if @has_received { change(it => it = copy sent) }
-  @saved.change(it => it.received = copy sent)
+  keep_draft()
+  if @has_received and sent != @kept { @history.record(@kept) }
+  @saved.change(it => it.receive(sent))
 }
 
 fn forget_history() {
