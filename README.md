@@ -21,7 +21,9 @@ It's written in Stet, whose pages are experimental. It has only been tried in Ch
   starved note droops and turns orange. Point at it, or click its step's number, to see why.
 - **Streets** has three tunes, an empty street, and three plumbing jobs with budgets. Each keeps its
   own edits in the browser, and all of that browser's tabs show the same street.
-- **Share** copies a link or downloads a WAV file. The ⓘ button lists the keys.
+- **Share** copies a link or downloads a WAV file. A link opens as A Friend's Street, in place of
+  the last one, and asks first if that has been edited.
+- The ⓘ button lists the keys.
 
 ## The rules that it keeps
 

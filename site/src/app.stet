@@ -11,6 +11,7 @@ import ./state/sharing
 import ./state/studio
 import ./views/fitting { FittingPanel }
 import ./views/help { HelpButton }
+import ./views/link_question { LinkQuestion }
 import ./views/readings { Readings }
 import ./views/skyline { Skyline }
 import ./views/step_grid { Legend, StepGrid }
@@ -52,6 +53,7 @@ view Page() {
       </section>
       <section class="readings" aria-label="Readings"><Readings/></section>
     </main>
+    <LinkQuestion/>
     <toasts.ToastList/>
     <tooltips.Tooltips/>
   </div>

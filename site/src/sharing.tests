@@ -60,6 +60,21 @@ test "a link doesn't erase the edits to a friend's street, even if it's the same
   expect later.is_visible("137 bpm") and is_marked(later, "No. 2, step 3")
 }
 
+test "a link replaces edits only when it's told to, and that can be undone" {
+  tab = open_tab("/#tune={sampler_link}")
+  tab.press_in("No. 2, step 3", "enter")
+  go_to(tab, "The Last Drop")
+  tab.visit("/#tune=ATIAAAAA")
+  tab.click("Keep my edits")
+  tab.reload()
+  expect tab.count(css("dialog")) == 0 and is_marked(tab, "No. 2, step 3")
+  tab.visit("/#tune=ATIAAAAA")
+  tab.click("Replace my edits")
+  expect tab.is_visible("50 bpm") and tab.is_disabled("Start over")
+  tab.click("Undo")
+  expect is_marked(tab, "No. 2, step 3")
+}
+
 test "a damaged link is explained" {
   tab = open_tab("/#tune=AW4D")
   expect tab.is_visible("That link is damaged. It may have been cut short.")

@@ -58,13 +58,18 @@ pub fn Shelf.piece(self, street: Street) -> Piece { @edited.get(street) else @or
 
 pub fn Shelf.is_edited(self, street: Street) -> Bool { @piece(street) != @original(street) }
 
-// Puts a link's piece on A Friend's Street.
-pub fn Shelf.receive(edit self, sent: Piece) {
+// Puts a link's piece on A Friend's Street. Returns false if there are edits in its way.
+pub fn Shelf.receive(edit self, sent: Piece) -> Bool {
   // No link erases what someone has made, on any street.
   claim every street, made in old @edited {
-    @edited.get(street) == made or (street == :shared and old @received == made)
+    @edited.get(street) == made or (street == :shared and made == (old @received else Piece {}))
   }
 
+  claim result == (not (old self).is_edited(:shared) or (old self).piece(:shared) == sent)
+  claim if result { @piece(:shared) == sent and @original(:shared) == sent } else { identical(self, old self) }
+
+  if @is_edited(:shared) and @piece(:shared) != sent { return false }
   @edited[:shared] = sent
   @received = sent
+  true
 }

@@ -43,6 +43,6 @@ pub fn open_link(fragment: Str) {
     toasts.show("That link is damaged. It may have been cut short.", kind: :error)
   }
 
-  // Otherwise a reload would open the link again, over any edits.
+  // Otherwise a reload would open the link again.
   router.replace("#")
 }

@@ -79,12 +79,22 @@ pub fn visit(chosen: Street) {
   @saved.change(it => it.current = chosen)
 }
 
-// This takes the place of the last link's piece, which Undo brings back.
-pub fn receive(sent: Piece) {
+// This takes the place of the last link's piece, which Undo brings back. If that has been edited,
+// it's shown instead, and the result is false.
+pub fn receive(sent: Piece) -> Bool {
   visit(:shared)
   keep_draft()
-  if @has_received and sent != @kept { @history.record(@kept) }
-  @saved.change(it => it.receive(sent))
+  replaced: Piece? = if @has_received and sent != @kept { @kept } else { none }
+  if not @saved.change(it => it.receive(sent)) { return false }
+  if replaced is some(earlier) { @history.record(earlier) }
+  true
+}
+
+// This is for when the arranger has agreed to give up their edits.
+pub fn receive_over_edits(sent: Piece) {
+  visit(:shared)
+  change(it => it = copy sent)
+  if not receive(sent) { panic("the street already has this piece") }
 }
 
 fn forget_history() {
