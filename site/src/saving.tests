@@ -1,7 +1,10 @@
+import json
 import test_tabs { css, open_blank_tab, open_tab }
 import ./audio/speaker { Speaker }
 import ./hands { drag_through, go_to, is_marked, point_at_peg }
 import ./listener { Listener }
+import ./rules/piece { Piece }
+import ./rules/shelf { Shelf }
 
 with test_tabs, Speaker = Listener {}
 
@@ -55,12 +58,30 @@ test "a drag in one tab doesn't erase what another saves meanwhile" {
 }
 
 test "the page still works if what was saved is damaged, or nothing more can be" {
-  tab = open_blank_tab()
-  tab.store(:local, "streets", `{"current":"swoon","edited":[["swoon",{"tempo":0}]]}`)
-  tab.visit("/")
+  tab = open_tab("/")
+  tab.store(
+    each(:local, :unsent),
+    "streets",
+    `{"current":"swoon","edited":[["swoon",{"tempo":0}]]}`,
+  )
+  tab.reload()
   expect tab.is_visible("110 bpm")
   tab.set_storage_full(true)
   tab.click("No. 2, step 3")
   tab.click("No. 2, step 5")
   expect is_marked(tab, "No. 2, step 3") and is_marked(tab, "No. 2, step 5")
+}
+
+test "streets that an earlier version saved are kept, along with new edits" {
+  var earlier = Shelf { current: :empty }
+  earlier.edited[:empty] = Piece { tempo: 77 }
+  earlier.edited[:waltz] = Piece { tempo: 88 }
+  tab = open_blank_tab()
+  tab.store(:local, "streets", json.encode(earlier))
+  tab.visit("/")
+  tab.type("Length", "32 steps")
+  tab.reload()
+  expect tab.is_visible("77 bpm") and tab.count(css(".ruler button")) == 32
+  go_to(tab, "Water Tower Waltz")
+  expect tab.is_visible("88 bpm")
 }

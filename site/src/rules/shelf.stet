@@ -66,7 +66,11 @@ pub fn Shelf.receive(edit self, sent: Piece) -> Bool {
   }
 
   claim result == (not (old self).is_edited(:shared) or (old self).piece(:shared) == sent)
-  claim if result { @piece(:shared) == sent and @original(:shared) == sent } else { identical(self, old self) }
+  claim if result {
+    @piece(:shared) == sent and @original(:shared) == sent
+  } else {
+    identical(self, old self)
+  }
 
   if @is_edited(:shared) and @piece(:shared) != sent { return false }
   @edited[:shared] = sent

@@ -4,7 +4,12 @@ import extra/undo { History }
 import ../rules/piece { Piece }
 import ../rules/shelf { Shelf, Street }
 
-live saved = storage.slot("streets", Shelf {}, on.outside_change: forget_history())
+// Only :unsent outlasts a crash of the browser. Earlier versions of the page saved to :local, and
+// what they left there stands in until the first change.
+live saved_earlier = storage.slot("streets", Shelf {})
+
+live saved =
+  storage.slot("streets", @saved_earlier.value, area: :unsent, on.outside_change: forget_history())
 
 var history = History<Piece>.new()
 
