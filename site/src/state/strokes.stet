@@ -1,5 +1,6 @@
 // The drag that's under way. A second pointer that goes down ends the first one's stroke.
 import ../rules/mains { Bore, Junction }
+import ../rules/piece { Tempo }
 import ../rules/score { Site, Step }
 import ./player
 import ./studio
@@ -15,6 +16,7 @@ pub table Tool | label: Str    | bore: Bore? {
 type Stroke =
   | marking(site: Site, first: Step, is_open: Bool)
   | laying(last: Junction, clicked: Junction)
+  | sliding
 
 pub var tool = Tool.narrow
 
@@ -27,24 +29,29 @@ fn begin(event: PointerEvent, begun: Stroke) {
   @pointer = event.id
 }
 
-// A stroke is over once its draft has gone, as it does on Escape or Undo.
+// A stroke is over once its draft has gone, as it does on Escape or Undo. Only a stroke leaves a
+// draft open, so any that's there is this one's.
 fn stroke_of(event: PointerEvent) -> Stroke? {
   if event.id == @pointer and studio.has_draft { @stroke } else { none }
 }
 
+// Forgets this pointer's stroke, and returns it unless it was already over.
+fn lift(event: PointerEvent) -> Stroke? {
+  lifted = stroke_of(event)
+  if event.id == @pointer { @stroke = none }
+  lifted
+}
+
 pub fn finish(event: PointerEvent) {
-  finished = stroke_of(event) else return
+  finished = lift(event) else return
   if finished is :laying(last, clicked) { lay(last, clicked) }
-  @stroke = none
   studio.keep_draft()
-  player.try_out()
+  if finished != :sliding { player.try_out() }
 }
 
 // The browser cancels a touch that turns out to be a scroll, and that shouldn't leave a mark.
 pub fn cancel(event: PointerEvent) {
-  if stroke_of(event) is none { return }
-  @stroke = none
-  studio.drop_draft()
+  if lift(event) is not none { studio.drop_draft() }
 }
 
 // A stroke that begins on an empty step marks all that it crosses, and any other clears them.
@@ -81,4 +88,17 @@ pub fn lay_to(event: PointerEvent, reached: Junction) {
 
 fn lay(start: Junction, end: Junction) {
   studio.change_draft(it => it.mains.set_between(start, end, @tool.bore))
+}
+
+pub fn begin_sliding(event: PointerEvent) {
+  if event.button == 0 { begin(event, :sliding) }
+}
+
+// The keys move the slider with no stroke, and each press is kept at once.
+pub fn slide_to(tempo: Tempo) {
+  if @stroke is some(:sliding) {
+    studio.change_draft(it => it.tempo = tempo)
+  } else {
+    studio.change(it => it.tempo = tempo)
+  }
 }

@@ -43,12 +43,6 @@ pub fn change_draft(make_change: fn(edit Piece)) {
   @draft = changed
 }
 
-// This is for a slider, whose drag has no event that marks its beginning.
-pub fn preview(make_change: fn(edit Piece)) {
-  if @draft is none { begin_draft() }
-  change_draft(make_change)
-}
-
 pub fn keep_draft() {
   finished = @draft.take() else return
   if finished == @kept { return }

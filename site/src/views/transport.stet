@@ -1,10 +1,9 @@
 // The controls for playing the piece.
 import icons { Icon }
-import ../rules/piece { Tempo, fastest_tempo, slowest_tempo }
+import ../rules/piece { fastest_tempo, slowest_tempo }
 import ../state/player
+import ../state/strokes
 import ../state/studio
-
-fn set_tempo(tempo: Tempo) { studio.preview(it => it.tempo = tempo) }
 
 pub view Transport() {
   <div class="row transport">
@@ -29,8 +28,10 @@ pub view Transport() {
       min={slowest_tempo}
       max={fastest_tempo}
       value={studio.music.tempo}
-      on.input={set_tempo(value)}
-      on.change={studio.keep_draft()}
+      on.input={strokes.slide_to(value)}
+      on.pointerdown={strokes.begin_sliding(event)}
+      on.pointerup={strokes.finish(event)}
+      on.pointercancel={strokes.cancel(event)}
     />
     <span class="tempo muted">"{studio.music.tempo} bpm"</span>
   </div>
