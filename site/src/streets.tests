@@ -52,6 +52,20 @@ test "the lullaby runs dry, and comes back when the gap is mended" {
   expect tab.texts(css(".count")) == ["16 steady", "0 starved", "0 dry"]
 }
 
+test "a dry tank fills a step at a time when the gap is mended, and not all at once" {
+  set_time_limit(120s)
+  tab = open_tab("/")
+  go_to(tab, "The Last Drop")
+  tab.click("Play")
+  wait(31s)
+  expect tab.is_visible("Step 28") and tab.is_visible("The tank holds 0.0 L of 60.0 L.")
+  tab.focus(css("svg.underground"))
+  for key in ["right", "shift+right"] { tab.press(key) }
+
+  // In a rest, 18% of the pressure drives √(0.18 / 0.0122) liters through the pump, pipes and tank.
+  expect tab.texts(css(".tank-level")) == ["The tank holds 3.8 L of 60.0 L."]
+}
+
 test "an empty street is built by following its card" {
   tab = open_tab("/")
   go_to(tab, "Your Own Street")
