@@ -54,3 +54,14 @@ pub proof fn what_is_heard_is_shown(music: Piece, position: Position) {
     cue.chord == chord_of(shown[cue.position.step])
   }
 }
+
+// However the piece is edited, a step that the playhead has come to starts with the water that the
+// last one left. No edit can reach back and fill the tank, or drain it.
+pub proof fn no_edit_makes_water(music: Piece, edited: Piece, position: Position) {
+  claim if beat.play_round(music, position.starting_level) returns round
+      and position.next(music, round) returns cue
+      and beat.play_round(edited, cue.position.starting_level) returns shown {
+    now = shown[cue.position.step_in(edited)]
+    now.tank_after + now.water.from_tank == round[position.step_in(music)].tank_after
+  }
+}
