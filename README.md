@@ -42,7 +42,8 @@ These are proved for every street, step and level of the tank, whatever the floa
    quarter of a semitone flat, and a starved one at least that.
 6. **Each step starts with what the last one left in the tank,** within a round and from one round
    to the next, and the rules above hold at that level. That covers the rounds that the grid, the
-   recording and the jobs are given.
+   recording and the jobs are given. No edit changes what the tank held as the playhead came to
+   its step.
 7. **The playhead's next step is the one after it, or the first after the last.** The chord that's
    cued is that step's.
 8. **No step is scheduled over the last one, or in the past.** One that's queued in time begins on
@@ -54,7 +55,9 @@ Where the brief was silent, we decided this:
 
 - The supplies are the pump, and the tank while it holds at least 50 mL. The tank starts with 60
   liters, and carries its level from one round of the loop to the next. Rewind fills it.
-- An edit works the whole round out again, from the level that it began with. So the tank can jump.
+- An edit takes effect from the start of the step that's playing. Behind the playhead, the grid shows
+  how the edited piece would have gone from the start of the round. A step that's picked by hand gets
+  its water in that way too.
 - A pressure is rounded to the nearest 0.1% before a note is judged by it.
 - Water is measured by the step, so the tempo doesn't change the plumbing.
 - The outlet that's named is the thirstiest on the whole street. That may be the starved whistle

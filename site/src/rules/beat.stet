@@ -22,7 +22,13 @@ pub data Reading {
 }
 
 // All that happens during one step.
-pub data Beat { water: Water, readings: List<Reading>, tank_after: TankLevel }
+pub type Beat {
+  pub readonly water: Water,
+  pub readonly readings: List<Reading>,
+  pub readonly tank_before: TankLevel,
+  pub readonly tank_after: TankLevel,
+}
+  claim @tank_after == @tank_before - @water.from_tank
 
 pub fn Beat.at(self, site: Site) -> read Reading? { @readings.first_where(it => it.site == site) }
 
@@ -103,7 +109,7 @@ pub fn play(music: Piece, step: Step, level: TankLevel) -> Beat {
 
   // The tank's water goes in and out under its own house, and it loses just what it gives.
   claim result.water.tank_junction == music.tank.map(house => junction_under(house))
-  claim result.tank_after == level - result.water.from_tank
+  claim result.tank_before == level and result.tank_after == level - result.water.from_tank
 
   claim dry_outlets_are_flagged(music, level, result.readings)
   claim starved_notes_are_flagged(result.readings)
@@ -123,7 +129,12 @@ pub fn play(music: Piece, step: Step, level: TankLevel) -> Beat {
     tank: tank_of(music, level),
   })
 
-  Beat { readings: read_outlets(open, solved), tank_after: level - solved.from_tank, water: solved }
+  Beat {
+    readings: read_outlets(open, solved),
+    tank_before: level,
+    tank_after: level - solved.from_tank,
+    water: solved,
+  }
 }
 
 fn read_outlets(open: [Outlet], solved: Water) -> List<Reading> {
@@ -173,10 +184,17 @@ pub spec fn is_performance(music: Piece, starting_level: TankLevel, beats: [Beat
   }
 }
 
+// Each beat is its step of this piece, so all that `play` claims is true of it.
+pub spec fn is_played(music: Piece, round: [Beat]) -> Bool {
+  round.size == music.length.steps
+    and (every step, played in round { played == play(music, step, played.tank_before) })
+}
+
 // Plays once round the loop.
 pub fn play_round(music: Piece, starting_level: TankLevel) -> List<Beat> {
   claim result.size == music.length.steps
   claim is_performance(music, starting_level, result)
+  claim is_played(music, result)
   claim every step, beat in result {
     every site: Site {
       beat.readings.any(it => it.site == site) == music.score.is_marked(site, step)

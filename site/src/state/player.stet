@@ -8,8 +8,11 @@ import ./studio
 
 var position = Position {}
 
-pub live starting_level = @position.starting_level
-pub live beats = beat.play_round(studio.music, @starting_level)
+// These are kept apart from the step, so that the whole round isn't solved again at each one.
+live starting_level = @position.starting_level
+live planned = beat.play_round(studio.music, @starting_level)
+
+pub live beats = @position.round(studio.music, @planned)
 pub live step = @position.step_in(studio.music)
 pub live now = @beats[@step]
 pub live is_playing = perform.running
@@ -26,7 +29,11 @@ action perform() {
 
   audition.stop()
   await open_speaker()
-  var cue = Cue { position: @position, chord: chord_of(@now) }
+  var cue = Cue {
+    position: Position { ..@position, level: @now.tank_before },
+    chord: chord_of(@now),
+  }
+
   loop {
     seconds = studio.music.step_seconds()
     await sleep_for(Speaker.play(cue.chord, seconds))
@@ -59,14 +66,21 @@ pub fn rewind() {
   if perform.running { perform() }
 }
 
+// A step that's picked by hand has the water that it would have if the round were played up to it.
+fn move_to(wanted: Step) {
+  if wanted != @position.step {
+    @position = Position { step: wanted, starting_level: @starting_level }
+  }
+}
+
 pub fn jump_to(wanted: Step) {
-  @position.step = wanted
+  move_to(wanted)
   if perform.running { perform() } else { audition() }
 }
 
 // These two show and sound what an edit did, unless that would interrupt the music.
 pub fn look_at(wanted: Step) {
-  if not perform.running { @position.step = wanted }
+  if not perform.running { move_to(wanted) }
 }
 
 pub fn try_out() {
