@@ -3,6 +3,9 @@ import test_tabs { BrowserTab, css, open_tab, wait }
 import ./audio/speaker { Speaker }
 import ./hands { go_to }
 import ./listener { Listener }
+import ./rules/link
+import ./rules/samples { sampler_link }
+import ./rules/tunes
 
 with test_tabs, Speaker = Listener {}
 
@@ -24,4 +27,24 @@ test "a dry tank doesn't follow a tab to the street that another tab has opened"
   drain_the_tank(first)
   go_to(second, "Swoon Street")
   expect first.texts(css(".tank-level")) == ["The tank holds 60.0 L of 60.0 L."]
+}
+
+type Arrival = menu | next_street | link
+
+test "however a street comes to a tab, it looks as it does in a new one" {
+  set_time_limit(120s)
+  watched = open_tab("/#tune={link.encode(tunes.the_last_drop())}")
+  drain_the_tank(watched)
+  arrival = each(Arrival.menu, :next_street, :link)
+  mover = if each(true, false) { watched } else { open_tab("/") }
+
+  // A selection covers the card that has the button.
+  if arrival != :next_street { watched.click("Adjust No. 2") }
+  match arrival {
+    :menu => go_to(mover, "Water Tower Waltz")
+    :next_street => mover.click("Next street")
+    :link => mover.visit("/#tune={sampler_link}")
+  }
+
+  expect watched.texts(css("section")) == open_tab("/").texts(css("section"))
 }
