@@ -68,3 +68,12 @@ test "marking a step sounds it while paused, and leaves the playhead alone while
   wait(500ms)
   expect heard(4) == "x." + "xx."
 }
+
+test "the music goes on in the next street, from its first step" {
+  tab = open_tab("/")
+  tab.click("Play")
+  wait(1100ms)
+  tab.click("Next street")
+  wait(600ms)
+  expect playhead(tab) == "3" and heard(10) == "....." + "xx.."
+}

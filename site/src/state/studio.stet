@@ -17,6 +17,7 @@ var history = History<Piece>.new()
 var draft: Piece? = none
 
 pub live street = @saved.value.current
+pub live original = @saved.value.original(@street)
 pub live kept = @saved.value.piece(@street)
 pub live music = @draft else @kept
 pub live is_edited = @saved.value.is_edited(@street)
@@ -69,7 +70,7 @@ pub fn redo() {
   if @history.redo(edit later) { save(later) }
 }
 
-pub fn start_over() { change(it => it = @saved.value.original(@street)) }
+pub fn start_over() { change(it => it = copy @original) }
 
 pub fn visit(chosen: Street) {
   if chosen == @street { return }

@@ -1,6 +1,5 @@
 // Going from one street to another.
 import ../rules/piece { Piece }
-import ../rules/shelf { Street }
 import ./player
 import ./selection
 import ./studio
@@ -10,8 +9,10 @@ var waiting: Piece? = none
 
 pub live is_link_waiting = @waiting is not none
 
-pub fn go_to(street: Street) {
-  studio.visit(street)
+// A street starts afresh whichever tab opened it. A new link is a new street too.
+task greet_each_street {
+  restart on studio.street, studio.original
+
   arrive()
 }
 
@@ -22,14 +23,12 @@ pub fn start_over() {
 
 pub fn receive(sent: Piece) {
   @waiting = if studio.receive(sent) { none } else { sent }
-  arrive()
 }
 
 pub fn keep_edits() { @waiting = none }
 
 pub fn replace_edits() {
   studio.receive_over_edits(@waiting.take() else return)
-  arrive()
 }
 
 fn arrive() {

@@ -12,7 +12,7 @@ pub view StreetMenu() {
       <Icon name={icons.signpost}/>"Streets"<Icon name={icons.chevron_down}/>
     }
     for street in Street.all if street != :shared or studio.has_received {
-      <menus.RadioItem checked={street == studio.street} on.click={visits.go_to(street)}>
+      <menus.RadioItem checked={street == studio.street} on.click={studio.visit(street)}>
         {street.title}
       </menus.RadioItem>
     }
@@ -28,7 +28,7 @@ pub view StreetCard() {
       <button class="ghost small" disabled={not studio.is_edited} on.click={visits.start_over()}>
         <Icon name={icons.rotate_ccw}/>"Start over"
       </button>
-      <button class="small end" on.click={visits.go_to(studio.street.next())}>
+      <button class="small end" on.click={studio.visit(studio.street.next())}>
         "Next street"<Icon name={icons.arrow_right}/>
       </button>
     </div>
