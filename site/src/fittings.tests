@@ -50,3 +50,12 @@ test "the tank moves from roof to roof" {
   tab.type("Rooftop tank", "No rooftop tank")
   expect tab.count(css(".tank")) == 0 and gauge(tab, 8) == "43%"
 }
+
+test "a tap whose only mark is past the end of the loop is said never to open" {
+  tab = open_tab("/")
+  tab.click("Add Hydrant A")
+  tab.press_in("Hydrant A, step 17", "enter")
+  expect not tab.has_text(css(".notes"), "Its tap never opens.")
+  tab.type("Length", "16 steps")
+  expect tab.has_text(css(".notes"), "Its tap never opens.")
+}

@@ -64,3 +64,13 @@ test "the fire drill needs a tank on the right roof, and its hydrants left on" {
   tab.type("Rooftop tank", "Tank on No. 2")
   expect tab.is_visible(thanks) and tab.is_visible("Spend at most 23 coins (now 23)")
 }
+
+test "a mark that's hidden past the end of the loop doesn't spoil a job" {
+  tab = open_tab("/")
+  go_to(tab, "Job 3: Fire Drill")
+  tab.type("Rooftop tank", "Tank on No. 2")
+  tab.type("Length", "32 steps")
+  tab.press_in("No. 2, step 30", "enter")
+  tab.type("Length", "24 steps, waltz")
+  expect to_do(tab) == [] and tab.is_visible(thanks)
+}

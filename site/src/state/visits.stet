@@ -27,9 +27,7 @@ pub fn receive(sent: Piece) {
 
 pub fn keep_edits() { @waiting = none }
 
-pub fn replace_edits() {
-  studio.receive_over_edits(@waiting.take() else return)
-}
+pub fn replace_edits() { studio.receive_over_edits(@waiting.take() else return) }
 
 fn arrive() {
   selection.clear()
