@@ -1,4 +1,5 @@
-import ./score { Whistle }
+import ./piece { Length }
+import ./score { Step, Whistle }
 import ./tunes
 
 fn keeps_the_tune(change: fn(edit Piece)) -> Bool {
@@ -25,6 +26,22 @@ test "the tune isn't changed by its tempo, an outlet with no marks, or a mark th
     it.score.mark(1, 0, false)
     it.score.mark(1, 0, true)
   })
+}
+
+// Which fittings open on each step.
+fn opened(music: Piece) -> List<List<(Site, score.Fitting)>> {
+  beat.play_round(music, 0).map(played => played.readings.map(it => (it.site, it.fitting)))
+}
+
+test "the tune is the same just when the same fittings open on the same steps" (
+  length: Length,
+  marks: List<(Site, Step, Bool)>,
+) {
+  original = Piece { ..tunes.swoon_street(), length }
+  var music = copy original
+  music.score.fit(1, :hydrant(:half))
+  for (site, step, is_open) in marks { music.score.mark(site, step, is_open) }
+  expect is_met(:same_tune, music, original, []) == (opened(music) == opened(original))
 }
 
 test "narrow pipe costs 1, wide main 3 and a tank 5" {
