@@ -2,7 +2,7 @@
 import ./beat { Beat, Reading }
 import ./mains { Bore }
 import ./piece { Piece }
-import ./score { Outlet, Site }
+import ./score { Site }
 
 pub const tank_price = 5
 
@@ -45,7 +45,7 @@ spec fn suits(goal: Goal, reading: Reading, played: Beat) -> Bool {
 spec fn is_achieved(goal: Goal, music: Piece, original: Piece, beats: [Beat]) -> Bool {
   match goal {
     :costs_at_most(budget) => cost(music) <= budget
-    :same_tune => music.length == original.length and parts(music) == parts(original)
+    :same_tune => music.length == original.length and music.parts() == original.parts()
     else => every played in beats {
       every reading in played.readings { suits(goal, reading, played) }
     }
@@ -75,7 +75,7 @@ fn is_met(goal: Goal, music: Piece, original: Piece, beats: [Beat]) -> Bool {
     :hydrants_get(least) =>
       beats.all(played => played.readings.all(it => it.fitting is :whistle(_) or it.drawn >= least))
     :costs_at_most(budget) => cost(music) <= budget
-    :same_tune => music.length == original.length and parts(music) == parts(original)
+    :same_tune => music.length == original.length and music.parts() == original.parts()
   }
 }
 
@@ -94,6 +94,3 @@ fn swoons(played: Beat, last: Site) -> Bool {
     note.condition == :flowing
   })
 }
-
-// A stray click can add a whistle or a hydrant, but it isn't in the tune until it has a mark.
-fn parts(music: Piece) -> List<Outlet> { music.score.outlets.filter(it => not it.marks.is_empty()) }

@@ -1,7 +1,7 @@
 // Everything that an arranger makes: the plumbing, the score and how it's played.
 import json { Json }
 import ./mains { Mains }
-import ./score { Score, Site, is_house }
+import ./score { Outlet, Score, Site, is_house }
 
 pub const slowest_tempo = 50
 pub const fastest_tempo = 200
@@ -32,3 +32,11 @@ pub data Piece {
 pub Piece is Json
 
 pub fn Piece.step_seconds(self) -> F64 { 30.0 / F64(@tempo) }
+
+// The outlets that are in the tune, with the marks that are played. A stray click can add a whistle
+// or a hydrant, but it isn't in the tune until it has a mark within the loop.
+pub fn Piece.parts(self) -> List<Outlet> {
+  var parts = copy @score.outlets
+  for edit outlet in parts { outlet.marks.retain(step => step < @length.steps) }
+  parts.filter(it => not it.marks.is_empty())
+}

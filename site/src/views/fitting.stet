@@ -4,6 +4,7 @@ import ../rules/names
 import ../rules/score { Opening, Outlet, Voice, Whistle, highest_pitch, lowest_pitch }
 import ../state/player
 import ../state/selection
+import ../state/studio
 
 pub view FittingPanel(outlet: Outlet) {
   <div class="stack">
@@ -32,7 +33,7 @@ pub view FittingPanel(outlet: Outlet) {
 fn advice(outlet: Outlet) -> Text {
   if not player.now.water.reaches(score.junction_under(outlet.site)) {
     "It has no water. Drag a pipe from the pump to the gauge below it."
-  } else if outlet.marks.is_empty() {
+  } else if not studio.music.parts().any(it => it.site == outlet.site) {
     "Its tap never opens. Mark some steps in its row of the grid."
   } else {
     ""
