@@ -49,3 +49,10 @@ test "a drag on the grid that's abandoned doesn't go on moving the playhead, or 
   expect not is_marked(tab, "No. 2, step 4") and Speaker.play.calls.is_empty()
   expect tab.texts(css(".ruler [aria-current=true]")) == ["4"]
 }
+
+test "the keys can look at a step, without changing its marks" {
+  tab = open_tab("/")
+  tab.focus("No. 1, step 4")
+  for key in ["up", "right", "enter"] { tab.press(key) }
+  expect tab.is_visible("Step 5") and tab.is_disabled("Undo")
+}
