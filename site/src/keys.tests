@@ -56,3 +56,29 @@ test "the keys can look at a step, without changing its marks" {
   for key in ["up", "right", "enter"] { tab.press(key) }
   expect tab.is_visible("Step 5") and tab.is_disabled("Undo")
 }
+
+// A loop of 12 steps, with one whistle.
+const little_street = "/#tune=AW4AAAABAgA8AQAAAA"
+
+test "Tab and the arrows reach every control" {
+  set_time_limit(120s)
+  tab = open_tab(little_street)
+  var reached = Set<Text>()
+  loop {
+    tab.press("tab")
+    reached.add(tab.name_of(css(":focus")))
+    if tab.is_focused("Length") { break }
+    if tab.count(css(".step-grid :focus")) == 0 { continue }
+    for key in ["up", "right", "down", "left"] {
+      for _ in 0..12 {
+        tab.press(key)
+        reached.add(tab.name_of(css(":focus")))
+      }
+    }
+  }
+
+  // A row's name does just what its house does.
+  controls =
+    "button:not(:disabled):not(.lane-name), input, select, [role=button], [role=application]"
+  expect reached.size == tab.count(css(controls))
+}
