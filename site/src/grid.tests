@@ -55,7 +55,7 @@ test "a starved note droops and names the hydrant, until the hydrant is shut" {
 test "the arrow keys cross the grid, and Enter marks a step once" {
   tab = open_tab("/")
   tab.focus("No. 1, step 1")
-  for key in ["up", "left", "down", "down", "right", "enter"] { tab.press(key) }
+  for key in ["up", "up", "left", "down", "down", "down", "right", "enter"] { tab.press(key) }
   expect tab.is_focused("No. 2, step 2") and marks(tab, 4) == ".x......"
   tab.click(css(".paint-4 .lane-name"))
   tab.click("Remove")

@@ -43,7 +43,7 @@ view Explanation() {
     "drops, and fills when the street is quiet."
   </p>
   <p>
-    "On the grid, the arrow keys move and Enter marks a step. Among the pipes, hold Shift with an "
-    "arrow key to use the tool."
+    "On the grid, the arrow keys move and Enter marks a step, or looks at it if you're on its "
+    "number. Among the pipes, hold Shift with an arrow key to use the tool."
   </p>
 }

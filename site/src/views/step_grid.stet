@@ -14,22 +14,24 @@ import ./words
 live step_count = studio.music.length.steps
 live bar_steps = studio.music.length.bar
 
+// A row is a site's, or with none, it's the steps' numbers.
+live rows: List<Site?> = [none] + studio.music.score.outlets.map(it => some(it.site))
+
 // Tab stops at just one cell, and the arrow keys go from there to the others.
-var last_focused: (Site, Step) = (1, 0)
+var last_focused: (Site?, Step) = (1, 0)
 
 live tab_stop = {
-  (site, step) = @last_focused
-  row = studio.music.score.at(site)?.site else (studio.music.score.outlets.first()?.site else site)
-  (row, min(step, @step_count - 1))
+  (row, step) = @last_focused
+  (if @rows.has(row) { row } else { studio.music.score.outlets.first()?.site }, min(step, @step_count - 1))
 }
 
-fn steer(event: KeyEvent, site: Site, step: Step) {
+fn steer(event: KeyEvent, row: Site?, step: Step) {
   (across, down) = arrows.direction(event.key) else return
   event.prevent_default()
-  outlets = studio.music.score.outlets
-  row = outlets.find_where(it => it.site == site) else return
-  target = outlets.get(row + down) else return
-  Window.focus("cell-{target.site}-{(step + across).clamp(0, @step_count - 1)}")
+  at = @rows.find(row) else return
+  target = @rows.get(at + down) else return
+  column = (step + across).clamp(0, @step_count - 1)
+  Window.focus(if target is some(site) { "cell-{site}-{column}" } else { "number-{column}" })
 }
 
 fn toggle(site: Site, step: Step) {
@@ -43,20 +45,25 @@ pub view StepGrid() {
     <div class="playhead" style.--step={player.step}></div>
     <div class="lane ruler">
       <span class="lane-name">"Step"</span>
-      for step in 0..@step_count {
-        <button
-          class="plain"
-          tabindex="-1"
-          aria-label="Look at step {step + 1}"
-          aria-current={step == player.step}
-          on.click={player.jump_to(step)}
-        >
-          "{step + 1}"
-        </button>
-      }
+      for step in 0..@step_count { <StepNumber step={step}/> }
     </div>
     for outlet in studio.music.score.outlets { <Lane outlet={outlet}/> }
   </div>
+}
+
+view StepNumber(step: Step) {
+  <button
+    id="number-{step}"
+    class="plain"
+    aria-label="Look at step {step + 1}"
+    aria-current={step == player.step}
+    tabindex={if @tab_stop == (none, step) { 0 } else { -1 }}
+    on.focus={@last_focused = (none, step)}
+    on.keydown={steer(event, none, step)}
+    on.click={player.jump_to(step)}
+  >
+    "{step + 1}"
+  </button>
 }
 
 pub view Legend() {
