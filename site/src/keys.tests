@@ -1,4 +1,4 @@
-import test_tabs { css, open_tab }
+import test_tabs { BrowserTab, css, open_tab }
 import ./audio/speaker { Speaker }
 import ./hands { is_marked, point_at_peg }
 import ./listener { Listener }
@@ -81,4 +81,17 @@ test "Tab and the arrows reach every control" {
   controls =
     "button:not(:disabled):not(.lane-name), input, select, [role=button], [role=application]"
   expect reached.size == tab.count(css(controls))
+}
+
+fn is_in_view(tab: BrowserTab, target: Str, left: F64, right: F64) -> Bool {
+  place = tab.bounding_box(target)
+  left <= place.x + place.width / 2.0 <= right
+}
+
+test "in a narrow window, the street scrolls to where the keys are working" {
+  tab = open_tab("/")
+  tab.resize(500, 800)
+  tab.focus(css("svg.underground"))
+  for _ in 0..17 { tab.press("right") }
+  expect is_in_view(tab, css(".cursor"), 0.0, 500.0)
 }
