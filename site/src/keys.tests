@@ -95,3 +95,20 @@ test "in a narrow window, the street scrolls to where the keys are working" {
   for _ in 0..17 { tab.press("right") }
   expect is_in_view(tab, css(".cursor"), 0.0, 500.0)
 }
+
+test "wherever the arrows go in a narrow window, it can be seen" {
+  set_time_limit(120s)
+  tab = open_tab("/")
+  tab.resize(500, 800)
+  start = each("#cell-2-0", "#number-0", "svg.underground")
+  is_grid = start != "svg.underground"
+  tab.focus(css(start))
+  names = tab.bounding_box(css(".ruler .lane-name"))
+  (marker, left) = if is_grid { (":focus", names.x + names.width) } else { (".cursor", 0.0) }
+  for key in ["right", "left"] {
+    for _ in 0..31 {
+      tab.press(key)
+      expect is_in_view(tab, css(marker), left, 500.0)
+    }
+  }
+}
