@@ -13,6 +13,9 @@
 
 .lane button { min-width: 0; min-height: 0; height: 100%; padding: 0; border-radius: 0; outline-offset: -2px; }
 
+/* The names stay put as the grid scrolls, and mustn't cover the cell that has the focus. */
+.lane button { scroll-margin-left: var(--name-width); }
+
 .lane .lane-name {
   position: sticky;
   left: 0;

@@ -31,7 +31,9 @@ fn steer(event: KeyEvent, row: Site?, step: Step) {
   at = @rows.find(row) else return
   target = @rows.get(at + down) else return
   column = (step + across).clamp(0, @step_count - 1)
-  Window.focus(if target is some(site) { "cell-{site}-{column}" } else { "number-{column}" })
+  id = if target is some(site) { "cell-{site}-{column}" } else { "number-{column}" }
+  Window.focus(id)
+  Window.scroll_into_view(id)
 }
 
 fn toggle(site: Site, step: Step) {

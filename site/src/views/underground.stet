@@ -24,6 +24,7 @@ fn steer(event: KeyEvent) {
   event.prevent_default()
   (start, end) = (@cursor, mains.moved(@cursor, across, down))
   @cursor = end
+  Window.scroll_into_view("cursor")
   if event.shift {
     studio.change(it => it.mains.set_between(start, end, strokes.tool.bore))
   }
@@ -61,7 +62,7 @@ pub view Underground() {
       <PipeLength flow={flow} bore={bore}/>
     }
     for junction in @risers { <Gauge junction={junction}/> }
-    <circle class="cursor" cx={x_of(@cursor)} cy={y_of(@cursor)} r="23"/>
+    <circle id="cursor" class="cursor" cx={x_of(@cursor)} cy={y_of(@cursor)} r="23"/>
   </svg>
 }
 
