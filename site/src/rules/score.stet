@@ -67,11 +67,17 @@ pub fn Score.is_marked(self, site: Site, step: Step) -> Bool {
   @outlets.any(outlet => outlet.site == site and outlet.marks.has(step))
 }
 
+// Away from this site, no outlet has been added, removed or changed.
+spec fn others_are_alike(before: [Outlet], after: [Outlet], site: Site) -> Bool {
+  (every outlet in before { outlet.site == site or after.has(outlet) })
+    and (every outlet in after { outlet.site == site or before.has(outlet) })
+}
+
 // Adds a fitting, or changes the one that's there and keeps its marks.
 pub fn Score.fit(edit self, site: Site, fitting: Fitting) {
   require is_house(site) == (fitting is :whistle(_))
   claim @outlets.any(it => it.site == site and it.fitting == fitting)
-  claim every outlet in old @outlets { outlet.site == site or @outlets.has(outlet) }
+  claim others_are_alike(old @outlets, @outlets, site)
   claim every place: Site {
     every step: Step { @is_marked(place, step) == (old self).is_marked(place, step) }
   }
@@ -86,6 +92,7 @@ pub fn Score.fit(edit self, site: Site, fitting: Fitting) {
 
 pub fn Score.remove(edit self, site: Site) {
   claim @at(site) is none
+  claim others_are_alike(old @outlets, @outlets, site)
   claim every place: Site {
     every step: Step {
       @is_marked(place, step) == (place != site and (old self).is_marked(place, step))
@@ -104,6 +111,12 @@ pub fn Score.mark(edit self, site: Site, step: Step, is_open: Bool) {
       (place == site and other == step)
         or @is_marked(place, other) == (old self).is_marked(place, other)
     }
+  }
+
+  // Nothing is added, removed or retuned.
+  claim @outlets.size == (old @outlets).size
+  claim every place, outlet in old @outlets {
+    @outlets[place].site == outlet.site and @outlets[place].fitting == outlet.fitting
   }
 
   at = @outlets.find_where(outlet => outlet.site == site) else return
