@@ -1,3 +1,4 @@
+import ./samples
 import ./score { Whistle }
 import ./tone
 
@@ -103,4 +104,36 @@ test "a tank is a supply with 50 mL, and not with 49" {
   expect tone.chord_of(enough).tones.size == 1
   expect conditions(too_little) == [(10, :dry)] and too_little.tank_after == 49
   expect tone.chord_of(too_little).tones.is_empty()
+}
+
+// Pressures are rounded to a thousandth at each end, and flows are evened out by a few milliliters.
+fn follows_square_law(drop: Int, resistance: F64, milliliters: Int) -> Bool {
+  (F64(drop) - resistance * F64(milliliters * milliliters.abs()) / 1000.0).abs() < 3.0
+}
+
+// The claims would hold of any pressures at all, so this ties those that are shown to the flows.
+test "the pressures that are shown would drive the flows that are shown" {
+  for seed in 0..210 {
+    music = samples.thirsty_street(seed)
+    for played in play_round(music, [0, 49, 50, 5000, 59_990, 60_000][seed / 2 % 6]) {
+      pressures = played.water.pressures
+      expect follows_square_law(1000 - pressures[0], 0.0002, played.water.from_pump)
+      for at, flow in played.water.flows {
+        resistance = if music.mains.pipes[at].bore == :wide { 0.00005 } else { 0.001 }
+        drop = pressures[flow.trench.from] - pressures[flow.trench.to]
+        expect follows_square_law(drop, resistance, flow.amount)
+      }
+
+      for reading in played.readings {
+        resistance = (1000.0 / F64(reading.fitting.thirst())).powi(2)
+        expect follows_square_law(reading.pressure, resistance, reading.drawn)
+      }
+
+      // A tank pushes by how full it is, unless it runs dry or reaches the brim.
+      if played.water.tank_junction is some(tank) and 50 <= played.tank_after < 60_000 {
+        head = 820 + 130 * played.tank_before / 60_000
+        expect follows_square_law(head - pressures[tank], 0.002, played.water.from_tank)
+      }
+    }
+  }
 }

@@ -1,9 +1,9 @@
 // Networks and pieces for tests.
 import random
-import ./mains { Bore, Junction, Mains, Pipe }
+import ./mains { Bore, Junction, Mains, Pipe, junction_at }
 import ./network { Network, OpenTap, Tank }
 import ./piece { Piece }
-import ./score { Fitting, Site, Whistle }
+import ./score { Fitting, Opening, Site, Whistle }
 
 // A run of pipe between any two junctions.
 pub type Run = (Junction, Junction, Bore)
@@ -59,6 +59,30 @@ pub fn crowded(seed: Int) -> Network {
 
   level = [0, 49, 50, 60_000][dice.below(4)]
   Network { pipes: pipes_of(runs), taps, tank: Tank { junction: 6 + 6 * dice.below(8), level } }
+}
+
+// A long, winding main with every site fitted, so that almost no pressure reaches the far end. All
+// the taps open on the first step, and fewer on each one after. Odd seeds are cut off from the
+// pump.
+pub fn thirsty_street(seed: Int) -> Piece {
+  var dice = random.new(seed), music = Piece { length: :short_waltz }
+  for column in seed % 2..17 {
+    (row, bore) = (dice.below(3), if dice.below(10) < seed % 7 { Bore.wide } else { Bore.narrow })
+    music.mains.set_between(junction_at(column, row), junction_at(column + 1, row), bore)
+    music.mains.set_between(junction_at(column, 0), junction_at(column, 2), :narrow)
+  }
+
+  for site in 1..18 {
+    whistle = Whistle { pitch: 48 + dice.below(37), voice: :flute }
+    music.score.fit(
+      site,
+      if site % 2 == 0 { :whistle(whistle) } else { :hydrant(Opening.all[dice.below(3)]) },
+    )
+    for step in 0..12 { music.score.mark(site, step, dice.below(11) >= step) }
+  }
+
+  if seed % 5 != 0 { music.tank = 2 + 2 * dice.below(8) }
+  music
 }
 
 // The sampler in the first version of links. This was packed by hand, and not by `link.encode`.

@@ -22,7 +22,10 @@ var last_focused: (Site?, Step) = (1, 0)
 
 live tab_stop = {
   (row, step) = @last_focused
-  (if @rows.has(row) { row } else { studio.music.score.outlets.first()?.site }, min(step, @step_count - 1))
+  (
+    if @rows.has(row) { row } else { studio.music.score.outlets.first()?.site },
+    min(step, @step_count - 1),
+  )
 }
 
 fn steer(event: KeyEvent, row: Site?, step: Step) {
