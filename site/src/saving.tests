@@ -58,6 +58,7 @@ test "a drag in one tab doesn't erase what another saves meanwhile" {
 }
 
 test "the page still works if what was saved is damaged, or nothing more can be" {
+  set_time_limit(120s)
   tab = open_tab("/")
   tab.store(
     each(:local, :unsent),

@@ -69,6 +69,7 @@ test "a link replaces edits only when it's told to, and that can be undone" {
   tab.reload()
   expect tab.count(css("dialog")) == 0 and is_marked(tab, "No. 2, step 3")
   tab.visit("/#tune=ATIAAAAA")
+  tab.set_storage_full(each(false, true))
   tab.click("Replace my edits")
   expect tab.is_visible("50 bpm") and tab.is_disabled("Start over")
   tab.click("Undo")
