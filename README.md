@@ -7,9 +7,30 @@ whole chord swoon. The page solves the pressure at every step, and synthesizes i
 It's written in Stet, whose pages are experimental. It has only been tried in Chromium.
 
     stet run --watch      # serves the page, and prints its address
-    stet test --scripts   # runs the tests, and listens to the built page
+    stet test --scripts   # runs the tests, and tries the built page in Chromium
     stet prove            # proves the claims
     stet release          # writes the site to site/dist
+
+## Questions for the owner
+
+The brief doesn't settle these.
+
+1. **Should a starved note name only an outlet on its own pipes?** It names the thirstiest on the
+   whole street, as the brief's words have it. So a whistle that's starving on a low tank can blame a
+   hydrant that isn't joined to it, and shutting that hydrant won't help.
+2. **Should sound be queued further ahead?** A step is queued 0.15 s early. With no GPU, Swoon Street
+   played without a gap, but the largest street at 200 bpm had 3 to 5 in ten seconds, each under
+   0.1 s. At a quarter of that machine's speed, Swoon Street had gaps too. A longer queue would
+   help, but edits would be heard later.
+3. **Should Start over ask first?** It can be undone, but Undo's history goes on a reload, a visit
+   to another street or a change in another tab. The edits are then gone for good.
+4. **Should links have a checksum?** About half of the one-character slips in Swoon Street's link
+   open a different street, with no warning. A link that's cut short is refused.
+5. **Should a browser keep more than one friend's street?** It keeps one, and asks before a link
+   replaces the edits to it.
+6. **Should the page say when what's saved can't be read?** One unreadable street silently sends
+   them all back to the originals, or to what an earlier version of the page saved. We know of no
+   way for the page itself to save such a street.
 
 ## Using it
 
@@ -33,8 +54,8 @@ These are proved for every street, step and level of the tank, whatever the floa
    the taps. The tank loses just what it gives, and is never overdrawn or overfilled.
 2. **A whistle with no path to a supply stays silent.** It draws no water, and is left out of the
    step's chord. Every open whistle that does have a path is in that chord.
-3. **Taps open on exactly their marked steps.** Marking a step changes no other mark, and retuning
-   a whistle changes none.
+3. **Taps open on exactly their marked steps.** Marking a step changes no other mark and no
+   tuning, and retuning a whistle changes no mark.
 4. **A starved note names the open outlet that's drawing the most water.** A note is flagged just
    when it has a path to a supply and less than 75% of full pressure.
 5. **Each tone in a chord has its own whistle's voice and pitch,** sagged and softened by the
@@ -45,11 +66,13 @@ These are proved for every street, step and level of the tank, whatever the floa
    recording and the jobs are given. No edit changes what the tank held as the playhead came to
    its step.
 7. **The playhead's next step is the one after it, or the first after the last.** The chord that's
-   cued is that step's.
+   cued is that step's, as the piece stands when it's cued.
 8. **No step is scheduled over the last one, or in the past.** One that's queued in time begins on
    the sample after the last one ends.
 9. **A job's goal for notes or hydrants is met just when it holds on every step of eight rounds,**
    from a full tank.
+10. **Taking in a link erases no edits.** It's refused just when it would. Asking the arranger, and
+    replacing the edits if they agree, is only tested.
 
 Where the brief was silent, we decided this:
 
@@ -62,6 +85,8 @@ Where the brief was silent, we decided this:
 - Water is measured by the step, so the tempo doesn't change the plumbing.
 - The outlet that's named is the thirstiest on the whole street. That may be the starved whistle
   itself, or one on other pipes. A tie goes to the one nearest the pump's end.
+- A step is queued 0.15 s before it's due, so an edit after that is shown but isn't heard on it.
+- A whistle that has a path but no pressure is starved and not dry, though it can't be heard.
 - A step that's queued too late leaves a gap, and isn't skipped.
 - A link that has been shared keeps its meaning. One that doesn't describe a street is refused, but
   there's no checksum, so damage can turn a link into another street's.
@@ -80,7 +105,8 @@ Where the brief was silent, we decided this:
   Tests compare them with networks worked out by hand, and check each pipe and tap against the
   square law in 2,500 random ones. Proved code then rations the tank and evens out the rounding. It
   would balance wrong flows too, so tests check that it cuts no tap short, and moves no flow by more
-  than 20 mL.
+  than 20 mL. They also check the final pressures against the final flows, the pump's and the tank's
+  included.
 - **The sound.** Tests measure the samples' pitch, voice, loudness, timing and silence, and check
   which chords the page sends to its speaker.
 - **That steps reach Web Audio in time.** test/speaker.mjs plays the built page in Chromium, and
@@ -90,7 +116,8 @@ Where the brief was silent, we decided this:
 - **Links.** Besides round trips, tests read and write fixed links that have every voice, opening,
   length and kind of pipe.
 - **A job's cost, and whether its tune has been changed.**
-- **All that the page shows,** and its gestures, Undo and saving.
+- **All that the page shows,** and its gestures, keys, Undo and saving. test/crash.mjs takes away
+  the browser's local storage, as a crash can, and checks that the edits come back.
 
 ## The code
 
