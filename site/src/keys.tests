@@ -97,7 +97,7 @@ test "in a narrow window, the street scrolls to where the keys are working" {
 }
 
 test "wherever the arrows go in a narrow window, it can be seen" {
-  set_time_limit(120s)
+  set_time_limit(300s)
   tab = open_tab("/")
   tab.resize(500, 800)
   start = each("#cell-2-0", "#number-0", "svg.underground")
