@@ -51,6 +51,8 @@ export function installBench({ device = "working", rate = 44_100 }) {
     };
   }
 
+  const opened = () => until("the link", () => document.querySelector(".ruler") && !location.hash);
+
   if (device !== "real") takeOverTime();
 
   const createObjectURL = URL.createObjectURL;
@@ -63,8 +65,16 @@ export function installBench({ device = "working", rate = 44_100 }) {
 
     async click(label) {
       const isIt = it => (it.ariaLabel ?? it.textContent.trim()) === label;
-      await until("the link", () => document.querySelector(".ruler") && !location.hash);
+      await opened();
       [...document.querySelectorAll("button, [role=menuitem]")].find(isIt).click();
+      await settle();
+    },
+
+    async setTempo(tempo) {
+      await opened();
+      const slider = document.querySelector("[aria-label=Tempo]");
+      slider.value = tempo;
+      slider.dispatchEvent(new Event("input", { bubbles: true }));
       await settle();
     },
 

@@ -69,6 +69,9 @@ export async function startBrowser(site) {
         const { sessionId } = await send("Target.attachToTarget", { ...target, flatten: true });
         const inTab = (method, params) => send(method, params, sessionId);
         await inTab("Page.enable");
+        if (options.slowdown) {
+          await inTab("Emulation.setCPUThrottlingRate", { rate: options.slowdown });
+        }
         await inTab("Page.addScriptToEvaluateOnNewDocument", {
           source: `(${prepare})(${JSON.stringify(options)})`,
         });
