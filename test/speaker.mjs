@@ -62,6 +62,22 @@ test("on a faster sound card, steps keep their length and the playhead keeps up"
   assert.deepEqual(gaps(queued), Array(14).fill(0));
 });
 
+// At 50 bpm, the third step runs from 1.24 s to 1.84 s.
+for (const [tempo, moment] of [[200, 1], [50, 1.25], [50, 1.6], [50, 1.83]]) {
+  test(`Swoon Street at ${tempo} bpm plays through a freeze at ${moment} s`, async () => {
+    const difference = await browser.visit("", installBench, { tempo, moment }, async options => {
+      await bench.setTempo(options.tempo);
+      await bench.click("Play");
+      await bench.wait(options.moment);
+      bench.stall(0.3);
+      await bench.wait(1);
+      const heard = (await bench.heard()).subarray(2 * bench.queued[0].first);
+      return bench.largestDifference(heard, await bench.recorded());
+    });
+    assert.ok(difference <= rounding, `it's out by ${difference}`);
+  });
+}
+
 test("after a stall there's one gap, and no step is lost or piled on another", async () => {
   const { queued, difference } = await inPage(fast, async () => {
     await bench.click("Play");
