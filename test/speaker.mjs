@@ -78,6 +78,35 @@ for (const [tempo, moment] of [[200, 1], [50, 1.25], [50, 1.6], [50, 1.83]]) {
   });
 }
 
+for (const tempo of [50, 67, 100, 133, 171, 200]) {
+  test(`at ${tempo} bpm, no freeze of 0.3 s leaves a gap, and no edit would be late`, async () => {
+    const { queued, shown, heard } = await inPage({ ...fast, tempo }, async ({ tempo }) => {
+      await bench.setTempo(tempo);
+      await bench.click("Play");
+      const seconds = 30 / tempo, shown = [], heard = [];
+      const stepsPlayed = () => (performance.now() / 1000 - 0.04) / seconds;
+      await bench.wait(1);
+
+      // Each freeze comes a little later in its step than the last did.
+      for (let tenths = 0.5; tenths < 10; tenths++) {
+        await bench.wait((Math.ceil(stepsPlayed()) + tenths / 10 - stepsPlayed()) * seconds);
+        bench.stall(0.3);
+        await bench.wait((Math.round(stepsPlayed()) + 0.55 - stepsPlayed()) * seconds);
+        shown.push(Number(bench.playhead()));
+        heard.push(Math.floor(stepsPlayed()) % 12 + 1);
+      }
+      return { queued: bench.queued, shown, heard };
+    });
+    assert.deepEqual(gaps(queued), Array(queued.length - 1).fill(0));
+    assert.deepEqual(shown, heard);
+
+    // This covers the moments between those. A step that's been queued can't take an edit.
+    for (const { first, ahead } of queued) {
+      assert.ok((ahead > 0.3 || first < 44_100) && ahead <= 0.5, `a step was ${ahead} s ahead`);
+    }
+  });
+}
+
 test("after a stall there's one gap, and no step is lost or piled on another", async () => {
   const { queued, difference } = await inPage(fast, async () => {
     await bench.click("Play");

@@ -46,7 +46,8 @@ export function installBench({ device = "working", rate = 44_100 }) {
     AudioBufferSourceNode.prototype.start = function (wanted = 0, ...rest) {
       // A real sound card can't play in the past, and starts a late sound at once.
       const when = Math.max(wanted, audio.currentTime);
-      queued.push({ first: Math.round(when * rate), length: this.buffer.length });
+      const ahead = when - audio.currentTime;
+      queued.push({ first: Math.round(when * rate), length: this.buffer.length, ahead });
       start.call(this, when, ...rest);
     };
   }
