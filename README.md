@@ -18,10 +18,6 @@ The brief doesn't settle these.
 1. **Should a starved note name only an outlet on its own pipes?** It names the thirstiest on the
    whole street, as the brief's words have it. So a whistle that's starving on a low tank can blame a
    hydrant that isn't joined to it, and shutting that hydrant won't help.
-2. **Should sound be queued further ahead?** A step is queued 0.15 s early. With no GPU, Swoon Street
-   played without a gap, but the largest street at 200 bpm had 3 to 5 in ten seconds, each under
-   0.1 s. At a quarter of that machine's speed, Swoon Street had gaps too. A longer queue would
-   help, but edits would be heard later.
 3. **Should Start over ask first?** It can be undone, but Undo's history goes on a reload, a visit
    to another street or a change in another tab. The edits are then gone for good.
 4. **Should links have a checksum?** About half of the one-character slips in Swoon Street's link
@@ -62,11 +58,12 @@ These are proved for every street, step and level of the tank, whatever the floa
    pressure under its own house. Less pressure never sharpens a note. A steady note is at most a
    quarter of a semitone flat, and a starved one at least that.
 6. **Each step starts with what the last one left in the tank,** within a round and from one round
-   to the next, and the rules above hold at that level. That covers the rounds that the grid, the
-   recording and the jobs are given. No edit changes what the tank held as the playhead came to
-   its step.
-7. **The playhead's next step is the one after it, or the first after the last.** The chord that's
-   cued is that step's, as the piece stands when it's cued.
+   to the next, and the rules above hold at that level. That covers the steps that are lined up for
+   the speaker, whatever edits come between them, and the rounds that the grid, the recording and
+   the jobs are given. No edit changes what the tank held as the playhead came to its step.
+7. **Steps are lined up in order, with none skipped,** and the first follows the last. Each is played
+   as the piece stands when it's lined up. One is always taken when 0.3 s of sound or less is
+   queued, and never when 0.5 s or more is. Waking in time to do that is only tested.
 8. **No step is scheduled over the last one, or in the past.** One that's queued in time begins on
    the sample after the last one ends.
 9. **A job's goal for notes or hydrants is met just when it holds on every step of eight rounds,**
@@ -74,20 +71,33 @@ These are proved for every street, step and level of the tank, whatever the floa
 10. **Taking in a link erases no edits.** It's refused just when it would. Asking the arranger, and
     replacing the edits if they agree, is only tested.
 
-Where the brief was silent, we decided this:
+## Decisions
+
+The owner decided these:
+
+- **A stumble hurts more than an edit that's heard late,** so a step is queued 0.45 s before it's
+  due. Once a tune has played for a second, a freeze of 0.3 s leaves no gap. A longer one may, but
+  skips no step. Every step that begins more than 0.5 s after an edit has it. An earlier one may
+  sound as it would have without the edit, and then uses the water that it would have, too. The
+  playhead shows the step that's being heard. After Pause, Play goes on from the step that's showing,
+  with that step's water.
+
+Where the brief was silent, we decided these:
 
 - The supplies are the pump, and the tank while it holds at least 50 mL. The tank starts with 60
   liters, and carries its level from one round of the loop to the next. Rewind fills it.
-- An edit takes effect from the start of the step that's playing. Behind the playhead, the grid shows
-  how the edited piece would have gone from the start of the round. A step that's picked by hand gets
-  its water in that way too.
+- The grid and the pipes show an edit at once. While the music plays, the water, the gauges and the
+  readings are those of the step that's heard, so they have the edit when the sound does.
+- From the playhead on, the grid shows how the edited piece would go with what's in the tank. Behind
+  it, it shows how that would have gone from the start of the round. A step that's picked by hand
+  gets its water in that way too.
+- If the loop is cut short, the steps that were queued are still heard. The playhead waits on the
+  grid's last step meanwhile, and the readings give their true numbers.
 - A pressure is rounded to the nearest 0.1% before a note is judged by it.
 - Water is measured by the step, so the tempo doesn't change the plumbing.
 - The outlet that's named is the thirstiest on the whole street. That may be the starved whistle
   itself, or one on other pipes. A tie goes to the one nearest the pump's end.
-- A step is queued 0.15 s before it's due, so an edit after that is shown but isn't heard on it.
 - A whistle that has a path but no pressure is starved and not dry, though it can't be heard.
-- A step that's queued too late leaves a gap, and isn't skipped.
 - A link that has been shared keeps its meaning. One that doesn't describe a street is refused, but
   there's no checksum, so damage can turn a link into another street's.
 
@@ -110,9 +120,10 @@ Where the brief was silent, we decided this:
 - **The sound.** Tests measure the samples' pitch, voice, loudness, timing and silence, and check
   which chords the page sends to its speaker.
 - **That steps reach Web Audio in time.** test/speaker.mjs plays the built page in Chromium, and
-  compares what comes out with the page's WAV file, sample for sample. It also tries a stall, Pause,
-  Rewind and a missing sound device. It keeps its own clock, so it doesn't show that a given machine
-  is fast enough. On the real clock it checks only that there's sound.
+  compares what comes out with the page's WAV file, sample for sample. It also tries freezes, Pause,
+  Rewind and a missing sound device, and checks the playhead against the sound. It keeps its own
+  clock, so it doesn't show that a given machine is fast enough. On the real clock it checks only
+  that there's sound.
 - **Links.** Besides round trips, tests read and write fixed links that have every voice, opening,
   length and kind of pipe.
 - **A job's cost, and whether its tune has been changed.**

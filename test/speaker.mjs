@@ -58,8 +58,8 @@ test("on a faster sound card, steps keep their length and the playhead keeps up"
     return { queued: bench.queued, shown };
   });
   assert.equal(shown.join(" "), "1 2 3 4 5 6 7 8 9 10 11 12 1 2");
-  assert.deepEqual(queued.map(step => step.length), Array(15).fill(7200));
-  assert.deepEqual(gaps(queued), Array(14).fill(0));
+  assert.deepEqual(queued.map(step => step.length), Array(17).fill(7200));
+  assert.deepEqual(gaps(queued), Array(16).fill(0));
 });
 
 // At 50 bpm, the third step runs from 1.24 s to 1.84 s.
@@ -80,12 +80,13 @@ for (const [tempo, moment] of [[200, 1], [50, 1.25], [50, 1.6], [50, 1.83]]) {
 
 for (const tempo of [50, 67, 100, 133, 171, 200]) {
   test(`at ${tempo} bpm, no freeze of 0.3 s leaves a gap, and no edit would be late`, async () => {
-    const { queued, shown, heard } = await inPage({ ...fast, tempo }, async ({ tempo }) => {
+    const found = await inPage({ ...fast, tempo }, async ({ tempo }) => {
       await bench.setTempo(tempo);
       await bench.click("Play");
       const seconds = 30 / tempo, shown = [], heard = [];
       const stepsPlayed = () => (performance.now() / 1000 - 0.04) / seconds;
-      await bench.wait(1);
+      await bench.wait(3);
+      const unhindered = bench.queued.filter(step => step.first > 44_100);
 
       // Each freeze comes a little later in its step than the last did.
       for (let tenths = 0.5; tenths < 10; tenths++) {
@@ -95,15 +96,14 @@ for (const tempo of [50, 67, 100, 133, 171, 200]) {
         shown.push(Number(bench.playhead()));
         heard.push(Math.floor(stepsPlayed()) % 12 + 1);
       }
-      return { queued: bench.queued, shown, heard };
+      return { queued: bench.queued, unhindered, shown, heard };
     });
-    assert.deepEqual(gaps(queued), Array(queued.length - 1).fill(0));
-    assert.deepEqual(shown, heard);
+    assert.deepEqual(gaps(found.queued), Array(found.queued.length - 1).fill(0));
+    assert.deepEqual(found.shown, found.heard);
 
     // This covers the moments between those. A step that's been queued can't take an edit.
-    for (const { first, ahead } of queued) {
-      assert.ok((ahead > 0.3 || first < 44_100) && ahead <= 0.5, `a step was ${ahead} s ahead`);
-    }
+    assert.deepEqual(found.unhindered.filter(step => step.ahead <= 0.3), []);
+    assert.deepEqual(found.queued.filter(step => step.ahead > 0.5), []);
   });
 }
 
@@ -113,14 +113,13 @@ test("after a stall there's one gap, and no step is lost or piled on another", a
     await bench.wait(0.25);
     bench.stall(1);
     await bench.wait(0.55);
-    const heard = (await bench.heard()).subarray(2 * bench.queued[3].first);
-    const recorded = (await bench.recorded()).subarray(2 * 3 * 6615);
+    const heard = (await bench.heard()).subarray(2 * bench.queued[5].first);
+    const recorded = (await bench.recorded()).subarray(2 * 5 * 6615);
     return { queued: bench.queued, difference: bench.largestDifference(heard, recorded) };
   });
 
-  // The third step ends at 0.49 s. The page wakes at 1.25 s, its next timer is 3 ms late, and it
-  // allows a head start of 0.04 s.
-  assert.deepEqual(gaps(queued), [0, 0, Math.round(0.803 * 44_100), 0, 0, 0, 0]);
+  // The fifth step ends at 0.79 s. The page wakes at 1.25 s, and allows a head start of 0.04 s.
+  assert.deepEqual(gaps(queued), [0, 0, 0, 0, 0.5 * 44_100, 0, 0, 0, 0, 0, 0]);
   assert.ok(difference <= rounding, `it's out by ${difference}`);
 });
 

@@ -1,6 +1,7 @@
 // Edits that are made while the music plays.
 import test_tabs { BrowserTab, css, open_tab, wait }
 import ./audio/speaker { Speaker }
+import ./hands { is_marked }
 import ./listener { Listener }
 import ./rules/beat { Beat }
 import ./rules/link
@@ -9,6 +10,17 @@ import ./rules/piece { Piece, Tempo }
 import ./rules/tone { chord_of }
 
 with test_tabs, Speaker = Listener {}
+
+test "a mark that's 0.6 s ahead is shown at once, and heard in this round" {
+  tab = open_tab("/")
+  tab.type("Tempo", "200")
+  tab.click("Play")
+  tab.press_in("No. 2, step 5", "enter")
+  expect is_marked(tab, "No. 2, step 5")
+  wait(600ms)
+  expect Speaker.play.calls[..5].map(call => call.args.chord.tones.any(it => it.site == 4))
+    == [false, false, false, false, true]
+}
 
 // Hydrant B is always open, on a tank that's one length short of the pump. So each step's spray
 // tells how full the tank was.
@@ -59,8 +71,8 @@ test "an edit is heard within 0.5 s, and each step has the water that the last o
   tab = open_tab("/#tune={link.encode(before)}")
   tab.click("Play")
 
-  // The first step begins after 150 ms, and the edit comes during the second.
-  wait(150ms + into_step)
+  // The edit comes during the second step.
+  wait(into_step)
   var after = copy before, shown = List<Text>()
   for step in 0..steps_heard {
     if step == 1 { after = make(tab, change, before) }

@@ -1,4 +1,4 @@
-// A speaker for page tests, which keeps time but makes no sound.
+// A speaker for page tests, which makes no sound and leaves the page to keep time.
 import ./audio/speaker { Speaker }
 import ./rules/tone { Chord }
 
@@ -6,6 +6,7 @@ pub data Listener {}
 
 pub Listener is Speaker {
   fn open(self) -> Speaker.open { :ok }
-  fn play(self, _chord: Chord, _seconds: F64) -> F64 { speaker.cue_seconds }
+  fn play(self, _chord: Chord, _seconds: F64) {}
+  fn queued(self) -> Duration? { none }
   fn hush(self) {}
 }

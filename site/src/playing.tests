@@ -1,12 +1,17 @@
 import test_tabs { BrowserTab, css, open_tab, wait }
 import ./audio/speaker { Speaker }
+import ./hands { go_to }
 import ./listener { Listener }
+import ./rules/beat
+import ./rules/names
+import ./rules/tone { chord_of }
+import ./rules/tunes
 
 with test_tabs, Speaker = Listener {}
 
 fn playhead(tab: BrowserTab) -> Text { tab.texts(css(".ruler [aria-current=true]")).join("") }
 
-// Has an x for each step on which the whistle at this site has sounded.
+// Has an x for each step on which the whistle at this site has sounded, or is queued to.
 fn heard(site: Int) -> Text {
   Speaker.play.calls
     .map(call => if call.args.chord.tones.any(it => it.site == site) { "x" } else { "." })
@@ -19,8 +24,8 @@ test "each tap is heard on just its marked steps, round and round" {
   tab.type("Tempo", "120")
   tab.click("Play")
   wait(8950ms)
-  expect heard(14) == "xx....x......x..xx....x...x.....xx.."
-  expect heard(4) == "................xxxxxxxxxxxxxxx....."
+  expect heard(14) == "xx....x......x..xx....x...x.....xx...."
+  expect heard(4) == "................xxxxxxxxxxxxxxx......."
   for step, call in Speaker.play.calls {
     expect (call.args.chord.spray > 0) == (step % 4 == 0) and call.args.seconds == 0.25
   }
@@ -31,25 +36,64 @@ test "each tap is heard on just its marked steps, round and round" {
 test "Pause holds its place, Play goes on from there, and Rewind goes back" {
   tab = open_tab("/")
   tab.click("Play")
-  wait(1100ms)
+  wait(950ms)
   tab.click("Pause")
   wait(5s)
-  expect playhead(tab) == "4" and heard(16) == "...xx" and Speaker.hush.calls.size == 1
+  expect playhead(tab) == "4" and heard(16) == "...xx." and Speaker.hush.calls.size == 1
   tab.click("Play")
-  wait(500ms)
+  wait(350ms)
   expect playhead(tab) == "5"
   tab.click("Rewind")
   wait(200ms)
   expect playhead(tab) == "1" and tab.is_visible("Pause")
 }
 
+test "a pause uses none of the water of the steps that were queued" {
+  unbroken = beat.play_rounds(tunes.the_last_drop(), 1)
+  tab = open_tab("/")
+  go_to(tab, "The Last Drop")
+  tab.type("Tempo", "200")
+  tab.click("Play")
+  wait(each(305ms, 445ms))
+  tab.click("Pause")
+  paused_at = Speaker.play.calls.size
+  wait(2s)
+  expect playhead(tab) == "3" and Speaker.hush.calls.size == 1
+  tab.click("Play")
+  wait(75ms)
+  for at, played in unbroken[2..5] {
+    expect playhead(tab) == "{at + 3}"
+    expect tab.is_visible("The tank holds {names.liters(played.tank_after)} of 60.0 L.")
+    expect Speaker.play.calls[paused_at + at].args.chord == chord_of(played)
+    wait(150ms)
+  }
+}
+
+test "a picked step and Rewind are shown and queued at once, ahead of what was waiting" {
+  round = beat.play_rounds(tunes.swoon_street(), 1)
+  tab = open_tab("/")
+  tab.click("Play")
+  for (button, step) in [("Look at step 21", 20), ("Rewind", 0)] {
+    wait(1s)
+    queued = Speaker.play.calls.size
+    tab.click(button)
+    expect playhead(tab) == "{step + 1}" and tab.is_visible("Step {step + 1}")
+    expect Speaker.play.calls[queued].args.chord == chord_of(round[step])
+  }
+
+  expect Speaker.open.calls.size == 3
+}
+
 test "a loop that's cut short under the playhead starts again, and keeps its later marks" {
   tab = open_tab("/")
   tab.click("Play")
-  tab.click("Look at step 30")
+  picked = each(20, 30)
+  tab.click("Look at step {picked}")
   wait(200ms)
   tab.type("Length", "12 steps, waltz")
   wait(300ms)
+  expect playhead(tab) == "12" and tab.is_visible("Step {picked + 1}")
+  wait(400ms)
   expect playhead(tab) == "1" and tab.count(css(".ruler button")) == 12
   tab.type("Length", "32 steps")
   expect tab.attribute("No. 2, step 20", "aria-pressed") == "true"
@@ -63,17 +107,17 @@ test "marking a step sounds it while paused, and leaves the playhead alone while
   expect heard(4) == "x." and playhead(tab) == "3"
   tab.click("Play")
   wait(200ms)
-  tab.click("No. 2, step 4")
+  tab.click("No. 2, step 6")
   expect playhead(tab) == "3"
   wait(500ms)
-  expect heard(4) == "x." + "xx."
+  expect heard(4) == "x." + "x..x."
 }
 
 test "the music goes on in the next street, from its first step" {
   tab = open_tab("/")
   tab.click("Play")
-  wait(1100ms)
+  wait(950ms)
   tab.click("Next street")
-  wait(600ms)
-  expect playhead(tab) == "3" and heard(10) == "....." + "xx.."
+  wait(450ms)
+  expect playhead(tab) == "3" and heard(10) == "......" + "xx..."
 }

@@ -57,10 +57,17 @@ test "a dry tank fills a step at a time when the gap is mended, and not all at o
   tab = open_tab("/")
   go_to(tab, "The Last Drop")
   tab.click("Play")
-  wait(31s)
+  wait(30_850ms)
   expect tab.is_visible("Step 28") and tab.is_visible("The tank holds 0.0 L of 60.0 L.")
   tab.focus(css("svg.underground"))
   for key in ["right", "shift+right"] { tab.press(key) }
+
+  // The pipe is drawn at once, but steps 28 to 30 have gone to the speaker without it.
+  expect tab.count(css("#pipe-3-6")) == 1
+  for step in 28..=30 {
+    expect tab.is_visible("Step {step}") and tab.is_visible("The tank holds 0.0 L of 60.0 L.")
+    wait(250ms)
+  }
 
   // In a rest, 18% of the pressure drives √(0.18 / 0.0122) liters through the pump, pipes and tank.
   expect tab.texts(css(".tank-level")) == ["The tank holds 3.8 L of 60.0 L."]

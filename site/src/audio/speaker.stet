@@ -10,14 +10,14 @@ pub port Speaker {
   // Starts afresh. A browser only allows this during a click or a key press.
   open() within 2s
 
-  // Queues a chord after those before it, and returns the seconds until it begins.
-  play(chord: Chord, seconds: F64) -> F64
+  // Queues a chord after those before it.
+  play(chord: Chord, seconds: F64)
+
+  // How long it is until the last chord ends, or none if there's no sound to be had.
+  queued() -> Duration?
 
   hush()
 }
-
-// A step is queued this long before it's due, which is all of a step at the fastest tempo.
-pub const cue_seconds = 0.15
 
 // The time that's allowed for a first step to reach the sound card, in seconds.
 const head_start = 0.04
@@ -42,7 +42,8 @@ pub BrowserSpeaker is Speaker {
     :ok
   }
 
-  fn play(self, chord: Chord, seconds: F64) -> F64 { queue(chord, seconds) }
+  fn play(self, chord: Chord, seconds: F64) { queue(chord, seconds) }
+  fn queued(self) -> Duration? { time_left() }
   fn hush(self) { fade_out() }
 }
 
@@ -56,16 +57,22 @@ fn open_output() {
   await audio.resume() catch _ {}
 }
 
-// With no sound to be had, the street plays in mime.
-fn queue(chord: Chord, seconds: F64) -> F64 {
+fn queue(chord: Chord, seconds: F64) {
   if edit @output is some(output) and output.context.state == :running {
-    return output.append(output.synth.play(chord, seconds))
+    output.append(output.synth.play(chord, seconds))
   }
-
-  cue_seconds
 }
 
-fn Output.append(edit self, sound: Stereo) -> F64 {
+fn time_left() -> Duration? {
+  if @output is some(output) and output.context.state == :running {
+    end = F64(output.schedule.end) / output.synth.rate
+    return Duration.from_float_seconds(max(end - output.context.current_time, 0.0))
+  }
+
+  none
+}
+
+fn Output.append(edit self, sound: Stereo) {
   rate = @synth.rate
   buffer = AudioBuffer(length: sound.left.size, number_of_channels: 2, sample_rate: rate)
   buffer.copy_to_channel(sound.left, 0)
@@ -76,9 +83,7 @@ fn Output.append(edit self, sound: Stereo) -> F64 {
   now = @context.current_time
   first_sample =
     @schedule.book(sound.left.size, @synth.samples_in(now), @synth.samples_in(head_start))
-  start = F64(first_sample) / rate
-  source.start(start)
-  start - now
+  source.start(F64(first_sample) / rate)
 }
 
 fn fade_out() {

@@ -3,7 +3,6 @@ import ./beat { Beat, is_played }
 import ./network { TankLevel, tank_capacity }
 import ./piece { Piece }
 import ./score { Step }
-import ./tone { Chord, chord_of }
 
 // The tank's water carries over from one round of the loop to the next, so no two rounds need
 // sound alike. `starting_level` is what it held when this one began, and `level` is what it held
@@ -51,63 +50,69 @@ pub fn Position.round(self, music: Piece, planned: [Beat]) -> List<Beat> {
   round
 }
 
-// A chord to play, and where the playhead goes as it begins.
-pub data Cue { position: Position, chord: Chord }
+// A step as it's heard, and where the playhead goes as it begins. `music` is the piece as it stood
+// when the step was cued.
+pub type Cue {
+  pub readonly position: Position,
+  pub readonly music: Piece,
+  pub readonly played: Beat,
+}
+  claim @position.step < @music.length.steps and @position.level == @played.tank_before
+  claim @played == beat.play(@music, @position.step, @played.tank_before)
 
-// `round` is the round that's under way, which has already been worked out for the grid.
-pub fn Position.next(self, music: Piece, round: [Beat]) -> Cue {
-  require round.size == music.length.steps
-
-  // No step is skipped or repeated, and the first follows the last.
-  claim result.position.step == (@step_in(music) + 1) % music.length.steps
-  claim result.position.starting_level
-    == (if result.position.step == 0 { round[round.size - 1].tank_after } else { @starting_level })
-  claim result.position.level == round[@step_in(music)].tank_after
+pub fn Position.cue(self, music: Piece, level: TankLevel) -> Cue {
+  claim result.position == Position { ..self, step: @step_in(music), level }
+  claim result.music == music
 
   step = @step_in(music)
-  level = round[step].tank_after
-  if step + 1 < round.size {
-    return Cue {
-      position: Position { ..self, step: step + 1, level },
-      chord: chord_of(round[step + 1]),
-    }
-  }
+  Cue { position: Position { ..self, step, level }, music, played: beat.play(music, step, level) }
+}
 
-  Cue {
-    position: Position { starting_level: level, level },
-    chord: chord_of(beat.play(music, 0, level)),
+pub fn Cue.duration(self) -> Duration {
+  Duration.from_float_seconds(@music.step_seconds()) else panic("a step lasts for under a second")
+}
+
+// No step is skipped or repeated, and the first follows the last, or any that's been cut from the
+// loop. Each starts with the water that the one before it left.
+pub spec fn follows(earlier: Cue, later: Cue) -> Bool {
+  ends_round = earlier.position.step + 1 >= later.music.length.steps
+  later.position.step == (if ends_round { 0 } else { earlier.position.step + 1 })
+    and later.played.tank_before == earlier.played.tank_after
+    and later.position.starting_level
+      == (if ends_round { earlier.played.tank_after } else { earlier.position.starting_level })
+}
+
+pub fn Cue.next(self, music: Piece) -> Cue {
+  claim follows(self, result) and result.music == music
+
+  (step, level) = (@position.step + 1, @played.tank_after)
+  if step < music.length.steps { return Position { ..@position, step }.cue(music, level) }
+  Position { starting_level: level }.cue(music, level)
+}
+
+// The next step is played with what this one leaves in the tank, even if it begins another round.
+pub proof fn the_tank_carries_over(music: Piece, last: Cue) {
+  claim if last.next(music) returns cue {
+    cue.played == beat.play(music, cue.position.step, last.played.tank_after)
   }
 }
 
-// The next chord is played with what this step leaves in the tank, even if it begins another round.
-pub proof fn the_tank_carries_over(music: Piece, position: Position) {
-  claim if position.round(music, beat.play_round(music, position.starting_level)) returns round
-      and position.next(music, round) returns cue {
-    cue.chord
-      == chord_of(beat.play(music, cue.position.step, round[position.step_in(music)].tank_after))
-  }
-}
-
-// It's the chord of the step that the page shows, once the playhead has moved.
-pub proof fn what_is_heard_is_shown(music: Piece, position: Position) {
-  claim if position.round(music, beat.play_round(music, position.starting_level)) returns round
-      and position.next(music, round) returns cue
-      and cue.position.round(
-        music,
-        beat.play_round(music, cue.position.starting_level),
-      ) returns shown {
-    cue.chord == chord_of(shown[cue.position.step])
+// Unless there's been an edit since, it's the step that the grid shows once the playhead has moved.
+pub proof fn what_is_heard_is_shown(music: Piece, last: Cue) {
+  claim if last.next(music) returns cue
+      and beat.play_round(music, cue.position.starting_level) returns planned
+      and cue.position.round(music, planned) returns shown {
+    cue.played == shown[cue.position.step]
   }
 }
 
 // However the piece is edited, a step that the playhead has come to starts with the water that the
 // last one left. No edit can reach back and fill the tank, or drain it.
-pub proof fn no_edit_makes_water(music: Piece, round: [Beat], edited: Piece, position: Position) {
-  claim if round.size == music.length.steps
-      and position.next(music, round) returns cue
+pub proof fn no_edit_makes_water(music: Piece, edited: Piece, last: Cue) {
+  claim if last.next(music) returns cue
       and beat.play_round(edited, cue.position.starting_level) returns planned
       and cue.position.round(edited, planned) returns shown {
     now = shown[cue.position.step_in(edited)]
-    now.tank_after + now.water.from_tank == round[position.step_in(music)].tank_after
+    now.tank_after + now.water.from_tank == last.played.tank_after
   }
 }

@@ -1,24 +1,24 @@
 import ./tunes
 
-test "the playhead plays the same chords as a recording, while the tank runs dry" {
+test "the playhead plays the same steps as a recording, while the tank runs dry" {
   music = tunes.the_last_drop()
   recorded = beat.play_rounds(music, 4)
-  var position = Position {}
+  var cue = Position {}.cue(music, tank_capacity)
   for played in recorded[1..] {
-    cue = position.next(music, beat.play_round(music, position.starting_level))
-    expect cue.chord == chord_of(played)
-    position = cue.position
+    cue = cue.next(music)
+    expect cue.played == played
   }
 
-  expect position.step == 31 and position.starting_level < 50
+  expect cue.position.step == 31 and cue.position.starting_level < 50
 }
 
 test "from past the end of a shortened loop, the playhead goes to the next round" {
-  music = Piece { ..tunes.the_last_drop(), length: :short_waltz }
-  round = beat.play_round(music, 30_000)
-  expect round[11].tank_after < 30_000
-  expect Position { step: each(11, 12, 31), starting_level: 30_000 }.next(music, round).position
-    == Position { step: 0, starting_level: round[11].tank_after, level: round[11].tank_after }
+  long = tunes.the_last_drop()
+  short = Piece { ..long, length: :short_waltz }
+  last = Position { step: each(11, 12, 31) }.cue(each(long, short), 30_000)
+  left = last.played.tank_after
+  expect (left < 30_000) == (last.position.step == 12)
+  expect last.next(short).position == Position { step: 0, starting_level: left, level: left }
 }
 
 test "clearing notes that have been played doesn't give a dry whistle their water" {

@@ -1,12 +1,18 @@
 // Where the performance has got to, and what the water is doing there.
 import ../audio/speaker { Speaker }
 import ../rules/beat
+import ../rules/lineup { Lineup }
 import ../rules/playhead { Cue, Position }
 import ../rules/score { Step }
 import ../rules/tone { Chord, chord_of }
 import ./studio
 
+// Four steps fill an empty queue at the fastest tempo, and a slow machine plays some of them as it
+// works. One that can never catch up still has to answer Pause.
+const most_cued_at_once = 8
+
 var position = Position {}
+var last_heard: Cue? = none
 
 // These are kept apart from the step, so that the whole round isn't solved again at each one.
 live starting_level = @position.starting_level
@@ -14,34 +20,49 @@ live planned = beat.play_round(studio.music, @starting_level)
 
 pub live beats = @position.round(studio.music, @planned)
 pub live step = @position.step_in(studio.music)
-pub live now = @beats[@step]
 pub live is_playing = perform.running
+
+// The grid has an edit at once, but the water that's shown is that of the step as it sounds. That
+// may be from before the edit, and may even have been cut from the loop.
+live heard = if @is_playing { @last_heard } else { none }
+
+pub live now = @heard?.played else @beats[@step]
+pub live step_now = @heard?.position.step else @step
 
 // A browser with no sound device never answers, and the show goes on without it.
 fn open_speaker() { _ = await Speaker.open() }
 
-fn sleep_for(seconds: F64) {
-  await sleep(Duration.from_float_seconds(seconds) else panic("a step lasts for under a second"))
+// With no sound to be had, the street plays in mime, by the page's own clock.
+var mime_ends = Clock.monotonic()
+
+fn mime_left() -> Duration { max(@mime_ends - Clock.monotonic(), 0s) }
+fn time_queued() -> Duration { Speaker.queued() else mime_left() }
+
+fn sound(cue: Cue) {
+  Speaker.play(chord_of(cue.played), cue.music.step_seconds())
+  @mime_ends = Clock.monotonic() + mime_left() + cue.duration()
 }
 
 action perform() {
   restart if running
 
   audition.stop()
+  @last_heard = none
   await open_speaker()
-  var cue = Cue {
-    position: Position { ..@position, level: @now.tank_before },
-    chord: chord_of(@now),
-  }
-
+  @mime_ends = Clock.monotonic()
+  var lineup = Lineup(@position.cue(studio.music, @now.tank_before))
+  sound(lineup.heard())
   loop {
-    seconds = studio.music.step_seconds()
-    await sleep_for(Speaker.play(cue.chord, seconds))
-    @position = cue.position
+    for _ in 0..most_cued_at_once {
+      sound(lineup.cue_next(studio.music, time_queued()) else break)
+    }
 
-    // The next step is worked out as late as it can be, so that it has the latest edits.
-    await sleep_for(seconds - speaker.cue_seconds)
-    cue = @position.next(studio.music, @beats)
+    // A page that has fallen behind draws only the step that the sound has got to.
+    queued = time_queued()
+    lineup.catch_up(queued)
+    @position = lineup.heard().position
+    @last_heard = lineup.heard()
+    await sleep(lineup.rest(queued))
   }
 }
 

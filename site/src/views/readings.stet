@@ -39,7 +39,7 @@ pub view Readings() {
   live lines = player.now.readings.map(line_of)
   live table = data_table.table(@lines, line => line.outlet, @columns)
 
-  <h2>"Step {player.step + 1}"</h2>
+  <h2>"Step {player.step_now + 1}"</h2>
   <p class="verdict">{words.verdict(player.now)}</p>
   <Ledger played={player.now}/>
   <div class="outlets">

@@ -1,6 +1,6 @@
 // The cutaway below the street, with the pipes and the water in them.
 import ../rules/beat { starved_below }
-import ../rules/mains { Bore, Junction, junction_count, pump_junction }
+import ../rules/mains { Bore, Junction, Trench, junction_count, pump_junction }
 import ../rules/names
 import ../rules/score { junction_under }
 import ../rules/water { Flow, Pressure }
@@ -13,7 +13,7 @@ import ./layout { street_width, x_of, y_of }
 // The junctions that have something standing on them.
 live risers = Set.of(
   studio.music.score.outlets.map(outlet => junction_under(outlet.site))
-    + [pump_junction, player.now.water.tank_junction else pump_junction]
+    + [pump_junction, studio.music.tank.map(house => junction_under(house)) else pump_junction]
 )
 
 // The junction that the pointer or the arrow keys were last at.
@@ -57,13 +57,17 @@ pub view Underground() {
     }
     <Casings/>
     for junction in @risers { <Riser junction={junction}/> }
-    for flow in player.now.water.flows key (flow.trench.from, flow.trench.to) {
-      bore = studio.music.mains.bore_in(flow.trench) else continue
-      <PipeLength flow={flow} bore={bore}/>
+    for pipe in studio.music.mains.pipes key (pipe.trench.from, pipe.trench.to) {
+      <PipeLength flow={flow_in(pipe.trench)} bore={pipe.bore}/>
     }
     for junction in @risers { <Gauge junction={junction}/> }
     <circle id="cursor" class="cursor" cx={x_of(@cursor)} cy={y_of(@cursor)} r="23"/>
   </svg>
+}
+
+// A pipe that has just been laid carries nothing until that edit is heard.
+fn flow_in(trench: Trench) -> Flow {
+  player.now.water.flows.first_where(it => it.trench == trench) else Flow { trench, amount: 0 }
 }
 
 fn line(from: Junction, to: Junction) -> Text { "M{x_of(from)} {y_of(from)}L{x_of(to)} {y_of(to)}" }
