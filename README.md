@@ -15,9 +15,6 @@ It's written in Stet, whose pages are experimental. It has only been tried in Ch
 
 The brief doesn't settle these.
 
-1. **Should a starved note name only an outlet on its own pipes?** It names the thirstiest on the
-   whole street, as the brief's words have it. So a whistle that's starving on a low tank can blame a
-   hydrant that isn't joined to it, and shutting that hydrant won't help.
 3. **Should Start over ask first?** It can be undone, but Undo's history goes on a reload, a visit
    to another street or a change in another tab. The edits are then gone for good.
 4. **Should links have a checksum?** About half of the one-character slips in Swoon Street's link
@@ -52,8 +49,9 @@ These are proved for every street, step and level of the tank, whatever the floa
    step's chord. Every open whistle that does have a path is in that chord.
 3. **Taps open on exactly their marked steps.** Marking a step changes no other mark and no
    tuning, and retuning a whistle changes no mark.
-4. **A starved note names the open outlet that's drawing the most water.** A note is flagged just
-   when it has a path to a supply and less than 75% of full pressure.
+4. **A starved note names the thirstiest open outlet on its own pipes, and the thirstiest on the
+   street.** Those differ just when the street's isn't joined to it. A note is flagged just when it
+   has a path to a supply and less than 75% of full pressure. Putting that in words is only tested.
 5. **Each tone in a chord has its own whistle's voice and pitch,** sagged and softened by the
    pressure under its own house. Less pressure never sharpens a note. A steady note is at most a
    quarter of a semitone flat, and a starved one at least that.
@@ -81,6 +79,10 @@ The owner decided these:
   sound as it would have without the edit, and then uses the water that it would have, too. The
   playhead shows the step that's being heard. After Pause, Play goes on from the step that's showing,
   with that step's water.
+- **A starved note first names the thirstiest open outlet on its own pipes.** If the street's
+  thirstiest isn't joined to it, it then names that one, and says so. Outlets are joined when laid
+  pipe leads from one to the other, even if only by way of the pump's peg. The sentence about a step
+  gives each group of joined whistles its own cause.
 
 Where the brief was silent, we decided these:
 
@@ -95,8 +97,8 @@ Where the brief was silent, we decided these:
   grid's last step meanwhile, and the readings give their true numbers.
 - A pressure is rounded to the nearest 0.1% before a note is judged by it.
 - Water is measured by the step, so the tempo doesn't change the plumbing.
-- The outlet that's named is the thirstiest on the whole street. That may be the starved whistle
-  itself, or one on other pipes. A tie goes to the one nearest the pump's end.
+- An outlet that's named may be the starved whistle itself. A tie goes to the one nearest the pump's
+  end.
 - A whistle that has a path but no pressure is starved and not dry, though it can't be heard.
 - A link that has been shared keeps its meaning. One that doesn't describe a street is refused, but
   there's no checksum, so damage can turn a link into another street's.

@@ -1,5 +1,5 @@
 // Plays a piece: opens the marked taps, solves the network and says how each note fares.
-import ./mains
+import ./mains { Pipe }
 import ./network { Network, OpenTap, Tank, TankLevel }
 import ./piece { Piece }
 import ./pressure
@@ -9,8 +9,11 @@ import ./water { Pressure, Water }
 
 pub const starved_below = 750
 
+// The thirstiest open outlet on a whistle's own pipes, and the thirstiest on the whole street.
+pub data Cause { own: Site, street: Site }
+
 // A dry outlet has no path to a supply. Only a whistle can be starved.
-pub type Condition = flowing | starved(thirstiest: Site) | dry
+pub type Condition = flowing | starved(Cause) | dry
 
 // One open outlet, during one step.
 pub data Reading {
@@ -63,21 +66,42 @@ spec fn starved_notes_are_flagged(readings: [Reading]) -> Bool {
   }
 }
 
-// A starved note names the open outlet that's drawing the most water.
-spec fn starved_notes_name_the_thirstiest(readings: [Reading]) -> Bool {
+// Whether laid pipe leads from one site to the other, even if only by way of the pump's peg.
+spec fn are_joined(music: Piece, site: Site, other: Site) -> Bool {
+  reach.has_path(music.mains.pipes, [junction_under(site)], junction_under(other))
+}
+
+// A starved note names the open outlet that's drawing the most water on its own pipes, and the one
+// on the street. Those differ just when the street's isn't joined to it.
+spec fn starved_notes_name_the_thirstiest(music: Piece, readings: [Reading]) -> Bool {
   every note in readings {
-    if note.condition is :starved(named) { draws_most(readings, named) }
+    if note.condition is :starved(cause) {
+      draws_most(readings, cause.street)
+        and draws_most_nearby(music, readings, note.site, cause.own)
+        and (cause.own == cause.street) == are_joined(music, note.site, cause.street)
+    }
   }
 }
 
 // A tie goes to the outlet that's nearest the pump's end of the street.
+spec fn outdraws(most: Reading, other: Reading) -> Bool {
+  other.drawn < most.drawn or (other.drawn == most.drawn and other.site >= most.site)
+}
+
 spec fn draws_most(readings: [Reading], site: Site) -> Bool {
   any most in readings {
-    most.site == site
-      and (every other in readings {
-        other.drawn < most.drawn or (other.drawn == most.drawn and other.site >= site)
-      })
+    most.site == site and (every other in readings { outdraws(most, other) })
   }
+}
+
+spec fn draws_most_nearby(music: Piece, readings: [Reading], whistle: Site, site: Site) -> Bool {
+  are_joined(music, whistle, site)
+    and (any most in readings {
+      most.site == site
+        and (every other in readings {
+          outdraws(most, other) or not are_joined(music, whistle, other.site)
+        })
+    })
 }
 
 // `level` is what the tank holds as the step begins.
@@ -113,7 +137,7 @@ pub fn play(music: Piece, step: Step, level: TankLevel) -> Beat {
 
   claim dry_outlets_are_flagged(music, level, result.readings)
   claim starved_notes_are_flagged(result.readings)
-  claim starved_notes_name_the_thirstiest(result.readings)
+  claim starved_notes_name_the_thirstiest(music, result.readings)
 
   // Only the floating point can stop a tune, by a flow that's not a number or is far too large.
   claim terminates
@@ -130,14 +154,14 @@ pub fn play(music: Piece, step: Step, level: TankLevel) -> Beat {
   })
 
   Beat {
-    readings: read_outlets(open, solved),
+    readings: read_outlets(open, music.mains.pipes, solved),
     tank_before: level,
     tank_after: level - solved.from_tank,
     water: solved,
   }
 }
 
-fn read_outlets(open: [Outlet], solved: Water) -> List<Reading> {
+fn read_outlets(open: [Outlet], pipes: [Pipe], solved: Water) -> List<Reading> {
   proved require solved.taps.size == open.size and solved.pressures.size == mains.junction_count
 
   thirstiest = largest_draw(solved.taps)
@@ -147,7 +171,8 @@ fn read_outlets(open: [Outlet], solved: Water) -> List<Reading> {
     condition: Condition = if not solved.reaches(junction_under(site)) {
       :dry
     } else if fitting is :whistle(_) and pressure < starved_below {
-      :starved(open[thirstiest].site)
+      own = largest_joined_draw(solved.taps, pipes, at)
+      :starved(Cause { own: open[own].site, street: open[thirstiest].site })
     } else {
       :flowing
     }
@@ -164,6 +189,34 @@ fn largest_draw(taps: [water.Draw]) -> Size {
   var largest: Size = 0
   for at, tap in taps {
     if tap.amount > taps[largest].amount { largest = at }
+  }
+
+  largest
+}
+
+// The largest draw among the taps that pipes lead to from `taps[start]`, which is one of them.
+fn largest_joined_draw(taps: [water.Draw], pipes: [Pipe], start: Size) -> Size {
+  proved require start < taps.size
+  spec source = [taps[start].junction]
+  claim result < taps.size and reach.has_path(pipes, source, taps[result].junction)
+  claim every at, tap in taps {
+    tap.amount < taps[result].amount
+      or (tap.amount == taps[result].amount and at >= result)
+      or not reach.has_path(pipes, source, tap.junction)
+  }
+
+  joined = reach.explore(pipes, [taps[start].junction])
+  prove every tap in taps {
+    reach.is_reached(joined, tap.junction) == reach.has_path(pipes, source, tap.junction)
+  } by {
+    reach.reached_by_paths(pipes, source, tap.junction)
+  }
+
+  var largest = start
+  for at, tap in taps {
+    is_larger =
+      tap.amount > taps[largest].amount or (tap.amount == taps[largest].amount and at < largest)
+    if is_larger and reach.is_reached(joined, tap.junction) { largest = at }
   }
 
   largest
@@ -204,7 +257,7 @@ pub fn play_round(music: Piece, starting_level: TankLevel) -> List<Beat> {
   claim every step, beat in result {
     dry_outlets_are_flagged(music, level_before(result, step, starting_level), beat.readings)
       and starved_notes_are_flagged(beat.readings)
-      and starved_notes_name_the_thirstiest(beat.readings)
+      and starved_notes_name_the_thirstiest(music, beat.readings)
   }
 
   // No water appears in the tank between steps, and none vanishes.

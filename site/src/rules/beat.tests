@@ -25,10 +25,12 @@ fn conditions(played: Beat) -> List<(Site, Condition)> {
   played.readings.map(it => (it.site, it.condition))
 }
 
+fn starved_by(site: Site) -> Condition { :starved(Cause { own: site, street: site }) }
+
 test "a hydrant starves a whistle, and a whistle with no pipe is dry" {
   beats = play_round(little_street(), full)
   expect conditions(beats[0]) == [(6, :flowing), (10, :dry)]
-  expect conditions(beats[1]) == [(3, :flowing), (6, :starved(3)), (10, :dry)]
+  expect conditions(beats[1]) == [(3, :flowing), (6, starved_by(3)), (10, :dry)]
   expect conditions(beats[2]) == [(3, :flowing)]
   expect beats[3..].all(it => it.readings.is_empty() and it.water.from_pump == 0)
 }
@@ -45,7 +47,7 @@ test "the outlet that's named is the one that gets the most, and not the biggest
   var music = little_street()
   music.score.fit(9, :hydrant(:full))
   music.score.mark(9, 1, true)
-  expect play(music, 1, full).at(6)?.condition == Condition.starved(3)
+  expect play(music, 1, full).at(6)?.condition == starved_by(3)
 }
 
 test "a tank on the roof holds a whistle up, and fills again in the rests" {
@@ -58,7 +60,7 @@ test "a whistle that has only a tank sings until that runs dry" {
   music = Piece { ..little_street(), tank: 10 }
   first = play_round(music, 3000)
   expect first[0].at(10)?.condition == Condition.flowing
-  expect first[1].at(10)?.condition == Condition.starved(3)
+  expect first[1].at(10)?.condition == Condition.starved(Cause { own: 10, street: 3 })
   expect play_round(music, first[15].tank_after)[0].at(10)?.condition == Condition.dry
 }
 
@@ -77,11 +79,12 @@ test "any piece plays, and no water is made or lost over a round" (music: Piece,
 }
 
 test "a whistle that starves by itself names itself" {
-  expect conditions(on_tank_alone(500)) == [(10, :starved(10))]
+  expect conditions(on_tank_alone(500)) == [(10, starved_by(10))]
 }
 
 test "a tie goes to the first outlet" {
-  expect largest_draw([3, 7, 7].map(amount => water.Draw { junction: 3, amount })) == 1
+  taps = [3, 7, 7].map(amount => water.Draw { junction: 3, amount })
+  expect largest_draw(taps) == 1 and largest_joined_draw(taps, [], each(0, 1, 2)) == 1
 }
 
 // The whistle at 10 by itself, with only a tank that holds this much.
@@ -94,13 +97,13 @@ fn on_tank_alone(level: TankLevel) -> Beat {
 // The whistle gets all that's in the tank, so its pressure is (level / 2400)².
 test "a note is starved at 74.9%, and steady at 75%" {
   expect on_tank_alone(2077).readings.map(it => (it.pressure, it.condition))
-    == [(749, :starved(10))]
+    == [(749, starved_by(10))]
   expect on_tank_alone(2078).readings.map(it => (it.pressure, it.condition)) == [(750, :flowing)]
 }
 
 test "a tank is a supply with 50 mL, and not with 49" {
   (enough, too_little) = (on_tank_alone(50), on_tank_alone(49))
-  expect conditions(enough) == [(10, :starved(10))] and enough.tank_after == 0
+  expect conditions(enough) == [(10, starved_by(10))] and enough.tank_after == 0
   expect tone.chord_of(enough).tones.size == 1
   expect conditions(too_little) == [(10, :dry)] and too_little.tank_after == 49
   expect tone.chord_of(too_little).tones.is_empty()

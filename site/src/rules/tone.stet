@@ -95,6 +95,14 @@ pub proof fn whistles_sound_as_tuned(music: Piece, step: Step, level: TankLevel)
       }
     }
   }
+
+  // A site has just one outlet, so the reading at a marked site is of that one.
+  prove if beat.play(music, step, level) returns played {
+    every outlet in music.score.outlets {
+      not outlet.marks.has(step)
+        or played.readings.any(it => it.site == outlet.site and it.fitting == outlet.fitting)
+    }
+  }
 }
 
 // Less pressure never sharpens a note, and a starved note is at least a quarter of a semitone flat.

@@ -1,5 +1,5 @@
 // The sentences that say how a note fared.
-import ../rules/beat { Beat, Reading }
+import ../rules/beat { Beat, Cause, Reading }
 import ../rules/names
 import ../rules/score { Site }
 
@@ -7,23 +7,35 @@ pub fn trouble(reading: Reading, played: Beat) -> Text? {
   match reading.condition {
     :flowing => none
     :dry => "Dry: it has no path to a supply."
-    :starved(thirstiest) =>
-      "Starved at {names.percent(reading.pressure)}. {blame(thirstiest, played)}"
+    :starved(cause) => "Starved at {names.percent(reading.pressure)}. {blame(cause, played, 1)}"
   }
 }
 
-fn blame(thirstiest: Site, played: Beat) -> Text {
-  named = played.at(thirstiest) else panic("a starved note names an open outlet")
-  "{names.site(thirstiest)} is drawing the most water, {names.liters(named.drawn)}."
+fn blame(cause: Cause, played: Beat, whistle_count: Size) -> Text {
+  (own, street) = (names.site(cause.own), names.site(cause.street))
+  if cause.own == cause.street {
+    return "{street} is drawing the most water, {liters_drawn(cause.street, played)}."
+  }
+
+  (their, them) = if whistle_count == 1 { ("its", "it") } else { ("their", "them") }
+  "{own} is drawing the most water on {their} own pipes, {liters_drawn(cause.own, played)}. "
+    + "{street} draws the most on the street, {liters_drawn(cause.street, played)}, "
+    + "and isn't joined to {them}."
+}
+
+fn liters_drawn(site: Site, played: Beat) -> Text {
+  names.liters(played.at(site)?.drawn else panic("a starved note names an open outlet"))
 }
 
 pub fn verdict(played: Beat) -> Text {
-  var sentences = List<Text>()
-  starved = played.readings.filter(it => it.condition is :starved(_))
-  if starved.first()?.condition is some(:starved(thirstiest)) {
-    sentences.push("{subject(starved)} starved. {blame(thirstiest, played)}")
+  // Whistles have the same cause just when they're joined.
+  var groups = Map<Cause, List<Reading>>()
+  for reading in played.readings {
+    if reading.condition is :starved(cause) { groups.get_or_insert(cause, []).push(reading) }
   }
 
+  var sentences =
+    groups.map((cause, group) => "{subject(group)} starved. {blame(cause, played, group.size)}")
   dry = played.readings.filter(it => it.condition == :dry)
   if not dry.is_empty() {
     sentences.push("{subject(dry)} dry, with no path to a supply.")

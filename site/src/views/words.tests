@@ -1,7 +1,7 @@
 import ../rules/mains
 import ../rules/piece { Piece }
 import ../rules/samples
-import ../rules/score { junction_under }
+import ../rules/score { Whistle, junction_under }
 
 // The open outlets that water poured in under this site would get to, thirstiest first.
 fn joined_outlets(music: Piece, played: Beat, site: Site) -> List<Reading> {
@@ -54,4 +54,19 @@ test "on a street that's cut in two, each starved note names its own thirstiest 
   }
 
   expect unjoined > 100
+}
+
+// The two whistles share the tank's last liter by their thirsts, which are 3 L and 2 L.
+test "whistles that are joined share a sentence, which may name one of them" {
+  var music = Piece { tank: 16 }
+  for (start, end) in [(0, 3), (42, 48)] { music.mains.set_between(start, end, :wide) }
+  music.score.fit(1, :hydrant(:full))
+  for (site, pitch) in [(14, 68), (16, 48)] {
+    music.score.fit(site, :whistle(Whistle { pitch, voice: :flute }))
+  }
+
+  for site in [1, 14, 16] { music.score.mark(site, 0, true) }
+  expect verdict(beat.play(music, 0, 1000))
+    == "No. 7 and No. 8 are starved. No. 8 is drawing the most water on their own pipes, 0.6 L. "
+      + "Hydrant A draws the most on the street, 20.8 L, and isn't joined to them."
 }
