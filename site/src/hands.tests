@@ -25,3 +25,8 @@ pub fn go_to(tab: BrowserTab, street: Str) {
 pub fn is_marked(tab: BrowserTab, cell: Str) -> Bool {
   tab.attribute(cell, "aria-pressed") == "true"
 }
+
+pub fn agree_to_start_over(tab: BrowserTab) {
+  tab.click("Start over")
+  tab.click(css("dialog button", text: "Start over"))
+}
