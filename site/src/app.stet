@@ -1,5 +1,6 @@
 import icons { Icon }
 import router
+import widgets/dialog
 import widgets/menus
 import widgets/toasts
 import widgets/tooltips
@@ -21,6 +22,9 @@ import ./views/transport { Transport }
 import ./views/underground { Underground }
 
 with Speaker = BrowserSpeaker {}
+
+// No button or key, even one that's added later, starts a street over without asking.
+claim before studio.start_over() { dialog.confirm returned true }
 
 task open_links {
   restart on router.fragment()
