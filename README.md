@@ -15,8 +15,6 @@ It's written in Stet, whose pages are experimental. It has only been tried in Ch
 
 The brief doesn't settle these.
 
-3. **Should Start over ask first?** It can be undone, but Undo's history goes on a reload, a visit
-   to another street or a change in another tab. The edits are then gone for good.
 4. **Should links have a checksum?** About half of the one-character slips in Swoon Street's link
    open a different street, with no warning. A link that's cut short is refused.
 5. **Should a browser keep more than one friend's street?** It keeps one, and asks before a link
@@ -68,6 +66,8 @@ These are proved for every street, step and level of the tank, whatever the floa
    from a full tank.
 10. **Taking in a link erases no edits.** It's refused just when it would. Asking the arranger, and
     replacing the edits if they agree, is only tested.
+11. **Start over acts only once its question has been answered yes.** That the question is about the
+    street that's open is only tested.
 
 ## Decisions
 
@@ -83,6 +83,8 @@ The owner decided these:
   thirstiest isn't joined to it, it then names that one, and says so. Outlets are joined when laid
   pipe leads from one to the other, even if only by way of the pump's peg. The sentence about a step
   gives each group of joined whistles its own cause.
+- **Start over asks first,** and names the street. Declining or Escape changes nothing, and agreeing
+  can still be undone.
 
 Where the brief was silent, we decided these:
 
@@ -100,6 +102,7 @@ Where the brief was silent, we decided these:
 - An outlet that's named may be the starved whistle itself. A tie goes to the one nearest the pump's
   end.
 - A whistle that has a path but no pressure is starved and not dry, though it can't be heard.
+- Start over's question goes unanswered if another tab or a link changes the street.
 - A link that has been shared keeps its meaning. One that doesn't describe a street is refused, but
   there's no checksum, so damage can turn a link into another street's.
 

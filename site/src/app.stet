@@ -58,6 +58,7 @@ view Page() {
       <section class="readings" aria-label="Readings"><Readings/></section>
     </main>
     <LinkQuestion/>
+    <dialog.ConfirmDialog/>
     <toasts.ToastList/>
     <tooltips.Tooltips/>
   </div>

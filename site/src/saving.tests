@@ -1,7 +1,7 @@
 import json
 import test_tabs { css, open_blank_tab, open_tab }
 import ./audio/speaker { Speaker }
-import ./hands { drag_through, go_to, is_marked, point_at_peg }
+import ./hands { agree_to_start_over, drag_through, go_to, is_marked, point_at_peg }
 import ./listener { Listener }
 import ./rules/piece { Piece }
 import ./rules/shelf { Shelf }
@@ -35,7 +35,7 @@ test "Start over can be undone" {
   tab = open_tab("/")
   expect tab.is_disabled("Start over")
   tab.click("No. 2, step 3")
-  tab.click("Start over")
+  agree_to_start_over(tab)
   expect not is_marked(tab, "No. 2, step 3")
   tab.click("Undo")
   expect is_marked(tab, "No. 2, step 3")

@@ -1,6 +1,6 @@
 import test_tabs { BrowserTab, css, open_tab, wait }
 import ./audio/speaker { Speaker }
-import ./hands { go_to, is_marked }
+import ./hands { agree_to_start_over, go_to, is_marked }
 import ./listener { Listener }
 import ./rules/samples { sampler_link }
 
@@ -22,7 +22,7 @@ test "a friend gets the street from a link, and keeps their edits to it" {
   theirs.click("No. 2, step 5")
   theirs.reload()
   expect is_marked(theirs, "No. 2, step 5")
-  theirs.click("Start over")
+  agree_to_start_over(theirs)
   expect is_marked(theirs, "No. 2, step 3") and not is_marked(theirs, "No. 2, step 5")
   go_to(theirs, "Swoon Street")
   expect not is_marked(theirs, "No. 2, step 3")

@@ -1,4 +1,5 @@
 // Going from one street to another.
+import widgets/dialog
 import ../rules/piece { Piece }
 import ./player
 import ./selection
@@ -13,10 +14,22 @@ pub live is_link_waiting = @waiting is not none
 task greet_each_street {
   restart on studio.street, studio.original
 
+  // A question about the last street mustn't be answered for this one.
+  start_over.stop()
   arrive()
 }
 
-pub fn start_over() {
+pub action start_over() {
+  skip if running
+
+  has_agreed = await dialog.confirm(
+    "Start over on {studio.street.title}?",
+    detail: "Your edits to it will go. Undo can bring them back, until you leave the street or reload.",
+    accept: "Start over",
+    decline: "Keep my edits",
+    is_destructive: true,
+  )
+  if not has_agreed { return }
   studio.start_over()
   arrive()
 }
