@@ -36,3 +36,24 @@ test "a bad tempo in one street costs the others nothing" {
   go_to(tab, "Your Own Street")
   expect tab.is_visible("77 bpm")
 }
+
+test "whichever street is damaged, and however, just that one is lost, and it's named" {
+  set_time_limit(120s)
+  damaged = Street.all[each(0..8)]
+  var saved = Shelf { current: :empty, received: Piece { tempo: 55 } }
+  for street in Street.all { saved.edited[street] = Piece { tempo: 60 + Int(street) } }
+  whole = json.encode(saved.piece(damaged))
+  rubbish = each(
+    `null`,
+    `{"tempo":70,"tempo":"fast"}`,
+    `{"mains":{"pipes":[{"trench":{"from":0,"to":9},"bore":"wide"}]}}`,
+  )
+
+  tab = open_with(:unsent, json.encode(saved).replace(whole, rubbish))
+  expect notices(tab) == ["{damaged.title} couldn't be read, so it has gone back to its original."]
+
+  tab.type("Tempo", "99")
+  _ = saved.edited.swap_remove(damaged)
+  saved.edited[:empty] = Piece { tempo: 99 }
+  expect json.try_decode<Shelf>(tab.stored(:unsent, "streets") else "") == saved
+}
