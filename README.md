@@ -19,9 +19,6 @@ The brief doesn't settle these.
    open a different street, with no warning. A link that's cut short is refused.
 5. **Should a browser keep more than one friend's street?** It keeps one, and asks before a link
    replaces the edits to it.
-6. **Should the page say when what's saved can't be read?** One unreadable street silently sends
-   them all back to the originals, or to what an earlier version of the page saved. We know of no
-   way for the page itself to save such a street.
 
 ## Using it
 
@@ -68,6 +65,8 @@ These are proved for every street, step and level of the tank, whatever the floa
     replacing the edits if they agree, is only tested.
 11. **Start over acts only once its question has been answered yes.** That the question is about the
     street that's open is only tested.
+12. **Saved streets that can be read whole are read just as they are,** with no loss reported. Keeping
+    the rest when some are damaged is only tested.
 
 ## Decisions
 
@@ -85,6 +84,8 @@ The owner decided these:
   gives each group of joined whistles its own cause.
 - **Start over asks first,** and names the street. Declining or Escape changes nothing, and agreeing
   can still be undone.
+- **A saved street that can't be read goes back to its original,** and the page says which. The others
+  keep their edits. If they can't be told apart, it says that the saved streets couldn't be read.
 
 Where the brief was silent, we decided these:
 
@@ -103,6 +104,11 @@ Where the brief was silent, we decided these:
   end.
 - A whistle that has a path but no pressure is starved and not dry, though it can't be heard.
 - Start over's question goes unanswered if another tab or a link changes the street.
+- The saved streets can't be told apart if they're no longer a list in JSON. What an earlier version
+  of the page saved then stands in, if there is any. A street whose name is damaged is lost by itself,
+  with a notice that can't name it. Damage that still reads as a street isn't noticed.
+- If the original of A Friend's Street can't be read, it becomes an empty street, and edits are kept.
+- A notice of damage stays until it's dismissed, and comes back at each visit until something's saved.
 - A link that has been shared keeps its meaning. One that doesn't describe a street is refused, but
   there's no checksum, so damage can turn a link into another street's.
 

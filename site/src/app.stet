@@ -6,6 +6,7 @@ import widgets/toasts
 import widgets/tooltips
 import ./audio/speaker { BrowserSpeaker, Speaker }
 import ./state/commands
+import ./state/losses
 import ./state/player
 import ./state/selection
 import ./state/sharing
@@ -30,6 +31,12 @@ task open_links {
   restart on router.fragment()
 
   sharing.open_link(router.fragment())
+}
+
+task report_losses {
+  restart on losses.found
+
+  losses.report()
 }
 
 view Page() {

@@ -1,6 +1,6 @@
 // What the page does when what it saved has been damaged.
 import json
-import test_tabs { BrowserTab, TabStorageArea, css, open_tab }
+import test_tabs { BrowserTab, TabStorageArea, css, open_tab, wait }
 import ./audio/speaker { Speaker }
 import ./hands { go_to }
 import ./listener { Listener }
@@ -16,7 +16,9 @@ fn open_with(area: TabStorageArea, saved: Str) -> BrowserTab {
   tab
 }
 
-fn notices(tab: BrowserTab) -> List<Text> { tab.texts(css(".toast")) }
+fn notices(tab: BrowserTab) -> List<Text> {
+  tab.texts(css(".toast")).map(it => it.replace(" ×", ""))
+}
 
 test "a bad tempo in one street costs the others nothing" {
   set_time_limit(120s)
@@ -56,4 +58,38 @@ test "whichever street is damaged, and however, just that one is lost, and it's 
   _ = saved.edited.swap_remove(damaged)
   saved.edited[:empty] = Piece { tempo: 99 }
   expect json.try_decode<Shelf>(tab.stored(:unsent, "streets") else "") == saved
+}
+
+test "a first visit has no notice" { expect notices(open_tab("/")) == [] }
+
+test "streets that can't be told apart get one notice, and the page works as usual" {
+  set_time_limit(120s)
+  tab = open_with(each(:unsent, :local), each(`{"edited":[["empty",{"tem`, `{"edited":7}`, ""))
+  wait(1m)
+  expect notices(tab) == ["The saved streets couldn't be read."]
+  tab.type("Tempo", "99")
+  tab.reload()
+  expect tab.is_visible("99 bpm") and notices(tab) == []
+}
+
+// What a crash had taken comes back in this way.
+test "damage that arrives after the page has opened is reported too" {
+  (text, notice) = each(
+    ("?", "The saved streets couldn't be read."),
+    (`{"edited":[7,8]}`, "Some of the saved streets couldn't be read. The rest have been kept."),
+    (
+      `{"received":7}`,
+      "The original of A Friend's Street couldn't be read, and is now an empty street.",
+    ),
+  )
+  tab = open_tab("/")
+  tab.store(:unsent, "streets", text)
+  expect notices(tab) == [notice]
+}
+
+test "what an earlier version saved still stands in for streets that can't be told apart" {
+  tab = open_with(:local, `{"current":"empty","edited":[["empty",{"tempo":77}]]}`)
+  tab.store(:unsent, "streets", "?")
+  tab.reload()
+  expect tab.is_visible("77 bpm") and notices(tab) == ["The saved streets couldn't be read."]
 }

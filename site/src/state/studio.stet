@@ -2,14 +2,24 @@
 import storage
 import extra/undo { History }
 import ../rules/piece { Piece }
+import ../rules/salvage { Salvage }
 import ../rules/shelf { Shelf, Street }
+
+pub const shelf_key = "streets"
+
+fn read_shelf(text: Str) -> Shelf? { Salvage.of(text).shelf }
 
 // Only :unsent outlasts a crash of the browser. Earlier versions of the page saved to :local, and
 // what they left there stands in until the first change.
-live saved_earlier = storage.slot("streets", Shelf {})
+live saved_earlier = storage.slot(shelf_key, Shelf {}, from_text: read_shelf)
 
-live saved =
-  storage.slot("streets", @saved_earlier.value, area: :unsent, on.outside_change: forget_history())
+live saved = storage.slot(
+  shelf_key,
+  @saved_earlier.value,
+  from_text: read_shelf,
+  area: :unsent,
+  on.outside_change: forget_history(),
+)
 
 var history = History<Piece>.new()
 
