@@ -25,3 +25,10 @@ test "branches that meet only at the pump are joined" {
   expect tab.texts(css(".verdict"))
     == ["No. 1 is starved. Hydrant A is drawing the most water, 20.1 L."]
 }
+
+test "the readings keep room for two causes, so that they don't jump" {
+  tab = open_tab("/#tune=AXgBEAMEAAzAAQIAAQAAAAIAPAEAAAAQADwBAAAAEQEAAQAAAA")
+  height = tab.bounding_box(css(".readings")).height
+  tab.click("Look at step 2")
+  expect tab.bounding_box(css(".readings")).height == height
+}

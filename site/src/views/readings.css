@@ -1,5 +1,6 @@
-/* The sentence changes with every step, so it keeps room for three lines and nothing jumps. */
+/* The sentence changes with every step, so it keeps room for more lines and nothing jumps. */
 .verdict { min-height: 3lh; margin: 0.25rem 0; font-size: 0.85rem; line-height: 1.35; }
+.verdict.long { min-height: 6lh; }
 
 .ledger { display: grid; grid-auto-flow: column; grid-auto-columns: 1fr; grid-template-columns: none; gap: 0; margin: 0; }
 dt, .tank-level { font-size: 0.75rem; }

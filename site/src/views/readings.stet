@@ -29,6 +29,10 @@ fn sound_of(reading: Reading) -> Text {
   if cents == 0 { "in tune" } else { "{cents}¢ flat" }
 }
 
+fn names_two_outlets(reading: Reading) -> Bool {
+  reading.condition is :starved(cause) and cause.own != cause.street
+}
+
 pub view Readings() {
   live columns = [
     column("outlet", "Outlet", sortable: false),
@@ -38,9 +42,10 @@ pub view Readings() {
   ]
   live lines = player.now.readings.map(line_of)
   live table = data_table.table(@lines, line => line.outlet, @columns)
+  live has_long_verdict = player.beats.any(played => played.readings.any(names_two_outlets))
 
   <h2>"Step {player.step_now + 1}"</h2>
-  <p class="verdict">{words.verdict(player.now)}</p>
+  <p class="verdict" class.long={@has_long_verdict}>{words.verdict(player.now)}</p>
   <Ledger played={player.now}/>
   <div class="outlets">
     // The table's own empty state is tall, and would make the page jump at each rest.
