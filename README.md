@@ -11,15 +11,6 @@ It's written in Stet, whose pages are experimental. It has only been tried in Ch
     stet prove            # proves the claims
     stet release          # writes the site to site/dist
 
-## Questions for the owner
-
-The brief doesn't settle these.
-
-4. **Should links have a checksum?** About half of the one-character slips in Swoon Street's link
-   open a different street, with no warning. A link that's cut short is refused.
-5. **Should a browser keep more than one friend's street?** It keeps one, and asks before a link
-   replaces the edits to it.
-
 ## Using it
 
 - Press **Play**, or Space.
@@ -29,7 +20,8 @@ The brief doesn't settle these.
 - **Click or drag on the grid** to mark when each tap opens. Marks that touch are one held note. A
   starved note droops and turns orange. Point at it, or click its step's number, to see why.
 - **Streets** has three tunes, an empty street, and three plumbing jobs with budgets. Each keeps its
-  own edits in the browser, and all of that browser's tabs show the same street.
+  own edits in the browser, and all of that browser's tabs show the same street. **Start over** puts
+  a street back as it came.
 - **Share** copies a link or downloads a WAV file. A link opens as A Friend's Street, in place of
   the last one, and asks first if that has been edited.
 - The ⓘ button lists the keys.
@@ -86,6 +78,9 @@ The owner decided these:
   can still be undone.
 - **A saved street that can't be read goes back to its original,** and the page says which. The others
   keep their edits. If they can't be told apart, it says that the saved streets couldn't be read.
+- **Links have no checksum,** since people copy them and don't type them. So damage can turn a link
+  into another street's.
+- **A browser keeps one friend's street,** and asks before a link replaces the edits to it.
 
 Where the brief was silent, we decided these:
 
@@ -109,8 +104,23 @@ Where the brief was silent, we decided these:
   with a notice that can't name it. Damage that still reads as a street isn't noticed.
 - If the original of A Friend's Street can't be read, it becomes an empty street, and edits are kept.
 - A notice of damage stays until it's dismissed, and comes back at each visit until something's saved.
-- A link that has been shared keeps its meaning. One that doesn't describe a street is refused, but
-  there's no checksum, so damage can turn a link into another street's.
+- A link that has been shared keeps its meaning. One that doesn't describe a street is refused.
+
+## Gaps in the sound
+
+slow/gaps.mjs counts the gaps in ten seconds of the built page, on the real clock. These are from
+five runs of each, on four cores with no GPU.
+
+| Street | CPU | Gaps | With steps queued just 0.15 s ahead |
+|-|-|-|-|
+| The largest, at 200 bpm | full speed | none | 0 to 4 |
+| Swoon Street, at 110 bpm | a quarter | 0 or 1, in the first second | 21 to 24 |
+| Swoon Street, at 200 bpm | a quarter | none | 27 to 29 |
+| The largest, at 200 bpm | a quarter | 2 to 4, of up to 0.52 s | 17 to 20, at nearly every step |
+
+The limit is 0.45 s, less the time that it takes to make a step's sound. A page that's busy or frozen
+for longer has a gap. At a quarter speed, the drawing alone comes close to that, and can pass it as
+the music starts or a round begins. Swoon Street at 200 bpm had one such gap in five other runs.
 
 ## Where the proofs stop
 
@@ -145,7 +155,7 @@ Where the brief was silent, we decided these:
 
 | In site/src | What it has |
 |-|-|
-| rules/ | Plain functions, and the claims. Start at beat.stet, which plays one step. reach.stet finds the paths, pressure.stet solves, and water.stet balances |
+| rules/ | Plain functions, and the claims. Start at beat.stet, which plays one step. reach.stet finds the paths, pressure.stet solves, and water.stet balances. lineup.stet has the steps that are queued |
 | audio/ | The synthesizer, the speaker and its schedule, and the WAV file |
 | state/ | The piece that's open, the playhead and the drag that's under way |
 | views/ | The drawings and controls, with their styles beside them |
