@@ -46,9 +46,10 @@ These are proved for every street, step and level of the tank, whatever the floa
    to the next, and the rules above hold at that level. That covers the steps that are lined up for
    the speaker, whatever edits come between them, and the rounds that the grid, the recording and
    the jobs are given. No edit changes what the tank held as the playhead came to its step.
-7. **Steps are lined up in order, with none skipped,** and the first follows the last. Each is played
-   as the piece stands when it's lined up. One is always taken when 0.3 s of sound or less is
-   queued, and never when 0.5 s or more is. Waking in time to do that is only tested.
+7. **Steps are lined up in order, with none skipped,** and the first follows the last. Each is
+   played as the piece stands when it's lined up. One is always taken when 0.3 s of sound or less is
+   queued, and never when 0.5 s or more is. Waking in time to do that, and telling which step is
+   being heard, are only tested.
 8. **No step is scheduled over the last one, or in the past.** One that's queued in time begins on
    the sample after the last one ends.
 9. **A job's goal for notes or hydrants is met just when it holds on every step of eight rounds,**
@@ -57,8 +58,8 @@ These are proved for every street, step and level of the tank, whatever the floa
     replacing the edits if they agree, is only tested.
 11. **Start over acts only once its question has been answered yes.** That the question is about the
     street that's open is only tested.
-12. **Saved streets that can be read whole are read just as they are,** with no loss reported. Keeping
-    the rest when some are damaged is only tested.
+12. **Saved streets that can be read whole are read just as they are,** with no loss reported.
+    Keeping the rest when some are damaged is only tested.
 
 ## Decisions
 
@@ -68,16 +69,17 @@ The owner decided these:
   due. Once a tune has played for a second, a freeze of 0.3 s leaves no gap. A longer one may, but
   skips no step. Every step that begins more than 0.5 s after an edit has it. An earlier one may
   sound as it would have without the edit, and then uses the water that it would have, too. The
-  playhead shows the step that's being heard. After Pause, Play goes on from the step that's showing,
-  with that step's water.
+  playhead shows the step that's being heard. After Pause, Play goes on from the step that's
+  showing, with that step's water.
 - **A starved note first names the thirstiest open outlet on its own pipes.** If the street's
   thirstiest isn't joined to it, it then names that one, and says so. Outlets are joined when laid
   pipe leads from one to the other, even if only by way of the pump's peg. The sentence about a step
   gives each group of joined whistles its own cause.
 - **Start over asks first,** and names the street. Declining or Escape changes nothing, and agreeing
   can still be undone.
-- **A saved street that can't be read goes back to its original,** and the page says which. The others
-  keep their edits. If they can't be told apart, it says that the saved streets couldn't be read.
+- **A saved street that can't be read goes back to its original,** and the page says which. The
+  others keep their edits. If they can't be told apart, it says that the saved streets couldn't be
+  read.
 - **Links have no checksum,** since people copy them and don't type them. So damage can turn a link
   into another street's.
 - **A browser keeps one friend's street,** and asks before a link replaces the edits to it.
@@ -100,10 +102,12 @@ Where the brief was silent, we decided these:
 - A whistle that has a path but no pressure is starved and not dry, though it can't be heard.
 - Start over's question goes unanswered if another tab or a link changes the street.
 - The saved streets can't be told apart if they're no longer a list in JSON. What an earlier version
-  of the page saved then stands in, if there is any. A street whose name is damaged is lost by itself,
-  with a notice that can't name it. Damage that still reads as a street isn't noticed.
-- If the original of A Friend's Street can't be read, it becomes an empty street, and edits are kept.
-- A notice of damage stays until it's dismissed, and comes back at each visit until something's saved.
+  of the page saved then stands in, if there is any. A street whose name is damaged is lost by
+  itself, with a notice that can't name it. Damage that still reads as a street isn't noticed.
+- If the original of A Friend's Street can't be read, it becomes an empty street, and edits are
+  kept.
+- A notice of damage stays until it's dismissed, and comes back at each visit until something's
+  saved.
 - A link that has been shared keeps its meaning. One that doesn't describe a street is refused.
 
 ## Gaps in the sound

@@ -71,8 +71,8 @@ action audition() {
   restart if running
 
   await open_speaker()
-  _ = Speaker.play(chord_of(@now), 0.3)
-  _ = Speaker.play(Chord {}, 0.8)
+  Speaker.play(chord_of(@now), 0.3)
+  Speaker.play(Chord {}, 0.8)
 }
 
 pub fn play_or_pause() {

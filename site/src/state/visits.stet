@@ -24,7 +24,7 @@ pub action start_over() {
 
   has_agreed = await dialog.confirm(
     "Start over on {studio.street.title}?",
-    detail: "Your edits to it will go. Undo can bring them back, until you leave the street or reload.",
+    detail: "Your edits will go. Undo brings them back, until you leave the street or reload.",
     accept: "Start over",
     decline: "Keep my edits",
     is_destructive: true,
