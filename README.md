@@ -122,9 +122,10 @@ five runs of each, on four cores with no GPU.
 | Swoon Street, at 200 bpm | a quarter | none | 27 to 29 |
 | The largest, at 200 bpm | a quarter | 2 to 4, of up to 0.52 s | 17 to 20, at nearly every step |
 
-The limit is 0.45 s, less the time that it takes to make a step's sound. A page that's busy or frozen
-for longer has a gap. At a quarter speed, the drawing alone comes close to that, and can pass it as
-the music starts or a round begins. Swoon Street at 200 bpm had one such gap in five other runs.
+The limit is 0.45 s, less the time that it takes to make a step's sound. A page that's busy or
+frozen for longer can have a gap. At a quarter speed, the page's own work comes close to that, and
+can pass it as the music starts or a round begins. Swoon Street at 200 bpm had one such gap in five
+other runs.
 
 ## Where the proofs stop
 
@@ -132,7 +133,7 @@ the music starts or a round begins. Swoon Street at 200 bpm had one such gap in 
   floating point gives a flow that isn't a number, or flows too large to add up in 64 bits. Those
   two are checked at run time, and no test has met either.
 - **They end at the chord, and at the sample that it's due on.** The code in state/ and the speaker,
-  which passes the rules their values and acts on their answers, is only tested.
+  which passes the rules their values and acts on their answers, is only tested, apart from rule 11.
 
 ## What's only tested
 
