@@ -61,6 +61,29 @@ These are proved for every street, step and level of the tank, whatever the floa
 12. **Saved streets that can be read whole are read just as they are,** with no loss reported.
     Keeping the rest when some are damaged is only tested.
 
+## Songs
+
+- A piece has four **sections**: Verse, Chorus, Bridge and Ending. Each has its own length and
+  marks, and begins as 16 empty steps. They share the pipes, tank, fittings and tempo. One can be
+  copied over another. Removing an outlet removes its marks from all four.
+- **The song** is 1 to 12 places, each playing a section. A section with no place keeps its marks. A
+  round is once through the song, and a *pass* is once through a place.
+- **The strip** shows each place's section, the tank's liters as it begins, and its starved and dry
+  counts. It may take two seconds to catch up with an edit, and shows when it's behind. Picking a
+  place picks its first step, with the water that the round would have left by then.
+- **The grid** shows the playhead's place, and edits that place's section. It turns with the music,
+  except during a drag, which stays in its section.
+- **Repeat** plays the playhead's place over and over, and the tank carries on from pass to pass. It
+  isn't saved, shared or recorded.
+- **Rearranging** is heard as soon as any edit is, and the playhead stays with its place. If that's
+  removed, the next step to be queued is the first of the place that followed.
+- A whistle's mark can **strike** afresh, so that it stops and speaks again. That changes no water.
+  Clearing the mark clears its strike. Other marks that touch join, from one place to the next too.
+- Undo, Start over, saving and links cover sections, order and strikes. An older link or saved
+  street opens as a song of one Verse, and sounds as it did.
+- A recording is one round of a song with several places, and four of a song with one.
+- The jobs keep their one place, and have no song controls. A strike changes a job's tune.
+
 ## Decisions
 
 The owner decided these:
