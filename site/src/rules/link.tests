@@ -65,3 +65,15 @@ test opens_with {
   19, 85 => false  // Too high.
   52, 0  => false  // A byte too many.
 }
+
+test "the streets that came before songs have the tunes and pipes that they had" {
+  streets: List<Street> = [:swoon, :waltz, :last_drop, :dry_end, :wobble, :fire_drill]
+  expect streets.map(it => encode(it.original())) == [
+    "AW4DDiMJAAwYJDA8SFQDBwkVIS05RVFdaXV7f3iEkJyotHyIlKCsuMICATX_fwAAAwEAEREREQQBOQAA_38GATz_f_9_CAFA_3__fwoASAAHAHAMAEqAUAALDgBMQyBDBBACTxgAmAA",
+    "AZYCDBAJAAwYJDA8SFRgbHiEkJyotAIBNcMAAAAEATAAMAwABQEAQRAEAAYBPBRFUQAIAEMAAAMACgBFA8wAAAwASAwzPAAOAErAAAAAEAJNMAAAAA",
+    "AXgDCgsGABgkMDxIVGBseIQCAEoFAAAwBABMAAAABQYATgAAUAAIAE8AAAUACgBRUDAAAAwCUwAFAAA",
+    "AYwDAAoIAAwYJDA8SFRgbAIBMP9__38EATf_f_9_BgE8_3__fwgASENDAAAKAEoMDAAADABMMDADAw4ATQAADAwQAE8AAHBw",
+    "AW4BABAJAAwYJDA8SFRgbHiEkJyotAIBOf__AAADAQBJSQAABAE8__8AAAYBQP__AAAIAEUDQAAACgBICCAAAAwASoAIAAAOAEwwBAAAEAJPAAMAAA",
+    "AYICAAwIAQ0ZJDA8SFRgbHiEAQIAQRAEAAIBPjAAAAADAgBBEAQABAFDTQMAAAYBRQAMgwAIAUcA0EAACgFIAAAgAAwCSgAAFAA",
+  ]
+}

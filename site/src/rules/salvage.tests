@@ -47,3 +47,13 @@ test "a friend's street keeps its edits without its original, and a link can't e
   var kept = found.shelf else panic("the streets can be told apart")
   expect kept.edited == full_shelf().edited and not kept.receive(samples.sampler())
 }
+
+test "a street that was saved before songs is read as it was, even beside a damaged one" {
+  (piece, other) = (samples.sampler_saved, each(`{"tempo":77}`, `{"tempo":0}`))
+  found = Salvage.of(
+    `{"edited":[["waltz",` + piece + `],["empty",` + other + `]],"received":` + piece + "}"
+  )
+  kept = found.shelf else panic("the streets can be told apart")
+  expect kept.piece(:waltz) == samples.sampler() and kept.received == samples.sampler()
+  expect found.losses.is_empty() == (kept.piece(:empty).tempo == 77)
+}

@@ -109,3 +109,16 @@ pub fn sampler() -> Piece {
 
   music
 }
+
+// The sampler, as the page saved it before there were songs.
+pub const sampler_saved = `{"mains":{"pipes":[{"trench":{"from":0,"to":3},"bore":"wide"},`
+  + `{"trench":{"from":3,"to":6},"bore":"narrow"},{"trench":{"from":3,"to":4},"bore":"narrow"},`
+  + `{"trench":{"from":52,"to":53},"bore":"wide"}]},"score":{"outlets":[`
+  + `{"site":1,"fitting":{"hydrant":"crack"},"marks":[0]},`
+  + `{"site":2,"fitting":{"whistle":{"pitch":48,"voice":"flute"}},"marks":[1,8]},`
+  + `{"site":3,"fitting":{"hydrant":"half"},"marks":[]},`
+  + `{"site":4,"fitting":{"whistle":{"pitch":61,"voice":"calliope"}},"marks":[7,16]},`
+  + `{"site":16,"fitting":{"whistle":{"pitch":84,"voice":"warbler"}},"marks":[0,1,2,3,4,5,6,7,8,9,`
+  + `10,11,12,13,14,15,16,17,18,19,20,21,22,23,24,25,26,27,28,29,30,31]},`
+  + `{"site":17,"fitting":{"hydrant":"full"},"marks":[23,31]}]},`
+  + `"tank":4,"tempo":137,"length":"long_waltz"}`
