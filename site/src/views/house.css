@@ -4,7 +4,15 @@
 }
 
 .wall { fill: var(--paint); }
-.roof { fill: color-mix(in oklab, var(--paint) 38%, var(--ink)); }
+
+/* A roof that matched the sky behind it would leave its whistle floating, so each has a trim. */
+.roof {
+  fill: color-mix(in oklab, var(--paint) 18%, var(--ink));
+  stroke: var(--paint);
+  stroke-width: 2.5;
+  stroke-linejoin: round;
+}
+
 .sill { fill: #fdf6e3; }
 .window { fill: #ffe9a0; }
 .pupil, .door, .slot { fill: var(--ink); }
