@@ -41,6 +41,13 @@ test "the tank is drawn as full as it is" {
   expect (style_number(tab, ".tank .level") - 58.37 / 60.0).abs() < 0.001
 }
 
+test "a hydrant's letter is on a tag, and a pitch isn't" {
+  tab = open_tab("/")
+  tab.click("Next street")
+  expect tab.texts(css(".skyline .tag")) == ["C"]
+  expect tab.texts(css(".skyline .tuning"))[1..3] == ["C3", "C4"]
+}
+
 test "the page fits a phone" {
   tab = open_tab("/")
   tab.resize(360, 740)

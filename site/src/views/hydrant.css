@@ -1,5 +1,6 @@
 .barrel { fill: var(--hydrant); }
-.trim { fill: #b92b3c; }
+.trim, .tag rect { fill: #b92b3c; }
+.tag path { fill: #d5f4ff; }
 .cap { fill: var(--brass); }
 
 .spray { pointer-events: none; animation: burst 0.12s ease-out; }

@@ -11,8 +11,17 @@ pub view Curb(site: Site) {
     if studio.music.score.at(site) is not none {
       if drawn > 0 { <Spray drawn={drawn}/> }
       <Hydrant/>
-      <text y="21">{names.address(site)}</text>
+      <Tag site={site}/>
     }
+  </g>
+}
+
+// A bare letter would read as a pitch, so it's on a red tag, with the drop that the grid uses.
+view Tag(site: Site) {
+  <g class="tag">
+    <rect x="-17" y="8" width="34" height="16" rx="8"/>
+    <path d="M-7 10Q-3 15 -3 18a4 4 0 0 1 -8 0Q-11 15 -7 10"/>
+    <text x="6" y="21">{names.address(site)}</text>
   </g>
 }
 
