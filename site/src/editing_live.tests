@@ -25,10 +25,10 @@ test "a mark that's 0.6 s ahead is shown at once, and heard in this round" {
 // Hydrant B is always open, on a tank that's one length short of the pump. So each step's spray
 // tells how full the tank was.
 fn leaky_street(tempo: Tempo) -> Piece {
-  var music = Piece { tempo, tank: 2, length: :short_waltz }
+  var music = Piece { tempo, tank: 2, lengths: piece.verse_of(:short_waltz) }
   music.mains.set_between(3, 9, :narrow)
   music.score.fit(3, :hydrant(:crack))
-  for step in 0..12 { music.score.mark(3, step, true) }
+  for step in 0..12 { music.score.mark(:verse, 3, step, true) }
   music
 }
 
@@ -57,7 +57,7 @@ fn spliced(before: Piece, after: Piece, first: Int) -> List<Beat> {
   var beats = List<Beat>()
   for step in 0..steps_heard {
     level = beats.last()?.tank_after else 60_000
-    beats.push(beat.play(if step < first { before } else { after }, step, level))
+    beats.push(beat.play(if step < first { before } else { after }, :verse, step, level))
   }
 
   beats

@@ -24,7 +24,7 @@ test "a hydrant among the far houses starves the melody of Swoon Street" {
 test "the waltz's tank keeps up, round after round" {
   var level: TankLevel = tank_capacity
   for _ in 0..30 {
-    beats = beat.play_round(tunes.water_tower_waltz(), level)
+    beats = beat.play_pass(tunes.water_tower_waltz(), :verse, level)
     expect Tally.of(beats, site => site >= 8) == Tally { steady: 22 }
     level = beats[23].tank_after
   }

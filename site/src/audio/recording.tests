@@ -3,10 +3,10 @@ import ../rules/score { Whistle }
 
 // One whistle, on step 5 of 12. A step is 0.15 s, which is 6,615 frames.
 fn one_note() -> Piece {
-  var music = Piece { tempo: 200, length: :short_waltz }
+  var music = Piece { tempo: 200, lengths: piece.verse_of(:short_waltz) }
   music.mains.set_between(0, 6, :narrow)
   music.score.fit(2, :whistle(Whistle { pitch: 72, voice: :flute }))
-  music.score.mark(2, 5, true)
+  music.score.mark(:verse, 2, 5, true)
   music
 }
 
@@ -23,7 +23,7 @@ test "the header describes the sound that follows it" {
 test "the samples are the synthesizer's, left and then right" {
   var organ = Synth(44_100.0)
   for _ in 0..5 { _ = organ.play(Chord {}, 0.15) }
-  note = organ.play(chord_of(beat.play(one_note(), 5, 0)), 0.15)
+  note = organ.play(chord_of(beat.play(one_note(), :verse, 5, 0)), 0.15)
   frames = wav_of(one_note(), 1)[44 + 4 * 5 * 6615..]
   for at in 0..6615 {
     for side, sample in [note.left[at], note.right[at]] {
@@ -44,7 +44,7 @@ test "with no pipe, every sample is zero" {
 
 test "a tank runs dry in a recording, as it does on the page" {
   var music = Piece { ..one_note(), mains: Mains(), tank: 2 }
-  for step in 0..12 { music.score.mark(2, step, true) }
+  for step in 0..12 { music.score.mark(:verse, 2, step, true) }
 
   // At 1.7 liters a step it's dry in the third round, and the echo has gone by the fifth.
   (sound, round) = (wav_of(music, 5), 4 * 12 * 6615)

@@ -4,7 +4,7 @@ import ./network { Network, OpenTap, Tank, TankLevel }
 import ./piece { Piece }
 import ./pressure
 import ./reach
-import ./score { Fitting, Outlet, Site, Step, junction_under }
+import ./score { Fitting, Outlet, Section, Site, Step, junction_under }
 import ./water { Pressure, Water }
 
 pub const starved_below = 750
@@ -105,10 +105,10 @@ spec fn draws_most_nearby(music: Piece, readings: [Reading], whistle: Site, site
 }
 
 // `level` is what the tank holds as the step begins.
-pub fn play(music: Piece, step: Step, level: TankLevel) -> Beat {
-  // Taps open on exactly their marked steps.
+pub fn play(music: Piece, section: Section, step: Step, level: TankLevel) -> Beat {
+  // Taps open on exactly the steps that are marked in this section.
   claim every site: Site {
-    result.readings.any(it => it.site == site) == music.score.is_marked(site, step)
+    result.readings.any(it => it.site == site) == music.score.is_marked(section, site, step)
   }
 
   // No outlet is read twice.
@@ -143,7 +143,7 @@ pub fn play(music: Piece, step: Step, level: TankLevel) -> Beat {
   claim terminates
   claim never panics except [pressure.whole, water.plus, water.minus]
 
-  open = music.score.outlets.filter(outlet => outlet.marks.has(step))
+  open = music.score.outlets.filter(outlet => outlet.is_marked(section, step))
   solved = Water(Network {
     pipes: music.mains.pipes,
     taps: open.map(it => OpenTap {
@@ -229,28 +229,24 @@ pub spec fn level_before(beats: [Beat], at: Size, starting_level: TankLevel) -> 
   if at == 0 { starting_level } else { beats[at - 1].tank_after }
 }
 
-// The beats go round and round the loop from its first step, and each is played with what the last
-// one left in the tank. So all that `play` claims is true of each, at that level.
-pub spec fn is_performance(music: Piece, starting_level: TankLevel, beats: [Beat]) -> Bool {
-  every at, played in beats {
-    played == play(music, at % music.length.steps, level_before(beats, at, starting_level))
+// Each beat is its step of this section, so all that `play` claims is true of it.
+pub spec fn is_played(music: Piece, section: Section, pass: [Beat]) -> Bool {
+  pass.size == music.length(section).steps
+    and (every step, played in pass { played == play(music, section, step, played.tank_before) })
+}
+
+// Plays once through a section.
+pub fn play_pass(music: Piece, section: Section, starting_level: TankLevel) -> List<Beat> {
+  claim is_played(music, section, result)
+
+  // Each step is played with what the last one left in the tank.
+  claim every step, beat in result {
+    beat == play(music, section, step, level_before(result, step, starting_level))
   }
-}
 
-// Each beat is its step of this piece, so all that `play` claims is true of it.
-pub spec fn is_played(music: Piece, round: [Beat]) -> Bool {
-  round.size == music.length.steps
-    and (every step, played in round { played == play(music, step, played.tank_before) })
-}
-
-// Plays once round the loop.
-pub fn play_round(music: Piece, starting_level: TankLevel) -> List<Beat> {
-  claim result.size == music.length.steps
-  claim is_performance(music, starting_level, result)
-  claim is_played(music, result)
   claim every step, beat in result {
     every site: Site {
-      beat.readings.any(it => it.site == site) == music.score.is_marked(site, step)
+      beat.readings.any(it => it.site == site) == music.score.is_marked(section, site, step)
     }
   }
 
@@ -263,24 +259,32 @@ pub fn play_round(music: Piece, starting_level: TankLevel) -> List<Beat> {
   // No water appears in the tank between steps, and none vanishes.
   claim result[result.size - 1].tank_after == starting_level - result.sum(it => it.water.from_tank)
 
-  play_steps(music, starting_level, music.length.steps)
+  play_steps(music, section, starting_level, music.length(section).steps)
 }
 
-// Plays several times round the loop, starting with a full tank.
+// Plays several times round the Verse, starting with a full tank.
 pub fn play_rounds(music: Piece, rounds: Size) -> List<Beat> {
-  claim result.size == rounds * music.length.steps
-  claim is_performance(music, 60_000, result)
+  claim result.size == rounds * music.length(:verse).steps
+  claim every at, played in result {
+    played == play(music, :verse, at % music.length(:verse).steps, level_before(result, at, 60_000))
+  }
 
-  play_steps(music, network.tank_capacity, rounds * music.length.steps)
+  play_steps(music, :verse, network.tank_capacity, rounds * music.length(:verse).steps)
 }
 
-fn play_steps(music: Piece, starting_level: TankLevel, count: Size) -> List<Beat> {
+fn play_steps(
+  music: Piece,
+  section: Section,
+  starting_level: TankLevel,
+  count: Size,
+) -> List<Beat> {
   var beats = List<Beat>()
   for at in 0..count {
     invariant level_before(beats, beats.size, starting_level)
       == starting_level - beats.sum(it => it.water.from_tank)
 
-    beats.push(play(music, at % music.length.steps, beats.last()?.tank_after else starting_level))
+    level = beats.last()?.tank_after else starting_level
+    beats.push(play(music, section, at % music.length(section).steps, level))
   }
 
   beats

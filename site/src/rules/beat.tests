@@ -15,7 +15,7 @@ fn little_street() -> Piece {
   }
 
   for (site, step) in [(6, 0), (6, 1), (10, 0), (10, 1), (3, 1), (3, 2)] {
-    music.score.mark(site, step, true)
+    music.score.mark(:verse, site, step, true)
   }
 
   music
@@ -28,7 +28,7 @@ fn conditions(played: Beat) -> List<(Site, Condition)> {
 fn starved_by(site: Site) -> Condition { :starved(Cause { own: site, street: site }) }
 
 test "a hydrant starves a whistle, and a whistle with no pipe is dry" {
-  beats = play_round(little_street(), full)
+  beats = play_pass(little_street(), :verse, full)
   expect conditions(beats[0]) == [(6, :flowing), (10, :dry)]
   expect conditions(beats[1]) == [(3, :flowing), (6, starved_by(3)), (10, :dry)]
   expect conditions(beats[2]) == [(3, :flowing)]
@@ -36,7 +36,7 @@ test "a hydrant starves a whistle, and a whistle with no pipe is dry" {
 }
 
 test "a starved whistle sags and softens, and a dry one is left out of the chord" {
-  beats = play_round(little_street(), full)
+  beats = play_pass(little_street(), :verse, full)
   expect tone.chord_of(beats[0]).tones.map(it => (it.site, it.cents, it.strength))
     == [(6, 6000, 966)]
   expect tone.chord_of(beats[1]).tones.map(it => (it.site, it.cents, it.strength))
@@ -46,34 +46,34 @@ test "a starved whistle sags and softens, and a dry one is left out of the chord
 test "the outlet that's named is the one that gets the most, and not the biggest" {
   var music = little_street()
   music.score.fit(9, :hydrant(:full))
-  music.score.mark(9, 1, true)
-  expect play(music, 1, full).at(6)?.condition == starved_by(3)
+  music.score.mark(:verse, 9, 1, true)
+  expect play(music, :verse, 1, full).at(6)?.condition == starved_by(3)
 }
 
 test "a tank on the roof holds a whistle up, and fills again in the rests" {
-  beats = play_round(Piece { ..little_street(), tank: 6 }, full)
+  beats = play_pass(Piece { ..little_street(), tank: 6 }, :verse, full)
   expect beats[1].at(6)?.condition == Condition.flowing
   expect beats[2].tank_after < full - 10_000 and beats[15].tank_after == full
 }
 
 test "a whistle that has only a tank sings until that runs dry" {
   music = Piece { ..little_street(), tank: 10 }
-  first = play_round(music, 3000)
+  first = play_pass(music, :verse, 3000)
   expect first[0].at(10)?.condition == Condition.flowing
   expect first[1].at(10)?.condition == Condition.starved(Cause { own: 10, street: 3 })
-  expect play_round(music, first[15].tank_after)[0].at(10)?.condition == Condition.dry
+  expect play_pass(music, :verse, first[15].tank_after)[0].at(10)?.condition == Condition.dry
 }
 
 test "each round goes on with what the last one left in the tank" {
   music = Piece { ..little_street(), tank: 10 }
-  first = play_round(music, 60_000)
+  first = play_pass(music, :verse, 60_000)
   expect first[15].tank_after < 56_000
-  expect play_rounds(music, 2) == first + play_round(music, first[15].tank_after)
+  expect play_rounds(music, 2) == first + play_pass(music, :verse, first[15].tank_after)
   expect play_rounds(music, 0).is_empty()
 }
 
 test "any piece plays, and no water is made or lost over a round" (music: Piece, level: TankLevel) {
-  beats = play_round(music, level)
+  beats = play_pass(music, :verse, level)
   let_out = beats.sum(played => played.readings.sum(it => it.drawn))
   expect level + beats.sum(it => it.water.from_pump) == let_out + beats[beats.size - 1].tank_after
 }
@@ -91,7 +91,7 @@ test "a tie goes to the first outlet" {
 fn on_tank_alone(level: TankLevel) -> Beat {
   var music = Piece { ..little_street(), tank: 10 }
   music.score.remove(6)
-  play(music, 0, level)
+  play(music, :verse, 0, level)
 }
 
 // The whistle gets all that's in the tank, so its pressure is (level / 2400)².
@@ -118,7 +118,7 @@ fn follows_square_law(drop: Int, resistance: F64, milliliters: Int) -> Bool {
 test "the pressures that are shown would drive the flows that are shown" {
   for seed in 0..210 {
     music = samples.thirsty_street(seed)
-    for played in play_round(music, [0, 49, 50, 5000, 59_990, 60_000][seed / 2 % 6]) {
+    for played in play_pass(music, :verse, [0, 49, 50, 5000, 59_990, 60_000][seed / 2 % 6]) {
       pressures = played.water.pressures
       expect follows_square_law(1000 - pressures[0], 0.0002, played.water.from_pump)
       for at, flow in played.water.flows {

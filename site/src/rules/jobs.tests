@@ -9,8 +9,8 @@ fn keeps_the_tune(change: fn(edit Piece)) -> Bool {
 }
 
 test "the tune is changed by its length, its marks and its fittings" {
-  expect not keeps_the_tune(it => it.length = :long_march)
-  expect not keeps_the_tune(it => it.score.mark(1, 0, false))
+  expect not keeps_the_tune(it => it.resize(:verse, :long_march))
+  expect not keeps_the_tune(it => it.score.mark(:verse, 1, 0, false))
   expect not keeps_the_tune(it => it.score.remove(1))
   expect not keeps_the_tune(it => it.score.fit(1, :hydrant(:crack)))
   expect not keeps_the_tune(it => it.score.fit(2, :whistle(Whistle {
@@ -23,24 +23,24 @@ test "the tune isn't changed by its tempo, an outlet with no marks, or a mark th
   expect keeps_the_tune(it => it.tempo = 50)
   expect keeps_the_tune(it => it.score.fit(5, :hydrant(:half)))
   expect keeps_the_tune(it => {
-    it.score.mark(1, 0, false)
-    it.score.mark(1, 0, true)
+    it.score.mark(:verse, 1, 0, false)
+    it.score.mark(:verse, 1, 0, true)
   })
 }
 
 // Which fittings open on each step.
 fn opened(music: Piece) -> List<List<(Site, score.Fitting)>> {
-  beat.play_round(music, 0).map(played => played.readings.map(it => (it.site, it.fitting)))
+  beat.play_pass(music, :verse, 0).map(played => played.readings.map(it => (it.site, it.fitting)))
 }
 
 test "the tune is the same just when the same fittings open on the same steps" (
   length: Length,
   marks: List<(Site, Step, Bool)>,
 ) {
-  original = Piece { ..tunes.swoon_street(), length }
+  original = Piece { ..tunes.swoon_street(), lengths: piece.verse_of(length) }
   var music = copy original
   music.score.fit(1, :hydrant(:half))
-  for (site, step, is_open) in marks { music.score.mark(site, step, is_open) }
+  for (site, step, is_open) in marks { music.score.mark(:verse, site, step, is_open) }
   expect is_met(:same_tune, music, original, []) == (opened(music) == opened(original))
 }
 

@@ -18,7 +18,7 @@ test "a damaged link is refused, or else it can be played" (at: u8, byte: u8) {
   var bytes = codec.from_base64(encode(tunes.swoon_street())) else panic("it's base64")
   bytes[Int(at) % bytes.size] = byte
   music = decode(codec.base64_url(bytes)) else return
-  expect beat.play_round(music, network.tank_capacity).size == music.length.steps
+  expect beat.play_pass(music, :verse, network.tank_capacity).size == music.length(:verse).steps
 }
 
 // Links like these have been shared, so a new format needs a new version, and has to read them too.
@@ -29,13 +29,13 @@ test "a link with every voice, opening and kind of pipe means what it always has
 
 test "a link's tempo, length and tank mean what they always have" {
   links: List<(Text, Piece)> = [
-    ("ATIAAAAA", Piece { tempo: 50, length: :short_waltz }),
-    ("AW4BAgAA", Piece { tempo: 110, length: :short_march, tank: 2 }),
-    ("AZYCAAAA", Piece { tempo: 150, length: :long_waltz }),
-    ("AcgDEAAA", Piece { tempo: 200, length: :long_march, tank: 16 }),
+    ("ATIAAAAA", Piece { tempo: 50, lengths: piece.verse_of(:short_waltz) }),
+    ("AW4BAgAA", Piece { tempo: 110, lengths: piece.verse_of(:short_march), tank: 2 }),
+    ("AZYCAAAA", Piece { tempo: 150, lengths: piece.verse_of(:long_waltz) }),
+    ("AcgDEAAA", Piece { tempo: 200, lengths: piece.verse_of(:long_march), tank: 16 }),
   ]
   for (text, music) in links { expect decode(text) == music and encode(music) == text }
-  expect links.map(it => it.1.length.steps) == [12, 16, 24, 32]
+  expect links.map(it => it.1.length(:verse).steps) == [12, 16, 24, 32]
 }
 
 fn opens_with(at: Size, byte: u8) -> Bool {
@@ -46,7 +46,8 @@ fn opens_with(at: Size, byte: u8) -> Bool {
 
 test opens_with {
   0, 1   => true
-  0, 2   => false  // A later version.
+  0, 2   => false  // A song that's been cut short.
+  0, 3   => false  // A later version.
   1, 49  => false  // Too slow.
   1, 201 => false  // Too fast.
   2, 4   => false  // No such length.

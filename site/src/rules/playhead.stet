@@ -15,18 +15,19 @@ pub data Position {
 
 // The loop may have been shortened since the playhead last moved, which leaves it on the last step.
 pub fn Position.step_in(self, music: Piece) -> Step {
-  claim result == (if @step < music.length.steps { @step } else { music.length.steps - 1 })
+  claim result
+    == (if @step < music.length(:verse).steps { @step } else { music.length(:verse).steps - 1 })
 
-  min(@step, music.length.steps - 1)
+  min(@step, music.length(:verse).steps - 1)
 }
 
 // The round that the page shows. `planned` is the piece played from `starting_level`, which after
 // an edit isn't how the playhead got here. So from here on, it's played with what's in the tank.
 pub fn Position.round(self, music: Piece, planned: [Beat]) -> List<Beat> {
-  require planned.size == music.length.steps
+  require planned.size == music.length(:verse).steps
   spec here = @step_in(music)
   claim result.size == planned.size
-  claim if is_played(music, planned) { is_played(music, result) }
+  claim if is_played(music, :verse, planned) { is_played(music, :verse, result) }
   claim result[here].tank_before == (@level else planned[here].tank_before)
   claim every step in 0..here { result[step] == planned[step] }
   claim every step in here + 1..result.size {
@@ -43,7 +44,11 @@ pub fn Position.round(self, music: Piece, planned: [Beat]) -> List<Beat> {
     }
 
     round.push(
-      if planned[step].tank_before == level { planned[step] } else { beat.play(music, step, level) }
+      if planned[step].tank_before == level {
+        planned[step]
+      } else {
+        beat.play(music, :verse, step, level)
+      }
     )
   }
 
@@ -57,15 +62,19 @@ pub type Cue {
   pub readonly music: Piece,
   pub readonly played: Beat,
 }
-  claim @position.step < @music.length.steps and @position.level == @played.tank_before
-  claim @played == beat.play(@music, @position.step, @played.tank_before)
+  claim @position.step < @music.length(:verse).steps and @position.level == @played.tank_before
+  claim @played == beat.play(@music, :verse, @position.step, @played.tank_before)
 
 pub fn Position.cue(self, music: Piece, level: TankLevel) -> Cue {
   claim result.position == Position { ..self, step: @step_in(music), level }
   claim result.music == music
 
   step = @step_in(music)
-  Cue { position: Position { ..self, step, level }, music, played: beat.play(music, step, level) }
+  Cue {
+    position: Position { ..self, step, level },
+    music,
+    played: beat.play(music, :verse, step, level),
+  }
 }
 
 pub fn Cue.duration(self) -> Duration {
@@ -75,7 +84,7 @@ pub fn Cue.duration(self) -> Duration {
 // No step is skipped or repeated, and the first follows the last, or any that's been cut from the
 // loop. Each starts with the water that the one before it left.
 pub spec fn follows(earlier: Cue, later: Cue) -> Bool {
-  ends_round = earlier.position.step + 1 >= later.music.length.steps
+  ends_round = earlier.position.step + 1 >= later.music.length(:verse).steps
   later.position.step == (if ends_round { 0 } else { earlier.position.step + 1 })
     and later.played.tank_before == earlier.played.tank_after
     and later.position.starting_level
@@ -86,21 +95,21 @@ pub fn Cue.next(self, music: Piece) -> Cue {
   claim follows(self, result) and result.music == music
 
   (step, level) = (@position.step + 1, @played.tank_after)
-  if step < music.length.steps { return Position { ..@position, step }.cue(music, level) }
+  if step < music.length(:verse).steps { return Position { ..@position, step }.cue(music, level) }
   Position { starting_level: level }.cue(music, level)
 }
 
 // The next step is played with what this one leaves in the tank, even if it begins another round.
 pub proof fn the_tank_carries_over(music: Piece, last: Cue) {
   claim if last.next(music) returns cue {
-    cue.played == beat.play(music, cue.position.step, last.played.tank_after)
+    cue.played == beat.play(music, :verse, cue.position.step, last.played.tank_after)
   }
 }
 
 // Unless there's been an edit since, it's the step that the grid shows once the playhead has moved.
 pub proof fn what_is_heard_is_shown(music: Piece, last: Cue) {
   claim if last.next(music) returns cue
-      and beat.play_round(music, cue.position.starting_level) returns planned
+      and beat.play_pass(music, :verse, cue.position.starting_level) returns planned
       and cue.position.round(music, planned) returns shown {
     cue.played == shown[cue.position.step]
   }
@@ -110,7 +119,7 @@ pub proof fn what_is_heard_is_shown(music: Piece, last: Cue) {
 // last one left. No edit can reach back and fill the tank, or drain it.
 pub proof fn no_edit_makes_water(music: Piece, edited: Piece, last: Cue) {
   claim if last.next(music) returns cue
-      and beat.play_round(edited, cue.position.starting_level) returns planned
+      and beat.play_pass(edited, :verse, cue.position.starting_level) returns planned
       and cue.position.round(edited, planned) returns shown {
     now = shown[cue.position.step_in(edited)]
     now.tank_after + now.water.from_tank == last.played.tank_after

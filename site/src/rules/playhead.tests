@@ -14,7 +14,7 @@ test "the playhead plays the same steps as a recording, while the tank runs dry"
 
 test "from past the end of a shortened loop, the playhead goes to the next round" {
   long = tunes.the_last_drop()
-  short = Piece { ..long, length: :short_waltz }
+  short = Piece { ..long, lengths: piece.verse_of(:short_waltz) }
   last = Position { step: each(11, 12, 31) }.cue(each(long, short), 30_000)
   left = last.played.tank_after
   expect (left < 30_000) == (last.position.step == 12)
@@ -24,12 +24,12 @@ test "from past the end of a shortened loop, the playhead goes to the next round
 test "clearing notes that have been played doesn't give a dry whistle their water" {
   var music = tunes.the_last_drop()
   for step in 0..20 {
-    for house in 1..=6 { music.score.mark(2 * house, step, false) }
+    for house in 1..=6 { music.score.mark(:verse, 2 * house, step, false) }
   }
 
   round = Position { step: 20, starting_level: 10_000, level: 0 }.round(
     music,
-    beat.play_round(music, 10_000),
+    beat.play_pass(music, :verse, 10_000),
   )
   expect round[20..].flat_map(it => it.readings.map(note => note.condition))
     == List.filled(6, beat.Condition.dry)

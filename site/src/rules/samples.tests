@@ -65,7 +65,7 @@ pub fn crowded(seed: Int) -> Network {
 // the taps open on the first step, and fewer on each one after. Odd seeds are cut off from the
 // pump.
 pub fn thirsty_street(seed: Int) -> Piece {
-  var dice = random.new(seed), music = Piece { length: :short_waltz }
+  var dice = random.new(seed), music = Piece { lengths: piece.verse_of(:short_waltz) }
   for column in seed % 2..17 {
     (row, bore) = (dice.below(3), if dice.below(10) < seed % 7 { Bore.wide } else { Bore.narrow })
     music.mains.set_between(junction_at(column, row), junction_at(column + 1, row), bore)
@@ -78,7 +78,7 @@ pub fn thirsty_street(seed: Int) -> Piece {
       site,
       if site % 2 == 0 { :whistle(whistle) } else { :hydrant(Opening.all[dice.below(3)]) },
     )
-    for step in 0..12 { music.score.mark(site, step, dice.below(11) >= step) }
+    for step in 0..12 { music.score.mark(:verse, site, step, dice.below(11) >= step) }
   }
 
   if seed % 5 != 0 { music.tank = 2 + 2 * dice.below(8) }
@@ -90,7 +90,7 @@ pub const sampler_link = "AYkCBAQGAQwO0wEAAAEAAAACADACAQAAAwEAAAAAAAQBPYAAAQAQAl
 
 // Has every voice and opening, and both bores laid both across and down.
 pub fn sampler() -> Piece {
-  var music = Piece { tempo: 137, length: :long_waltz, tank: 4 }
+  var music = Piece { tempo: 137, lengths: piece.verse_of(:long_waltz), tank: 4 }
   runs: List<Run> = [(0, 3, :wide), (3, 6, :narrow), (3, 4, :narrow), (52, 53, :wide)]
   for (start, end, bore) in runs { music.mains.set_between(start, end, bore) }
 
@@ -104,7 +104,7 @@ pub fn sampler() -> Piece {
   ]
   for (site, fitting, marks) in outlets {
     music.score.fit(site, fitting)
-    for step, mark in marks.bytes { music.score.mark(site, step, mark == 'x') }
+    for step, mark in marks.bytes { music.score.mark(:verse, site, step, mark == 'x') }
   }
 
   music

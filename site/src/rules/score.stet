@@ -18,6 +18,15 @@ pub const most_steps = 32
 
 pub type Step = Int where 0 <= it < most_steps
 
+pub table Section | label: Str {
+  verse           | "Verse"
+  chorus          | "Chorus"
+  bridge          | "Bridge"
+  ending          | "Ending"
+}
+
+pub const section_count = 4
+
 // Pitches are MIDI's note numbers, from C3 to C6.
 pub const lowest_pitch = 48
 pub const highest_pitch = 84
@@ -47,8 +56,27 @@ pub fn Fitting.thirst(self) -> Thirst {
   }
 }
 
-pub data Outlet { key site: Site, fitting: Fitting, marks: Set<Step> }
+// `marks` has a row for each section.
+pub data Outlet { key site: Site, fitting: Fitting, marks: [Set<Step>; section_count] }
   where is_house(site) == (fitting is :whistle(_))
+
+pub Outlet is Json {
+  version = 2
+
+  fn upgrade(take old: OutletV1) -> Outlet {
+    Outlet { site: old.site, fitting: old.fitting, marks: [old.marks, Set(), Set(), Set()] }
+  }
+}
+
+// An outlet as it was saved before there were sections. Its marks are now the Verse's.
+data OutletV1 { key site: Site, fitting: Fitting, marks: Set<Step> }
+  where is_house(site) == (fitting is :whistle(_))
+
+pub OutletV1 is Json
+
+pub fn Outlet.is_marked(self, section: Section, step: Step) -> Bool {
+  @marks[Int(section)].has(step)
+}
 
 pub type Score { pub readonly outlets: List<Outlet> }
   // A site has one outlet at most, and they're listed in their order along the street.
@@ -63,8 +91,8 @@ pub fn Score.new() -> Score { Score { outlets: [] } }
 
 pub fn Score.at(self, site: Site) -> read Outlet? { @outlets.first_where(it => it.site == site) }
 
-pub fn Score.is_marked(self, site: Site, step: Step) -> Bool {
-  @outlets.any(outlet => outlet.site == site and outlet.marks.has(step))
+pub fn Score.is_marked(self, section: Section, site: Site, step: Step) -> Bool {
+  @outlets.any(outlet => outlet.site == site and outlet.is_marked(section, step))
 }
 
 // Away from this site, no outlet has been added, removed or changed.
@@ -73,29 +101,51 @@ spec fn others_are_alike(before: [Outlet], after: [Outlet], site: Site) -> Bool 
     and (every outlet in after { outlet.site == site or before.has(outlet) })
 }
 
+pub spec fn has_same_marks(
+  score: Score,
+  section: Section,
+  other: Score,
+  its_section: Section,
+) -> Bool {
+  every site: Site {
+    every step: Step {
+      score.is_marked(section, site, step) == other.is_marked(its_section, site, step)
+    }
+  }
+}
+
+// Nothing has been added, removed or retuned.
+pub spec fn has_same_fittings(score: Score, other: Score) -> Bool {
+  score.outlets.size == other.outlets.size
+    and (every at, outlet in other.outlets {
+      score.outlets[at].site == outlet.site and score.outlets[at].fitting == outlet.fitting
+    })
+}
+
 // Adds a fitting, or changes the one that's there and keeps its marks.
 pub fn Score.fit(edit self, site: Site, fitting: Fitting) {
   require is_house(site) == (fitting is :whistle(_))
   claim @outlets.any(it => it.site == site and it.fitting == fitting)
   claim others_are_alike(old @outlets, @outlets, site)
-  claim every place: Site {
-    every step: Step { @is_marked(place, step) == (old self).is_marked(place, step) }
-  }
+  claim every section: Section { has_same_marks(self, section, old self, section) }
 
   at = @outlets.find_where(outlet => outlet.site >= site) else @outlets.size
   if at < @outlets.size and @outlets[at].site == site {
     @outlets[at].fitting = fitting
   } else {
-    @outlets.insert(at, Outlet { site, fitting, marks: Set() })
+    @outlets.insert(at, Outlet { site, fitting, marks: [Set(), Set(), Set(), Set()] })
   }
 }
 
 pub fn Score.remove(edit self, site: Site) {
   claim @at(site) is none
   claim others_are_alike(old @outlets, @outlets, site)
-  claim every place: Site {
-    every step: Step {
-      @is_marked(place, step) == (place != site and (old self).is_marked(place, step))
+  claim every section: Section {
+    every other: Site {
+      every step: Step {
+        @is_marked(section, other, step)
+          == (other != site and (old self).is_marked(section, other, step))
+      }
     }
   }
 
@@ -103,22 +153,42 @@ pub fn Score.remove(edit self, site: Site) {
   _ = @outlets.remove(at)
 }
 
-pub fn Score.mark(edit self, site: Site, step: Step, is_open: Bool) {
-  // Just this step of this outlet changes. A site with no outlet takes no marks.
-  claim @is_marked(site, step) == (is_open and (old @outlets).any(it => it.site == site))
-  claim every place: Site {
-    every other: Step {
-      (place == site and other == step)
-        or @is_marked(place, other) == (old self).is_marked(place, other)
+// Apart from this step of this outlet in this section, no mark has changed.
+spec fn other_marks_are_alike(
+  before: Score,
+  after: Score,
+  section: Section,
+  site: Site,
+  step: Step,
+) -> Bool {
+  every any_section: Section {
+    every any_site: Site {
+      every any_step: Step {
+        (any_section == section and any_site == site and any_step == step)
+          or after.is_marked(any_section, any_site, any_step)
+            == before.is_marked(any_section, any_site, any_step)
+      }
     }
   }
+}
 
-  // Nothing is added, removed or retuned.
-  claim @outlets.size == (old @outlets).size
-  claim every place, outlet in old @outlets {
-    @outlets[place].site == outlet.site and @outlets[place].fitting == outlet.fitting
-  }
+pub fn Score.mark(edit self, section: Section, site: Site, step: Step, is_open: Bool) {
+  // A site with no outlet takes no marks.
+  claim @is_marked(section, site, step) == (is_open and (old @outlets).any(it => it.site == site))
+  claim other_marks_are_alike(old self, self, section, site, step)
+  claim has_same_fittings(self, old self)
 
   at = @outlets.find_where(outlet => outlet.site == site) else return
-  if is_open { @outlets[at].marks.add(step) } else { @outlets[at].marks.swap_remove(step) }
+  edit row = @outlets[at].marks[Int(section)]
+  if is_open { row.add(step) } else { row.swap_remove(step) }
+}
+
+pub fn Score.copy_marks(edit self, from: Section, to: Section) {
+  claim every section: Section {
+    has_same_marks(self, section, old self, if section == to { from } else { section })
+  }
+
+  claim has_same_fittings(self, old self)
+
+  for edit outlet in @outlets { outlet.marks[Int(to)] = outlet.marks[Int(from)] }
 }

@@ -48,7 +48,7 @@ pub data Shelf {
   received: Piece? = none,
 }
 
-pub Shelf is Json
+pub Shelf is Json { is_saved = true }
 
 pub fn Shelf.original(self, street: Street) -> Piece {
   if street == :shared and @received is some(received) { received } else { street.original() }

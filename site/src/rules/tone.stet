@@ -2,7 +2,7 @@
 import ./beat { Beat, Reading }
 import ./network { TankLevel }
 import ./piece { Piece }
-import ./score { Site, Step, Voice, Whistle, junction_under }
+import ./score { Section, Site, Step, Voice, Whistle, junction_under }
 import ./water { Pressure, full_pressure }
 
 // A whistle with no pressure at all would be this many cents flat, which is a major third.
@@ -65,28 +65,35 @@ pub fn chord_of(played: Beat) -> Chord {
 }
 
 // A whistle sounds only on a step that's marked for it, and only if it has a path to a supply.
-pub proof fn only_open_supplied_whistles_sound(music: Piece, step: Step, level: TankLevel) {
-  claim if chord_of(beat.play(music, step, level)) returns chord {
+pub proof fn only_open_supplied_whistles_sound(
+  music: Piece,
+  section: Section,
+  step: Step,
+  level: TankLevel,
+) {
+  claim if chord_of(beat.play(music, section, step, level)) returns chord {
     every tone in chord.tones {
-      music.score.is_marked(tone.site, step) and beat.is_supplied(music, level, tone.site)
+      music.score.is_marked(section, tone.site, step) and beat.is_supplied(music, level, tone.site)
     }
   }
 }
 
 // From the piece to the chord: every marked whistle that has a path to a supply is heard, and each
 // tone is that of the whistle at its site, at the pressure that's under that house.
-pub proof fn whistles_sound_as_tuned(music: Piece, step: Step, level: TankLevel) {
-  claim if beat.play(music, step, level) returns played and chord_of(played) returns chord {
+pub proof fn whistles_sound_as_tuned(music: Piece, section: Section, step: Step, level: TankLevel) {
+  claim if beat.play(music, section, step, level) returns played
+      and chord_of(played) returns chord {
     every outlet in music.score.outlets {
       if outlet.fitting is :whistle(_)
-          and outlet.marks.has(step)
+          and outlet.is_marked(section, step)
           and beat.is_supplied(music, level, outlet.site) {
         chord.tones.any(tone => tone.site == outlet.site)
       }
     }
   }
 
-  claim if beat.play(music, step, level) returns played and chord_of(played) returns chord {
+  claim if beat.play(music, section, step, level) returns played
+      and chord_of(played) returns chord {
     every tone in chord.tones {
       any outlet in music.score.outlets {
         outlet.site == tone.site
@@ -97,9 +104,9 @@ pub proof fn whistles_sound_as_tuned(music: Piece, step: Step, level: TankLevel)
   }
 
   // A site has just one outlet, so the reading at a marked site is of that one.
-  prove if beat.play(music, step, level) returns played {
+  prove if beat.play(music, section, step, level) returns played {
     every outlet in music.score.outlets {
-      not outlet.marks.has(step)
+      not outlet.is_marked(section, step)
         or played.readings.any(it => it.site == outlet.site and it.fitting == outlet.fitting)
     }
   }

@@ -1,6 +1,6 @@
 // The streets that come with the page.
 import ./mains { Bore, Column, Mains, Row, junction_at }
-import ./piece { Piece }
+import ./piece { Piece, verse_of }
 import ./score { Opening, Pitch, Score, Site, Voice, Whistle }
 
 // A run of pipe from one column and row to another.
@@ -25,7 +25,7 @@ fn scored(whistles: [(Pitch, Voice)], hydrants: Opening, parts: [Str]) -> Score 
       if symbol == '.' { continue }
       site: Site = if symbol.is_digit() { 2 * Int(symbol - '0') } else { 2 * Int(symbol - 'A') + 1 }
       if not symbol.is_digit() { written.fit(site, :hydrant(hydrants)) }
-      written.mark(site, step, true)
+      written.mark(:verse, site, step, true)
     }
   }
 
@@ -56,7 +56,7 @@ pub fn swoon_street() -> Piece {
       ],
     ),
     tank: 14,
-    length: :long_march,
+    lengths: verse_of(:long_march),
   }
 }
 
@@ -78,7 +78,7 @@ pub fn water_tower_waltz() -> Piece {
     ),
     tank: 12,
     tempo: 150,
-    length: :long_waltz,
+    lengths: verse_of(:long_waltz),
   }
 }
 
@@ -93,7 +93,7 @@ pub fn the_last_drop() -> Piece {
     ),
     tank: 10,
     tempo: 120,
-    length: :long_march,
+    lengths: verse_of(:long_march),
   }
 }
 
@@ -115,7 +115,7 @@ pub fn the_dry_end() -> Piece {
       ],
     ),
     tempo: 140,
-    length: :long_march,
+    lengths: verse_of(:long_march),
   }
 }
 
@@ -156,6 +156,6 @@ pub fn fire_drill() -> Piece {
       ],
     ),
     tempo: 130,
-    length: :long_waltz,
+    lengths: verse_of(:long_waltz),
   }
 }

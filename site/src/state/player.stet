@@ -16,7 +16,7 @@ var last_heard: Cue? = none
 
 // These are kept apart from the step, so that the whole round isn't solved again at each one.
 live starting_level = @position.starting_level
-live planned = beat.play_round(studio.music, @starting_level)
+live planned = beat.play_pass(studio.music, :verse, @starting_level)
 
 pub live beats = @position.round(studio.music, @planned)
 pub live step = @position.step_in(studio.music)

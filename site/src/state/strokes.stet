@@ -57,16 +57,16 @@ pub fn cancel(event: PointerEvent) {
 // A stroke that begins on an empty step marks all that it crosses, and any other clears them.
 pub fn begin_marking(event: PointerEvent, site: Site, step: Step) {
   if event.button != 0 { return }
-  begin(event, :marking(site, step, not studio.music.score.is_marked(site, step)))
+  begin(event, :marking(site, step, not studio.music.score.is_marked(:verse, site, step)))
   mark_through(event, step)
 }
 
 pub fn mark_through(event: PointerEvent, reached: Int) {
   some(:marking(site, first, is_open)) = stroke_of(event) else return
-  last = reached.clamp(0, studio.music.length.steps - 1)
+  last = reached.clamp(0, studio.music.length(:verse).steps - 1)
   for step in min(first, last)..=max(first, last) {
-    if studio.music.score.is_marked(site, step) != is_open {
-      studio.change_draft(it => it.score.mark(site, step, is_open))
+    if studio.music.score.is_marked(:verse, site, step) != is_open {
+      studio.change_draft(it => it.score.mark(:verse, site, step, is_open))
     }
   }
 

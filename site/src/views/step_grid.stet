@@ -11,8 +11,8 @@ import ./arrows
 import ./ribbon { Ribbon }
 import ./words
 
-live step_count = studio.music.length.steps
-live bar_steps = studio.music.length.bar
+live step_count = studio.music.length(:verse).steps
+live bar_steps = studio.music.length(:verse).bar
 
 // A row is a site's, or with none, it's the steps' numbers.
 live rows: List<Site?> = [none] + studio.music.score.outlets.map(it => some(it.site))
@@ -40,7 +40,7 @@ fn steer(event: KeyEvent, row: Site?, step: Step) {
 }
 
 fn toggle(site: Site, step: Step) {
-  studio.change(it => it.score.mark(site, step, not it.score.is_marked(site, step)))
+  studio.change(it => it.score.mark(:verse, site, step, not it.score.is_marked(:verse, site, step)))
   player.look_at(step)
   player.try_out()
 }
@@ -77,8 +77,8 @@ pub view Legend() {
   <div class="row legend">
     <select
       aria-label="Length"
-      value={studio.music.length}
-      on.change={studio.change(it => it.length = value)}
+      value={studio.music.length(:verse)}
+      on.change={studio.change(it => it.resize(:verse, value))}
     >
       for length in Length.all { <option value={length.name}>{length.label}</option> }
     </select>

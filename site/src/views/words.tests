@@ -32,7 +32,7 @@ test "on a street that's cut in two, each starved note names its own thirstiest 
       music.mains.set_between(cut, mains.moved(cut, 1, 0), none)
     }
 
-    for played in beat.play_round(music, 60_000) {
+    for played in beat.play_pass(music, :verse, 60_000) {
       for note in played.readings.filter(it => it.condition is :starved(_)) {
         own = joined_outlets(music, played, note.site)[0]
         most = played.readings.sorted_by(it => -it.drawn)[0]
@@ -65,8 +65,8 @@ test "whistles that are joined share a sentence, which may name one of them" {
     music.score.fit(site, :whistle(Whistle { pitch, voice: :flute }))
   }
 
-  for site in [1, 14, 16] { music.score.mark(site, 0, true) }
-  expect verdict(beat.play(music, 0, 1000))
+  for site in [1, 14, 16] { music.score.mark(:verse, site, 0, true) }
+  expect verdict(beat.play(music, :verse, 0, 1000))
     == "No. 7 and No. 8 are starved. No. 8 is drawing the most water on their own pipes, 0.6 L. "
       + "Hydrant A draws the most on the street, 20.8 L, and isn't joined to them."
 }
