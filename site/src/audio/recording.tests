@@ -1,3 +1,4 @@
+import ../rules/link
 import ../rules/mains { Mains }
 import ../rules/score { Whistle }
 
@@ -49,4 +50,27 @@ test "a tank runs dry in a recording, as it does on the page" {
   // At 1.7 liters a step it's dry in the third round, and the echo has gone by the fifth.
   (sound, round) = (wav_of(music, 5), 4 * 12 * 6615)
   expect sound[2 * round..3 * round].any(it => it != 0) and sound[4 * round..].all(it => it == 0)
+}
+
+// The loudness of the left side, for 20 ms from this moment.
+fn loudness_at(wav: [u8], milliseconds: Int) -> F64 {
+  var power = 0.0
+  for frame in milliseconds * 441 / 10..(milliseconds + 20) * 441 / 10 {
+    power += F64(i16.wrap(wav.le16(44 + 4 * frame) else panic("it's cut short"))).powi(2)
+  }
+
+  power.sqrt()
+}
+
+// No. 1 is held on steps 1 to 4, and step 3 runs from 1 s to 1.5 s.
+test "a strike is heard as a break, and is silent without water" {
+  var music = link.decode("ATwBAAIBAAwCAEgPAAAA") else panic("it's a link")
+  held = wav_of(music, 1)
+  music.score.strike(:verse, 2, 2, true)
+  struck = wav_of(music, 1)
+  expect struck[..44 + 4 * 44_100] == held[..44 + 4 * 44_100]
+  expect loudness_at(struck, 1050) < 0.5 * loudness_at(held, 1050)
+  expect loudness_at(struck, 1230) > 0.9 * loudness_at(held, 1230)
+  music.mains = Mains()
+  expect wav_of(music, 1)[44..].all(byte => byte == 0)
 }

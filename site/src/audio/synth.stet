@@ -43,13 +43,12 @@ pub fn Synth.play(edit self, chord: Chord, seconds: F64) -> Stereo {
   var left = @spray(chord.spray, count)
   var right = copy left
   for site in 0..column_count {
-    @throats[site].aim(chord.tones.first_where(tone => tone.site == site))
-    if @throats[site].is_silent() { continue }
+    tone = chord.tones.first_where(it => it.site == site)
 
     // Each whistle is heard from where its house stands.
     pan = 0.25 + 0.5 * F64(site) / F64(column_count)
     (to_left, to_right) = (whistle_volume * (1.0 - pan).sqrt(), whistle_volume * pan.sqrt())
-    for at, sample in @throats[site].sing(count, @rate, edit @noise) {
+    for at, sample in @throats[site].play(tone, count, @rate, edit @noise) {
       left[at] += sample * to_left
       right[at] += sample * to_right
     }

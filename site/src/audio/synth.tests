@@ -117,3 +117,34 @@ test "the whole street at once doesn't clip" {
 
   expect held(Chord { tones, spray: 70_000 }).left.all(it => -1.0 < it < 1.0)
 }
+
+fn struck(take chord: Chord) -> Chord {
+  for edit tone in chord.tones { tone.is_struck = true }
+  chord
+}
+
+test "a strike on a note's first step sounds as any first step does" {
+  var plain = Synth(rate), striking = Synth(rate)
+  expect striking.play(struck(solo(7200, 900)), 0.2) == plain.play(solo(7200, 900), 0.2)
+}
+
+// The loudness of each 20 ms, every 5 ms.
+fn envelope(samples: [F32]) -> List<F64> {
+  List.filled_by((samples.size - 441) / 110, at => loudness(samples[110 * at..110 * at + 441]))
+}
+
+test "at any pitch and tempo, a struck whistle stops and is back by the middle of its step" {
+  set_time_limit(120s)
+  (voice, seconds) = (Voice.all[each(0..3)], each(0.15, 0.6))
+  for pitch in 48..=84 {
+    chord = solo(100 * pitch, 1000, voice: voice)
+    var striking = Synth(rate)
+    _ = striking.play(chord, 0.3)
+    var holding = copy striking
+    full = loudness(holding.play(chord, seconds).left)
+    heard = envelope(striking.play(struck(chord), seconds).left)
+
+    // The break is over in 0.1 s. The echo has it too, which may take up to 3 dB from the rest.
+    expect heard[..17].any(it => it < 0.5 * full) and heard[heard.size / 2] > 0.7 * full
+  }
+}

@@ -9,6 +9,12 @@ import ./noise { Noise }
 const slide_seconds = 0.035
 const swell_seconds = 0.018
 const chiff_seconds = 0.04
+const first_chiff = 1.5
+
+// A strike shuts the tap sharply for this share of the step, or for the longest break if that's less.
+const break_share = 0.25
+const longest_break_seconds = 0.08
+const shut_seconds = 0.004
 
 // A whistle speaks a little flat, and rises to its note.
 const scoop_cents = 70.0
@@ -79,8 +85,25 @@ pub fn Throat.new() -> Throat { Throat {} }
 
 fn hertz(cents: F64) -> F64 { 440.0 * ((cents - 6900.0) / 1200.0).exp2() }
 
+// Gives one step's sound, which stops short if the whistle is silent for the rest of it.
+pub fn Throat.play(edit self, wanted: Tone?, count: Size, rate: F64, edit air: Noise) -> List<F64> {
+  var samples = List<F64>()
+  if @is_open and wanted is some(tone) and tone.is_struck {
+    length = min(break_share * F64(count), longest_break_seconds * rate).to_int_clamped(0, count)
+    @wanted_level = 0.0
+    samples = @sing(length, rate, shut_seconds, edit air)
+
+    // It doesn't scoop again, which would set it against its own echo.
+    @chiff = first_chiff
+  }
+
+  @aim(wanted)
+  if not @is_silent() { samples.append(@sing(count - samples.size, rate, swell_seconds, edit air)) }
+  samples
+}
+
 // Sets the tone to slide to, or with none, shuts the tap.
-pub fn Throat.aim(edit self, wanted: Tone?) {
+fn Throat.aim(edit self, wanted: Tone?) {
   was_open = replace(edit @is_open, wanted is not none)
   @wanted_level = 0.0
   tone = wanted else return
@@ -92,18 +115,19 @@ pub fn Throat.aim(edit self, wanted: Tone?) {
   @gurgle = deepest_gurgle * (1.0 - strength).powi(2)
   if not was_open {
     @frequency = hertz(F64(tone.cents) - scoop_cents)
-    @chiff = 1.5
+    @chiff = first_chiff
   }
 }
 
-pub fn Throat.is_silent(self) -> Bool { @wanted_level == 0.0 and @level < inaudible }
+fn Throat.is_silent(self) -> Bool { @wanted_level == 0.0 and @level < inaudible }
 
-pub fn Throat.sing(edit self, count: Size, rate: F64, edit air: Noise) -> List<F64> {
+// `response` is how quickly the loudness changes, in seconds.
+fn Throat.sing(edit self, count: Size, rate: F64, response: F64, edit air: Noise) -> List<F64> {
   timbre = timbre_of(@voice)
   var samples = List.filled(count, 0.0)
   for at in 0..count {
     @frequency += (@wanted_frequency - @frequency) / (slide_seconds * rate)
-    @level += (@wanted_level - @level) / (swell_seconds * rate)
+    @level += (@wanted_level - @level) / (response * rate)
     @chiff += (timbre.breath - @chiff) / (chiff_seconds * rate)
     @breath += (air.next() - @breath) * 0.08
 

@@ -22,6 +22,7 @@ pub data Reading {
   drawn: Int,
   pressure: Pressure,
   condition: Condition,
+  is_struck: Bool,
 }
 
 // All that happens during one step.
@@ -111,6 +112,10 @@ pub fn play(music: Piece, section: Section, step: Step, level: TankLevel) -> Bea
     result.readings.any(it => it.site == site) == music.score.is_marked(section, site, step)
   }
 
+  claim every reading in result.readings {
+    reading.is_struck == music.score.is_struck(section, reading.site, step)
+  }
+
   // No outlet is read twice.
   claim every later in 0..result.readings.size {
     every earlier in 0..later { result.readings[earlier].site < result.readings[later].site }
@@ -154,14 +159,20 @@ pub fn play(music: Piece, section: Section, step: Step, level: TankLevel) -> Bea
   })
 
   Beat {
-    readings: read_outlets(open, music.mains.pipes, solved),
+    readings: read_outlets(open, section, step, music.mains.pipes, solved),
     tank_before: level,
     tank_after: level - solved.from_tank,
     water: solved,
   }
 }
 
-fn read_outlets(open: [Outlet], pipes: [Pipe], solved: Water) -> List<Reading> {
+fn read_outlets(
+  open: [Outlet],
+  section: Section,
+  step: Step,
+  pipes: [Pipe],
+  solved: Water,
+) -> List<Reading> {
   proved require solved.taps.size == open.size and solved.pressures.size == mains.junction_count
 
   thirstiest = largest_draw(solved.taps)
@@ -177,7 +188,8 @@ fn read_outlets(open: [Outlet], pipes: [Pipe], solved: Water) -> List<Reading> {
       :flowing
     }
 
-    Reading { site, fitting, drawn: solved.taps[at].amount, pressure, condition }
+    is_struck = open[at].is_struck(section, step)
+    Reading { site, fitting, drawn: solved.taps[at].amount, pressure, condition, is_struck }
   })
 }
 

@@ -140,3 +140,18 @@ test "the pressures that are shown would drive the flows that are shown" {
     }
   }
 }
+
+test "a strike changes no water" {
+  for seed in 0..20 {
+    music = samples.thirsty_street(seed)
+    var struck = copy music
+    for step in 0..12 {
+      for house in 1..=8 { struck.score.strike(:verse, 2 * house, step, true) }
+    }
+
+    (before, after) = (play_pass(music, :verse, 9000), play_pass(struck, :verse, 9000))
+    expect after[0].readings.count(it => it.is_struck) == 8
+    expect after.map(it => (it.water, conditions(it)))
+      == before.map(it => (it.water, conditions(it)))
+  }
+}

@@ -8,9 +8,10 @@ fn keeps_the_tune(change: fn(edit Piece)) -> Bool {
   inspect(music, tunes.fire_drill(), [:same_tune])[0].is_met
 }
 
-test "the tune is changed by its length, its marks and its fittings" {
+test "the tune is changed by its length, its marks, its strikes and its fittings" {
   expect not keeps_the_tune(it => it.resize(:verse, :long_march))
   expect not keeps_the_tune(it => it.score.mark(:verse, 1, 0, false))
+  expect not keeps_the_tune(it => it.score.strike(:verse, 4, 3, true))
   expect not keeps_the_tune(it => it.score.remove(1))
   expect not keeps_the_tune(it => it.score.fit(1, :hydrant(:crack)))
   expect not keeps_the_tune(it => it.score.fit(2, :whistle(Whistle {

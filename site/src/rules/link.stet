@@ -4,7 +4,9 @@
 import codec
 import ./mains { Junction, Pipe }
 import ./piece { House, Length, Piece, Tempo }
-import ./score { Fitting, Opening, Outlet, Pitch, Section, Site, Step, Voice, Whistle, most_steps }
+import ./score {
+  Fitting, Opening, Outlet, Pitch, Section, Site, Step, Voice, Whistle, is_house, most_steps,
+}
 
 const loop_version: u8 = 1
 const song_version: u8 = 2
@@ -33,14 +35,22 @@ pub fn encode(music: Piece) -> Text {
 fn is_plain_loop(music: Piece) -> Bool {
   music.lengths == piece.verse_of(music.length(:verse))
     and music.score.outlets.all(it => it.marks[1..].all(row => row.is_empty()))
+    and music.score.outlets.all(it => it.marks[0].all((_, mark) => mark == :held))
 }
 
-// Each later section has its length, and then a row of marks for each outlet along the street.
+// Each later section has its length, and then a row of marks for each outlet along the street. Then
+// each section has a row of strikes for each whistle.
 fn put_song(edit bytes: List<u8>, music: Piece) {
   for section in later_sections {
     bytes.push(u8(Int(music.length(section))))
     for outlet in music.score.outlets {
       put_row(edit bytes, step => outlet.is_marked(section, step))
+    }
+  }
+
+  for section in Section.all {
+    for outlet in music.score.outlets {
+      if is_house(outlet.site) { put_row(edit bytes, step => outlet.is_struck(section, step)) }
     }
   }
 }
@@ -116,6 +126,17 @@ fn with_song(take music: Piece, bytes: [u8]) -> Piece? {
     }
   }
 
+  for section in Section.all {
+    for site in sites.filter(it => is_house(it)) {
+      for step in try read_row(bytes, at) {
+        if not music.score.is_marked(section, site, step) { return none }
+        music.score.strike(section, site, step, true)
+      }
+
+      at += row_size
+    }
+  }
+
   if at == bytes.size { music } else { none }
 }
 
@@ -130,6 +151,6 @@ fn read_row(bytes: [u8], at: Size) -> List<Step>? {
 }
 
 fn read_fitting(site: Site, kind: u8, pitch: u8) -> Fitting? {
-  if not score.is_house(site) { return :hydrant(try Opening.all.get(kind)) }
+  if not is_house(site) { return :hydrant(try Opening.all.get(kind)) }
   :whistle(Whistle { pitch: try Pitch.of(pitch), voice: try Voice.all.get(kind) })
 }

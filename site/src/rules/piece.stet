@@ -94,7 +94,9 @@ pub fn Piece.parts(self) -> List<Outlet> {
   var parts = copy @score.outlets
   for edit outlet in parts {
     for section in Section.all {
-      outlet.marks[Int(section)].retain(step => section == :verse and step < @length(section).steps)
+      outlet.marks[Int(section)].retain(
+        (step, _) => section == :verse and step < @length(section).steps
+      )
     }
   }
 

@@ -56,15 +56,21 @@ pub fn Fitting.thirst(self) -> Thirst {
   }
 }
 
-// `marks` has a row for each section.
-pub data Outlet { key site: Site, fitting: Fitting, marks: [Set<Step>; section_count] }
+// A held mark joins the one before it, and a struck one stops the whistle and speaks afresh.
+pub type Mark = held | struck
+
+// `marks` has a row for each section. Only a whistle strikes.
+pub data Outlet { key site: Site, fitting: Fitting, marks: [Map<Step, Mark>; section_count] }
   where is_house(site) == (fitting is :whistle(_))
+    and (is_house(site) or marks.all(row => row.all((_, mark) => mark == :held)))
 
 pub Outlet is Json {
   version = 2
 
   fn upgrade(take old: OutletV1) -> Outlet {
-    Outlet { site: old.site, fitting: old.fitting, marks: [old.marks, Set(), Set(), Set()] }
+    var verse = Map<Step, Mark>()
+    for step in old.marks { verse[step] = :held }
+    Outlet { site: old.site, fitting: old.fitting, marks: [verse, Map(), Map(), Map()] }
   }
 }
 
@@ -76,6 +82,10 @@ pub OutletV1 is Json
 
 pub fn Outlet.is_marked(self, section: Section, step: Step) -> Bool {
   @marks[Int(section)].has(step)
+}
+
+pub fn Outlet.is_struck(self, section: Section, step: Step) -> Bool {
+  @marks[Int(section)].get(step) == :struck
 }
 
 pub type Score { pub readonly outlets: List<Outlet> }
@@ -95,6 +105,10 @@ pub fn Score.is_marked(self, section: Section, site: Site, step: Step) -> Bool {
   @outlets.any(outlet => outlet.site == site and outlet.is_marked(section, step))
 }
 
+pub fn Score.is_struck(self, section: Section, site: Site, step: Step) -> Bool {
+  @outlets.any(outlet => outlet.site == site and outlet.is_struck(section, step))
+}
+
 // Away from this site, no outlet has been added, removed or changed.
 spec fn others_are_alike(before: [Outlet], after: [Outlet], site: Site) -> Bool {
   (every outlet in before { outlet.site == site or after.has(outlet) })
@@ -110,6 +124,7 @@ pub spec fn has_same_marks(
   every site: Site {
     every step: Step {
       score.is_marked(section, site, step) == other.is_marked(its_section, site, step)
+        and score.is_struck(section, site, step) == other.is_struck(its_section, site, step)
     }
   }
 }
@@ -133,7 +148,7 @@ pub fn Score.fit(edit self, site: Site, fitting: Fitting) {
   if at < @outlets.size and @outlets[at].site == site {
     @outlets[at].fitting = fitting
   } else {
-    @outlets.insert(at, Outlet { site, fitting, marks: [Set(), Set(), Set(), Set()] })
+    @outlets.insert(at, Outlet { site, fitting, marks: [Map(), Map(), Map(), Map()] })
   }
 }
 
@@ -153,7 +168,7 @@ pub fn Score.remove(edit self, site: Site) {
   _ = @outlets.remove(at)
 }
 
-// Apart from this step of this outlet in this section, no mark has changed.
+// Apart from this step of this outlet in this section, no mark or strike has changed.
 spec fn other_marks_are_alike(
   before: Score,
   after: Score,
@@ -165,8 +180,10 @@ spec fn other_marks_are_alike(
     every any_site: Site {
       every any_step: Step {
         (any_section == section and any_site == site and any_step == step)
-          or after.is_marked(any_section, any_site, any_step)
-            == before.is_marked(any_section, any_site, any_step)
+          or (after.is_marked(any_section, any_site, any_step)
+              == before.is_marked(any_section, any_site, any_step)
+            and after.is_struck(any_section, any_site, any_step)
+              == before.is_struck(any_section, any_site, any_step))
       }
     }
   }
@@ -175,12 +192,27 @@ spec fn other_marks_are_alike(
 pub fn Score.mark(edit self, section: Section, site: Site, step: Step, is_open: Bool) {
   // A site with no outlet takes no marks.
   claim @is_marked(section, site, step) == (is_open and (old @outlets).any(it => it.site == site))
+  claim @is_struck(section, site, step) == (is_open and (old self).is_struck(section, site, step))
   claim other_marks_are_alike(old self, self, section, site, step)
   claim has_same_fittings(self, old self)
 
   at = @outlets.find_where(outlet => outlet.site == site) else return
   edit row = @outlets[at].marks[Int(section)]
-  if is_open { row.add(step) } else { row.swap_remove(step) }
+  if is_open { _ = row.get_or_insert(step, :held) } else { _ = row.swap_remove(step) }
+}
+
+pub fn Score.strike(edit self, section: Section, site: Site, step: Step, is_struck: Bool) {
+  // Only a whistle's mark takes a strike, and no tap opens or shuts for it.
+  claim @is_marked(section, site, step) == (old self).is_marked(section, site, step)
+  claim @is_struck(section, site, step)
+    == (is_struck and is_house(site) and @is_marked(section, site, step))
+  claim other_marks_are_alike(old self, self, section, site, step)
+  claim has_same_fittings(self, old self)
+
+  at = @outlets.find_where(outlet => outlet.site == site) else return
+  if is_house(site) and @outlets[at].is_marked(section, step) {
+    @outlets[at].marks[Int(section)][step] = if is_struck { :struck } else { :held }
+  }
 }
 
 pub fn Score.copy_marks(edit self, from: Section, to: Section) {

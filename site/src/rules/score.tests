@@ -39,3 +39,19 @@ test "an outlet that's removed takes its marks from every section" (section: Sec
   score.fit(4, flute)
   expect not score.is_marked(section, 4, 3)
 }
+
+test "only a whistle's mark takes a strike, which goes when the mark is cleared" {
+  var score = Score()
+  score.fit(4, flute)
+  score.fit(1, :hydrant(:half))
+  for site in [1, 4] {
+    score.mark(:bridge, site, 3, true)
+    for step in [3, 4] { score.strike(:bridge, site, step, true) }
+  }
+
+  expect not score.is_struck(:bridge, 1, 3) and not score.is_marked(:bridge, 4, 4)
+  score.mark(:bridge, 4, 3, true)
+  expect score.is_struck(:bridge, 4, 3) and not score.is_struck(:verse, 4, 3)
+  for is_open in [false, true] { score.mark(:bridge, 4, 3, is_open) }
+  expect not score.is_struck(:bridge, 4, 3)
+}

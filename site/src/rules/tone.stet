@@ -9,7 +9,7 @@ import ./water { Pressure, full_pressure }
 const deepest_sag = 400
 
 // `cents` is the pitch, at 100 to each of MIDI's notes.
-pub data Tone { site: Site, voice: Voice, cents: Int, strength: Pressure }
+pub data Tone { site: Site, voice: Voice, cents: Int, strength: Pressure, is_struck: Bool = false }
 
 // A whistle shrugs off a small loss of pressure, and then sags faster and faster.
 pub fn cents_flat(pressure: Pressure) -> Int {
@@ -25,6 +25,7 @@ fn tone_of(reading: Reading) -> Tone? {
     voice: whistle.voice,
     cents: whistle.pitch * 100 - cents_flat(reading.pressure),
     strength: reading.pressure,
+    is_struck: reading.is_struck,
   }
 }
 
@@ -53,6 +54,7 @@ pub fn chord_of(played: Beat) -> Chord {
       reading.site == tone.site
         and reading.fitting is :whistle(whistle)
         and is_sound_of(tone, whistle, reading.pressure)
+        and tone.is_struck == reading.is_struck
     }
   }
 
@@ -75,6 +77,13 @@ pub proof fn only_open_supplied_whistles_sound(
     every tone in chord.tones {
       music.score.is_marked(section, tone.site, step) and beat.is_supplied(music, level, tone.site)
     }
+  }
+}
+
+// A tone strikes just when its mark does.
+pub proof fn strikes_are_heard(music: Piece, section: Section, step: Step, level: TankLevel) {
+  claim if chord_of(beat.play(music, section, step, level)) returns chord {
+    every tone in chord.tones { tone.is_struck == music.score.is_struck(section, tone.site, step) }
   }
 }
 
