@@ -67,7 +67,7 @@ test "Tab and the arrows reach every control" {
   loop {
     tab.press("tab")
     reached.add(tab.name_of(css(":focus")))
-    if tab.is_focused("Length") { break }
+    if tab.is_focused("Strike") { break }
     if tab.count(css(".step-grid :focus")) == 0 { continue }
     for key in ["up", "right", "down", "left"] {
       for _ in 0..12 {

@@ -1,10 +1,10 @@
 // The keyboard's shortcuts.
 import widgets/shortcuts { Command }
 import ./player
-import ./strokes { Tool }
+import ./strokes { Pen, Tool }
 import ./studio
 
-pub type Order = play_or_pause | rewind | pick_up(Tool) | undo | redo | abandon_drag
+pub type Order = play_or_pause | rewind | pick_up(Tool) | pick_up_pen(Pen) | undo | redo | abandon_drag
 
 pub const all: List<Command<Order>> = [
   Command { id: :play_or_pause, label: "Play or pause", keys: "space" },
@@ -12,6 +12,8 @@ pub const all: List<Command<Order>> = [
   Command { id: :pick_up(:narrow), label: "Narrow pipe", keys: "1" },
   Command { id: :pick_up(:wide), label: "Wide main", keys: "2" },
   Command { id: :pick_up(:dig), label: "Dig up", keys: "3" },
+  Command { id: :pick_up_pen(:mark), label: "Mark steps", keys: "m" },
+  Command { id: :pick_up_pen(:strike), label: "Strike marks afresh", keys: "s" },
   Command { id: :undo, label: "Undo", keys: "mod+z" },
   Command { id: :redo, label: "Redo", keys: "mod+shift+z" },
   Command { id: :abandon_drag, label: "Abandon a drag", keys: "escape" },
@@ -25,6 +27,7 @@ pub fn hear(event: KeyEvent) {
     :play_or_pause => if not event.repeat { player.play_or_pause() }
     :rewind => player.rewind()
     :pick_up(tool) => strokes.pick_up(tool)
+    :pick_up_pen(pen) => strokes.pick_up_pen(pen)
     :undo => studio.undo()
     :redo => studio.redo()
     :abandon_drag => studio.drop_draft()

@@ -1,7 +1,7 @@
 // The drag that's under way. A second pointer that goes down ends the first one's stroke.
 import ../rules/mains { Bore, Junction }
 import ../rules/piece { Tempo }
-import ../rules/score { Site, Step }
+import ../rules/score { Score, Site, Step }
 import ./player
 import ./studio
 
@@ -11,14 +11,21 @@ pub table Tool | label: Str    | bore: Bore? {
   dig          | "Dig up"      | none
 }
 
+// What a press on the grid sets or clears.
+pub table Pen | label: Str {
+  mark        | "Mark"
+  strike      | "Strike"
+}
+
 // If a laying stroke ends without reaching another junction, it was a click, and works on the
 // trench from `last` to `clicked`.
 type Stroke =
-  | marking(site: Site, first: Step, is_open: Bool)
+  | marking(with_pen: Pen, site: Site, first: Step, is_set: Bool)
   | laying(last: Junction, clicked: Junction)
   | sliding
 
 pub var tool = Tool.narrow
+pub var pen = Pen.mark
 
 var stroke: Stroke? = none
 var pointer = 0
@@ -54,25 +61,46 @@ pub fn cancel(event: PointerEvent) {
   if lift(event) is not none { studio.drop_draft() }
 }
 
-// A stroke that begins on an empty step marks all that it crosses, and any other clears them.
+fn Pen.has_set(self, written: Score, site: Site, step: Step) -> Bool {
+  match self {
+    :mark => written.is_marked(:verse, site, step)
+    :strike => written.is_struck(:verse, site, step)
+  }
+}
+
+fn Pen.set(self, edit written: Score, site: Site, step: Step, is_set: Bool) {
+  match self {
+    :mark => written.mark(:verse, site, step, is_set)
+    :strike => written.strike(:verse, site, step, is_set)
+  }
+}
+
+// The keys work on one step, with no stroke.
+pub fn toggle(site: Site, step: Step) {
+  held = @pen
+  studio.change(it => held.set(edit it.score, site, step, not held.has_set(it.score, site, step)))
+  player.look_at(step)
+  player.try_out()
+}
+
+// A stroke that begins on a step that the pen hasn't set sets all that it crosses, and any other
+// clears them.
 pub fn begin_marking(event: PointerEvent, site: Site, step: Step) {
   if event.button != 0 { return }
-  begin(event, :marking(site, step, not studio.music.score.is_marked(:verse, site, step)))
+  begin(event, :marking(@pen, site, step, not @pen.has_set(studio.music.score, site, step)))
   mark_through(event, step)
 }
 
 pub fn mark_through(event: PointerEvent, reached: Int) {
-  some(:marking(site, first, is_open)) = stroke_of(event) else return
+  some(:marking(held, site, first, is_set)) = stroke_of(event) else return
   last = reached.clamp(0, studio.music.length(:verse).steps - 1)
-  for step in min(first, last)..=max(first, last) {
-    if studio.music.score.is_marked(:verse, site, step) != is_open {
-      studio.change_draft(it => it.score.mark(:verse, site, step, is_open))
-    }
-  }
-
+  var written = copy studio.music.score
+  for step in min(first, last)..=max(first, last) { held.set(edit written, site, step, is_set) }
+  if written != studio.music.score { studio.change_draft(it => it.score = copy written) }
   player.look_at(last)
 }
 
+pub fn pick_up_pen(chosen: Pen) { @pen = chosen }
 pub fn pick_up(chosen: Tool) { @tool = chosen }
 
 pub fn begin_laying(event: PointerEvent, nearest: Junction, far: Junction) {

@@ -43,7 +43,11 @@ view Explanation() {
     "drops, and fills when the street is quiet."
   </p>
   <p>
-    "On the grid, the arrow keys move and Enter marks a step, or looks at it if you're on its "
-    "number. Among the pipes, hold Shift with an arrow key to use the tool."
+    "Marks that touch make one held note. To repeat a note without a rest, choose " <b>"Strike"</b>
+    " under the grid, and press a whistle's mark. It stops and speaks again, on the same water."
+  </p>
+  <p>
+    "On the grid, the arrow keys move and Enter marks or strikes a step, or looks at it if you're "
+    "on its number. Among the pipes, hold Shift with an arrow key to use the tool."
   </p>
 }

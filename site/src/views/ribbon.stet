@@ -14,9 +14,11 @@ fn band_of(reading: Reading) -> Band {
   Band { top, bottom: top + 2.0 + F64(reading.pressure) * 0.012 }
 }
 
-// Marks that touch are one held note, so their ribbons meet halfway.
-fn joint(band: Band, site: Site, neighbor: Int) -> Band? {
-  other = band_of(try (try player.beats.get(neighbor)).at(site))
+// Marks that touch are one held note, so their ribbons meet halfway, unless the later one strikes.
+fn joint(reading: Reading, step: Step, neighbor: Int) -> Band? {
+  touching = try (try player.beats.get(neighbor)).at(reading.site)
+  if (if neighbor > step { touching.is_struck } else { reading.is_struck }) { return none }
+  (band, other) = (band_of(reading), band_of(touching))
   Band { top: (band.top + other.top) / 2.0, bottom: (band.bottom + other.bottom) / 2.0 }
 }
 
@@ -25,12 +27,12 @@ fn joint(band: Band, site: Site, neighbor: Int) -> Band? {
 fn outline(reading: Reading, step: Step) -> Text {
   band = band_of(reading)
   (top, bottom) = (band.top, band.bottom)
-  right = match joint(band, reading.site, step + 1) {
+  right = match joint(reading, step, step + 1) {
     some(edge) => "Q19 {top} 24 {edge.top}V{edge.bottom}Q19 {bottom} 12 {bottom}"
     none => "C24 {top} 24 {bottom} 12 {bottom}"
   }
 
-  left = match joint(band, reading.site, step - 1) {
+  left = match joint(reading, step, step - 1) {
     some(edge) => "Q5 {bottom} -0.8 {edge.bottom}V{edge.top}Q5 {top} 12 {top}"
     none => "C0 {bottom} 0 {top} 12 {top}"
   }
@@ -51,6 +53,7 @@ pub view Ribbon(reading: Reading, step: Step) {
         class.dry={reading.condition == :dry}
         d={outline(reading, step)}
       />
+      if reading.is_struck { <path class="strike" d="M1 1v22"/> }
     } else {
       <path
         class="drop"

@@ -37,6 +37,7 @@
 .cell { position: relative; background: #ffffff10; box-shadow: inset -1px -1px var(--card); cursor: pointer; }
 .cell.shaded { background: #ffffff07; }
 .cell:hover { background: #ffffff2a; }
+.striking .cell:not(.strikable) { cursor: not-allowed; }
 
 .playhead {
   position: absolute;

@@ -5,7 +5,7 @@ import ../rules/score { Outlet, Site, Step }
 import ../rules/tally { Tally }
 import ../state/player
 import ../state/selection
-import ../state/strokes
+import ../state/strokes { Pen }
 import ../state/studio
 import ./arrows
 import ./ribbon { Ribbon }
@@ -39,14 +39,8 @@ fn steer(event: KeyEvent, row: Site?, step: Step) {
   Window.scroll_into_view(id)
 }
 
-fn toggle(site: Site, step: Step) {
-  studio.change(it => it.score.mark(:verse, site, step, not it.score.is_marked(:verse, site, step)))
-  player.look_at(step)
-  player.try_out()
-}
-
 pub view StepGrid() {
-  <div class="step-grid" style.--steps={@step_count}>
+  <div class="step-grid" class.striking={strokes.pen == :strike} style.--steps={@step_count}>
     <div class="playhead" style.--step={player.step}></div>
     <div class="lane ruler">
       <span class="lane-name">"Step"</span>
@@ -87,14 +81,26 @@ pub view Legend() {
         "There are no taps yet. Click a house to give it a whistle, and its row will appear here."
       </p>
     } else {
+      <PenChooser/>
       <span class="count steady">"{@tally.steady} steady"</span>
       <span class="count starved">"{@tally.starved} starved"</span>
       <span class="count dry">"{@tally.dry} dry"</span>
       <p class="muted end">
         "Click"
         <span class="mouse-only">" or drag"</span>
-        " to open a tap. Marks that touch make one held note."
+        match strokes.pen {
+          :mark => " to open a tap. Marks that touch make one held note."
+          :strike => " on a whistle's marks to strike them afresh, or join them."
+        }
       </p>
+    }
+  </div>
+}
+
+view PenChooser() {
+  <div class="segmented" role="group" aria-label="What a press on the grid does">
+    for pen in Pen.all {
+      <button aria-pressed={strokes.pen == pen} on.click={strokes.pick_up_pen(pen)}>{pen.label}</button>
     }
   </div>
 }
@@ -122,13 +128,15 @@ view Cell(site: Site, step: Step) {
     class="plain cell"
     class.shaded={step / @bar_steps % 2 == 1}
     aria-label="{names.site(site)}, step {step + 1}"
+    class.strikable={reading?.fitting is some(:whistle(_))}
     aria-pressed={reading is not none}
+    aria-description={if reading?.is_struck == true { "Struck afresh" } else { none }}
     data-tip={if reading is some(open) { words.trouble(open, played) } else { none }}
     tabindex={if @tab_stop == (site, step) { 0 } else { -1 }}
     on.focus={@last_focused = (site, step)}
     on.keydown={steer(event, site, step)}
     // A click with no count came from a key or a screen reader. The others have had their stroke.
-    on.click={if event.click_count == 0 { toggle(site, step) }}
+    on.click={if event.click_count == 0 { strokes.toggle(site, step) }}
     on.pointerdown={strokes.begin_marking(event, site, step)}
     on.pointermove={strokes.mark_through(event, step + cells_crossed(event))}
     on.pointerup={strokes.finish(event)}
