@@ -2,6 +2,7 @@ import test_tabs { BrowserTab, css, open_tab, wait }
 import ./audio/speaker { Speaker }
 import ./hands { agree_to_start_over, go_to, is_marked }
 import ./listener { Listener }
+import ./rules/link
 import ./rules/samples { sampler_link }
 
 with test_tabs, Speaker = Listener {}
@@ -91,4 +92,13 @@ test "a recording has four rounds of the piece as it stands" {
   wait(1s)
   expect tab.downloads().map(it => (it.name, it.body.size))
     == [("Swoon Street.wav", 44 + 4 * (48 * 6615 + 44_100))]
+}
+
+test "a recording of a song with several places is one round" {
+  set_time_limit(120s)
+  tab = open_tab("/#tune={link.encode(samples.twinkle())}")
+  tab.click("Share")
+  tab.click("Download a recording")
+  wait(1s)
+  expect tab.downloads().map(it => it.body.size) == [44 + 4 * 25 * 44_100]
 }

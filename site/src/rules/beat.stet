@@ -271,33 +271,49 @@ pub fn play_pass(music: Piece, section: Section, starting_level: TankLevel) -> L
   // No water appears in the tank between steps, and none vanishes.
   claim result[result.size - 1].tank_after == starting_level - result.sum(it => it.water.from_tank)
 
-  play_steps(music, section, starting_level, music.length(section).steps)
-}
-
-// Plays several times round the Verse, starting with a full tank.
-pub fn play_rounds(music: Piece, rounds: Size) -> List<Beat> {
-  claim result.size == rounds * music.length(:verse).steps
-  claim every at, played in result {
-    played == play(music, :verse, at % music.length(:verse).steps, level_before(result, at, 60_000))
-  }
-
-  play_steps(music, :verse, network.tank_capacity, rounds * music.length(:verse).steps)
-}
-
-fn play_steps(
-  music: Piece,
-  section: Section,
-  starting_level: TankLevel,
-  count: Size,
-) -> List<Beat> {
   var beats = List<Beat>()
-  for at in 0..count {
+  for step in 0..music.length(section).steps {
     invariant level_before(beats, beats.size, starting_level)
       == starting_level - beats.sum(it => it.water.from_tank)
 
-    level = beats.last()?.tank_after else starting_level
-    beats.push(play(music, section, at % music.length(section).steps, level))
+    beats.push(play(music, section, step, beats.last()?.tank_after else starting_level))
   }
 
   beats
+}
+
+// What's left in the tank at the end of a pass.
+pub fn level_after(pass: [Beat]) -> TankLevel { pass[pass.size - 1].tank_after }
+
+// The passes go round and round the song in its order, from a full tank, and each is played with
+// what the last one left. So all that `play_pass` claims is true of each, at that level.
+spec fn is_performance(music: Piece, passes: [List<Beat>]) -> Bool {
+  every at, pass in passes {
+    pass == play_pass(
+      music,
+      music.song.places[at % music.song.places.size].section,
+      if at == 0 { 60_000 } else { level_after(passes[at - 1]) },
+    )
+  }
+}
+
+fn play_passes(music: Piece, count: Size) -> List<List<Beat>> {
+  claim result.size == count and is_performance(music, result)
+
+  var passes = List<List<Beat>>()
+  for at in 0..count {
+    level = if at == 0 { network.tank_capacity } else { level_after(passes[at - 1]) }
+    passes.push(play_pass(music, music.song.places[at % music.song.places.size].section, level))
+  }
+
+  passes
+}
+
+// Plays several times through the song, starting with a full tank.
+pub fn play_rounds(music: Piece, rounds: Size) -> List<Beat> {
+  claim if play_passes(music, rounds * music.song.places.size) returns passes {
+    result == passes.flat_map(pass => pass)
+  }
+
+  play_passes(music, rounds * music.song.places.size).flat_map(pass => pass)
 }

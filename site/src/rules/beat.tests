@@ -1,3 +1,4 @@
+import ./names
 import ./samples
 import ./score { Whistle }
 import ./tone
@@ -154,4 +155,12 @@ test "a strike changes no water" {
     expect after.map(it => (it.water, conditions(it)))
       == before.map(it => (it.water, conditions(it)))
   }
+}
+
+test "a round goes through the song in its order, and the tank carries on from place to place" {
+  round = play_rounds(samples.twinkle(), 1)
+  expect round.size == 96
+  expect [0, 32, 48, 64].map(
+    at => (names.liters(round[at].tank_before), round[at].readings[0].site)
+  ) == [("60.0 L", 2), ("37.3 L", 10), ("26.2 L", 10), ("15.3 L", 2)]
 }

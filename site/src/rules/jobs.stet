@@ -45,8 +45,7 @@ spec fn suits(goal: Goal, reading: Reading, played: Beat) -> Bool {
 spec fn is_achieved(goal: Goal, music: Piece, original: Piece, beats: [Beat]) -> Bool {
   match goal {
     :costs_at_most(budget) => cost(music) <= budget
-    :same_tune =>
-      music.length(:verse) == original.length(:verse) and music.parts() == original.parts()
+    :same_tune => music.outline() == original.outline() and music.parts() == original.parts()
     else => every played in beats {
       every reading in played.readings { suits(goal, reading, played) }
     }
@@ -76,8 +75,7 @@ fn is_met(goal: Goal, music: Piece, original: Piece, beats: [Beat]) -> Bool {
     :hydrants_get(least) =>
       beats.all(played => played.readings.all(it => it.fitting is :whistle(_) or it.drawn >= least))
     :costs_at_most(budget) => cost(music) <= budget
-    :same_tune =>
-      music.length(:verse) == original.length(:verse) and music.parts() == original.parts()
+    :same_tune => music.outline() == original.outline() and music.parts() == original.parts()
   }
 }
 

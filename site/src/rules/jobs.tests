@@ -12,6 +12,7 @@ test "the tune is changed by its length, its marks, its strikes and its fittings
   expect not keeps_the_tune(it => it.resize(:verse, :long_march))
   expect not keeps_the_tune(it => it.score.mark(:verse, 1, 0, false))
   expect not keeps_the_tune(it => it.score.strike(:verse, 4, 3, true))
+  expect not keeps_the_tune(it => _ = it.song.add(:verse))
   expect not keeps_the_tune(it => it.score.remove(1))
   expect not keeps_the_tune(it => it.score.fit(1, :hydrant(:crack)))
   expect not keeps_the_tune(it => it.score.fit(2, :whistle(Whistle {

@@ -7,6 +7,7 @@ import ./piece { House, Length, Piece, Tempo }
 import ./score {
   Fitting, Opening, Outlet, Pitch, Section, Site, Step, Voice, Whistle, is_house, most_steps,
 }
+import ./song { Song }
 
 const loop_version: u8 = 1
 const song_version: u8 = 2
@@ -33,13 +34,15 @@ pub fn encode(music: Piece) -> Text {
 }
 
 fn is_plain_loop(music: Piece) -> Bool {
-  music.lengths == piece.verse_of(music.length(:verse))
+  music.song.sections() == [:verse]
+    and music.lengths == piece.verse_of(music.length(:verse))
     and music.score.outlets.all(it => it.marks[1..].all(row => row.is_empty()))
     and music.score.outlets.all(it => it.marks[0].all((_, mark) => mark == :held))
 }
 
 // Each later section has its length, and then a row of marks for each outlet along the street. Then
-// each section has a row of strikes for each whistle.
+// each section has a row of strikes for each whistle. Last come the number of places, and their
+// sections.
 fn put_song(edit bytes: List<u8>, music: Piece) {
   for section in later_sections {
     bytes.push(u8(Int(music.length(section))))
@@ -53,6 +56,9 @@ fn put_song(edit bytes: List<u8>, music: Piece) {
       if is_house(outlet.site) { put_row(edit bytes, step => outlet.is_struck(section, step)) }
     }
   }
+
+  bytes.push(u8(music.song.places.size))
+  for place in music.song.places { bytes.push(u8(Int(place.section))) }
 }
 
 fn put_row(edit bytes: List<u8>, has: fn(Step) -> Bool) {
@@ -137,7 +143,11 @@ fn with_song(take music: Piece, bytes: [u8]) -> Piece? {
     }
   }
 
-  if at == bytes.size { music } else { none }
+  if bytes.size != at + 1 + Int(try bytes.get(at)) { return none }
+  var order = List<Section>()
+  for byte in bytes[at + 1..] { order.push(try Section.all.get(byte)) }
+  music.song = try Song.of(order)
+  music
 }
 
 fn read_row(bytes: [u8], at: Size) -> List<Step>? {

@@ -1,24 +1,24 @@
 import ./beat
-import ./network
-import ./samples { sampler, sampler_link }
+import ./samples { sampler, sampler_link, song_of }
 import ./shelf { Street }
 import ./tunes
 
 test "any piece reads back the same" (music: Piece, street: Street) {
-  expect decode(encode(music)) == music
+  expect decode(encode(music)) == Piece { ..music, song: song_of(music.song.sections()) }
   expect decode(encode(street.original())) == street.original()
 }
 
 test "a link that's cut short is refused" {
-  text = encode(tunes.swoon_street())
+  text = encode(each(tunes.swoon_street(), samples.twinkle()))
   for size in 0..text.size { expect decode(text[..size]) is none }
 }
 
-test "a damaged link is refused, or else it can be played" (at: u8, byte: u8) {
-  var bytes = codec.from_base64(encode(tunes.swoon_street())) else panic("it's base64")
+test "a damaged link is refused, or else it can be played" (is_song: Bool, at: u8, byte: u8) {
+  sent = if is_song { samples.twinkle() } else { tunes.swoon_street() }
+  var bytes = codec.from_base64(encode(sent)) else panic("it's base64")
   bytes[Int(at) % bytes.size] = byte
   music = decode(codec.base64_url(bytes)) else return
-  expect beat.play_pass(music, :verse, network.tank_capacity).size == music.length(:verse).steps
+  expect beat.play_rounds(music, 1).size == music.outline().sum(it => it.1.steps)
 }
 
 // Links like these have been shared, so a new format needs a new version, and has to read them too.
@@ -77,4 +77,57 @@ test "the streets that came before songs have the tunes and pipes that they had"
     "AW4BABAJAAwYJDA8SFRgbHiEkJyotAIBOf__AAADAQBJSQAABAE8__8AAAYBQP__AAAIAEUDQAAACgBICCAAAAwASoAIAAAOAEwwBAAAEAJPAAMAAA",
     "AYICAAwIAQ0ZJDA8SFRgbHiEAQIAQRAEAAIBPjAAAAADAgBBEAQABAFDTQMAAAYBRQAMgwAIAUcA0EAACgFIAAAgAAwCSgAAFAA",
   ]
+}
+
+// This was packed by hand, and not by `encode`.
+const song_link =
+  "AjwAAAACAQAAAQAAAAIASAMAAAABAgAAAAwAAAACAAAAADAAAAADAAAAgAAAAMACAAAABAAAACAAAAAAAACABAMAAQE"
+
+test "a link with every section, a strike in each and one with no place means what it always has" {
+  var music = Piece {
+    tempo: 60,
+    lengths: [:short_waltz, :short_march, :long_waltz, :long_march],
+    song: song_of([:ending, :verse, :chorus, :chorus]),
+  }
+
+  music.score.fit(1, :hydrant(:crack))
+  music.score.fit(2, :whistle(Whistle { pitch: 72, voice: :flute }))
+  marks: List<(Section, Site, Step, Bool)> = [
+    (:verse, 1, 0, false), (:verse, 2, 0, false), (:verse, 2, 1, true),
+    (:chorus, 1, 1, false), (:chorus, 2, 2, true), (:chorus, 2, 3, false),
+    (:bridge, 2, 4, false), (:bridge, 2, 5, true),
+    (:ending, 1, 31, false), (:ending, 2, 30, false), (:ending, 2, 31, true),
+  ]
+  for (section, site, step, is_struck) in marks {
+    music.score.mark(section, site, step, true)
+    music.score.strike(section, site, step, is_struck)
+  }
+
+  expect decode(song_link) == music and encode(music) == song_link
+}
+
+fn song_opens_with(at: Size, byte: u8) -> Bool {
+  var bytes = codec.from_base64(song_link) else panic("it's base64")
+  if at == bytes.size { bytes.push(byte) } else { bytes[at] = byte }
+  decode(codec.base64_url(bytes)) is not none
+}
+
+test song_opens_with {
+  0, 2  => true
+  0, 1  => false  // A loop with more after it.
+  0, 3  => false  // A later version.
+  20, 4 => false  // No such length.
+  47, 4 => false  // A strike with no mark.
+  63, 3 => false  // More places than it says.
+  64, 4 => false  // No such section.
+  68, 0 => false  // A byte too many.
+}
+
+test "a link has from 1 to 12 places" {
+  count = each(0, 1, 12, 13)
+  var bytes = codec.from_base64(song_link) else panic("it's base64")
+  bytes.truncate(63)
+  bytes.push(u8(count))
+  bytes.grow_by(count, 2)
+  expect (decode(codec.base64_url(bytes)) is not none) == (1 <= count <= 12)
 }

@@ -2,6 +2,7 @@
 import json { Json }
 import ./mains { Mains }
 import ./score { Outlet, Score, Section, Site, is_house, section_count }
+import ./song { Song }
 
 pub const slowest_tempo = 50
 pub const fastest_tempo = 200
@@ -28,6 +29,7 @@ pub data Piece {
   tank: House? = none,
   tempo: Tempo = 110,
   lengths: [Length; section_count] = [:short_march; section_count],
+  song: Song = Song(),
 }
 
 pub Piece is Json {
@@ -64,6 +66,11 @@ pub fn verse_of(length: Length) -> [Length; section_count] {
 pub fn Piece.step_seconds(self) -> F64 { 30.0 / F64(@tempo) }
 pub fn Piece.length(self, section: Section) -> Length { @lengths[Int(section)] }
 
+// Whether they differ in nothing but their places' ids, which can't be seen or heard.
+pub fn Piece.is_like(self, other: Piece) -> Bool {
+  @song.sections() == other.song.sections() and Piece { ..self, song: other.song } == other
+}
+
 pub fn Piece.resize(edit self, section: Section, length: Length) {
   claim every other: Section {
     @length(other) == (if other == section { length } else { (old self).length(other) })
@@ -88,6 +95,11 @@ pub fn Piece.copy_section(edit self, from: Section, to: Section) {
   @resize(to, @length(from))
 }
 
+// Each place's section, and its length.
+pub fn Piece.outline(self) -> List<(Section, Length)> {
+  @song.places.map(it => (it.section, @length(it.section)))
+}
+
 // The outlets that are in the tune, with the marks that are played. A stray click can add a whistle
 // or a hydrant, but it isn't in the tune until it has a mark that's played.
 pub fn Piece.parts(self) -> List<Outlet> {
@@ -95,7 +107,7 @@ pub fn Piece.parts(self) -> List<Outlet> {
   for edit outlet in parts {
     for section in Section.all {
       outlet.marks[Int(section)].retain(
-        (step, _) => section == :verse and step < @length(section).steps
+        (step, _) => @song.sections().has(section) and step < @length(section).steps
       )
     }
   }

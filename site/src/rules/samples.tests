@@ -3,7 +3,9 @@ import random
 import ./mains { Bore, Junction, Mains, Pipe, junction_at }
 import ./network { Network, OpenTap, Tank }
 import ./piece { Piece }
-import ./score { Fitting, Opening, Site, Whistle }
+import ./score { Fitting, Opening, Section, Site, Whistle }
+import ./song { Song }
+import ./tunes
 
 // A run of pipe between any two junctions.
 pub type Run = (Junction, Junction, Bore)
@@ -122,3 +124,15 @@ pub const sampler_saved = `{"mains":{"pipes":[{"trench":{"from":0,"to":3},"bore"
   + `10,11,12,13,14,15,16,17,18,19,20,21,22,23,24,25,26,27,28,29,30,31]},`
   + `{"site":17,"fitting":{"hydrant":"full"},"marks":[23,31]}]},`
   + `"tank":4,"tempo":137,"length":"long_waltz"}`
+
+pub fn song_of(sections: [Section]) -> Song { Song.of(sections) else panic("a song has 1 to 12 places") }
+
+// The Last Drop, with the rest of "Twinkle, Twinkle, Little Star".
+pub fn twinkle() -> Piece {
+  var music = Piece { ..tunes.the_last_drop(), song: song_of([:verse, :chorus, :chorus, :verse]) }
+  for (house, first, second) in [(5, 0, 2), (4, 4, 6), (3, 8, 10), (2, 12, 13)] {
+    for step in [first, second] { music.score.mark(:chorus, 2 * house, step, true) }
+  }
+
+  music
+}

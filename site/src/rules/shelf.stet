@@ -56,23 +56,26 @@ pub fn Shelf.original(self, street: Street) -> Piece {
 
 pub fn Shelf.piece(self, street: Street) -> Piece { @edited.get(street) else @original(street) }
 
-pub fn Shelf.is_edited(self, street: Street) -> Bool { @piece(street) != @original(street) }
+pub fn Shelf.is_edited(self, street: Street) -> Bool {
+  not @piece(street).is_like(@original(street))
+}
 
 // Puts a link's piece on A Friend's Street. Returns false if there are edits in its way.
 pub fn Shelf.receive(edit self, sent: Piece) -> Bool {
   // No link erases what someone has made, on any street.
   claim every street, made in old @edited {
-    @edited.get(street) == made or (street == :shared and made == (old @received else Piece {}))
+    @edited.get(street) == made
+      or (street == :shared and (made.is_like(sent) or made.is_like(old @received else Piece {})))
   }
 
-  claim result == (not (old self).is_edited(:shared) or (old self).piece(:shared) == sent)
+  claim result == (not (old self).is_edited(:shared) or (old self).piece(:shared).is_like(sent))
   claim if result {
     @piece(:shared) == sent and @original(:shared) == sent
   } else {
     identical(self, old self)
   }
 
-  if @is_edited(:shared) and @piece(:shared) != sent { return false }
+  if @is_edited(:shared) and not @piece(:shared).is_like(sent) { return false }
   @edited[:shared] = sent
   @received = sent
   true

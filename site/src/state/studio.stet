@@ -94,7 +94,7 @@ pub fn visit(chosen: Street) {
 pub fn receive(sent: Piece) -> Bool {
   visit(:shared)
   keep_draft()
-  replaced: Piece? = if @has_received and sent != @kept { @kept } else { none }
+  replaced: Piece? = if @has_received and not sent.is_like(@kept) { @kept } else { none }
   if not @saved.change(it => it.receive(sent)) { return false }
   if replaced is some(earlier) { @history.record(earlier) }
   true
