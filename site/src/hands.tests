@@ -1,5 +1,7 @@
 // What page tests do to the street, and read from it.
-import test_tabs { BrowserTab, css, role }
+import test_tabs { BrowserTab, css, open_tab, role }
+import ./rules/link
+import ./rules/piece { Piece }
 
 // Columns and rows can be fractions, to point between the pegs.
 pub fn point_at_peg(tab: BrowserTab, column: F64, row: F64) {
@@ -30,3 +32,5 @@ pub fn agree_to_start_over(tab: BrowserTab) {
   tab.click("Start over")
   tab.click(css("dialog button", text: "Start over"))
 }
+
+pub fn open_piece(music: Piece) -> BrowserTab { open_tab("/#tune={link.encode(music)}") }

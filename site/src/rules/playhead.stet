@@ -1,33 +1,106 @@
-// How the playhead goes from step to step, and from one round of the loop to the next.
+// How the playhead goes from step to step, from place to place, and from one round to the next.
 import ./beat { Beat, is_played }
 import ./network { TankLevel, tank_capacity }
 import ./piece { Piece }
-import ./score { Step }
+import ./score { Section, Step }
+import ./song { Place, Song }
 
-// The tank's water carries over from one round of the loop to the next, so no two rounds need
-// sound alike. `starting_level` is what it held when this one began, and `level` is what it held
-// when this step did. That's none for a step that was picked by hand, and hasn't been played.
+// `place` counts along `song`, which is the order as the playhead last saw it.
+//
+// The tank's water carries over, so no two rounds need sound alike. `starting_level` is what it
+// held when this round began, `pass_level` when this pass through the place did, and `level` when
+// this step did. Those two are none for a step that was picked by hand, and hasn't been played.
 pub data Position {
+  song: Song = Song(),
+  place: Size = 0,
   step: Step = 0,
   starting_level: TankLevel = tank_capacity,
+  pass_level: TankLevel? = none,
   level: TankLevel? = none,
+} where place < song.places.size
+
+pub fn Position.section(self) -> Section { @song.places[@place].section }
+
+// Where the playhead's place is in a song that may have been rearranged, or none if it has gone.
+fn Position.place_in(self, order: Song) -> Size? {
+  claim match result {
+    some(at) => at < order.places.size and order.places[at] == @song.places[@place]
+    none => not order.places.has(@song.places[@place])
+  }
+
+  order.places.find(@song.places[@place])
 }
 
-// The loop may have been shortened since the playhead last moved, which leaves it on the last step.
+// The place that was this far on from the playhead's, going round if need be.
+fn Position.place_ahead(self, distance: Size) -> Place {
+  require distance < @song.places.size
+
+  at = @place + distance
+  @song.places[if at < @song.places.size { at } else { at - @song.places.size }]
+}
+
+// `heir` is the first of the places that followed the playhead's to be left in the song. If none
+// is, it's the song's first.
+spec fn is_heir(from: Position, order: Song, heir: Size) -> Bool {
+  heir < order.places.size
+    and ((any distance in 1..from.song.places.size {
+      order.places[heir] == from.place_ahead(distance)
+        and (every nearer in 1..distance { not order.places.has(from.place_ahead(nearer)) })
+    })
+      or (heir == 0
+        and (every distance in 1..from.song.places.size {
+          not order.places.has(from.place_ahead(distance))
+        })))
+}
+
+fn Position.heir_in(self, order: Song) -> Size {
+  claim is_heir(self, order, result)
+
+  for distance in 1..@song.places.size {
+    if order.places.find(@place_ahead(distance)) is some(at) { return at }
+  }
+
+  0
+}
+
+// The first step of a place. A round begins whenever the song's first place does.
+fn Position.entering(self, order: Song, place: Size, level: TankLevel?) -> Position {
+  require place < order.places.size
+
+  starting_level = if place == 0 { level else @starting_level } else { @starting_level }
+  Position { song: order, place, starting_level, pass_level: level, level }
+}
+
+// The playhead stays with its place, or if that has gone, waits at the start of the next.
+pub fn Position.in_song(self, order: Song) -> Position {
+  claim result.song == order and result.level == @level
+  claim if order.places.has(@song.places[@place]) {
+    order.places[result.place] == @song.places[@place]
+      and result == Position { ..self, song: order, place: result.place }
+  } else {
+    is_heir(self, order, result.place) and result.step == 0
+  }
+
+  if @place_in(order) is some(place) { return Position { ..self, song: order, place } }
+  @entering(order, @heir_in(order), @level)
+}
+
+// The section may have been shortened since the playhead last moved, which leaves it on the last
+// step.
 pub fn Position.step_in(self, music: Piece) -> Step {
-  claim result
-    == (if @step < music.length(:verse).steps { @step } else { music.length(:verse).steps - 1 })
+  spec steps = music.length(@section()).steps
+  claim result == (if @step < steps { @step } else { steps - 1 })
 
-  min(@step, music.length(:verse).steps - 1)
+  min(@step, music.length(@section()).steps - 1)
 }
 
-// The round that the page shows. `planned` is the piece played from `starting_level`, which after
+// The pass that the grid shows. `planned` is the section played from the pass's start, which after
 // an edit isn't how the playhead got here. So from here on, it's played with what's in the tank.
-pub fn Position.round(self, music: Piece, planned: [Beat]) -> List<Beat> {
-  require planned.size == music.length(:verse).steps
+pub fn Position.pass(self, music: Piece, planned: [Beat]) -> List<Beat> {
+  require planned.size == music.length(@section()).steps
   spec here = @step_in(music)
   claim result.size == planned.size
-  claim if is_played(music, :verse, planned) { is_played(music, :verse, result) }
+  claim if is_played(music, @section(), planned) { is_played(music, @section(), result) }
   claim result[here].tank_before == (@level else planned[here].tank_before)
   claim every step in 0..here { result[step] == planned[step] }
   claim every step in here + 1..result.size {
@@ -35,24 +108,24 @@ pub fn Position.round(self, music: Piece, planned: [Beat]) -> List<Beat> {
   }
 
   first = @step_in(music)
-  var round: List<Beat> = planned[..first]
+  var pass: List<Beat> = planned[..first]
   for step in first..planned.size {
     level = if step == first {
       @level else planned[step].tank_before
     } else {
-      round[step - 1].tank_after
+      pass[step - 1].tank_after
     }
 
-    round.push(
+    pass.push(
       if planned[step].tank_before == level {
         planned[step]
       } else {
-        beat.play(music, :verse, step, level)
+        beat.play(music, @section(), step, level)
       }
     )
   }
 
-  round
+  pass
 }
 
 // A step as it's heard, and where the playhead goes as it begins. `music` is the piece as it stood
@@ -62,66 +135,91 @@ pub type Cue {
   pub readonly music: Piece,
   pub readonly played: Beat,
 }
-  claim @position.step < @music.length(:verse).steps and @position.level == @played.tank_before
-  claim @played == beat.play(@music, :verse, @position.step, @played.tank_before)
+  claim @position.song == @music.song and @position.level == @played.tank_before
+  claim @position.step < @music.length(@position.section()).steps
+  claim @played == beat.play(@music, @position.section(), @position.step, @played.tank_before)
 
 pub fn Position.cue(self, music: Piece, level: TankLevel) -> Cue {
+  require @song == music.song
   claim result.position == Position { ..self, step: @step_in(music), level }
   claim result.music == music
 
   step = @step_in(music)
-  Cue {
-    position: Position { ..self, step, level },
-    music,
-    played: beat.play(music, :verse, step, level),
-  }
+  played = beat.play(music, @section(), step, level)
+  Cue { position: Position { ..self, step, level }, music, played }
 }
 
 pub fn Cue.duration(self) -> Duration {
   Duration.from_float_seconds(@music.step_seconds()) else panic("a step lasts for under a second")
 }
 
-// No step is skipped or repeated, and the first follows the last, or any that's been cut from the
-// loop. Each starts with the water that the one before it left.
+// No step is skipped or repeated, and each starts with the water that the one before it left. The
+// next place's first step follows a place's last, or any that's been cut from it, or any of a place
+// that's been removed.
 pub spec fn follows(earlier: Cue, later: Cue) -> Bool {
-  ends_round = earlier.position.step + 1 >= later.music.length(:verse).steps
-  later.position.step == (if ends_round { 0 } else { earlier.position.step + 1 })
-    and later.played.tank_before == earlier.played.tank_after
-    and later.position.starting_level
-      == (if ends_round { earlier.played.tank_after } else { earlier.position.starting_level })
+  (from, to, left) = (earlier.position, later.position, earlier.played.tank_after)
+  (order, was_at) = (later.music.song, from.song.places[from.place])
+  goes_on = order.places.has(was_at) and from.step + 1 < later.music.length(was_at.section).steps
+  place_before = order.places[if to.place == 0 { order.places.size - 1 } else { to.place - 1 }]
+  later.played.tank_before == left
+    and (if goes_on {
+      order.places[to.place] == was_at
+        and to.step == from.step + 1
+        and to.starting_level == from.starting_level
+        and to.pass_level == from.pass_level
+    } else {
+      (if order.places.has(was_at) {
+        place_before == was_at
+      } else {
+        is_heir(from, order, to.place)
+      })
+        and to.step == 0
+        and to.starting_level == (if to.place == 0 { left } else { from.starting_level })
+        and to.pass_level == left
+    })
 }
 
 pub fn Cue.next(self, music: Piece) -> Cue {
   claim follows(self, result) and result.music == music
 
-  (step, level) = (@position.step + 1, @played.tank_after)
-  if step < music.length(:verse).steps { return Position { ..@position, step }.cue(music, level) }
-  Position { starting_level: level }.cue(music, level)
+  (order, step, level) = (music.song, @position.step + 1, @played.tank_after)
+  next_place = match @position.place_in(order) {
+    some(place) if step < music.length(@position.section()).steps =>
+      return Position { ..@position, song: order, place, step }.cue(music, level)
+    some(place) => if place + 1 < order.places.size { place + 1 } else { 0 }
+    none => @position.heir_in(order)
+  }
+
+  @position.entering(order, next_place, level).cue(music, level)
 }
 
-// The next step is played with what this one leaves in the tank, even if it begins another round.
+// The next step is played with what this one leaves in the tank, even if it begins another place or
+// round, and it opens the taps of just its own place's section.
 pub proof fn the_tank_carries_over(music: Piece, last: Cue) {
   claim if last.next(music) returns cue {
-    cue.played == beat.play(music, :verse, cue.position.step, last.played.tank_after)
+    section = music.song.places[cue.position.place].section
+    cue.played == beat.play(music, section, cue.position.step, last.played.tank_after)
   }
 }
 
-// Unless there's been an edit since, it's the step that the grid shows once the playhead has moved.
-pub proof fn what_is_heard_is_shown(music: Piece, last: Cue) {
+// Unless there's been an edit since, it's the step that the grid shows once the playhead has moved,
+// whatever the pass began with.
+pub proof fn what_is_heard_is_shown(music: Piece, last: Cue, pass_level: TankLevel) {
   claim if last.next(music) returns cue
-      and beat.play_pass(music, :verse, cue.position.starting_level) returns planned
-      and cue.position.round(music, planned) returns shown {
+      and beat.play_pass(music, cue.position.section(), pass_level) returns planned
+      and cue.position.pass(music, planned) returns shown {
     cue.played == shown[cue.position.step]
   }
 }
 
-// However the piece is edited, a step that the playhead has come to starts with the water that the
-// last one left. No edit can reach back and fill the tank, or drain it.
-pub proof fn no_edit_makes_water(music: Piece, edited: Piece, last: Cue) {
+// However the piece is edited or rearranged, a step that the playhead has come to starts with the
+// water that the last one left. No edit can reach back and fill the tank, or drain it.
+pub proof fn no_edit_makes_water(music: Piece, edited: Piece, last: Cue, pass_level: TankLevel) {
   claim if last.next(music) returns cue
-      and beat.play_pass(edited, :verse, cue.position.starting_level) returns planned
-      and cue.position.round(edited, planned) returns shown {
-    now = shown[cue.position.step_in(edited)]
+      and cue.position.in_song(edited.song) returns here
+      and beat.play_pass(edited, here.section(), pass_level) returns planned
+      and here.pass(edited, planned) returns shown {
+    now = shown[here.step_in(edited)]
     now.tank_after + now.water.from_tank == last.played.tank_after
   }
 }

@@ -11,23 +11,37 @@ import ./studio
 // works. One that can never catch up still has to answer Pause.
 const most_cued_at_once = 8
 
-var position = Position {}
+var position = Position { song: studio.music.song }
 var last_heard: Cue? = none
 
-// These are kept apart from the step, so that the whole round isn't solved again at each one.
-live starting_level = @position.starting_level
-live planned = beat.play_pass(studio.music, :verse, @starting_level)
+live here = @position.in_song(studio.music.song)
 
-pub live beats = @position.round(studio.music, @planned)
-pub live step = @position.step_in(studio.music)
+// These are kept apart from the step, so that the whole pass isn't solved again at each one.
+pub live place = @here.place
+pub live section = @here.section()
+live starting_level = @here.starting_level
+live played_level = @here.pass_level
+live pass_level = @played_level else beat.level_at(studio.music, @starting_level, @place)
+live planned = beat.play_pass(studio.music, @section, @pass_level)
+
+pub live beats = @here.pass(studio.music, @planned)
+pub live step = @here.step_in(studio.music)
 pub live is_playing = perform.running
 
 // The grid has an edit at once, but the water that's shown is that of the step as it sounds. That
-// may be from before the edit, and may even have been cut from the loop.
+// may be from before the edit, and may even have been cut from the song.
 live heard = if @is_playing { @last_heard } else { none }
 
 pub live now = @heard?.played else @beats[@step]
 pub live step_now = @heard?.position.step else @step
+
+// If its place is removed, the playhead has to know which came next by then.
+task keep_up_with_the_order {
+  run while not @is_playing
+  restart on studio.music.song
+
+  @position = @here
+}
 
 // A browser with no sound device never answers, and the show goes on without it.
 fn open_speaker() { _ = await Speaker.open() }
@@ -50,7 +64,7 @@ action perform() {
   @last_heard = none
   await open_speaker()
   @mime_ends = Clock.monotonic()
-  var lineup = Lineup(@position.cue(studio.music, @now.tank_before))
+  var lineup = Lineup(Position { ..@here, pass_level: @pass_level }.cue(studio.music, @now.tank_before))
   sound(lineup.heard())
   loop {
     for _ in 0..most_cued_at_once {
@@ -81,16 +95,16 @@ pub fn play_or_pause() {
   Speaker.hush()
 }
 
-// Goes back to the first step, with a full tank.
+// Goes back to the start of the song, with a full tank.
 pub fn rewind() {
-  @position = Position {}
+  @position = Position { song: studio.music.song }
   if perform.running { perform() }
 }
 
 // A step that's picked by hand has the water that it would have if the round were played up to it.
 fn move_to(wanted: Step) {
-  if wanted != @position.step {
-    @position = Position { step: wanted, starting_level: @starting_level }
+  if wanted != @here.step {
+    @position = Position { ..@here, step: wanted, pass_level: none, level: none }
   }
 }
 

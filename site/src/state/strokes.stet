@@ -1,7 +1,7 @@
 // The drag that's under way. A second pointer that goes down ends the first one's stroke.
 import ../rules/mains { Bore, Junction }
 import ../rules/piece { Tempo }
-import ../rules/score { Score, Site, Step }
+import ../rules/score { Score, Section, Site, Step }
 import ./player
 import ./studio
 
@@ -20,7 +20,7 @@ pub table Pen | label: Str {
 // If a laying stroke ends without reaching another junction, it was a click, and works on the
 // trench from `last` to `clicked`.
 type Stroke =
-  | marking(with_pen: Pen, site: Site, first: Step, is_set: Bool)
+  | marking(with_pen: Pen, section: Section, site: Site, first: Step, is_set: Bool)
   | laying(last: Junction, clicked: Junction)
   | sliding
 
@@ -61,24 +61,24 @@ pub fn cancel(event: PointerEvent) {
   if lift(event) is not none { studio.drop_draft() }
 }
 
-fn Pen.has_set(self, written: Score, site: Site, step: Step) -> Bool {
+fn Pen.has_set(self, written: Score, section: Section, site: Site, step: Step) -> Bool {
   match self {
-    :mark => written.is_marked(:verse, site, step)
-    :strike => written.is_struck(:verse, site, step)
+    :mark => written.is_marked(section, site, step)
+    :strike => written.is_struck(section, site, step)
   }
 }
 
-fn Pen.set(self, edit written: Score, site: Site, step: Step, is_set: Bool) {
+fn Pen.set(self, edit written: Score, section: Section, site: Site, step: Step, is_set: Bool) {
   match self {
-    :mark => written.mark(:verse, site, step, is_set)
-    :strike => written.strike(:verse, site, step, is_set)
+    :mark => written.mark(section, site, step, is_set)
+    :strike => written.strike(section, site, step, is_set)
   }
 }
 
 // The keys work on one step, with no stroke.
 pub fn toggle(site: Site, step: Step) {
-  held = @pen
-  studio.change(it => held.set(edit it.score, site, step, not held.has_set(it.score, site, step)))
+  (held, section) = (@pen, player.section)
+  studio.change(it => held.set(edit it.score, section, site, step, not held.has_set(it.score, section, site, step)))
   player.look_at(step)
   player.try_out()
 }
@@ -87,15 +87,16 @@ pub fn toggle(site: Site, step: Step) {
 // clears them.
 pub fn begin_marking(event: PointerEvent, site: Site, step: Step) {
   if event.button != 0 { return }
-  begin(event, :marking(@pen, site, step, not @pen.has_set(studio.music.score, site, step)))
+  is_set = @pen.has_set(studio.music.score, player.section, site, step)
+  begin(event, :marking(@pen, player.section, site, step, not is_set))
   mark_through(event, step)
 }
 
 pub fn mark_through(event: PointerEvent, reached: Int) {
-  some(:marking(held, site, first, is_set)) = stroke_of(event) else return
-  last = reached.clamp(0, studio.music.length(:verse).steps - 1)
+  some(:marking(held, section, site, first, is_set)) = stroke_of(event) else return
+  last = reached.clamp(0, studio.music.length(section).steps - 1)
   var written = copy studio.music.score
-  for step in min(first, last)..=max(first, last) { held.set(edit written, site, step, is_set) }
+  for step in min(first, last)..=max(first, last) { held.set(edit written, section, site, step, is_set) }
   if written != studio.music.score { studio.change_draft(it => it.score = copy written) }
   player.look_at(last)
 }

@@ -11,8 +11,8 @@ import ./arrows
 import ./ribbon { Ribbon }
 import ./words
 
-live step_count = studio.music.length(:verse).steps
-live bar_steps = studio.music.length(:verse).bar
+live step_count = studio.music.length(player.section).steps
+live bar_steps = studio.music.length(player.section).bar
 
 // A row is a site's, or with none, it's the steps' numbers.
 live rows: List<Site?> = [none] + studio.music.score.outlets.map(it => some(it.site))
@@ -71,8 +71,8 @@ pub view Legend() {
   <div class="row legend">
     <select
       aria-label="Length"
-      value={studio.music.length(:verse)}
-      on.change={studio.change(it => it.resize(:verse, value))}
+      value={studio.music.length(player.section)}
+      on.change={studio.change(it => it.resize(player.section, value))}
     >
       for length in Length.all { <option value={length.name}>{length.label}</option> }
     </select>

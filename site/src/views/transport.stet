@@ -17,7 +17,7 @@ pub view Transport() {
     <button
       class="ghost icon"
       aria-label="Rewind"
-      data-tip="Back to step 1, with a full tank"
+      data-tip="Back to the start, with a full tank"
       on.click={player.rewind()}
     >
       <Icon name={icons.skip_back}/>
