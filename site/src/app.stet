@@ -16,6 +16,7 @@ import ./views/help { HelpButton }
 import ./views/link_question { LinkQuestion }
 import ./views/readings { Readings }
 import ./views/skyline { Skyline }
+import ./views/song_strip { SongStrip }
 import ./views/step_grid { Legend, StepGrid }
 import ./views/street_card { StreetCard, StreetMenu }
 import ./views/toolbox { Toolbox }
@@ -59,6 +60,7 @@ view Page() {
         }
       </section>
       <section class="score" aria-label="Step grid">
+        if not studio.street.is_job() { <SongStrip/> }
         <div class="scroller"><StepGrid/></div>
         <Legend/>
       </section>

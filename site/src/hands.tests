@@ -34,3 +34,26 @@ pub fn agree_to_start_over(tab: BrowserTab) {
 }
 
 pub fn open_piece(music: Piece) -> BrowserTab { open_tab("/#tune={link.encode(music)}") }
+
+pub fn copy_link(tab: BrowserTab) -> Text {
+  tab.click("Share")
+  tab.click("Copy a link")
+  copied = tab.copied() else panic("nothing was copied")
+  "/#{copied.cut('#').1 else ""}"
+}
+
+pub fn add_place(tab: BrowserTab, section: Str) {
+  tab.click("Add a place")
+  tab.click(role(:menuitem, section))
+}
+
+// The song's sections in their order, with the playhead's place in brackets.
+pub fn order(tab: BrowserTab) -> Text {
+  var sections = List<Text>()
+  for at, name in tab.texts(css(".section-name")) {
+    is_current = tab.attribute("Pick place {at + 1}, {name}", "aria-current") == "true"
+    sections.push(if is_current { "[{name}]" } else { name })
+  }
+
+  sections.join(" ")
+}

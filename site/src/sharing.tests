@@ -1,18 +1,11 @@
-import test_tabs { BrowserTab, css, open_tab, wait }
+import test_tabs { css, open_tab, wait }
 import ./audio/speaker { Speaker }
-import ./hands { agree_to_start_over, go_to, is_marked }
+import ./hands { agree_to_start_over, copy_link, go_to, is_marked }
 import ./listener { Listener }
 import ./rules/link
 import ./rules/samples { sampler_link }
 
 with test_tabs, Speaker = Listener {}
-
-fn copy_link(tab: BrowserTab) -> Text {
-  tab.click("Share")
-  tab.click("Copy a link")
-  copied = tab.copied() else panic("nothing was copied")
-  "/#{copied.cut('#').1 else ""}"
-}
 
 test "a friend gets the street from a link, and keeps their edits to it" {
   set_time_limit(120s)

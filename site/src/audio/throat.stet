@@ -11,7 +11,8 @@ const swell_seconds = 0.018
 const chiff_seconds = 0.04
 const first_chiff = 1.5
 
-// A strike shuts the tap sharply for this share of the step, or for the longest break if that's less.
+// A strike shuts the tap sharply for this share of the step, or for the longest break if that's
+// less.
 const break_share = 0.25
 const longest_break_seconds = 0.08
 const shut_seconds = 0.004
@@ -98,7 +99,10 @@ pub fn Throat.play(edit self, wanted: Tone?, count: Size, rate: F64, edit air: N
   }
 
   @aim(wanted)
-  if not @is_silent() { samples.append(@sing(count - samples.size, rate, swell_seconds, edit air)) }
+  if not @is_silent() {
+    samples.append(@sing(count - samples.size, rate, swell_seconds, edit air))
+  }
+
   samples
 }
 

@@ -321,6 +321,9 @@ pub fn play_rounds(music: Piece, rounds: Size) -> List<Beat> {
 // What a round that began with `starting_level` would have left by the start of a place.
 pub fn level_at(music: Piece, starting_level: TankLevel, place: Size) -> TankLevel {
   var level = starting_level
-  for earlier in music.song.places[..place] { level = level_after(play_pass(music, earlier.section, level)) }
+  for earlier in music.song.places[..place] {
+    level = level_after(play_pass(music, earlier.section, level))
+  }
+
   level
 }

@@ -125,7 +125,9 @@ pub const sampler_saved = `{"mains":{"pipes":[{"trench":{"from":0,"to":3},"bore"
   + `{"site":17,"fitting":{"hydrant":"full"},"marks":[23,31]}]},`
   + `"tank":4,"tempo":137,"length":"long_waltz"}`
 
-pub fn song_of(sections: [Section]) -> Song { Song.of(sections) else panic("a song has 1 to 12 places") }
+pub fn song_of(sections: [Section]) -> Song {
+  Song.of(sections) else panic("a song has 1 to 12 places")
+}
 
 // The Last Drop, with the rest of "Twinkle, Twinkle, Little Star".
 pub fn twinkle() -> Piece {

@@ -41,6 +41,8 @@ pub fn Street.goals(self) -> List<Goal> {
   }
 }
 
+pub fn Street.is_job(self) -> Bool { not @goals().is_empty() }
+
 // `received` is the piece in the last link that was opened.
 pub data Shelf {
   current: Street = :swoon,

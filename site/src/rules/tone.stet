@@ -83,7 +83,9 @@ pub proof fn only_open_supplied_whistles_sound(
 // A tone strikes just when its mark does.
 pub proof fn strikes_are_heard(music: Piece, section: Section, step: Step, level: TankLevel) {
   claim if chord_of(beat.play(music, section, step, level)) returns chord {
-    every tone in chord.tones { tone.is_struck == music.score.is_struck(section, tone.site, step) }
+    every tone in chord.tones {
+      tone.is_struck == music.score.is_struck(section, tone.site, step)
+    }
   }
 }
 

@@ -1,10 +1,18 @@
 // The keyboard's shortcuts.
+import browser
 import widgets/shortcuts { Command }
 import ./player
 import ./strokes { Pen, Tool }
 import ./studio
 
-pub type Order = play_or_pause | rewind | pick_up(Tool) | pick_up_pen(Pen) | undo | redo | abandon_drag
+pub type Order =
+  | play_or_pause
+  | rewind
+  | pick_up(Tool)
+  | pick_up_pen(Pen)
+  | undo
+  | redo
+  | abandon_drag
 
 pub const all: List<Command<Order>> = [
   Command { id: :play_or_pause, label: "Play or pause", keys: "space" },
@@ -21,7 +29,11 @@ pub const all: List<Command<Order>> = [
 
 var listener = shortcuts.Listener()
 
+// A place's handle tells a screen reader that Space drops it, so there it doesn't play.
+fn is_on_handle() -> Bool { document.active_element?.matches(".sortable-handle") else false }
+
 pub fn hear(event: KeyEvent) {
+  if event.key == " " and is_on_handle() { return }
   order = @listener.press(event, all) else return
   match order {
     :play_or_pause => if not event.repeat { player.play_or_pause() }

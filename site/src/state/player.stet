@@ -64,7 +64,8 @@ action perform() {
   @last_heard = none
   await open_speaker()
   @mime_ends = Clock.monotonic()
-  var lineup = Lineup(Position { ..@here, pass_level: @pass_level }.cue(studio.music, @now.tank_before))
+  var lineup =
+    Lineup(Position { ..@here, pass_level: @pass_level }.cue(studio.music, @now.tank_before))
   sound(lineup.heard())
   loop {
     for _ in 0..most_cued_at_once {
@@ -110,6 +111,11 @@ fn move_to(wanted: Step) {
 
 pub fn jump_to(wanted: Step) {
   move_to(wanted)
+  if perform.running { perform() } else { audition() }
+}
+
+pub fn jump_to_place(wanted: Size) {
+  @position = Position { song: studio.music.song, place: wanted, starting_level: @starting_level }
   if perform.running { perform() } else { audition() }
 }
 

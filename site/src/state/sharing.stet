@@ -29,7 +29,9 @@ pub action download_recording() {
   (music, title) = (studio.music, studio.street.title)
   is_loop = music.song.places.size == 1
   rounds = if is_loop { rounds_of_a_loop } else { 1 }
-  toasts.show(if is_loop { "Recording {rounds} times round the loop…" } else { "Recording the song…" })
+  toasts.show(
+    if is_loop { "Recording {rounds} times round the loop…" } else { "Recording the song…" }
+  )
   if await worker.run(() => recording.wav_of(music, rounds)) is some(wav) {
     Files.download(File([Uint8Array(wav)], "{title}.wav", type: "audio/wav"))
   } else {

@@ -78,7 +78,15 @@ fn Pen.set(self, edit written: Score, section: Section, site: Site, step: Step, 
 // The keys work on one step, with no stroke.
 pub fn toggle(site: Site, step: Step) {
   (held, section) = (@pen, player.section)
-  studio.change(it => held.set(edit it.score, section, site, step, not held.has_set(it.score, section, site, step)))
+  studio.change(
+    it => held.set(
+      edit it.score,
+      section,
+      site,
+      step,
+      not held.has_set(it.score, section, site, step),
+    )
+  )
   player.look_at(step)
   player.try_out()
 }
@@ -96,7 +104,10 @@ pub fn mark_through(event: PointerEvent, reached: Int) {
   some(:marking(held, section, site, first, is_set)) = stroke_of(event) else return
   last = reached.clamp(0, studio.music.length(section).steps - 1)
   var written = copy studio.music.score
-  for step in min(first, last)..=max(first, last) { held.set(edit written, section, site, step, is_set) }
+  for step in min(first, last)..=max(first, last) {
+    held.set(edit written, section, site, step, is_set)
+  }
+
   if written != studio.music.score { studio.change_draft(it => it.score = copy written) }
   player.look_at(last)
 }

@@ -100,7 +100,9 @@ pub view Legend() {
 view PenChooser() {
   <div class="segmented" role="group" aria-label="What a press on the grid does">
     for pen in Pen.all {
-      <button aria-pressed={strokes.pen == pen} on.click={strokes.pick_up_pen(pen)}>{pen.label}</button>
+      <button aria-pressed={strokes.pen == pen} on.click={strokes.pick_up_pen(pen)}>
+        {pen.label}
+      </button>
     }
   </div>
 }

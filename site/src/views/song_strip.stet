@@ -1,0 +1,93 @@
+// The song's places in their order, and the controls that arrange them.
+import icons { Icon }
+import extra/sortable { Sortable }
+import widgets/menus
+import ../rules/score { Section }
+import ../rules/song { Place }
+import ../state/arranging
+import ../state/player
+import ../state/studio
+
+live places = studio.music.song.places
+
+fn name_of(place: Place) -> Text {
+  "place {(@places.find(place) else @places.size) + 1}, {place.section.label}"
+}
+
+pub view SongStrip() {
+  <div class="song">
+    <div class="row controls">
+      <h2>"Song"</h2>
+      <AddMenu/>
+      <CopyForm/>
+    </div>
+    <Sortable
+      class="places"
+      items={@places}
+      id={place => place.id}
+      name={place => name_of(place)}
+      label="The song's places"
+      flow={:across}
+      tabindex="-1"
+      on.move={arranging.move(value.from.index, value.to.index)}
+    >
+      view row(place) { <PlaceCard place={place}/> }
+    </Sortable>
+  </div>
+}
+
+view PlaceCard(place: Place) {
+  at = @places.find(place) else return
+
+  <button
+    class="plain place"
+    aria-label="Pick {name_of(place)}"
+    aria-current={at == player.place}
+    on.click={player.jump_to_place(at)}
+  >
+    <b class="section-name">{place.section.label}</b>
+  </button>
+  <button
+    class="ghost icon remove"
+    aria-label="Remove {name_of(place)}"
+    on.click={arranging.remove(place.id)}
+  >
+    <Icon name={icons.x}/>
+  </button>
+}
+
+view AddMenu() {
+  <menus.Menu class="small">
+    view label() { <Icon name={icons.plus}/>"Add a place" }
+    for section in Section.all {
+      <menus.MenuItem on.click={arranging.add(section)}>{section.label}</menus.MenuItem>
+    }
+  </menus.Menu>
+}
+
+// This names both sections, since the grid may turn while it's open.
+view CopyForm() {
+  var from = Section.verse
+  var to = Section.chorus
+
+  fn make_copy() {
+    (source, target) = (@from, @to)
+    studio.change(it => it.copy_section(source, target))
+    menus.close_popover()
+  }
+
+  <menus.Popover class="small" popup_label="Copy one section over another">
+    view label() { <Icon name={icons.files}/>"Copy a section" }
+    <div class="stack">
+      <label>"Copy the" <select value={edit @from}><SectionOptions/></select></label>
+      <label>"Over the" <select value={edit @to}><SectionOptions/></select></label>
+      <button class="primary" disabled={@from == @to} on.click={make_copy()}>
+        "Replace the {@to.label}"
+      </button>
+    </div>
+  </menus.Popover>
+}
+
+view SectionOptions() {
+  for section in Section.all { <option value={section.name}>{section.label}</option> }
+}
