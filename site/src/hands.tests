@@ -1,5 +1,5 @@
 // What page tests do to the street, and read from it.
-import test_tabs { BrowserTab, css, open_tab, role }
+import test_tabs { BrowserTab, becomes_true, css, open_tab, role }
 import ./rules/link
 import ./rules/piece { Piece }
 
@@ -57,3 +57,11 @@ pub fn order(tab: BrowserTab) -> Text {
 
   sections.join(" ")
 }
+
+// Each place's figures, once the strip has caught up.
+pub fn figures(tab: BrowserTab) -> List<Text> {
+  expect becomes_true(2s, () => not tab.is_visible("Catching up…"))
+  tab.texts(css(".figures"))
+}
+
+pub fn liters(tab: BrowserTab) -> Text { figures(tab).map(it => it.cut(' ').0).join(" ") }

@@ -1,11 +1,12 @@
 // Playing and editing a song of several places.
-import test_tabs { css, wait }
+import test_tabs { BrowserTab, css, open_tab, wait }
 import ./audio/speaker { Speaker }
-import ./hands { is_marked, open_piece }
+import ./hands { figures, is_marked, open_piece, order }
 import ./listener { Listener }
 import ./rules/beat
+import ./rules/names
 import ./rules/samples { twinkle }
-import ./rules/tone { chord_of }
+import ./rules/tone { Chord, chord_of }
 
 with test_tabs, Speaker = Listener {}
 
@@ -25,4 +26,57 @@ test "Play sounds the song as it's recorded, the grid turns with it, and Rewind 
   tab.click("Rewind")
   expect tab.count(css(".ruler button")) == 32
     and tab.is_visible("The tank holds 58.4 L of 60.0 L.")
+}
+
+// A step of Twinkle is 0.25 s, and the second place begins at 8 s. Steps 6 and 7 are queued by
+// then.
+fn play_to_step_5_of_the_second_place() -> BrowserTab {
+  tab = open_piece(twinkle())
+  tab.click("Play")
+  wait(9100ms)
+  expect order(tab) == "Verse [Chorus] Chorus Verse" and tab.is_visible("Step 5")
+  tab
+}
+
+fn chords_queued() -> List<Chord> { Speaker.play.calls.map(it => it.args.chord) }
+
+test "when a later place is removed, no step is skipped and the music doesn't stop" {
+  set_time_limit(120s)
+  tab = play_to_step_5_of_the_second_place()
+  tab.click("Remove place 3, Chorus")
+  expect order(tab) == "Verse [Chorus] Verse" and figures(tab)[2] == "26.2 L 0 starved, 0 dry"
+  wait(11s)
+  var shorter = twinkle()
+  _ = shorter.song.remove(2)
+  expect chords_queued()[..80] == beat.play_rounds(shorter, 1).map(chord_of)
+  expect Speaker.open.calls.size == 1
+}
+
+test "when the playhead's place is removed, the next follows the queued steps with their water" {
+  set_time_limit(120s)
+  tab = play_to_step_5_of_the_second_place()
+  expect chords_queued().size == 32 + 7
+  tab.click("Remove place 2, Chorus")
+  expect order(tab) == "Verse [Chorus] Verse"
+  wait(700ms)
+  queued = beat.play_rounds(twinkle(), 1)[..32 + 7]
+  left = beat.level_after(queued)
+  expect tab.is_visible("Step 1") and figures(tab)[1] == "{names.liters(left)} 0 starved, 0 dry"
+  wait(4s)
+  expect chords_queued()[..32 + 7 + 16]
+    == (queued + beat.play_pass(twinkle(), :chorus, left)).map(chord_of)
+  expect Speaker.open.calls.size == 1
+}
+
+test "the playhead stays with its place when another tab moves it, and when that's undone" {
+  set_time_limit(120s)
+  tab = play_to_step_5_of_the_second_place()
+  other = open_tab("/")
+  other.focus("Move place 2, Chorus")
+  for key in ["enter", "right", "right", "enter"] { other.press(key) }
+  wait(1s)
+  expect order(tab) == "Verse Chorus Verse [Chorus]" and tab.is_visible("Step 9")
+  other.click("Undo")
+  wait(1s)
+  expect order(tab) == "Verse [Chorus] Chorus Verse" and tab.is_visible("Step 13")
 }

@@ -12,7 +12,7 @@ const held_note = "/#tune=ATwBAAIBAAwCAEgPAAAA"
 // Each note's first ribbon has a round left end.
 fn notes_drawn(tab: BrowserTab) -> Int { tab.count(css(".ribbon[d*='C0 ']")) }
 
-fn figures(tab: BrowserTab) -> List<Text> {
+fn readings(tab: BrowserTab) -> List<Text> {
   var lines = List<Text>()
   for step in 1..=4 {
     tab.click("Look at step {step}")
@@ -31,7 +31,7 @@ test "a strike breaks a held note in two, changes no water, and goes with its ma
   expect notes_drawn(tab) == 2 and tab.count(css(".ribbon[d*='C24 ']")) == 2
   expect tab.count(css(".strike")) == 1 and tab.count(css("#cell-2-2 .strike")) == 1
   expect tab.attribute("No. 1, step 3", "aria-description") == "Struck afresh"
-  expect figures(tab) == List.filled(4, "No. 1 99% 1.8 L in tune")
+  expect readings(tab) == List.filled(4, "No. 1 99% 1.8 L in tune")
   tab.click("Mark")
   for _ in 0..2 { tab.click("No. 1, step 3") }
   expect notes_drawn(tab) == 1 and tab.count(css(".strike")) == 0

@@ -317,13 +317,3 @@ pub fn play_rounds(music: Piece, rounds: Size) -> List<Beat> {
 
   play_passes(music, rounds * music.song.places.size).flat_map(pass => pass)
 }
-
-// What a round that began with `starting_level` would have left by the start of a place.
-pub fn level_at(music: Piece, starting_level: TankLevel, place: Size) -> TankLevel {
-  var level = starting_level
-  for earlier in music.song.places[..place] {
-    level = level_after(play_pass(music, earlier.section, level))
-  }
-
-  level
-}

@@ -5,6 +5,7 @@ import ../rules/lineup { Lineup }
 import ../rules/playhead { Cue, Position }
 import ../rules/score { Step }
 import ../rules/tone { Chord, chord_of }
+import ./forecaster
 import ./studio
 
 // Four steps fill an empty queue at the fastest tempo, and a slow machine plays some of them as it
@@ -19,9 +20,9 @@ live here = @position.in_song(studio.music.song)
 // These are kept apart from the step, so that the whole pass isn't solved again at each one.
 pub live place = @here.place
 pub live section = @here.section()
-live starting_level = @here.starting_level
+pub live starting_level = @here.starting_level
 live played_level = @here.pass_level
-live pass_level = @played_level else beat.level_at(studio.music, @starting_level, @place)
+live pass_level = @played_level else forecaster.known.level_at(studio.music, @starting_level, @place)
 live planned = beat.play_pass(studio.music, @section, @pass_level)
 
 pub live beats = @here.pass(studio.music, @planned)

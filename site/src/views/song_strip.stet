@@ -2,9 +2,12 @@
 import icons { Icon }
 import extra/sortable { Sortable }
 import widgets/menus
+import ../rules/forecast { Outlook }
+import ../rules/names
 import ../rules/score { Section }
 import ../rules/song { Place }
 import ../state/arranging
+import ../state/forecaster
 import ../state/player
 import ../state/studio
 
@@ -15,11 +18,12 @@ fn name_of(place: Place) -> Text {
 }
 
 pub view SongStrip() {
-  <div class="song">
+  <div class="song" class.behind={forecaster.is_behind}>
     <div class="row controls">
       <h2>"Song"</h2>
       <AddMenu/>
       <CopyForm/>
+      <span class="muted catching-up">if forecaster.is_behind { "Catching up…" }</span>
     </div>
     <Sortable
       class="places"
@@ -29,6 +33,7 @@ pub view SongStrip() {
       label="The song's places"
       flow={:across}
       tabindex="-1"
+      aria-busy={forecaster.is_behind}
       on.move={arranging.move(value.from.index, value.to.index)}
     >
       view row(place) { <PlaceCard place={place}/> }
@@ -38,14 +43,19 @@ pub view SongStrip() {
 
 view PlaceCard(place: Place) {
   at = @places.find(place) else return
+  outlook = if at == player.place { forecaster.playhead_outlook } else { forecaster.known.last_known(place) }
 
   <button
     class="plain place"
     aria-label="Pick {name_of(place)}"
+    aria-describedby="figures-{place.id}"
     aria-current={at == player.place}
     on.click={player.jump_to_place(at)}
   >
     <b class="section-name">{place.section.label}</b>
+    <span id="figures-{place.id}" class="figures">
+      if outlook is some(found) { <Figures outlook={found}/> }
+    </span>
   </button>
   <button
     class="ghost icon remove"
@@ -54,6 +64,18 @@ view PlaceCard(place: Place) {
   >
     <Icon name={icons.x}/>
   </button>
+}
+
+view Figures(outlook: Outlook) {
+  <span class="liters">
+    if studio.music.tank is none { "no tank" } else { {names.liters(outlook.tank_before)} }
+  </span>
+  " "
+  <span class="trouble">
+    <span class.starved={outlook.tally.starved > 0}>"{outlook.tally.starved} starved"</span>
+    ", "
+    <span class.dry={outlook.tally.dry > 0}>"{outlook.tally.dry} dry"</span>
+  </span>
 }
 
 view AddMenu() {
