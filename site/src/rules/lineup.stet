@@ -18,14 +18,17 @@ pub fn Lineup.new(first: Cue) -> Lineup { Lineup { cues: [first] } }
 pub fn Lineup.heard(self) -> read Cue { @cues[0] }
 
 // Lines up one more step if it's due within the lookahead, and returns it for the speaker.
-pub fn Lineup.cue_next(edit self, music: Piece, queued: Duration) -> Cue? {
+pub fn Lineup.cue_next(edit self, music: Piece, is_repeating: Bool, queued: Duration) -> Cue? {
   claim match result {
-    some(cue) => @cues == old @cues + [cue] and cue.music == music and queued < 500ms
+    some(cue) => @cues == old @cues + [cue]
+      and cue.music == music
+      and cue.is_repeating == is_repeating
+      and queued < 500ms
     none => identical(self, old self) and queued > 300ms
   }
 
   if queued > lookahead { return none }
-  cue = @cues[@cues.size - 1].next(music)
+  cue = @cues[@cues.size - 1].next(music, is_repeating: is_repeating)
   @cues.push(cue)
   cue
 }

@@ -10,6 +10,7 @@ import ./song { Place, Song }
 // The tank's water carries over, so no two rounds need sound alike. `starting_level` is what it
 // held when this round began, `pass_level` when this pass through the place did, and `level` when
 // this step did. Those two are none for a step that was picked by hand, and hasn't been played.
+// `has_repeated` says that a place has been played over in this round.
 pub data Position {
   song: Song = Song(),
   place: Size = 0,
@@ -17,6 +18,7 @@ pub data Position {
   starting_level: TankLevel = tank_capacity,
   pass_level: TankLevel? = none,
   level: TankLevel? = none,
+  has_repeated: Bool = false,
 } where place < song.places.size
 
 pub fn Position.section(self) -> Section { @song.places[@place].section }
@@ -68,7 +70,14 @@ fn Position.entering(self, order: Song, place: Size, level: TankLevel?) -> Posit
   require place < order.places.size
 
   starting_level = if place == 0 { level else @starting_level } else { @starting_level }
-  Position { song: order, place, starting_level, pass_level: level, level }
+  has_repeated = @has_repeated and place != 0
+  Position { song: order, place, starting_level, pass_level: level, level, has_repeated }
+}
+
+// A step that's picked by hand has the water that it would have if the round were played up to it.
+// After a repeat that would be another pass's water, so it goes from the start of this pass.
+pub fn Position.picking(self, step: Step) -> Position {
+  Position { ..self, step, pass_level: if @has_repeated { @pass_level } else { none }, level: none }
 }
 
 // The playhead stays with its place, or if that has gone, waits at the start of the next.
@@ -129,11 +138,12 @@ pub fn Position.pass(self, music: Piece, planned: [Beat]) -> List<Beat> {
 }
 
 // A step as it's heard, and where the playhead goes as it begins. `music` is the piece as it stood
-// when the step was cued.
+// when the step was cued, and `is_repeating` is whether Repeat was on.
 pub type Cue {
   pub readonly position: Position,
   pub readonly music: Piece,
   pub readonly played: Beat,
+  pub readonly is_repeating: Bool = false,
 }
   claim @position.song == @music.song and @position.level == @played.tank_before
   claim @position.step < @music.length(@position.section()).steps
@@ -155,12 +165,13 @@ pub fn Cue.duration(self) -> Duration {
 
 // No step is skipped or repeated, and each starts with the water that the one before it left. The
 // next place's first step follows a place's last, or any that's been cut from it, or any of a place
-// that's been removed.
+// that's been removed. With Repeat on, a place that's still there follows itself.
 pub spec fn follows(earlier: Cue, later: Cue) -> Bool {
   (from, to, left) = (earlier.position, later.position, earlier.played.tank_after)
   (order, was_at) = (later.music.song, from.song.places[from.place])
   goes_on = order.places.has(was_at) and from.step + 1 < later.music.length(was_at.section).steps
   place_before = order.places[if to.place == 0 { order.places.size - 1 } else { to.place - 1 }]
+  place_followed = if later.is_repeating { order.places[to.place] } else { place_before }
   later.played.tank_before == left
     and (if goes_on {
       order.places[to.place] == was_at
@@ -169,7 +180,7 @@ pub spec fn follows(earlier: Cue, later: Cue) -> Bool {
         and to.pass_level == from.pass_level
     } else {
       (if order.places.has(was_at) {
-        place_before == was_at
+        place_followed == was_at
       } else {
         is_heir(from, order, to.place)
       })
@@ -179,24 +190,31 @@ pub spec fn follows(earlier: Cue, later: Cue) -> Bool {
     })
 }
 
-pub fn Cue.next(self, music: Piece) -> Cue {
-  claim follows(self, result) and result.music == music
+pub fn Cue.next(self, music: Piece, is_repeating: Bool = false) -> Cue {
+  claim follows(self, result) and result.music == music and result.is_repeating == is_repeating
 
   (order, step, level) = (music.song, @position.step + 1, @played.tank_after)
-  next_place = match @position.place_in(order) {
-    some(place) if step < music.length(@position.section()).steps =>
-      return Position { ..@position, song: order, place, step }.cue(music, level)
-    some(place) => if place + 1 < order.places.size { place + 1 } else { 0 }
-    none => @position.heir_in(order)
+  position = match @position.place_in(order) {
+    some(place) if step < music.length(@position.section()).steps => Position {
+      ..@position,
+      song: order,
+      place,
+      step,
+    }
+    some(place) if is_repeating =>
+      Position { ..@position, has_repeated: true }.entering(order, place, level)
+    some(place) if place + 1 < order.places.size => @position.entering(order, place + 1, level)
+    some(_) => @position.entering(order, 0, level)
+    none => @position.entering(order, @position.heir_in(order), level)
   }
 
-  @position.entering(order, next_place, level).cue(music, level)
+  Cue { ..position.cue(music, level), is_repeating }
 }
 
 // The next step is played with what this one leaves in the tank, even if it begins another place or
 // round, and it opens the taps of just its own place's section.
-pub proof fn the_tank_carries_over(music: Piece, last: Cue) {
-  claim if last.next(music) returns cue {
+pub proof fn the_tank_carries_over(music: Piece, last: Cue, is_repeating: Bool) {
+  claim if last.next(music, is_repeating: is_repeating) returns cue {
     section = music.song.places[cue.position.place].section
     cue.played == beat.play(music, section, cue.position.step, last.played.tank_after)
   }
@@ -204,8 +222,13 @@ pub proof fn the_tank_carries_over(music: Piece, last: Cue) {
 
 // Unless there's been an edit since, it's the step that the grid shows once the playhead has moved,
 // whatever the pass began with.
-pub proof fn what_is_heard_is_shown(music: Piece, last: Cue, pass_level: TankLevel) {
-  claim if last.next(music) returns cue
+pub proof fn what_is_heard_is_shown(
+  music: Piece,
+  last: Cue,
+  is_repeating: Bool,
+  pass_level: TankLevel,
+) {
+  claim if last.next(music, is_repeating: is_repeating) returns cue
       and beat.play_pass(music, cue.position.section(), pass_level) returns planned
       and cue.position.pass(music, planned) returns shown {
     cue.played == shown[cue.position.step]
@@ -214,8 +237,14 @@ pub proof fn what_is_heard_is_shown(music: Piece, last: Cue, pass_level: TankLev
 
 // However the piece is edited or rearranged, a step that the playhead has come to starts with the
 // water that the last one left. No edit can reach back and fill the tank, or drain it.
-pub proof fn no_edit_makes_water(music: Piece, edited: Piece, last: Cue, pass_level: TankLevel) {
-  claim if last.next(music) returns cue
+pub proof fn no_edit_makes_water(
+  music: Piece,
+  edited: Piece,
+  last: Cue,
+  is_repeating: Bool,
+  pass_level: TankLevel,
+) {
+  claim if last.next(music, is_repeating: is_repeating) returns cue
       and cue.position.in_song(edited.song) returns here
       and beat.play_pass(edited, here.section(), pass_level) returns planned
       and here.pass(edited, planned) returns shown {

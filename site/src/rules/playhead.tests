@@ -83,3 +83,13 @@ test "from a place that's removed it goes to the first that followed and is left
   _ = music.song.remove(0)
   expect where_is(last.next(music)) == (0, :chorus, 0)
 }
+
+test "Repeat goes on to the next place if its own is removed, and then stays there" {
+  var music = four_places()
+  var cue = cue_in(music, 1)
+  _ = music.song.remove(1)
+  for step in 0..30 {
+    cue = cue.next(music, is_repeating: true)
+    expect where_is(cue) == (1, :bridge, step % 12)
+  }
+}

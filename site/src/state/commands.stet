@@ -30,7 +30,9 @@ pub const all: List<Command<Order>> = [
 var listener = shortcuts.Listener()
 
 // A place's handle tells a screen reader that Space drops it, so there it doesn't play.
-fn is_on_handle() -> Bool { document.active_element?.matches(".sortable-handle") else false }
+fn is_on_handle() -> Bool {
+  document.active_element?.matches(".sortable-handle") else false
+}
 
 pub fn hear(event: KeyEvent) {
   if event.key == " " and is_on_handle() { return }

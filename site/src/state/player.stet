@@ -15,6 +15,8 @@ const most_cued_at_once = 8
 var position = Position { song: studio.music.song }
 var last_heard: Cue? = none
 
+pub var is_repeating = false
+
 live here = @position.in_song(studio.music.song)
 
 // These are kept apart from the step, so that the whole pass isn't solved again at each one.
@@ -22,7 +24,10 @@ pub live place = @here.place
 pub live section = @here.section()
 pub live starting_level = @here.starting_level
 live played_level = @here.pass_level
-live pass_level = @played_level else forecaster.known.level_at(studio.music, @starting_level, @place)
+
+live pass_level =
+  @played_level else forecaster.known.level_at(studio.music, @starting_level, @place)
+
 live planned = beat.play_pass(studio.music, @section, @pass_level)
 
 pub live beats = @here.pass(studio.music, @planned)
@@ -70,7 +75,7 @@ action perform() {
   sound(lineup.heard())
   loop {
     for _ in 0..most_cued_at_once {
-      sound(lineup.cue_next(studio.music, time_queued()) else break)
+      sound(lineup.cue_next(studio.music, @is_repeating, time_queued()) else break)
     }
 
     // A page that has fallen behind draws only the step that the sound has got to.
@@ -97,17 +102,16 @@ pub fn play_or_pause() {
   Speaker.hush()
 }
 
+pub fn set_repeating(is_on: Bool) { @is_repeating = is_on }
+
 // Goes back to the start of the song, with a full tank.
 pub fn rewind() {
   @position = Position { song: studio.music.song }
   if perform.running { perform() }
 }
 
-// A step that's picked by hand has the water that it would have if the round were played up to it.
 fn move_to(wanted: Step) {
-  if wanted != @here.step {
-    @position = Position { ..@here, step: wanted, pass_level: none, level: none }
-  }
+  if wanted != @here.step { @position = @here.picking(wanted) }
 }
 
 pub fn jump_to(wanted: Step) {

@@ -44,5 +44,6 @@ pub fn replace_edits() { studio.receive_over_edits(@waiting.take() else return) 
 
 fn arrive() {
   selection.clear()
+  player.set_repeating(false)
   player.rewind()
 }

@@ -1,5 +1,6 @@
 .song { display: grid; gap: 0.4rem; padding: 0.25rem 0.6rem 0.5rem; }
 h2 { margin: 0 0.25rem 0 0; color: var(--brass); font-size: 1rem; }
+.repeat[aria-pressed="true"] { background: var(--brass); color: var(--ink); }
 
 .places { display: grid; grid-template-columns: repeat(auto-fill, minmax(9.6rem, 1fr)); gap: 0.35rem; }
 .places :global(.sortable-row) { position: relative; align-items: stretch; gap: 0; padding: 0; }

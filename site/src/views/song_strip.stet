@@ -21,9 +21,19 @@ pub view SongStrip() {
   <div class="song" class.behind={forecaster.is_behind}>
     <div class="row controls">
       <h2>"Song"</h2>
+      <button
+        class="small repeat"
+        aria-pressed={player.is_repeating}
+        data-tip="Play the playhead's place over and over"
+        on.click={player.set_repeating(not player.is_repeating)}
+      >
+        <Icon name={icons.repeat_1}/>"Repeat"
+      </button>
       <AddMenu/>
       <CopyForm/>
-      <span class="muted catching-up">if forecaster.is_behind { "Catching up…" }</span>
+      <span class="muted catching-up">
+        if forecaster.is_behind { "Catching up…" }
+      </span>
     </div>
     <Sortable
       class="places"
@@ -43,7 +53,11 @@ pub view SongStrip() {
 
 view PlaceCard(place: Place) {
   at = @places.find(place) else return
-  outlook = if at == player.place { forecaster.playhead_outlook } else { forecaster.known.last_known(place) }
+  outlook = if at == player.place {
+    forecaster.playhead_outlook
+  } else {
+    forecaster.known.last_known(place)
+  }
 
   <button
     class="plain place"
