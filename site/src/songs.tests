@@ -5,7 +5,8 @@ import ./hands { figures, is_marked, open_piece, order }
 import ./listener { Listener }
 import ./rules/beat
 import ./rules/names
-import ./rules/samples { twinkle }
+import ./rules/piece { Piece }
+import ./rules/samples { song_of, twinkle }
 import ./rules/tone { Chord, chord_of }
 
 with test_tabs, Speaker = Listener {}
@@ -79,4 +80,46 @@ test "the playhead stays with its place when another tab moves it, and when that
   other.click("Undo")
   wait(1s)
   expect order(tab) == "Verse [Chorus] Chorus Verse" and tab.is_visible("Step 13")
+}
+
+test "a drag stays in its section while the music goes on, and then the grid turns" {
+  set_time_limit(120s)
+  tab = open_piece(twinkle())
+  tab.click("Look at step 29")
+  tab.click("Play")
+  tab.point_at("No. 6, step 14", 10.0, 10.0)
+  tab.pointer_down()
+  wait(1500ms)
+  expect order(tab) == "Verse [Chorus] Chorus Verse" and tab.count(css(".playhead")) == 0
+  expect tab.texts(css(".ruler .lane-name")) == ["Verse"]
+  tab.point_at("No. 6, step 20", 10.0, 10.0)
+  expect is_marked(tab, "No. 6, step 20")
+  is_kept = each(true, false)
+  if not is_kept { tab.press("escape") }
+  tab.pointer_up()
+  expect tab.texts(css(".ruler .lane-name")) == ["Chorus"] and tab.count(css(".playhead")) == 1
+  expect tab.count(css(".paint-12 .ribbon")) == 0
+  tab.click("Rewind")
+  expect tab.count(css(".paint-12 .ribbon")) == (if is_kept { 2 + 7 } else { 2 })
+}
+
+test "the arrow keys go on working when the grid turns to a shorter section" {
+  tab = open_piece(twinkle())
+  tab.click("Look at step 32")
+  tab.click("Play")
+  tab.focus("No. 2, step 30")
+  wait(500ms)
+  tab.press("left")
+  expect tab.is_focused("No. 2, step 15")
+}
+
+test "a note is drawn as held from one place into the next, unless it strikes there" {
+  var music = Piece { ..twinkle(), song: song_of([:chorus, :verse]) }
+  music.score.mark(:chorus, 2, 15, true)
+  is_struck = each(false, true)
+  music.score.strike(:verse, 2, 0, is_struck)
+  tab = open_piece(music)
+  expect (tab.count(css("#cell-2-15 .ribbon[d*='C24 ']")) == 1) == is_struck
+  tab.click("Pick place 2, Verse")
+  expect (tab.count(css("#cell-2-0 .ribbon[d*='C0 ']")) == 1) == is_struck
 }

@@ -3,6 +3,7 @@ import ../rules/mains { Bore, Junction }
 import ../rules/piece { Tempo }
 import ../rules/score { Score, Section, Site, Step }
 import ./player
+import ./sheet { Pass }
 import ./studio
 
 pub table Tool | label: Str    | bore: Bore? {
@@ -20,7 +21,7 @@ pub table Pen | label: Str {
 // If a laying stroke ends without reaching another junction, it was a click, and works on the
 // trench from `last` to `clicked`.
 type Stroke =
-  | marking(with_pen: Pen, section: Section, site: Site, first: Step, is_set: Bool)
+  | marking(with_pen: Pen, pass: Pass, site: Site, first: Step, is_set: Bool)
   | laying(last: Junction, clicked: Junction)
   | sliding
 
@@ -29,6 +30,12 @@ pub var pen = Pen.mark
 
 var stroke: Stroke? = none
 var pointer = 0
+
+pub live held_pass: Pass? = if studio.has_draft and @stroke is some(:marking(_, pass, _, _, _)) {
+  pass
+} else {
+  none
+}
 
 fn begin(event: PointerEvent, begun: Stroke) {
   studio.begin_draft()
@@ -77,14 +84,14 @@ fn Pen.set(self, edit written: Score, section: Section, site: Site, step: Step, 
 
 // The keys work on one step, with no stroke.
 pub fn toggle(site: Site, step: Step) {
-  (held, section) = (@pen, player.section)
+  (used, section) = (@pen, sheet.section)
   studio.change(
-    it => held.set(
+    it => used.set(
       edit it.score,
       section,
       site,
       step,
-      not held.has_set(it.score, section, site, step),
+      not used.has_set(it.score, section, site, step),
     )
   )
   player.look_at(step)
@@ -95,21 +102,22 @@ pub fn toggle(site: Site, step: Step) {
 // clears them.
 pub fn begin_marking(event: PointerEvent, site: Site, step: Step) {
   if event.button != 0 { return }
-  is_set = @pen.has_set(studio.music.score, player.section, site, step)
-  begin(event, :marking(@pen, player.section, site, step, not is_set))
+  is_set = @pen.has_set(studio.music.score, sheet.section, site, step)
+  begin(event, :marking(@pen, sheet.pass(), site, step, not is_set))
   mark_through(event, step)
 }
 
 pub fn mark_through(event: PointerEvent, reached: Int) {
-  some(:marking(held, section, site, first, is_set)) = stroke_of(event) else return
+  some(:marking(used, pass, site, first, is_set)) = stroke_of(event) else return
+  section = pass.place.section
   last = reached.clamp(0, studio.music.length(section).steps - 1)
   var written = copy studio.music.score
   for step in min(first, last)..=max(first, last) {
-    held.set(edit written, section, site, step, is_set)
+    used.set(edit written, section, site, step, is_set)
   }
 
   if written != studio.music.score { studio.change_draft(it => it.score = copy written) }
-  player.look_at(last)
+  if sheet.playhead is not none { player.look_at(last) }
 }
 
 pub fn pick_up_pen(chosen: Pen) { @pen = chosen }

@@ -1,9 +1,10 @@
 // What's drawn in a marked cell of the grid. A note is a ribbon, which droops as it goes flat and
 // thins as it softens.
 import ../rules/beat { Reading }
-import ../rules/score { Site, Step }
+import ../rules/score { Section, Step }
 import ../rules/tone
-import ../state/player
+import ../state/sheet
+import ../state/studio
 
 // The top and bottom of a ribbon, in a cell that's 24 units square.
 data Band { top: F64, bottom: F64 }
@@ -14,9 +15,35 @@ fn band_of(reading: Reading) -> Band {
   Band { top, bottom: top + 2.0 + F64(reading.pressure) * 0.012 }
 }
 
+// The section of the place that's this far along the song from the grid's.
+fn section_beside(distance: Int) -> Section? {
+  places = studio.music.song.places
+  places.get((try places.find(sheet.place)) + distance)?.section
+}
+
+fn is_held_from_before(reading: Reading) -> Bool {
+  before = section_beside(-1) else return false
+  last_step = studio.music.length(before).steps - 1
+  not reading.is_struck and studio.music.score.is_marked(before, reading.site, last_step)
+}
+
+fn is_held_on(reading: Reading) -> Bool {
+  after = section_beside(1) else return false
+  studio.music.score.is_marked(after, reading.site, 0)
+    and not studio.music.score.is_struck(after, reading.site, 0)
+}
+
 // Marks that touch are one held note, so their ribbons meet halfway, unless the later one strikes.
 fn joint(reading: Reading, step: Step, neighbor: Int) -> Band? {
-  touching = try (try player.beats.get(neighbor)).at(reading.site)
+  if neighbor < 0 {
+    return if is_held_from_before(reading) { band_of(reading) } else { none }
+  }
+
+  if neighbor >= sheet.beats.size {
+    return if is_held_on(reading) { band_of(reading) } else { none }
+  }
+
+  touching = try sheet.beats[neighbor].at(reading.site)
   if (if neighbor > step { touching.is_struck } else { reading.is_struck }) { return none }
   (band, other) = (band_of(reading), band_of(touching))
   Band { top: (band.top + other.top) / 2.0, bottom: (band.bottom + other.bottom) / 2.0 }

@@ -5,14 +5,15 @@ import ../rules/score { Outlet, Site, Step }
 import ../rules/tally { Tally }
 import ../state/player
 import ../state/selection
+import ../state/sheet
 import ../state/strokes { Pen }
 import ../state/studio
 import ./arrows
 import ./ribbon { Ribbon }
 import ./words
 
-live step_count = studio.music.length(player.section).steps
-live bar_steps = studio.music.length(player.section).bar
+live step_count = studio.music.length(sheet.section).steps
+live bar_steps = studio.music.length(sheet.section).bar
 
 // A row is a site's, or with none, it's the steps' numbers.
 live rows: List<Site?> = [none] + studio.music.score.outlets.map(it => some(it.site))
@@ -40,10 +41,20 @@ fn steer(event: KeyEvent, row: Site?, step: Step) {
 }
 
 pub view StepGrid() {
-  <div class="step-grid" class.striking={strokes.pen == :strike} style.--steps={@step_count}>
-    <div class="playhead" style.--step={player.step}></div>
+  <div
+    class="step-grid"
+    class.striking={strokes.pen == :strike}
+    style.--steps={@step_count}
+    // The focus falls back on this when the grid turns to a section that's too short to have its
+    // cell.
+    tabindex="-1"
+    on.keydown={if event.target_is_self { steer(event, @tab_stop.0, @tab_stop.1) }}
+  >
+    if sheet.playhead is some(step) { <div class="playhead" style.--step={step}></div> }
     <div class="lane ruler">
-      <span class="lane-name">"Step"</span>
+      <span class="lane-name">
+        if studio.music.song.places.size == 1 { "Step" } else { {sheet.section.label} }
+      </span>
       for step in 0..@step_count { <StepNumber step={step}/> }
     </div>
     for outlet in studio.music.score.outlets { <Lane outlet={outlet}/> }
@@ -55,7 +66,7 @@ view StepNumber(step: Step) {
     id="number-{step}"
     class="plain"
     aria-label="Look at step {step + 1}"
-    aria-current={step == player.step}
+    aria-current={sheet.playhead == step}
     tabindex={if @tab_stop == (none, step) { 0 } else { -1 }}
     on.focus={@last_focused = (none, step)}
     on.keydown={steer(event, none, step)}
@@ -66,13 +77,13 @@ view StepNumber(step: Step) {
 }
 
 pub view Legend() {
-  live tally = Tally.of(player.beats, _ => true)
+  live tally = Tally.of(sheet.beats, _ => true)
 
   <div class="row legend">
     <select
       aria-label="Length"
-      value={studio.music.length(player.section)}
-      on.change={studio.change(it => it.resize(player.section, value))}
+      value={studio.music.length(sheet.section)}
+      on.change={studio.change(it => it.resize(sheet.section, value))}
     >
       for length in Length.all { <option value={length.name}>{length.label}</option> }
     </select>
@@ -122,7 +133,7 @@ view Lane(outlet: Outlet) {
 }
 
 view Cell(site: Site, step: Step) {
-  played = player.beats.get(step) else return
+  played = sheet.beats.get(step) else return
   reading = played.at(site)
 
   <button
