@@ -1,30 +1,22 @@
 #!/usr/bin/env node
 // Counts the gaps in ten seconds of music, on the real clock. That depends on the machine, so it's
-// a measurement and not a test. Run `stet build`, and then `slow/gaps.mjs site/tmp/site`.
+// a measurement and not a test. Run `stet build`, and then `slow/gaps.mjs site/tmp/site`. A
+// word after that picks the trials whose names have it.
 import { installBench } from "../test/support/bench.mjs";
 import { startBrowser } from "../test/support/chromium.mjs";
-
-// All 87 pipes, a tank, and all 17 taps open on each of 32 steps, at 200 bpm.
-function largestStreet() {
-  const pipes = [], outlets = [];
-  for (let from = 0; from < 54; from++) {
-    if (from < 51) pipes.push(4 * from + 1);
-    if (from % 3 < 2) pipes.push(4 * from + 3);
-  }
-  for (let site = 1; site <= 17; site++) {
-    outlets.push(site, ...(site % 2 ? [2, 0] : [1, 58 + site]), 255, 255, 255, 255);
-  }
-  return `tune=${Buffer.from([1, 200, 3, 8, 87, 17, ...pipes, ...outlets]).toString("base64url")}`;
-}
+import { largestStreet, longestSong } from "../test/support/largest.mjs";
 
 const trials = [
-  { street: "The largest street", fragment: largestStreet(), tempo: 200, slowdown: 1 },
+  { street: "The largest street", fragment: largestStreet, tempo: 200, slowdown: 1 },
   { street: "Swoon Street", fragment: "", tempo: 110, slowdown: 4 },
   { street: "Swoon Street", fragment: "", tempo: 200, slowdown: 4 },
-  { street: "The largest street", fragment: largestStreet(), tempo: 200, slowdown: 4 },
+  { street: "The largest street", fragment: largestStreet, tempo: 200, slowdown: 4 },
+  ...["nothing", "marks", "pipes", "places"].map(edits => (
+    { street: `The longest song, editing ${edits},`, fragment: longestSong, tempo: 200, edits }
+  )),
 ];
 
-async function listen({ tempo }) {
+async function listen({ tempo, edits }) {
   const start = AudioBufferSourceNode.prototype.start;
   const gaps = [];
   let end, steps = 0, leastQueued = Infinity;
@@ -38,18 +30,51 @@ async function listen({ tempo }) {
     start.call(this, wanted);
   };
 
+  const sleep = milliseconds => new Promise(resolve => setTimeout(resolve, milliseconds));
+  const press = (selector, key, shiftKey) => document.querySelector(selector)
+    .dispatchEvent(new KeyboardEvent("keydown", { key, shiftKey, bubbles: true }));
+  const edit = {
+    marks: turn => bench.click(`No. ${turn % 8 + 1}, step ${turn % 32 + 1}`),
+    pipes: turn => turn % 2 ? bench.click("Undo") : press(".underground", turn % 32 < 16 ? "ArrowRight" : "ArrowLeft", true),
+    places: turn => bench.click(turn % 2 ? "Undo" : "Remove place 2, Chorus"),
+  }[edits];
+
   await bench.setTempo(tempo);
-  await new Promise(resolve => setTimeout(resolve, 1000));
-  await bench.click("Play");
-  await new Promise(resolve => setTimeout(resolve, 10_000));
+  await sleep(1000);
+  const notes = [];
+  if (edit) {
+    // It edits four times a second, from late in the song until the next round has begun.
+    await bench.click("Pick place 11, Bridge");
+
+    // Picking a place sounds its step, which isn't part of the music.
+    await sleep(1000);
+    steps = 0;
+    leastQueued = Infinity;
+    await bench.click("Play");
+    await sleep(1000);
+    const began = performance.now();
+    let turn = 0, lastEdit;
+    while (performance.now() - began < 10_000) {
+      await sleep(began + 250 * turn - performance.now());
+      lastEdit = performance.now();
+      await edit(turn++);
+    }
+    await sleep(0);
+    await bench.until("the strip", () => !document.querySelector(".song.behind"));
+    const behind = (performance.now() - lastEdit) / 1000;
+    notes.push(`${turn} edits`, `the strip ${behind.toFixed(2)} s behind the last`);
+  } else {
+    await bench.click("Play");
+    await sleep(10_000);
+  }
   const spare = `${leastQueued.toFixed(2)} s to spare`;
-  return [`${steps} steps`, spare, `${gaps.length} gaps`, ...gaps].join(", ");
+  return [`${steps} steps`, ...notes, spare, `${gaps.length} gaps`, ...gaps].join(", ");
 }
 
 const browser = await startBrowser(process.argv[2]);
 try {
-  for (const trial of trials) {
-    console.log(`${trial.street} at ${trial.tempo} bpm, with ${100 / trial.slowdown}% of the CPU`);
+  for (const trial of trials.filter(it => it.street.includes(process.argv[3] ?? ""))) {
+    console.log(`${trial.street} at ${trial.tempo} bpm, with ${100 / (trial.slowdown ?? 1)}% of the CPU`);
     for (let run = 0; run < 5; run++) {
       const options = { ...trial, device: "real" };
       console.log(`  ${await browser.visit(trial.fragment, installBench, options, listen)}`);

@@ -1,7 +1,7 @@
 // The strip's figures, and the water that a place has when it's picked.
 import test_tabs { css, open_tab, wait }
 import ./audio/speaker { Speaker }
-import ./hands { add_place, figures, liters, open_piece, order }
+import ./hands { add_place, figures, liters, open_piece, order, point_at_peg }
 import ./listener { Listener }
 import ./rules/samples { twinkle }
 
@@ -59,4 +59,16 @@ test "the next round's strip begins with what this one left, and so does a place
   expect liters(tab) == "0.0 0.0 0.0 0.0" and tab.texts(css(".count.dry")) == ["8 dry"]
   tab.click("Rewind")
   expect liters(tab) == "60.0 37.3 26.2 15.3"
+}
+
+test "the strip and a picked place catch up in the middle of a drag" {
+  set_time_limit(120s)
+  tab = open_piece(twinkle())
+  tab.click("Pick place 4, Verse")
+  point_at_peg(tab, 1.0, 0.0)
+  tab.pointer_down()
+  point_at_peg(tab, 2.0, 0.0)
+  during = figures(tab)
+  tab.pointer_up()
+  expect figures(tab) == during and during[3].ends_with(" 0 starved, 0 dry")
 }

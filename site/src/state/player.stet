@@ -2,6 +2,7 @@
 import ../audio/speaker { Speaker }
 import ../rules/beat
 import ../rules/lineup { Lineup }
+import ../rules/network { TankLevel }
 import ../rules/playhead { Cue, Position }
 import ../rules/score { Step }
 import ../rules/tone { Chord, chord_of }
@@ -25,8 +26,7 @@ pub live section = @here.section()
 pub live starting_level = @here.starting_level
 live played_level = @here.pass_level
 
-live pass_level =
-  @played_level else forecaster.known.level_at(studio.music, @starting_level, @place)
+live pass_level = @played_level else picked_level()
 
 live planned = beat.play_pass(studio.music, @section, @pass_level)
 
@@ -40,6 +40,15 @@ live heard = if @is_playing { @last_heard } else { none }
 
 pub live now = @heard?.played else @beats[@step]
 pub live step_now = @heard?.position.step else @step
+
+// Solving a long song up to a late place would make a drag stutter, so that goes by the strip.
+fn picked_level() -> TankLevel {
+  if studio.has_draft and forecaster.known.outlooks.get(@place - 1) is some(before) {
+    return before.tank_after
+  }
+
+  forecaster.known.level_at(studio.music, @starting_level, @place)
+}
 
 // If its place is removed, the playhead has to know which came next by then.
 task keep_up_with_the_order {

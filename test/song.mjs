@@ -1,0 +1,49 @@
+#!/usr/bin/env node
+// Plays whole songs in the built page, whose strip is solved in a real worker.
+import assert from "node:assert/strict";
+import { after, test } from "node:test";
+import { installBench } from "./support/bench.mjs";
+import { startBrowser } from "./support/chromium.mjs";
+import { longestSong } from "./support/largest.mjs";
+
+const browser = await startBrowser(process.env.SITE);
+after(() => browser.close());
+
+test("a song with a strike is heard just as it's recorded", async () => {
+  const found = await browser.visit("", installBench, {}, async () => {
+    await bench.setTempo(200);
+    const labels = ["Add a place", "Chorus", "Add a place", "Verse", "Pick place 2, Chorus"];
+    labels.push("No. 2, step 1", "No. 2, step 2", "No. 1, step 16", "Strike", "No. 2, step 2");
+    for (const label of [...labels, "Rewind"]) await bench.click(label);
+
+    // Each of those edits sounded its step, and has to die away first.
+    await bench.wait(2);
+    const auditioned = bench.queued.length;
+    await bench.click("Play");
+    await bench.wait(60 * 0.15);
+    const heard = (await bench.heard()).subarray(2 * bench.queued[auditioned].first);
+    const recorded = await bench.recorded();
+    return { frames: recorded.length / 2, difference: bench.largestDifference(heard, recorded) };
+  });
+  assert.equal(found.frames, 80 * 6615 + 44_100);
+  assert.ok(found.difference <= 1, `it's out by ${found.difference}`);
+});
+
+test("the longest song's strip says that it's behind an edit, until it isn't", async () => {
+  const found = await browser.visit(longestSong, installBench, {}, async () => {
+    const isBehind = () => document.querySelector(".song").textContent.includes("Catching up");
+    const last = () => [...document.querySelectorAll(".figures")].at(-1).textContent;
+    await bench.click("Rewind");
+    await bench.until("the strip", () => !isBehind());
+    const before = last();
+    const tank = document.querySelector("[aria-label='Rooftop tank']");
+    tank.value = 0;
+    tank.dispatchEvent(new Event("change", { bubbles: true }));
+    await bench.until("the notice", isBehind);
+    await bench.until("the strip", () => !isBehind());
+    return { before, after: last(), frames: (await bench.recorded()).length / 2 };
+  });
+  assert.match(found.before, /^0\.0 L 256 starved, 0 dry$/);
+  assert.equal(found.after, "no tank 256 starved, 0 dry");
+  assert.equal(found.frames, 384 * 6615 + 44_100);
+});
