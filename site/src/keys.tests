@@ -32,7 +32,7 @@ test "the number keys pick tools, but not while the help is open" {
   tab = open_tab("/")
   tab.press("3")
   tab.click("How it works")
-  expect tab.has_text(css("dialog"), "Below 75%")
+  expect tab.has_text(css("dialog"), "Below 75%") and tab.has_text(css("dialog"), "up to 12 places")
   tab.press("1")
   tab.press("escape")
   expect tab.texts(css(".toolbox [aria-pressed=true]")) == ["Dig up"]

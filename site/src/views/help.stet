@@ -4,6 +4,7 @@ import widgets/dialog
 import widgets/shortcuts
 import ../rules/beat { starved_below }
 import ../rules/names
+import ../rules/song { most_places }
 import ../state/commands
 
 pub view HelpButton() {
@@ -45,6 +46,18 @@ view Explanation() {
   <p>
     "Marks that touch make one held note. To repeat a note without a rest, choose " <b>"Strike"</b>
     " under the grid, and press a whistle's mark. It stops and speaks again, on the same water."
+  </p>
+  <p>
+    "A " <b>"song"</b> " is up to {most_places} places, each playing one of four sections. The strip "
+    "over the grid shows the tank's liters as each place begins, and its starved and dry notes. "
+    "Pick a place to go to it. The grid edits its section, wherever that's played, and "
+    <b>"Copy a section"</b> " gives you a start on another. " <b>"Repeat"</b> " stays in one place "
+    "while you work on it, and the tank carries on."
+  </p>
+  <p>
+    "To move a place, drag it by its dots, or tap them and then where it should go. By the keys, "
+    "press Enter on the dots, then the arrows, then Enter. Its × removes it, and its section keeps "
+    "its marks."
   </p>
   <p>
     "On the grid, the arrow keys move and Enter marks or strikes a step, or looks at it if you're "
