@@ -41,7 +41,7 @@ test "a bad tempo in one street costs the others nothing" {
 
 test "whichever street is damaged, and however, just that one is lost, and it's named" {
   set_time_limit(120s)
-  damaged = Street.all[each(0..8)]
+  damaged = Street.all[each(0..9)]
   var saved = Shelf { current: :empty, received: Piece { tempo: 55 } }
   for street in Street.all { saved.edited[street] = Piece { tempo: 60 + Int(street) } }
   whole = json.encode(saved.piece(damaged))

@@ -1,7 +1,7 @@
 // Each street does what its card says that it does.
 import test_tabs { BrowserTab, css, open_tab, wait }
 import ./audio/speaker { Speaker }
-import ./hands { drag_through, go_to }
+import ./hands { drag_through, figures, go_to, liters, order }
 import ./listener { Listener }
 import ./rules/beat
 import ./rules/network { TankLevel, tank_capacity }
@@ -71,6 +71,17 @@ test "a dry tank fills a step at a time when the gap is mended, and not all at o
 
   // In a rest, 18% of the pressure drives √(0.18 / 0.0122) liters through the pump, pipes and tank.
   expect tab.texts(css(".tank-level")) == ["The tank holds 3.8 L of 60.0 L."]
+}
+
+test "Joy Street's tank runs low in each Chorus, and needs its Bridges to fill" {
+  set_time_limit(120s)
+  tab = open_tab("/")
+  go_to(tab, "Joy Street")
+  expect order(tab) == "[Verse] Chorus Bridge Chorus Bridge Ending"
+  expect liters(tab) == "60.0 37.0 5.8 60.0 11.2 60.0"
+  expect tab.count(css("#cell-12-2 .strike")) == 1 and figures(tab)[3] == "60.0 L 2 starved, 0 dry"
+  tab.click("Remove place 3, Bridge")
+  expect figures(tab)[2] == "5.8 L 11 starved, 0 dry"
 }
 
 test "an empty street is built by following its card" {

@@ -13,7 +13,7 @@ fn to_do(tab: BrowserTab) -> List<Text> { tab.texts(css(".checklist li:not(.met)
 test "the dry end needs its pipe, and one wide length near the pump" {
   set_time_limit(120s)
   tab = open_tab("/")
-  for _ in 0..4 { tab.click("Next street") }
+  for _ in 0..5 { tab.click("Next street") }
   drag_through(tab, [(10.0, 0.0), (16.0, 0.0)])
   tab.click("Wide main")
   drag_through(tab, [(9.0, 0.0), (10.0, 0.0)])

@@ -8,6 +8,7 @@ pub table Street | title: Str {
   swoon          | "Swoon Street"
   waltz          | "Water Tower Waltz"
   last_drop      | "The Last Drop"
+  joy            | "Joy Street"
   empty          | "Your Own Street"
   dry_end        | "Job 1: The Dry End"
   wobble         | "Job 2: Keep the Wobble"
@@ -24,6 +25,7 @@ pub fn Street.original(self) -> Piece {
     :swoon => tunes.swoon_street()
     :waltz => tunes.water_tower_waltz()
     :last_drop => tunes.the_last_drop()
+    :joy => tunes.joy_street()
     :empty | :shared => Piece {}
     :dry_end => tunes.the_dry_end()
     :wobble => tunes.keep_the_wobble()

@@ -1,7 +1,8 @@
 // The streets that come with the page.
 import ./mains { Bore, Column, Mains, Row, junction_at }
 import ./piece { Piece, verse_of }
-import ./score { Opening, Pitch, Score, Site, Voice, Whistle }
+import ./score { Opening, Pitch, Score, Section, Site, Voice, Whistle }
+import ./song { Song }
 
 // A run of pipe from one column and row to another.
 type Run = (Column, Row, Column, Row, Bore)
@@ -15,6 +16,10 @@ fn laid(runs: [Run]) -> Mains {
   street
 }
 
+fn site_of(symbol: u8) -> Site {
+  if symbol.is_digit() { 2 * Int(symbol - '0') } else { 2 * Int(symbol - 'A') + 1 }
+}
+
 // The whistles go on the houses in order. A part has a character for each step, which is a house's
 // number, a hydrant's letter, or a dot for a rest.
 fn scored(whistles: [(Pitch, Voice)], hydrants: Opening, parts: [Str]) -> Score {
@@ -23,13 +28,30 @@ fn scored(whistles: [(Pitch, Voice)], hydrants: Opening, parts: [Str]) -> Score 
   for line in parts {
     for step, symbol in line.bytes {
       if symbol == '.' { continue }
-      site: Site = if symbol.is_digit() { 2 * Int(symbol - '0') } else { 2 * Int(symbol - 'A') + 1 }
+      site = site_of(symbol)
       if not symbol.is_digit() { written.fit(site, :hydrant(hydrants)) }
       written.mark(:verse, site, step, true)
     }
   }
 
   written
+}
+
+// In these parts a dash holds a note, so a number that comes straight after its own note strikes.
+fn add_section(edit written: Score, section: Section, parts: [Str]) {
+  for line in parts {
+    var sounding: Site? = none
+    for step, symbol in line.bytes {
+      last = sounding
+      if symbol != '-' {
+        sounding = if symbol == '.' { none } else { site_of(symbol) }
+      }
+
+      site = sounding else continue
+      written.mark(section, site, step, true)
+      written.strike(section, site, step, symbol != '-' and last == site)
+    }
+  }
 }
 
 pub fn swoon_street() -> Piece {
@@ -94,6 +116,47 @@ pub fn the_last_drop() -> Piece {
     tank: 10,
     tempo: 120,
     lengths: verse_of(:long_march),
+  }
+}
+
+// The tune is Beethoven's "Ode to Joy".
+pub fn joy_street() -> Piece {
+  var written = scored(
+    [
+      (48, :calliope), (55, :calliope), (67, :calliope), (72, :flute), (74, :flute), (76, :flute),
+      (77, :flute), (79, :flute),
+    ],
+    :half,
+    [],
+  )
+  written.fit(site_of('E'), :hydrant(:half))
+  add_section(edit written, :verse, [
+    "6-6-7-8-8-7-6-5-4-4-5-6-6--55---",
+    "1---1---2---2---1---1---2---2---",
+    "E.......E.......E.......E.......",
+  ])
+  add_section(edit written, :chorus, [
+    "6-6-7-8-8-7-6-5-4-4-5-6-5--44---",
+    "..3...3...3...3...3...3...3.....",
+    "1---1---2---2---1---1---2---1---",
+    "E...E...E...E...E...E...E...E...",
+  ])
+  add_section(edit written, :bridge, ["5-5-6-4-5-676-4-5-676-5-4-5-3---"])
+  add_section(edit written, :ending, [
+    "6-6-7-8-8-7-6-5-4-4-5-6-5--44--.",
+    "4-4-5-6-6-5-4-3-3-3-3-4-3---6--.",
+    "1---1---2---2---1---1---2---1--.",
+    "E.......E.......E.......E...E...",
+  ])
+
+  Piece {
+    mains: laid([(0, 0, 8, 0, :narrow), (8, 0, 16, 0, :wide)]),
+    score: written,
+    tank: 10,
+    tempo: 132,
+    lengths: [:long_march; 4],
+    song: Song.of([:verse, :chorus, :bridge, :chorus, :bridge, :ending])
+      else panic("it has six places"),
   }
 }
 

@@ -70,6 +70,17 @@ view Story(street: Street) {
       <h3>"Things to try"</h3>
       <ul><li>"Let it run dry, and then mend the gap while it's still playing."</li></ul>
     }
+    :joy => {
+      <p>
+        "This is a whole song, the Ode to Joy. The full band drinks more than the pump can send, so "
+        "the tank runs low, and each quiet Bridge fills it up again. The strip shows it coming."
+      </p>
+      <h3>"Things to try"</h3>
+      <ul>
+        <li>"Remove the first Bridge, and the next Chorus has nothing to draw on."</li>
+        <li>"Pick a Chorus, turn " <b>"Repeat"</b> " on, and lay pipe until it holds up."</li>
+      </ul>
+    }
     :empty => {
       <p>"This street is yours to build."</p>
       <ol>
