@@ -110,6 +110,7 @@ test "a place is moved by mouse, touch or keys, and takes the playhead with it" 
     :mouse => tab.drag("Move place 1, Verse", "Pick place 3, Bridge")
     :finger => {
       tab.tap("Move place 1, Verse")
+      expect tab.bounding_box(css(".lifted")).y > tab.bounding_box(css(".song")).y
       tab.tap("Pick place 3, Bridge")
     }
     :keys => {

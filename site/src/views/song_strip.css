@@ -3,8 +3,9 @@ h2 { margin: 0 0.25rem 0 0; color: var(--brass); font-size: 1rem; }
 .repeat[aria-pressed="true"] { background: var(--brass); color: var(--ink); }
 
 .places { display: grid; grid-template-columns: repeat(auto-fill, minmax(9.6rem, 1fr)); gap: 0.35rem; }
-.places :global(.sortable-row) { position: relative; align-items: stretch; gap: 0; padding: 0; }
-.places :global(.sortable-row:has([aria-current="true"])) { border-color: var(--brass); background: #f4c15220; }
+.places :global(.sortable-row) { align-items: stretch; gap: 0; padding: 0; }
+.places :global(.sortable-row:not(.lifted)) { position: relative; }
+.places :global(.sortable-row:has([aria-current="true"])) { border-color: var(--brass); background: #3b313b; }
 .places :global(.sortable-handle) { flex: none; align-self: center; width: 1.5rem; min-width: 0; padding-inline: 0.375rem; }
 
 .remove { position: absolute; top: 0; right: 0; width: 1.75rem; min-width: 0; height: 1.6rem; min-height: 0; padding: 0; }
