@@ -50,25 +50,38 @@ pub fn Forecast.last_known(self, place: Place) -> Outlook? {
   @outlooks.get(try @music.song.places.find(place))
 }
 
-fn Forecast.recall_or_solve(self, music: Piece, place: Size, level: TankLevel) -> Outlook {
-  claim result == solve(music, place, level)
+// Forgets all that's known if the piece has been edited.
+pub fn Forecast.for_piece(self, music: Piece) -> Forecast {
+  claim result.music == music
 
-  if place < @outlooks.size and @outlooks[place].tank_before == level and @music == music {
-    return @outlooks[place]
-  }
+  if @music == music { self } else { Forecast { music, outlooks: [] } }
+}
 
-  solve(music, place, level)
+fn Forecast.recall_or_solve(self, place: Size, level: TankLevel) -> Outlook {
+  claim result == solve(@music, place, level)
+
+  if place < @outlooks.size and @outlooks[place].tank_before == level { return @outlooks[place] }
+  solve(@music, place, level)
 }
 
 // The playhead's own place is left out, since the grid has solved that.
 pub fn Forecast.is_current(self, round: Round) -> Bool {
   spec size = round.music.song.places.size
   claim if result and size > 1 {
-    @outlooks.size == size
+    @music == round.music
+      and @outlooks.size == size
       and (every at, outlook in @outlooks {
-        at == round.place or outlook == solve(round.music, at, round.level_for(at, @outlooks))
+        at == round.place or outlook == solve(@music, at, round.level_for(at, @outlooks))
       })
   }
+
+  claim result
+    == (size == 1
+      or (@music == round.music
+        and @outlooks.size == size
+        and (every at, outlook in @outlooks {
+          at == round.place or outlook.tank_before == round.level_for(at, @outlooks)
+        })))
 
   count = round.music.song.places.size
   if count == 1 { return true }
@@ -83,12 +96,19 @@ pub fn Forecast.is_current(self, round: Round) -> Bool {
 pub fn Forecast.updated(self, round: Round) -> Forecast {
   claim result.is_current(round)
 
+  known = @for_piece(round.music)
   var outlooks = List<Outlook>()
   for at in 0..round.music.song.places.size {
-    outlooks.push(@recall_or_solve(round.music, at, round.level_for(at, outlooks)))
+    invariant outlooks.size == at
+    invariant every place, outlook in outlooks {
+      outlook == solve(known.music, place, outlook.tank_before)
+        and outlook.tank_before == round.level_for(place, outlooks)
+    }
+
+    outlooks.push(known.recall_or_solve(at, round.level_for(at, outlooks)))
   }
 
-  Forecast { music: round.music, outlooks }
+  Forecast { music: known.music, outlooks }
 }
 
 // What's in the tank at the start of a place, if the song is played up to it.
@@ -97,11 +117,11 @@ spec fn level_reached(music: Piece, starting_level: TankLevel, place: Size) -> T
   solve(music, place - 1, level_reached(music, starting_level, place - 1)).tank_after
 }
 
-// This is right however far behind the forecast is, and is quick if it isn't.
-pub fn Forecast.level_at(self, music: Piece, starting_level: TankLevel, place: Size) -> TankLevel {
-  claim result == level_reached(music, starting_level, place)
+// This is right however little is known, and is quick if the forecast is current.
+pub fn Forecast.level_at(self, starting_level: TankLevel, place: Size) -> TankLevel {
+  claim result == level_reached(@music, starting_level, place)
 
   var level = starting_level
-  for earlier in 0..place { level = @recall_or_solve(music, earlier, level).tank_after }
+  for earlier in 0..place { level = @recall_or_solve(earlier, level).tank_after }
   level
 }

@@ -23,5 +23,5 @@ test "a forecast lasts as the playhead goes through a round, and until there's a
 
   music.score.mark(:chorus, 2, 15, true)
   expect not known.is_current(Round { music, starting_level: 60_000, place: 3, left: 0 })
-  expect known.level_at(music, 60_000, 3) == beat.play_rounds(music, 1)[64].tank_before
+  expect known.for_piece(music).level_at(60_000, 3) == beat.play_rounds(music, 1)[64].tank_before
 }

@@ -36,13 +36,17 @@ pub Piece is Json {
   is_saved = true
   version = 2
 
-  fn upgrade(take old: PieceV1) -> Piece {
+  fn upgrade(take earlier: PieceV1) -> Piece {
+    claim result.song.sections() == [:verse] and result.length(:verse) == earlier.length
+    claim result.mains == earlier.mains and result.score == earlier.score
+    claim result.tank == earlier.tank and result.tempo == earlier.tempo
+
     Piece {
-      mains: old.mains,
-      score: old.score,
-      tank: old.tank,
-      tempo: old.tempo,
-      lengths: verse_of(old.length),
+      mains: earlier.mains,
+      score: earlier.score,
+      tank: earlier.tank,
+      tempo: earlier.tempo,
+      lengths: verse_of(earlier.length),
     }
   }
 }
@@ -68,6 +72,14 @@ pub fn Piece.length(self, section: Section) -> Length { @lengths[Int(section)] }
 
 // Whether they differ in nothing but their places' ids, which can't be seen or heard.
 pub fn Piece.is_like(self, other: Piece) -> Bool {
+  claim result
+    == (@mains == other.mains
+      and @score == other.score
+      and @tank == other.tank
+      and @tempo == other.tempo
+      and @lengths == other.lengths
+      and @song.sections() == other.song.sections())
+
   @song.sections() == other.song.sections() and Piece { ..self, song: other.song } == other
 }
 

@@ -2,7 +2,7 @@
 import ./beat { Beat, is_played }
 import ./network { TankLevel, tank_capacity }
 import ./piece { Piece }
-import ./score { Section, Step }
+import ./score { Section, Site, Step }
 import ./song { Place, Song }
 
 // `place` counts along `song`, which is the order as the playhead last saw it.
@@ -212,7 +212,7 @@ pub fn Cue.next(self, music: Piece, is_repeating: Bool = false) -> Cue {
 }
 
 // The next step is played with what this one leaves in the tank, even if it begins another place or
-// round, and it opens the taps of just its own place's section.
+// round.
 pub proof fn the_tank_carries_over(music: Piece, last: Cue, is_repeating: Bool) {
   claim if last.next(music, is_repeating: is_repeating) returns cue {
     section = music.song.places[cue.position.place].section
@@ -250,5 +250,18 @@ pub proof fn no_edit_makes_water(
       and here.pass(edited, planned) returns shown {
     now = shown[here.step_in(edited)]
     now.tank_after + now.water.from_tank == last.played.tank_after
+  }
+}
+
+// Nothing leaks in from another section, or from a place that's been removed: whatever has been
+// done to the song, the taps that open next are those of a place that's in it now.
+pub proof fn only_its_own_marks_are_heard(music: Piece, last: Cue, is_repeating: Bool) {
+  claim if last.next(music, is_repeating: is_repeating) returns cue {
+    section = music.song.places[cue.position.place].section
+    cue.position.step < music.length(section).steps
+      and (every site: Site {
+        cue.played.readings.any(it => it.site == site)
+          == music.score.is_marked(section, site, cue.position.step)
+      })
   }
 }

@@ -67,10 +67,18 @@ pub data Outlet { key site: Site, fitting: Fitting, marks: [Map<Step, Mark>; sec
 pub Outlet is Json {
   version = 2
 
-  fn upgrade(take old: OutletV1) -> Outlet {
+  fn upgrade(take earlier: OutletV1) -> Outlet {
+    claim result.site == earlier.site and result.fitting == earlier.fitting
+    claim every section: Section {
+      every step: Step {
+        result.is_marked(section, step) == (section == :verse and earlier.marks.has(step))
+          and not result.is_struck(section, step)
+      }
+    }
+
     var verse = Map<Step, Mark>()
-    for step in old.marks { verse[step] = :held }
-    Outlet { site: old.site, fitting: old.fitting, marks: [verse, Map(), Map(), Map()] }
+    for step in earlier.marks { verse[step] = :held }
+    Outlet { site: earlier.site, fitting: earlier.fitting, marks: [verse, Map(), Map(), Map()] }
   }
 }
 

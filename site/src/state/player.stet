@@ -47,7 +47,7 @@ fn picked_level() -> TankLevel {
     return before.tank_after
   }
 
-  forecaster.known.level_at(studio.music, @starting_level, @place)
+  forecaster.known.for_piece(studio.music).level_at(@starting_level, @place)
 }
 
 // If its place is removed, the playhead has to know which came next by then.

@@ -48,7 +48,9 @@ view Explanation() {
     " under the grid, and press a whistle's mark. It stops and speaks again, on the same water."
   </p>
   <p>
-    "A " <b>"song"</b> " is up to {most_places} places, each playing one of four sections. The strip "
+    "A "
+    <b>"song"</b>
+    " is up to {most_places} places, each playing one of four sections. The strip "
     "over the grid shows the tank's liters as each place begins, and its starved and dry notes. "
     "Pick a place to go to it. The grid edits its section, wherever that's played, and "
     <b>"Copy a section"</b> " gives you a start on another. " <b>"Repeat"</b> " stays in one place "
