@@ -31,11 +31,12 @@ async function listen({ tempo, edits }) {
   };
 
   const sleep = milliseconds => new Promise(resolve => setTimeout(resolve, milliseconds));
-  const press = (selector, key, shiftKey) => document.querySelector(selector)
-    .dispatchEvent(new KeyboardEvent("keydown", { key, shiftKey, bubbles: true }));
+  const lay = way => document.querySelector(".underground")
+    .dispatchEvent(new KeyboardEvent("keydown",
+      { key: `Arrow${way}`, shiftKey: true, bubbles: true }));
   const edit = {
     marks: turn => bench.click(`No. ${turn % 8 + 1}, step ${turn % 32 + 1}`),
-    pipes: turn => turn % 2 ? bench.click("Undo") : press(".underground", turn % 32 < 16 ? "ArrowRight" : "ArrowLeft", true),
+    pipes: turn => turn % 2 ? bench.click("Undo") : lay(turn % 32 < 16 ? "Right" : "Left"),
     places: turn => bench.click(turn % 2 ? "Undo" : "Remove place 2, Chorus"),
   }[edits];
 
@@ -74,7 +75,8 @@ async function listen({ tempo, edits }) {
 const browser = await startBrowser(process.argv[2]);
 try {
   for (const trial of trials.filter(it => it.street.includes(process.argv[3] ?? ""))) {
-    console.log(`${trial.street} at ${trial.tempo} bpm, with ${100 / (trial.slowdown ?? 1)}% of the CPU`);
+    const share = 100 / (trial.slowdown ?? 1);
+    console.log(`${trial.street} at ${trial.tempo} bpm, with ${share}% of the CPU`);
     for (let run = 0; run < 5; run++) {
       const options = { ...trial, device: "real" };
       console.log(`  ${await browser.visit(trial.fragment, installBench, options, listen)}`);

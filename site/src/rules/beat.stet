@@ -283,7 +283,11 @@ pub fn play_pass(music: Piece, section: Section, starting_level: TankLevel) -> L
 }
 
 // What's left in the tank at the end of a pass.
-pub fn level_after(pass: [Beat]) -> TankLevel { pass[pass.size - 1].tank_after }
+pub fn level_after(pass: [Beat]) -> TankLevel {
+  claim pass.last()?.tank_after == result
+
+  pass[pass.size - 1].tank_after
+}
 
 // The passes go round and round the song in its order, from a full tank, and each is played with
 // what the last one left. So all that `play_pass` claims is true of each, at that level.
@@ -311,9 +315,7 @@ fn play_passes(music: Piece, count: Size) -> List<List<Beat>> {
 
 // Plays several times through the song, starting with a full tank.
 pub fn play_rounds(music: Piece, rounds: Size) -> List<Beat> {
-  claim if play_passes(music, rounds * music.song.places.size) returns passes {
-    result == passes.flat_map(pass => pass)
-  }
+  claim result == play_passes(music, rounds * music.song.places.size).flat_map(pass => pass)
 
   play_passes(music, rounds * music.song.places.size).flat_map(pass => pass)
 }

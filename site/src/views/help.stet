@@ -58,8 +58,8 @@ view Explanation() {
   </p>
   <p>
     "To move a place, drag it by its dots, or tap them and then where it should go. By the keys, "
-    "press Enter on the dots, then the arrows, then Enter. Its × removes it, and its section keeps "
-    "its marks."
+    "press Enter on the dots, then the arrows, then Enter. Its × removes it, and its section "
+    "keeps its marks."
   </p>
   <p>
     "On the grid, the arrow keys move and Enter marks or strikes a step, or looks at it if you're "

@@ -72,8 +72,8 @@ view Story(street: Street) {
     }
     :joy => {
       <p>
-        "This is a whole song, the Ode to Joy. The full band drinks more than the pump can send, so "
-        "the tank runs low, and each quiet Bridge fills it up again. The strip shows it coming."
+        "This is a whole song, the Ode to Joy. The full band drinks more than the pump can send, "
+        "so the tank runs low, and each quiet Bridge fills it up again. The strip shows it coming."
       </p>
       <h3>"Things to try"</h3>
       <ul>
