@@ -6,6 +6,41 @@ import { installBench } from "../test/support/bench.mjs";
 import { startBrowser } from "../test/support/chromium.mjs";
 import { largestStreet, longestSong } from "../test/support/largest.mjs";
 
+// Drags along an element once a second while the music plays, with the browser's own mouse events.
+// Those put off the page's timers, which made-up ones don't.
+const dragging = selector => async inTab => {
+  const sleep = milliseconds => new Promise(resolve => setTimeout(resolve, milliseconds));
+  const ask = async expression =>
+    (await inTab("Runtime.evaluate", { expression, returnByValue: true })).result.value;
+  const screen = { width: 1400, height: 1300, deviceScaleFactor: 1, mobile: false };
+  await inTab("Emulation.setDeviceMetricsOverride", screen);
+  while (!await ask(`!!document.querySelector(".playing")`)) await sleep(100);
+  await sleep(1000);
+
+  const box = await ask(`document.querySelector("${selector}").getBoundingClientRect().toJSON()`);
+  const began = Date.now();
+  for (let stroke = 0; Date.now() - began < 7000; stroke++) {
+    const y = box.y + box.height * [0.28, 0.56, 0.83][stroke % 3];
+    const mouse = (type, share) => inTab("Input.dispatchMouseEvent", {
+      type, x: box.x + box.width * (0.13 + 0.84 * share), y, button: "left", clickCount: 1,
+    });
+    await inTab("Input.dispatchKeyEvent", { type: "keyDown", key: stroke % 2 ? "2" : "1" });
+    await mouse("mousePressed", 0);
+    for (let move = 1; move <= 60; move++) {
+      mouse("mouseMoved", move / 60);
+      await sleep(16);
+    }
+    await mouse("mouseReleased", 1);
+  }
+};
+
+const drags = {
+  marks: ".lane.paint-4",
+  pipes: ".underground",
+  tempo: "[aria-label=Tempo]",
+  places: ".places",
+};
+
 const trials = [
   { street: "The largest street", fragment: largestStreet, tempo: 200, slowdown: 1 },
   { street: "Swoon Street", fragment: "", tempo: 110, slowdown: 4 },
@@ -14,6 +49,12 @@ const trials = [
   ...["nothing", "marks", "pipes", "places"].map(edits => (
     { street: `The longest song, editing ${edits},`, fragment: longestSong, tempo: 200, edits }
   )),
+  ...Object.entries(drags).map(([name, selector]) => ({
+    street: `The longest song, dragging ${name},`,
+    fragment: longestSong,
+    tempo: 200,
+    hand: dragging(selector),
+  })),
 ];
 
 async function listen({ tempo, edits }) {

@@ -47,3 +47,20 @@ test("the longest song's strip says that it's behind an edit, until it isn't", a
   assert.equal(found.after, "no tank 256 starved, 0 dry");
   assert.equal(found.frames, 384 * 6615 + 44_100);
 });
+
+test("edits keep the music going while a busy browser puts off its timers", async () => {
+  const { queued, playhead } = await browser.visit(longestSong, installBench, {}, async () => {
+    await bench.click("Play");
+    await bench.wait(1);
+    for (let step = 1; step <= 20; step++) {
+      bench.stall(0.2);
+      await bench.click(`No. 1, step ${step}`);
+    }
+    return { queued: bench.queued, playhead: bench.playhead() };
+  });
+
+  // Five seconds is the second step of the second place.
+  assert.equal(playhead, "2");
+  const starts = queued.map(step => step.first - queued[0].first);
+  assert.deepEqual(starts, Array.from({ length: 37 }, (_, at) => at * 6615));
+});

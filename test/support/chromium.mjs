@@ -61,6 +61,7 @@ export async function startBrowser(site) {
   return {
     // Opens the page with nothing saved, and gives the result of `steps`. Both functions run in
     // the page, so they can't use this program's variables. `prepare` runs before the page's code.
+    // `options.hand` runs here meanwhile, and can send the tab real input.
     async visit(fragment, prepare, options, steps) {
       const context = await send("Target.createBrowserContext");
       try {
@@ -77,12 +78,14 @@ export async function startBrowser(site) {
         });
         const url = `http://127.0.0.1:${server.address().port}/#${fragment}`;
         await inTab("Page.navigate", { url });
+        const hand = options.hand?.(inTab);
         const { result, exceptionDetails } = await inTab("Runtime.evaluate", {
           expression: `(${steps})(${JSON.stringify(options)})`,
           awaitPromise: true,
           returnByValue: true,
           userGesture: true,
         });
+        await hand;
         if (exceptionDetails) throw new Error(exceptionDetails.exception.description);
         return result.value;
       } finally {

@@ -14,7 +14,7 @@ import ./studio
 const most_cued_at_once = 8
 
 var position = Position { song: studio.music.song }
-var last_heard: Cue? = none
+var lineup: Lineup? = none
 
 pub var is_repeating = false
 
@@ -36,7 +36,7 @@ pub live is_playing = perform.running
 
 // The grid has an edit at once, but the water that's shown is that of the step as it sounds. That
 // may be from before the edit, and may even have been cut from the song.
-live heard = if @is_playing { @last_heard } else { none }
+live heard = if @is_playing { @lineup?.heard() } else { none }
 
 pub live now = @heard?.played else @beats[@step]
 pub live step_now = @heard?.position.step else @step
@@ -76,24 +76,36 @@ action perform() {
   restart if running
 
   audition.stop()
-  @last_heard = none
+  @lineup = none
   await open_speaker()
   @mime_ends = Clock.monotonic()
-  var lineup =
-    Lineup(Position { ..@here, pass_level: @pass_level }.cue(studio.music, @now.tank_before))
-  sound(lineup.heard())
-  loop {
-    for _ in 0..most_cued_at_once {
-      sound(lineup.cue_next(studio.music, @is_repeating, time_queued()) else break)
-    }
+  first = Position { ..@here, pass_level: @pass_level }.cue(studio.music, @now.tank_before)
+  sound(first)
+  @lineup = Lineup(first)
+  while keep_time() is some(rest) { await sleep(rest) }
+}
 
-    // A page that has fallen behind draws only the step that the sound has got to.
-    queued = time_queued()
-    lineup.catch_up(queued)
-    @position = lineup.heard().position
-    @last_heard = lineup.heard()
-    await sleep(lineup.rest(queued))
+// A browser puts off its timers while it's busy with a drag or a held key, for seconds on end if
+// each move is a slow edit. So the edits keep time too.
+task keep_time_through_edits {
+  restart on studio.music
+
+  if @is_playing { _ = keep_time() }
+}
+
+// Queues the steps that are due, moves the playhead, and says how soon to do that again.
+fn keep_time() -> Duration? {
+  var steps = try @lineup.take()
+  for _ in 0..most_cued_at_once {
+    sound(steps.cue_next(studio.music, @is_repeating, time_queued()) else break)
   }
+
+  // A page that has fallen behind draws only the step that the sound has got to.
+  queued = time_queued()
+  steps.catch_up(queued)
+  @position = steps.heard().position
+  @lineup = steps
+  steps.rest(queued)
 }
 
 // Sounds the step that's showing, and lets it ring out.
