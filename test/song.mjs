@@ -37,9 +37,12 @@ test("the longest song's strip says that it's behind an edit, until it isn't", a
     await bench.until("the strip", () => !isBehind());
     const before = last();
     const tank = document.querySelector("[aria-label='Rooftop tank']");
+    let wasBehind = false;
+    new MutationObserver(() => wasBehind ||= isBehind())
+      .observe(document.body, { subtree: true, childList: true, attributes: true });
     tank.value = 0;
     tank.dispatchEvent(new Event("change", { bubbles: true }));
-    await bench.until("the notice", isBehind);
+    await bench.until("the notice", () => wasBehind);
     await bench.until("the strip", () => !isBehind());
     return { before, after: last(), frames: (await bench.recorded()).length / 2 };
   });

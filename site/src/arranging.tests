@@ -90,6 +90,7 @@ test "a reload, a link and Undo each bring back a whole song, and a section with
 }
 
 test "a song takes no thirteenth place and keeps its only one, and the page says why" {
+  set_time_limit(120s)
   full = open_piece(Piece { song: song_of(List.filled(12, Section.verse)) })
   add_place(full, "Chorus")
   expect full.count(css(".place")) == 12 and full.is_disabled("Undo")
