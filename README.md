@@ -19,9 +19,13 @@ It's written in Stet, whose pages are experimental. It has only been tried in Ch
   any roof.
 - **Click or drag on the grid** to mark when each tap opens. Marks that touch are one held note. A
   starved note droops and turns orange. Point at it, or click its step's number, to see why.
-- **Streets** has three tunes, an empty street, and three plumbing jobs with budgets. Each keeps its
-  own edits in the browser, and all of that browser's tabs show the same street. **Start over** puts
-  a street back as it came.
+- Choose **Strike** under the grid, and a press on a whistle's mark repeats the note without a rest.
+- **The strip** over the grid is the song. Pick a place to edit its section, drag it by its dots to
+  move it, or press its × to remove it. Over it are **Repeat**, **Add a place** and **Copy a
+  section**.
+- **Streets** has three tunes, a whole song on Joy Street, an empty street, and three plumbing jobs
+  with budgets. Each keeps its own edits in the browser, and all of that browser's tabs show the
+  same street. **Start over** puts a street back as it came.
 - **Share** copies a link or downloads a WAV file. A link opens as A Friend's Street, in place of
   the last one, and asks first if that has been edited.
 - The ⓘ button lists the keys.
@@ -34,22 +38,27 @@ These are proved for every street, step and level of the tank, whatever the floa
    the taps. The tank loses just what it gives, and is never overdrawn or overfilled.
 2. **A whistle with no path to a supply stays silent.** It draws no water, and is left out of the
    step's chord. Every open whistle that does have a path is in that chord.
-3. **Taps open on exactly their marked steps.** Marking a step changes no other mark and no
-   tuning, and retuning a whistle changes no mark.
+3. **Taps open on exactly the steps that are marked in the section that's playing,** and a tone
+   strikes just when its mark does. Marking or striking a step changes no other, in any section, and
+   no tuning. A strike opens and shuts no tap, and goes when its mark is cleared. Retuning a whistle
+   changes no mark.
 4. **A starved note names the thirstiest open outlet on its own pipes, and the thirstiest on the
    street.** Those differ just when the street's isn't joined to it. A note is flagged just when it
    has a path to a supply and less than 75% of full pressure. Putting that in words is only tested.
 5. **Each tone in a chord has its own whistle's voice and pitch,** sagged and softened by the
    pressure under its own house. Less pressure never sharpens a note. A steady note is at most a
    quarter of a semitone flat, and a starved one at least that.
-6. **Each step starts with what the last one left in the tank,** within a round and from one round
-   to the next, and the rules above hold at that level. That covers the steps that are lined up for
-   the speaker, whatever edits come between them, and the rounds that the grid, the recording and
-   the jobs are given. No edit changes what the tank held as the playhead came to its step.
-7. **Steps are lined up in order, with none skipped,** and the first follows the last. Each is
-   played as the piece stands when it's lined up. One is always taken when 0.3 s of sound or less is
-   queued, and never when 0.5 s or more is. Waking in time to do that, and telling which step is
-   being heard, are only tested.
+6. **Each step starts with what the last one left in the tank,** from place to place, pass to pass
+   and round to round, and the rules above hold at that level. That covers the steps that are lined
+   up for the speaker, whatever edits come between them, the pass that the grid is given, and the
+   rounds of the recording and the jobs. No edit or rearranging changes what the tank held as the
+   playhead came to its step.
+7. **Steps are lined up in the song's order, with none skipped,** and the first place follows the
+   last. With Repeat on, a place follows itself. They stay with their place however the song is
+   rearranged, and if it's removed, go to the first step of the next that's left. Each is played as
+   the piece stands when it's lined up. One is always taken when 0.3 s of sound or less is queued,
+   and never when 0.5 s or more is. Waking in time to do that, and telling which step is being
+   heard, are only tested.
 8. **No step is scheduled over the last one, or in the past.** One that's queued in time begins on
    the sample after the last one ends.
 9. **A job's goal for notes or hydrants is met just when it holds on every step of eight rounds,**
@@ -60,6 +69,15 @@ These are proved for every street, step and level of the tank, whatever the floa
     street that's open is only tested.
 12. **Saved streets that can be read whole are read just as they are,** with no loss reported.
     Keeping the rest when some are damaged is only tested.
+13. **An older saved street becomes a song of one Verse,** with the same pipes, fittings, marks,
+    tank, tempo and length, and no strikes. That it sounds the same is only tested.
+14. **Resizing or copying over a section changes no other,** and removing an outlet takes just its
+    own marks, from all four.
+15. **A song has 1 to 12 places.** Adding or removing one is refused just at those limits. Adding,
+    moving or removing one keeps the rest in order, and is given no section to change.
+16. **When the strip isn't behind, each of its other places is solved for the piece as it stands,**
+    from the water that the place before it leaves. The playhead's own place is the grid's pass.
+    Counting the starved and dry notes, and catching up in time, are only tested.
 
 ## Songs
 
@@ -110,14 +128,26 @@ The owner decided these:
 Where the brief was silent, we decided these:
 
 - The supplies are the pump, and the tank while it holds at least 50 mL. The tank starts with 60
-  liters, and carries its level from one round of the loop to the next. Rewind fills it.
+  liters, and carries its level from one round to the next. Rewind fills it.
 - The grid and the pipes show an edit at once. While the music plays, the water, the gauges and the
   readings are those of the step that's heard, so they have the edit when the sound does.
-- From the playhead on, the grid shows how the edited piece would go with what's in the tank. Behind
-  it, it shows how that would have gone from the start of the round. A step that's picked by hand
-  gets its water in that way too.
-- If the loop is cut short, the steps that were queued are still heard. The playhead waits on the
-  grid's last step meanwhile, and the readings give their true numbers.
+- From the playhead on, the grid and the strip show how the edited piece would go with what's in the
+  tank. Behind it, the grid shows how that would have gone from the start of the pass, and the strip
+  from the start of the round.
+- A step or a place that's picked by hand gets its water from the start of the round. After a
+  repeat, a step gets it from the start of its pass, so that looking at it doesn't change it. During
+  a drag that water comes from the strip, and may be as far behind.
+- A round begins whenever the song's first place does, even if that's by Repeat.
+- If a section is cut short, or the playhead's place is removed, the steps that were queued are
+  still heard. The playhead waits meanwhile on the grid's last step, or on the next place's first,
+  and the readings give their true numbers.
+- Repeat is heard as an edit is. So if it's pressed once the next place's first step has been
+  queued, it's too late for this one. It goes off with Start over, and on going to another street.
+- A new place goes at the end of the song, and leaves the playhead where it is.
+- Strike changes only a whistle's marks, and makes none. Its break takes the first quarter of the
+  step, up to 0.08 s. On a note's first step it sounds as any first step does.
+- Space plays or pauses everywhere but on a place's dots, where it lifts and drops the place.
+- A piece that's just one Verse with no strikes is still shared in the older, shorter link.
 - A pressure is rounded to the nearest 0.1% before a note is judged by it.
 - Water is measured by the step, so the tempo doesn't change the plumbing.
 - An outlet that's named may be the starved whistle itself. A tie goes to the one nearest the pump's
@@ -127,6 +157,7 @@ Where the brief was silent, we decided these:
 - The saved streets can't be told apart if they're no longer a list in JSON. What an earlier version
   of the page saved then stands in, if there is any. A street whose name is damaged is lost by
   itself, with a notice that can't name it. Damage that still reads as a street isn't noticed.
+- A copy of the page from before songs can't read what this one saves, and takes it for damage.
 - If the original of A Friend's Street can't be read, it becomes an empty street, and edits are
   kept.
 - A notice of damage stays until it's dismissed, and comes back at each visit until something's
@@ -141,14 +172,30 @@ five runs of each, on four cores with no GPU.
 | Street | CPU | Gaps | With steps queued just 0.15 s ahead |
 |-|-|-|-|
 | The largest, at 200 bpm | full speed | none | 0 to 4 |
-| Swoon Street, at 110 bpm | a quarter | 0 or 1, in the first second | 21 to 24 |
+| Swoon Street, at 110 bpm | a quarter | none | 21 to 24 |
 | Swoon Street, at 200 bpm | a quarter | none | 27 to 29 |
-| The largest, at 200 bpm | a quarter | 2 to 4, of up to 0.52 s | 17 to 20, at nearly every step |
+| The largest, at 200 bpm | a quarter | 0 or 1, of up to 0.17 s, in the first second | 17 to 20, at nearly every step |
 
-The limit is 0.45 s, less the time that it takes to make a step's sound. A page that's busy or
-frozen for longer can have a gap. At a quarter speed, the page's own work comes close to that, and
-can pass it as the music starts or a round begins. Swoon Street at 200 bpm had one such gap in five
-other runs.
+The last column is from an earlier version, on another day. The limit is 0.45 s, less the time that
+it takes to make a step's sound. A page that's busy or frozen for longer can have a gap. At a
+quarter speed, the page's own work comes close to that, and can pass it as the music starts or a
+round begins.
+
+The longest song is 12 places of 32 steps, with every tap open and every note struck. These are from
+five runs of each, on the largest street at 200 bpm and full speed.
+
+| While it plays | Gaps | Least sound in hand | The strip catches up with the last edit in |
+|-|-|-|-|
+| No edits | none | 0.17 s | |
+| Four marks a second | none | 0.18 s | 0.21 to 0.32 s |
+| Four pipe edits a second | none | 0.18 s | 0.18 to 0.27 s |
+| Four rearrangements a second | none | 0.18 s | 0.17 to 0.24 s |
+| A mouse dragging marks, pipes, the tempo or a place | none | 0.17 s | not measured |
+
+Chromium puts off a page's timers during a drag, which left gaps of up to 9 s until each edit queued
+steps too. An edit to that song is drawn in about 0.1 s. In its last place, picked by hand and not
+playing, it takes about 0.26 s, since the 11 places before have to be solved first. At 50 bpm its
+recording is 41 MB, and takes 12 s to make.
 
 ## Where the proofs stop
 
@@ -167,14 +214,17 @@ other runs.
   than 20 mL. They also check the final pressures against the final flows, the pump's and the tank's
   included.
 - **The sound.** Tests measure the samples' pitch, voice, loudness, timing and silence, and check
-  which chords the page sends to its speaker.
+  which chords the page sends to its speaker. They measure a strike's break at every pitch and
+  voice, and check that it changes no water. test/older.mjs checks that the recordings of three
+  older links are byte for byte what they were.
 - **That steps reach Web Audio in time.** test/speaker.mjs plays the built page in Chromium, and
   compares what comes out with the page's WAV file, sample for sample. It also tries freezes, Pause,
   Rewind and a missing sound device, and checks the playhead against the sound. It keeps its own
   clock, so it doesn't show that a given machine is fast enough. On the real clock it checks only
-  that there's sound.
+  that there's sound. test/song.mjs does the same for a song with a strike, and edits the longest
+  song with no timers running.
 - **Links.** Besides round trips, tests read and write fixed links that have every voice, opening,
-  length and kind of pipe.
+  length, section and kind of pipe.
 - **A job's cost, and whether its tune has been changed.**
 - **All that the page shows,** and its gestures, keys, Undo and saving. test/crash.mjs takes away
   the browser's local storage, as a crash can, and checks that the edits come back.
@@ -183,14 +233,14 @@ other runs.
 
 | In site/src | What it has |
 |-|-|
-| rules/ | Plain functions, and the claims. Start at beat.stet, which plays one step. reach.stet finds the paths, pressure.stet solves, and water.stet balances. lineup.stet has the steps that are queued |
+| rules/ | Plain functions, and the claims. Start at beat.stet, which plays one step. reach.stet finds the paths, pressure.stet solves, and water.stet balances. song.stet has the order, playhead.stet follows it, lineup.stet has the steps that are queued, and forecast.stet the strip's figures |
 | audio/ | The synthesizer, the speaker and its schedule, and the WAV file |
-| state/ | The piece that's open, the playhead and the drag that's under way |
+| state/ | The piece that's open, the playhead, the pass that the grid shows, the strip's worker and the drag that's under way |
 | views/ | The drawings and controls, with their styles beside them |
 | *.tests | Page tests, which use it as a person would |
 
-The page uses Stet's look, icons, data table, undo, menus, dialog, toasts, tooltips and shortcuts.
-It leaves these parts:
+The page uses Stet's look, icons, data table, sortable list, undo, menus, dialog, toasts, tooltips
+and shortcuts. It leaves these parts:
 
 - extra/data_table for the step grid, which is a row of switches to drag across, and not records.
 - extra/zoomable for the street, since a drag there lays pipe. On a phone the street scrolls.
