@@ -102,6 +102,25 @@ These are proved for every street, step and level of the tank, whatever the floa
 - A recording is one round of a song with several places, and four of a song with one.
 - The jobs keep their one place, and have no song controls. A strike changes a job's tune.
 
+## Mute and Solo
+
+- Each row of the grid has a **Mute** and a **Solo** switch. If any row is soloed, just the soloed
+  rows are heard, muted or not. Otherwise all but the muted rows are. The rest are dimmed, and their
+  marks can still be read and edited.
+- A switch covers its row in every section. It applies to Play, and to the sound that follows an
+  edit or picking a step. It's heard as soon as an edit is, and a note that it cuts off dies away as
+  any note does.
+- The switches are just for listening. They aren't saved, shared, recorded or undone, and aren't
+  edits, so they work in the jobs too.
+- They all go off with Start over, and on going to another street. A row's go off when its outlet
+  goes, however that happens.
+
+## Following the playhead
+
+While the music plays, a grid that's too wide for the window scrolls sideways to keep the playhead
+in sight. It holds off while it's being touched, scrolled or keyed in, and for three seconds
+afterward. It never scrolls the page, and stays where it's left while the music is paused.
+
 ## Decisions
 
 The owner decided these:
@@ -124,6 +143,8 @@ The owner decided these:
 - **Links have no checksum,** since people copy them and don't type them. So damage can turn a link
   into another street's.
 - **A browser keeps one friend's street,** and asks before a link replaces the edits to it.
+- **The decisions below about songs all stand,** including that a page from before songs can't read
+  the newer saves.
 
 Where the brief was silent, we decided these:
 
@@ -163,6 +184,11 @@ Where the brief was silent, we decided these:
 - A notice of damage stays until it's dismissed, and comes back at each visit until something's
   saved.
 - A link that has been shared keeps its meaning. One that doesn't describe a street is refused.
+- A row that's left out still draws its water. So a muted hydrant still makes the chord swoon, and
+  the street, the readings, the strip and the jobs show what they would with no switch on.
+- Pressing a switch sounds no step. A held note that's let back in speaks as a new one does.
+- Each tab has its own switches. Another tab's Start over is just an edit to this one, as it is for
+  Repeat.
 
 ## Gaps in the sound
 
