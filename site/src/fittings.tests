@@ -25,7 +25,7 @@ test "a whistle that's removed leaves the grid, and a new one starts with no mar
   tab.click("Remove")
   expect tab.count(css(".lane.paint-6")) == 0 and tab.count(css("#site-6 .whistle")) == 0
   tab.press_in("Attach a whistle to No. 3", "enter")
-  expect tab.count(css(".lane.paint-6 [aria-pressed=false]")) == 32
+  expect tab.count(css(".lane.paint-6 .cell[aria-pressed=false]")) == 32
   expect tab.count(css("#site-6 .whistle")) == 1
 }
 

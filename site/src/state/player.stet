@@ -5,9 +5,10 @@ import ../rules/lineup { Lineup }
 import ../rules/network { TankLevel }
 import ../rules/playhead { Cue, Position }
 import ../rules/score { Step }
-import ../rules/tone { Chord, chord_of }
+import ../rules/tone { Chord }
 import ./forecaster
 import ./studio
+import ./switches
 
 // Four steps fill an empty queue at the fastest tempo, and a slow machine plays some of them as it
 // works. One that can never catch up still has to answer Pause.
@@ -68,7 +69,7 @@ fn mime_left() -> Duration { max(@mime_ends - Clock.monotonic(), 0s) }
 fn time_queued() -> Duration { Speaker.queued() else mime_left() }
 
 fn sound(cue: Cue) {
-  Speaker.play(chord_of(cue.played), cue.music.step_seconds())
+  Speaker.play(switches.current.chord(cue.played), cue.music.step_seconds())
   @mime_ends = Clock.monotonic() + mime_left() + cue.duration()
 }
 
@@ -86,9 +87,9 @@ action perform() {
 }
 
 // A browser puts off its timers while it's busy with a drag or a held key, for seconds on end if
-// each move is a slow edit. So the edits keep time too.
+// each move is a slow edit. So the edits and the switches keep time too.
 task keep_time_through_edits {
-  restart on studio.music
+  restart on studio.music, switches.current
 
   if @is_playing { _ = keep_time() }
 }
@@ -113,7 +114,7 @@ action audition() {
   restart if running
 
   await open_speaker()
-  Speaker.play(chord_of(@now), 0.3)
+  Speaker.play(switches.current.chord(@now), 0.3)
   Speaker.play(Chord {}, 0.8)
 }
 

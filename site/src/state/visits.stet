@@ -4,6 +4,7 @@ import ../rules/piece { Piece }
 import ./player
 import ./selection
 import ./studio
+import ./switches
 
 // The piece in a link that would replace someone's edits, until they say which they want.
 var waiting: Piece? = none
@@ -44,6 +45,7 @@ pub fn replace_edits() { studio.receive_over_edits(@waiting.take() else return) 
 
 fn arrive() {
   selection.clear()
+  switches.clear()
   player.set_repeating(false)
   player.rewind()
 }

@@ -1,5 +1,6 @@
 .step-grid {
-  --name-width: 6.25rem;
+  --switch-width: 1.5rem;
+  --name-width: calc(5.25rem + 2 * var(--switch-width));
   position: relative;
   min-width: calc(var(--name-width) + var(--steps) * 1.4rem);
   user-select: none;
@@ -13,22 +14,31 @@
 
 .lane button { min-width: 0; min-height: 0; height: 100%; padding: 0; border-radius: 0; outline-offset: -2px; }
 
-/* The names stay put as the grid scrolls, and mustn't cover the cell that has the focus. */
-.lane button { scroll-margin-left: var(--name-width); }
+/* The names and switches stay put as the grid scrolls, and mustn't cover the cell that has the focus. */
+.lane > button { scroll-margin-left: var(--name-width); }
+.lane-head { position: sticky; left: 0; z-index: 2; display: flex; border-left: 5px solid var(--paint); background: var(--card); }
 
 .lane .lane-name {
-  position: sticky;
-  left: 0;
-  z-index: 2;
   display: flex;
+  flex: 1;
   align-items: center;
   justify-content: space-between;
-  padding: 0 0.6rem;
-  border-left: 5px solid var(--paint);
-  background: var(--card);
+  padding: 0 0.2rem 0 0.35rem;
   font-size: 0.8rem;
   white-space: nowrap;
 }
+
+.lane .switch { flex: none; width: var(--switch-width); padding: 3px 3px 3px 0; }
+.switch span { display: grid; place-items: center; width: 100%; height: 100%; border-radius: 5px; background: #ffffff14; color: var(--muted-foreground); font-size: 0.7rem; font-weight: 700; }
+.switch:hover span { background: #ffffff2a; }
+.switch-mute[aria-pressed="true"] span { background: var(--water); color: var(--ink); }
+.switch-solo[aria-pressed="true"] span { background: var(--brass); color: var(--ink); }
+
+/* The ribbons fade by their color, since they overlap and opacity would show their seams. */
+.left-out { --faded: 50%; }
+.left-out .lane-head { border-color: color-mix(in srgb, var(--paint), var(--card) var(--faded)); }
+.left-out .lane-name { opacity: 0.55; }
+.left-out .cell:not(:hover) { background-image: linear-gradient(#0003, #0003); }
 
 .ruler { color: var(--muted-foreground); --paint: transparent; }
 .ruler button { font-size: 0.7rem; text-align: center; justify-content: center; }
@@ -56,7 +66,7 @@
 .count.dry::before { height: 8px; border-radius: 4px; background: var(--dry); }
 
 @media (pointer: coarse) {
-  .step-grid { min-width: calc(var(--name-width) + var(--steps) * 1.9rem); }
+  .step-grid { --switch-width: 1.75rem; min-width: calc(var(--name-width) + var(--steps) * 1.9rem); }
   .lane { height: 2.1rem; }
 
   /* A finger that's dragged across the grid scrolls it. */

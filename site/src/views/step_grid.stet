@@ -1,4 +1,5 @@
 // The step grid, with a row for each tap.
+import ../rules/mixer { Switch }
 import ../rules/names
 import ../rules/piece { Length }
 import ../rules/score { Outlet, Site, Step }
@@ -8,6 +9,7 @@ import ../state/selection
 import ../state/sheet
 import ../state/strokes { Pen }
 import ../state/studio
+import ../state/switches
 import ./arrows
 import ./ribbon { Ribbon }
 import ./words
@@ -29,6 +31,11 @@ live tab_stop = {
   )
 }
 
+// The switches have a stop of their own, in the same row, so they're one key away from any step.
+var last_switch = Switch.mute
+
+live switch_stop = (@tab_stop.0 else studio.music.score.outlets.first()?.site, @last_switch)
+
 fn steer(event: KeyEvent, row: Site?, step: Step) {
   (across, down) = arrows.direction(event.key) else return
   event.prevent_default()
@@ -38,6 +45,16 @@ fn steer(event: KeyEvent, row: Site?, step: Step) {
   id = if target is some(site) { "cell-{site}-{column}" } else { "number-{column}" }
   Window.focus(id)
   Window.scroll_into_view(id)
+}
+
+fn steer_switches(event: KeyEvent, site: Site, switch: Switch) {
+  (across, down) = arrows.direction(event.key) else return
+  event.prevent_default()
+  at = @rows.find(site) else return
+  some(some(row)) = @rows.get(at + down) else return
+  column = Switch.all.get(Int(switch) + across) else return
+  Window.focus("switch-{row}-{column.name}")
+  Window.scroll_into_view("switch-{row}-{column.name}")
 }
 
 pub view StepGrid() {
@@ -52,7 +69,7 @@ pub view StepGrid() {
   >
     if sheet.playhead is some(step) { <div class="playhead" style.--step={step}></div> }
     <div class="lane ruler">
-      <span class="lane-name">
+      <span class="lane-head lane-name">
         if studio.music.song.places.size == 1 { "Step" } else { {sheet.section.label} }
       </span>
       for step in 0..@step_count { <StepNumber step={step}/> }
@@ -119,17 +136,45 @@ view PenChooser() {
 }
 
 view Lane(outlet: Outlet) {
+  live is_left_out = not switches.current.is_heard(outlet.site)
+
   <div
     class="lane paint-{outlet.site}"
+    class.left-out={@is_left_out}
     role="group"
     aria-label="Steps for {names.site(outlet.site)}"
+    aria-description={if @is_left_out { "Not heard" } else { none }}
   >
-    <button class="plain lane-name" tabindex="-1" on.click={selection.select(outlet.site)}>
-      {names.site(outlet.site)}
-      if outlet.fitting is :whistle(whistle) { " " <b>{names.pitch(whistle.pitch)}</b> }
-    </button>
+    <div class="lane-head">
+      <button class="plain lane-name" tabindex="-1" on.click={selection.select(outlet.site)}>
+        {names.site(outlet.site)}
+        if outlet.fitting is :whistle(whistle) { " " <b>{names.pitch(whistle.pitch)}</b> }
+      </button>
+      for switch in Switch.all { <RowSwitch site={outlet.site} switch={switch}/> }
+    </div>
     for step in 0..@step_count { <Cell site={outlet.site} step={step}/> }
   </div>
+}
+
+view RowSwitch(site: Site, switch: Switch) {
+  <button
+    id="switch-{site}-{switch.name}"
+    class="plain switch switch-{switch.name}"
+    aria-label="{switch.label} {names.site(site)}"
+    aria-pressed={switches.current.is_on(switch, site)}
+    data-tip={switch.label}
+    // A quick second tap that lands on the next switch is meant for it.
+    data-allow-double-press=""
+    tabindex={if @switch_stop == (site, switch) { 0 } else { -1 }}
+    on.focus={
+      @last_focused.0 = site
+      @last_switch = switch
+    }
+    on.keydown={steer_switches(event, site, switch)}
+    on.click={switches.flip(switch, site)}
+  >
+    <span>{switch.letter}</span>
+  </button>
 }
 
 view Cell(site: Site, step: Step) {
