@@ -203,3 +203,10 @@ test "on a phone the switches can be tapped, and stay put as the grid scrolls" {
   expect scrolled < 0.0 < switch.x and tab.bounding_box("No. 1, step 1").x == scrolled
   expect min(switch.width, switch.height) >= 28.0 and not tab.overflows_horizontally(css("html"))
 }
+
+test "the help explains the switches, and their keys" {
+  tab = open_tab(turns)
+  tab.click("How it works")
+  expect tab.has_text(css("dialog"), "just the soloed rows are heard, muted or not")
+  expect tab.has_text(css("dialog"), "Shift+Tab goes from a step to its row's switches")
+}

@@ -48,6 +48,12 @@ view Explanation() {
     " under the grid, and press a whistle's mark. It stops and speaks again, on the same water."
   </p>
   <p>
+    "To pick out a part, use the switches by its row's name. " <b>"Mute"</b> " (M) leaves a row "
+    "out. If any row has " <b>"Solo"</b> " (S) on, just the soloed rows are heard, muted or not. A "
+    "row that's left out is dimmed, and still draws its water. The switches cover every section, "
+    "and aren't saved, shared, recorded or undone."
+  </p>
+  <p>
     "A "
     <b>"song"</b>
     " is up to {most_places} places, each playing one of four sections. The strip "
@@ -63,6 +69,7 @@ view Explanation() {
   </p>
   <p>
     "On the grid, the arrow keys move and Enter marks or strikes a step, or looks at it if you're "
-    "on its number. Among the pipes, hold Shift with an arrow key to use the tool."
+    "on its number. Shift+Tab goes from a step to its row's switches, where the arrows move and "
+    "Enter turns one on or off. Among the pipes, hold Shift with an arrow key to use the tool."
   </p>
 }
