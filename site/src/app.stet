@@ -12,6 +12,7 @@ import ./state/selection
 import ./state/sharing
 import ./state/studio
 import ./views/fitting { FittingPanel }
+import ./views/grid_scroller { GridScroller }
 import ./views/help { HelpButton }
 import ./views/link_question { LinkQuestion }
 import ./views/readings { Readings }
@@ -61,7 +62,7 @@ view Page() {
       </section>
       <section class="score" aria-label="Step grid">
         if not studio.street.is_job() { <SongStrip/> }
-        <div class="scroller"><StepGrid/></div>
+        <GridScroller><StepGrid/></GridScroller>
         <Legend/>
       </section>
       <section class="readings" aria-label="Readings"><Readings/></section>

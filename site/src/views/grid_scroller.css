@@ -1,0 +1,1 @@
+.grid-scroller { overflow: auto hidden; }
