@@ -34,6 +34,10 @@ const dragging = selector => async inTab => {
   }
 };
 
+// On a phone's screen, the grid scrolls to follow the playhead.
+const onPhone = inTab => inTab("Emulation.setDeviceMetricsOverride",
+  { width: 390, height: 800, deviceScaleFactor: 3, mobile: true });
+
 const drags = {
   marks: ".lane.paint-4",
   pipes: ".underground",
@@ -46,9 +50,10 @@ const trials = [
   { street: "Swoon Street", fragment: "", tempo: 110, slowdown: 4 },
   { street: "Swoon Street", fragment: "", tempo: 200, slowdown: 4 },
   { street: "The largest street", fragment: largestStreet, tempo: 200, slowdown: 4 },
-  ...["nothing", "marks", "pipes", "places"].map(edits => (
+  ...["nothing", "marks", "pipes", "places", "switches"].map(edits => (
     { street: `The longest song, editing ${edits},`, fragment: longestSong, tempo: 200, edits }
   )),
+  { street: "The longest song, on a phone,", fragment: longestSong, tempo: 200, hand: onPhone },
   ...Object.entries(drags).map(([name, selector]) => ({
     street: `The longest song, dragging ${name},`,
     fragment: longestSong,
@@ -79,6 +84,7 @@ async function listen({ tempo, edits }) {
     marks: turn => bench.click(`No. ${turn % 8 + 1}, step ${turn % 32 + 1}`),
     pipes: turn => turn % 2 ? bench.click("Undo") : lay(turn % 32 < 16 ? "Right" : "Left"),
     places: turn => bench.click(turn % 2 ? "Undo" : "Remove place 2, Chorus"),
+    switches: turn => bench.click(`${turn % 3 ? "Mute" : "Solo"} No. ${turn % 8 + 1}`),
   }[edits];
 
   await bench.setTempo(tempo);
