@@ -80,8 +80,16 @@ pub fn Mixer.chord(self, played: Beat) -> Chord {
       .filter(it => it.fitting is :hydrant(_) and @is_heard(it.site))
       .sum(it => it.drawn)
 
+  claim every tone in result.tones { @is_on(:solo, tone.site) or not @is_on(:mute, tone.site) }
   claim if is_all_off(self) { result == chord_of(played) }
   claim if played.readings.all(it => not @is_heard(it.site)) { result == Chord {} }
 
-  tone.chord_from(played.readings.filter(it => @is_heard(it.site)))
+  Chord {
+    tones: chord_of(played).tones.filter(it => @is_heard(it.site)),
+    spray: played.readings.sum(it => if it.fitting is :hydrant(_) and @is_heard(it.site) {
+      it.drawn
+    } else {
+      0
+    }),
+  }
 }

@@ -60,13 +60,9 @@ pub fn chord_of(played: Beat) -> Chord {
 
   claim result.spray == played.readings.filter(it => it.fitting is :hydrant(_)).sum(it => it.drawn)
 
-  chord_from(played.readings)
-}
-
-pub fn chord_from(readings: [Reading]) -> Chord {
   Chord {
-    tones: readings.filter_map(tone_of),
-    spray: readings.sum(it => if it.fitting is :hydrant(_) { it.drawn } else { 0 }),
+    tones: played.readings.filter_map(tone_of),
+    spray: played.readings.sum(it => if it.fitting is :hydrant(_) { it.drawn } else { 0 }),
   }
 }
 
