@@ -20,6 +20,7 @@ It's written in Stet, whose pages are experimental. It has only been tried in Ch
 - **Click or drag on the grid** to mark when each tap opens. Marks that touch are one held note. A
   starved note droops and turns orange. Point at it, or click its step's number, to see why.
 - Choose **Strike** under the grid, and a press on a whistle's mark repeats the note without a rest.
+- **M** and **S**, by a row's name, mute and solo it. Shift+Tab goes to them from its steps.
 - **The strip** over the grid is the song. Pick a place to edit its section, drag it by its dots to
   move it, or press its × to remove it. Over it are **Repeat**, **Add a place** and **Copy a
   section**.
@@ -78,6 +79,12 @@ These are proved for every street, step and level of the tank, whatever the floa
 16. **When the strip isn't behind, each of its other places is solved for the piece as it stands,**
     from the water that the place before it leaves. The playhead's own place is the grid's pass.
     Counting the starved and dry notes, and catching up in time, are only tested.
+17. **The switches leave out just the rows that they should,** as given under Mute and Solo.
+    Those add no tone and no spray to the step's chord, and the others' are unchanged. With no
+    switch on, it's the whole chord of rules 2 and 5. Giving that to the speaker, and a last note's
+    dying away, are only tested.
+18. **Pressing a switch changes it and no other.** A row with no outlet has neither on, so its Solo
+    can't silence the rest. That they stay off when it comes back is only tested.
 
 ## Songs
 
@@ -189,6 +196,10 @@ Where the brief was silent, we decided these:
 - Pressing a switch sounds no step. A held note that's let back in speaks as a new one does.
 - Each tab has its own switches. Another tab's Start over is just an edit to this one, as it is for
   Repeat.
+- The switches have one Tab stop, in the row that last had the focus, and the arrows go between
+  them. Enter presses one. The keys M and S still pick the pens.
+- The grid follows by turning as a page does. Once the playhead would be out of sight, it's put at
+  the left edge. Any press, wheel or key in the grid holds that off, even on a switch, or Space.
 
 ## Gaps in the sound
 
@@ -216,6 +227,8 @@ five runs of each, on the largest street at 200 bpm and full speed.
 | Four marks a second | none | 0.18 s | 0.21 to 0.32 s |
 | Four pipe edits a second | none | 0.18 s | 0.18 to 0.27 s |
 | Four rearrangements a second | none | 0.18 s | 0.17 to 0.24 s |
+| Four switches a second | none | 0.18 s | |
+| No edits, on a phone's screen, with the grid following | none | 0.16 s | |
 | A mouse dragging marks, pipes, the tempo or a place | none | 0.17 s | not measured |
 
 Chromium puts off a page's timers during a drag, which left gaps of up to 9 s until each edit queued
@@ -249,19 +262,22 @@ recording is 41 MB, and takes 12 s to make.
   clock, so it doesn't show that a given machine is fast enough. On the real clock it checks only
   that there's sound. test/song.mjs does the same for a song with a strike, and edits the longest
   song with no timers running.
+- **That no switch changes a link, a saved street or a recording.** The switches aren't part of a
+  piece, and tests compare all three with them on and off. test/switches.mjs checks, sample for
+  sample, that a muted row is silent, and that a note that's cut off ends as any other does.
 - **Links.** Besides round trips, tests read and write fixed links that have every voice, opening,
   length, section and kind of pipe.
 - **A job's cost, and whether its tune has been changed.**
-- **All that the page shows,** and its gestures, keys, Undo and saving. test/crash.mjs takes away
-  the browser's local storage, as a crash can, and checks that the edits come back.
+- **All that the page shows,** and its gestures, keys, scrolling, Undo and saving. test/crash.mjs
+  takes away the browser's local storage, as a crash can, and checks that the edits come back.
 
 ## The code
 
 | In site/src | What it has |
 |-|-|
-| rules/ | Plain functions, and the claims. Start at beat.stet, which plays one step. reach.stet finds the paths, pressure.stet solves, and water.stet balances. song.stet has the order, playhead.stet follows it, lineup.stet has the steps that are queued, and forecast.stet the strip's figures |
+| rules/ | Plain functions, and the claims. Start at beat.stet, which plays one step. reach.stet finds the paths, pressure.stet solves, and water.stet balances. song.stet has the order, playhead.stet follows it, lineup.stet has the steps that are queued, forecast.stet the strip's figures, and mixer.stet Mute and Solo |
 | audio/ | The synthesizer, the speaker and its schedule, and the WAV file |
-| state/ | The piece that's open, the playhead, the pass that the grid shows, the strip's worker and the drag that's under way |
+| state/ | The piece that's open, the playhead, the rows' switches, the pass that the grid shows, the strip's worker and the drag that's under way |
 | views/ | The drawings and controls, with their styles beside them |
 | *.tests | Page tests, which use it as a person would |
 
