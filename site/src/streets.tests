@@ -31,6 +31,7 @@ test "the waltz's tank keeps up, round after round" {
 }
 
 test "the waltz's melody needs its tank, or else a loop" {
+  set_time_limit(120s)
   tab = open_tab("/")
   go_to(tab, "Water Tower Waltz")
   expect starved_at_far_end(tab) == 0

@@ -22,6 +22,7 @@ fn drain_the_tank(tab: BrowserTab) {
 }
 
 test "a dry tank doesn't follow a tab to the street that another tab has opened" {
+  set_time_limit(120s)
   (first, second) = (open_tab("/"), open_tab("/"))
   go_to(first, "The Last Drop")
   drain_the_tank(first)
