@@ -33,56 +33,61 @@ It's written in Stet, whose pages are experimental. It has only been tried in Ch
 
 ## The rules that it keeps
 
-These are proved for every street, step and level of the tank, whatever the floating point gives.
+These are proved for every street, step and level of the tank, apart from what's marked as only
+tested. A *supply* is the pump, or a tank that holds at least 50 mL. A step's *chord* is the list of
+tones and spray that the synthesizer is asked for.
+
+The proofs are about the calculations. The pressures themselves, the sound, and the code that joins
+the calculations to the controls, the screen, the speaker and saving are only tested, apart from
+rule 11. REVIEWS.md has the bugs that are known there.
 
 1. **Flow into each junction balances flow out,** to the milliliter, counting the pump, the tank and
    the taps. The tank loses just what it gives, and is never overdrawn or overfilled.
 2. **A whistle with no path to a supply stays silent.** It draws no water, and is left out of the
-   step's chord. Every open whistle that does have a path is in that chord.
+   step's chord. Every open whistle that does have a path is in that chord, before Mute and Solo.
 3. **Taps open on exactly the steps that are marked in the section that's playing,** and a tone
    strikes just when its mark does. Marking or striking a step changes no other, in any section, and
    no tuning. A strike opens and shuts no tap, and goes when its mark is cleared. Retuning a whistle
-   changes no mark.
-4. **A starved note names the thirstiest open outlet on its own pipes, and the thirstiest on the
-   street.** Those differ just when the street's isn't joined to it. A note is flagged just when it
-   has a path to a supply and less than 75% of full pressure. Putting that in words is only tested.
+   changes no mark. A drag's marks count while it lasts, even if it's then abandoned.
+4. **A starved note names the open outlet that's drawing the most water,** both on its own pipes and
+   on the whole street. Those differ just when the street's isn't joined to it. A note is starved
+   just when it has a path to a supply and less than 75% of full pressure.
 5. **Each tone in a chord has its own whistle's voice and pitch,** sagged and softened by the
    pressure under its own house. Less pressure never sharpens a note. A steady note is at most a
    quarter of a semitone flat, and a starved one at least that.
-6. **Each step starts with what the last one left in the tank,** from place to place, pass to pass
-   and round to round, and the rules above hold at that level. That covers the steps that are lined
-   up for the speaker, whatever edits come between them, the pass that the grid is given, and the
-   rounds of the recording and the jobs. No edit or rearranging changes what the tank held as the
-   playhead came to its step.
-7. **Steps are lined up in the song's order, with none skipped,** and the first place follows the
-   last. With Repeat on, a place follows itself. They stay with their place however the song is
-   rearranged, and if it's removed, go to the first step of the next that's left. Each is played as
-   the piece stands when it's lined up. One is always taken when 0.3 s of sound or less is queued,
-   and never when 0.5 s or more is. Waking in time to do that, and telling which step is being
-   heard, are only tested.
+6. **Each step starts with what the last one left in the tank,** all through the song and from round
+   to round, in Play, the recording and the jobs. No edit or rearranging changes what the tank held
+   as the playhead came to its step. The grid keeps this rule too, except that after an edit, the
+   steps behind the playhead may not lead to the water that it has. The water for a step or a place
+   that's picked by hand is only tested.
+7. **Steps are queued for the speaker in the song's order, with none skipped,** and the first place
+   follows the last. With Repeat on, a place follows itself. The playhead stays with its place
+   however the song is rearranged. If that's removed, it goes to the first step of the next place
+   that's left, though which one is next is only tested. Each step is played as the piece stands
+   when it's queued. Whenever the page checks, it queues one if 0.3 s of sound or less is left, and
+   never if 0.5 s or more is. Checking in time, and telling which step is heard, are only tested.
 8. **No step is scheduled over the last one, or in the past.** One that's queued in time begins on
    the sample after the last one ends.
 9. **A job's goal for notes or hydrants is met just when it holds on every step of eight rounds,**
    from a full tank.
-10. **Taking in a link erases no edits.** It's refused just when it would. Asking the arranger, and
-    replacing the edits if they agree, is only tested.
+10. **Opening a link erases no edits,** unless the arranger chooses to replace them. Asking them is
+    only tested, and so is that a link opens when no edits are in its way.
 11. **Start over acts only once its question has been answered yes.** That the question is about the
     street that's open is only tested.
-12. **Saved streets that can be read whole are read just as they are,** with no loss reported.
-    Keeping the rest when some are damaged is only tested.
+12. **If the saved streets can all be read, none is changed or reported lost.** That what was saved
+    can be read back, and that the rest are kept when some are damaged, are only tested.
 13. **An older saved street becomes a song of one Verse,** with the same pipes, fittings, marks,
     tank, tempo and length, and no strikes. That it sounds the same is only tested.
 14. **Resizing or copying over a section changes no other,** and removing an outlet takes just its
     own marks, from all four.
 15. **A song has 1 to 12 places.** Adding or removing one is refused just at those limits. Adding,
-    moving or removing one keeps the rest in order, and is given no section to change.
-16. **When the strip isn't behind, each of its other places is solved for the piece as it stands,**
-    from the water that the place before it leaves. The playhead's own place is the grid's pass.
-    Counting the starved and dry notes, and catching up in time, are only tested.
-17. **The switches leave out just the rows that they should,** as given under Mute and Solo.
-    Those add no tone and no spray to the step's chord, and the others' are unchanged. With no
-    switch on, it's the whole chord of rules 2 and 5. Giving that to the speaker, and a last note's
-    dying away, are only tested.
+    moving or removing one keeps the rest in order, and changes no section's marks.
+16. **Once the strip has caught up, none of its figures is left over from before an edit.** Each
+    place starts from the water that the one before it leaves, but that's only tested, as are the
+    starved and dry counts, and catching up in time.
+17. **Mute and Solo leave out just the rows that they should,** as given under Mute and Solo. Those
+    rows add no tone and no spray to the step's chord, and the others' are unchanged. With no switch
+    on, the chord is whole.
 18. **Pressing a switch changes it and no other.** A row with no outlet has neither on, so its Solo
     can't silence the rest. That they stay off when it comes back is only tested.
 
@@ -241,8 +246,8 @@ recording is 41 MB, and takes 12 s to make.
 - **They cover each step that's solved.** Solving is proved to end, and to panic only if the
   floating point gives a flow that isn't a number, or flows too large to add up in 64 bits. Those
   two are checked at run time, and no test has met either.
-- **They end at the chord, and at the sample that it's due on.** The code in state/ and the speaker,
-  which passes the rules their values and acts on their answers, is only tested, apart from rule 11.
+- **They end at the chord, and at the sample that it's due on.** The code in state/, views/ and the
+  speaker passes the rules their values and acts on their answers. Only rule 11 covers any of it.
 
 ## What's only tested
 
