@@ -60,3 +60,63 @@ I didn't try a real phone, another browser or a hidden tab. "Turns" below is
 - **Start over leaves another tab's switches on.** Solo No. 2 in one tab and Start over in another,
   and the first still plays just No. 2. README.md chose that, but the ticket says that they all go
   off. They also stay on after "Replace my edits" with the link that the street came from.
+
+## 2027-01-08, a second look
+
+The code is as it was for the review above, so its bugs are still open. I looked where that one
+didn't, in the built page in Chromium, and found nothing wrong in these:
+
+- 48 runs of 60 random edits, drags and keys, playing and paused. After each, Undo led back to the
+  first link, and Redo and a reload to the last. The grid, pipes, strip and readings matched those
+  of a new tab that opened the link.
+- Coming back by Back, or to a frozen tab, after another tab's edits. Closing a tab just after an
+  edit. Blocked storage, which gets a notice, and copying a link over plain HTTP.
+- Eight minutes each of Joy Street and The Last Drop, with no gap and little growth in memory. A
+  hidden tab had no gap in 150 s while it was making sound.
+- Dragging places in strips of one, two and six columns, and the tempo by finger. The grid's
+  following at 320, 412 and 700 pixels, and a starved note's tip as the grid turns.
+
+I didn't try a real phone, sound card or screen reader, or another browser.
+
+### Bugs, worst first
+
+1. **A recording that's asked for while another is being made is dropped without a word.**
+   - Input: open `longestSong` from test/support/largest.mjs, set 50 bpm, and choose Download a
+     recording. Within six seconds, remove place 12, and choose it again.
+   - Right: a file of the 11 places, which is 37,432,124 bytes, or a notice that the page is busy.
+   - Seen, twice of twice: the menu takes the click, and one file arrives, 13 s after the first
+     request. It's the song from before the edit, at 40,819,004 bytes, and nothing says so. Asking
+     for Swoon Street's recording in that time gives just the other street's file too. Joy Street
+     is open to this for 1.3 s, or 3.4 s at 50 bpm.
+2. **In a hidden tab, a long rest all but stops the song.**
+   - Input: on Joy Street, remove place 4, set 50 bpm, solo No. 1, and press Play. Five seconds
+     later, go to another tab, and stay there.
+   - Right: No. 1 rests through the two Bridges, and comes back for the Ending at 76.8 s, as it does
+     in a tab that's showing. The tempo hasn't changed, and the page isn't busy or frozen.
+   - Seen, twice of twice: about 30 s into the rest, the song drops to one step a minute. No. 1
+     still hadn't come back after 220 s.
+   - Input, for a shorter rest: on Joy Street as it comes, solo No. 3, press Play, and go to another
+     tab 1.5 s later.
+   - Right: its first note comes at 7.7 s.
+   - Seen, three times of three: it comes at 14.6 to 14.8 s, after 13 gaps of about half a second.
+   - To see these, run Chromium without `--mute-audio`. With it, every hidden tab has gaps.
+3. **Space doesn't play or pause after a choice from a list.**
+   - Input: open Turns, click No. 1's house, choose another Pitch, and press Space.
+   - Right: the music plays. README.md says that Space plays or pauses everywhere but on a place's
+     dots. If lists are meant to be an exception too, it should say so.
+   - Seen: the list opens again, and nothing plays. Length and the tank's list take Space too, so it
+     doesn't pause either. After a choice of Length, the key 2 doesn't pick Wide main, and makes the
+     section 24 steps long. In the help and in Start over's question, Space presses a button.
+4. **Dig up is cut off on a narrow phone.**
+   - Input: open the page on a touch screen that's 320 or 360 pixels wide.
+   - Right: all three tools can be read, as they can at 390.
+   - Seen: the button runs past the edge of its card, by 24 pixels at 360. At 320 just its shovel
+     shows, with no label.
+
+### For the owner to decide
+
+- **A drag whose release never reaches the page stays open.** I pressed the right button during a
+  drag on the grid, and sent no release, as a context menu may do. Moving the mouse with no button
+  down then went on marking steps, and a reload lost all eight of the drag's marks. Chromium with no
+  window shows no such menu, so this isn't counted as a bug. Should a drag end once no button is
+  down, as the grid's following already assumes?
