@@ -62,6 +62,7 @@ export function installBench({ device = "working", rate = 44_100 }) {
   window.bench = {
     queued,
     until,
+    opened,
     playhead: () => document.querySelector(".ruler [aria-current=true]").textContent,
 
     async click(label) {

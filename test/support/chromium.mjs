@@ -58,40 +58,52 @@ export async function startBrowser(site) {
     return result;
   }
 
-  return {
-    // Opens the page with nothing saved, and gives the result of `steps`. Both functions run in
-    // the page, so they can't use this program's variables. `prepare` runs before the page's code.
-    // `options.hand` runs here meanwhile, and can send the tab real input.
-    async visit(fragment, prepare, options, steps) {
-      const context = await send("Target.createBrowserContext");
-      try {
-        await send("Browser.setDownloadBehavior", { behavior: "deny", ...context });
-        const target = await send("Target.createTarget", { url: "about:blank", ...context });
-        const { sessionId } = await send("Target.attachToTarget", { ...target, flatten: true });
-        const inTab = (method, params) => send(method, params, sessionId);
-        await inTab("Page.enable");
-        if (options.slowdown) {
-          await inTab("Emulation.setCPUThrottlingRate", { rate: options.slowdown });
-        }
-        await inTab("Page.addScriptToEvaluateOnNewDocument", {
-          source: `(${prepare})(${JSON.stringify(options)})`,
-        });
-        const url = `http://127.0.0.1:${server.address().port}/#${fragment}`;
-        await inTab("Page.navigate", { url });
-        const hand = options.hand?.(inTab);
+  // Opens the page with nothing saved, and gives the result of `use(tab)`. `prepare` runs before
+  // the page's code. It and the functions for `tab.run` run in the page, so they can't use this
+  // program's variables.
+  async function open(fragment, prepare, options, use) {
+    const context = await send("Target.createBrowserContext");
+    try {
+      await send("Browser.setDownloadBehavior", { behavior: "deny", ...context });
+      const target = await send("Target.createTarget", { url: "about:blank", ...context });
+      const { sessionId } = await send("Target.attachToTarget", { ...target, flatten: true });
+      const inTab = (method, params) => send(method, params, sessionId);
+      await inTab("Page.enable");
+      if (options.slowdown) {
+        await inTab("Emulation.setCPUThrottlingRate", { rate: options.slowdown });
+      }
+      await inTab("Page.addScriptToEvaluateOnNewDocument", {
+        source: `(${prepare})(${JSON.stringify(options)})`,
+      });
+      const url = `http://127.0.0.1:${server.address().port}/#${fragment}`;
+      await inTab("Page.navigate", { url });
+
+      async function run(steps, ...values) {
         const { result, exceptionDetails } = await inTab("Runtime.evaluate", {
-          expression: `(${steps})(${JSON.stringify(options)})`,
+          expression: `(${steps})(...${JSON.stringify(values)})`,
           awaitPromise: true,
           returnByValue: true,
           userGesture: true,
         });
-        await hand;
         if (exceptionDetails) throw new Error(exceptionDetails.exception.description);
         return result.value;
-      } finally {
-        await send("Target.disposeBrowserContext", context);
       }
-    },
+
+      return await use({ send: inTab, run });
+    } finally {
+      await send("Target.disposeBrowserContext", context);
+    }
+  }
+
+  return {
+    open,
+
+    // Gives the result of `steps`, which runs in the page. `options.hand` runs here meanwhile, and
+    // can send the tab real input.
+    visit: (fragment, prepare, options, steps) => open(fragment, prepare, options, async tab => {
+      const [result] = await Promise.all([tab.run(steps, options), options.hand?.(tab.send)]);
+      return result;
+    }),
 
     async close() {
       send("Browser.close");

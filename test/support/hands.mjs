@@ -1,0 +1,102 @@
+// Works the page with the browser's own mouse, touch and key events. Unlike made-up ones, those
+// scroll, open lists, and land on whatever is on top.
+import { installBench } from "./bench.mjs";
+
+// No. 1 plays steps 1 and 2, No. 2 plays 7 and 8, and Hydrant C opens on 13 and 14, at 60 bpm.
+export const turns = "tune=ATwBAAUDAAwYJDACAEgDAAAABABMwAAAAAUBAAAwAAA";
+
+export const desktop = { width: 1400, height: 1000, deviceScaleFactor: 1, mobile: false };
+export const phone = { width: 390, height: 800, deviceScaleFactor: 1, mobile: true };
+
+// This runs in the page. A target is a label or a control's text, or else a selector.
+function middleOf(target) {
+  const isIt = it => (it.ariaLabel ?? it.textContent.trim()) === target && it.checkVisibility();
+  const found = [...document.querySelectorAll("button, [aria-label], [role]")].find(isIt)
+    ?? document.querySelector(target);
+  found.scrollIntoView({ block: "center", inline: "center" });
+  const { x, y, width, height } = found.getBoundingClientRect();
+  return { x: x + width / 2, y: y + height / 2 };
+}
+
+// This runs in the page too. It's what the arranger can see of the piece and its performance.
+function shown() {
+  const all = selector => [...document.querySelectorAll(selector)];
+  const one = selector => document.querySelector(selector);
+  return {
+    marks: all(".cell[aria-pressed=true]").map(it => it.ariaLabel).join("; "),
+    pipes: all(".pipe").length,
+    playhead: bench.playhead(),
+    readings: one(".readings").textContent,
+    places: all(".place").map(it => `${it.ariaLabel} ${it.ariaCurrent}`).join("; "),
+    tempo: `${one(".tempo").textContent}, at ${one("[aria-label=Tempo]").value}`,
+    canUndo: !one("[aria-label=Undo]").disabled,
+    isPlaying: one(".playing") !== null,
+    sounds: bench.queued.length,
+  };
+}
+
+// Opens the page on the bench, and gives `use` a tab that has hands.
+export function withHands(browser, fragment, screen, use, options = {}) {
+  return browser.open(fragment, installBench, options, async ({ send, run }) => {
+    await send("Emulation.setDeviceMetricsOverride", screen);
+    await send("Emulation.setTouchEmulationEnabled", { enabled: screen.mobile, maxTouchPoints: 5 });
+    await run(async () => { await bench.opened(); });
+
+    const settle = () => run(async () => {
+      for (let frame = 0; frame < 2; frame++) await new Promise(requestAnimationFrame);
+    });
+
+    async function find(target) {
+      const point = await run(middleOf, target);
+      await settle();
+      return point;
+    }
+
+    let fingers = [];
+    async function touch(type, touchPoints) {
+      await send("Input.dispatchTouchEvent", { type, touchPoints: fingers = touchPoints });
+      await settle();
+    }
+
+    const tab = {
+      send,
+      run,
+      find,
+      shown: () => run(shown),
+      wait: seconds => run(seconds => bench.wait(seconds), seconds),
+
+      async putDown(target) {
+        await touch("touchStart", [...fingers, { ...await find(target), id: fingers.length }]);
+      },
+
+      // The fingers come to rest, so the page doesn't coast when they lift.
+      async slide(across, down) {
+        for (let move = 0; move < 4; move++) {
+          const moved = ({ x, y, id }) => ({ x: x + across / 4, y: y + down / 4, id });
+          await touch("touchMove", fingers.map(moved));
+        }
+        await new Promise(resolve => setTimeout(resolve, 150));
+      },
+
+      lift: () => touch("touchEnd", []),
+
+      // This is a tap on a phone, and otherwise a click.
+      async press(target) {
+        const point = await find(target);
+        if (screen.mobile) {
+          await Promise.all([touch("touchStart", [point]), tab.lift()]);
+        } else {
+          for (const type of ["mousePressed", "mouseReleased"]) {
+            await send("Input.dispatchMouseEvent", { type, ...point, button: "left", clickCount: 1 });
+          }
+        }
+        await settle();
+      },
+
+      async goTo(street) {
+        for (const label of ["Streets", street]) await run(it => bench.click(it), label);
+      },
+    };
+    return await use(tab);
+  });
+}
