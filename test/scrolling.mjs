@@ -2,6 +2,7 @@
 // On a phone, a touch that turns into a scroll only scrolls.
 import assert from "node:assert/strict";
 import { after, test } from "node:test";
+import { isDeepStrictEqual } from "node:util";
 import { startBrowser } from "./support/chromium.mjs";
 import { phone, turns, withHands } from "./support/hands.mjs";
 
@@ -81,4 +82,74 @@ test("a tap marks a step, goes to it and sounds it, and is one step to undo", ()
     await tab.press("Undo");
     const undone = await tab.shown();
     assert.deepEqual([undone.marks, undone.canUndo], [before.marks, false]);
+  }));
+
+// This runs in the page. It numbers one control of each kind, and gives their names.
+function numberControls() {
+  const controls = document.querySelectorAll("button, input, select, [tabindex='0']");
+  const kindOf = it =>
+    [it.parentElement.classList[0], it.tagName, it.classList[0], it.classList[1], it.ariaPressed];
+  const kinds = new Map([...controls].filter(it => it.checkVisibility())
+    .map(it => [kindOf(it).join(), it]));
+  return [...kinds.values()].map((it, at) => {
+    it.dataset.kind = at;
+    return it.ariaLabel ?? it.textContent;
+  });
+}
+
+test("whatever a finger lands on, it changes nothing before it scrolls, or afterward", () =>
+  onPhone("", async tab => {
+    await tab.goTo("Joy Street");
+    await tab.press("Adjust No. 1");
+    await tab.press("Look at step 9");
+    await tab.run(() => bench.until("the strip", () => !document.querySelector(".song.behind")));
+    const before = await tab.shown(), changed = [], unscrolled = [];
+    for (const [at, name] of (await tab.run(numberControls)).entries()) {
+      const target = `[data-kind="${at}"]`;
+      if (await tab.run(it => getComputedStyle(document.querySelector(it)).touchAction, target)
+        === "none") {
+        unscrolled.push(name.split(/[ .]/, 2).join(" "));
+        continue;
+      }
+
+      const last = await tab.shown();
+      await tab.putDown(target);
+      await tab.wait(2);
+      const resting = await tab.shown(), top = await tab.run(() => scrollY);
+      await tab.slide(0, top > 0 ? 60 : -60);
+      await tab.lift();
+      assert.notEqual(await tab.run(() => scrollY), top, `nothing scrolled from ${name}`);
+      if (!isDeepStrictEqual([resting, await tab.shown()], [last, last])) changed.push(name);
+    }
+    assert.deepEqual(changed, []);
+    assert.deepEqual(await tab.shown(), before);
+
+    // A finger on these is always a drag.
+    assert.deepEqual(unscrolled, ["The mains", "Move place"]);
+  }));
+
+test("two fingers that scroll together change nothing", () =>
+  onPhone(turns, async tab => {
+    const before = await tab.shown();
+    await tab.putDown("No. 2, step 2");
+    await tab.putDown("No. 2, step 4");
+    await tab.slide(-60, 0);
+    await tab.lift();
+    assert.deepEqual(await tab.shown(), before);
+  }));
+
+test("a finger that stops the grid from coasting changes nothing", () =>
+  onPhone("", async tab => {
+    const before = await tab.shown(), { y } = await tab.find("No. 2, step 1");
+
+    // These carry their own times, so that a slow machine's flick is as quick as any.
+    const began = Date.now() / 1000;
+    const touch = (type, x, after) => tab.send("Input.dispatchTouchEvent",
+      { type, touchPoints: x ? [{ x, y }] : [], timestamp: began + after });
+    await touch("touchStart", 360, 0);
+    for (let move = 1; move <= 5; move++) await touch("touchMove", 360 - 20 * move, 0.016 * move);
+    await Promise.all([touch("touchEnd", null, 0.085), touch("touchStart", 300, 0.15)]);
+    await touch("touchEnd", null, 0.2);
+    await tab.wait(1);
+    assert.deepEqual(await tab.shown(), before);
   }));
