@@ -48,7 +48,7 @@ rule 11. REVIEWS.md has the bugs that are known there.
 3. **Taps open on exactly the steps that are marked in the section that's playing,** and a tone
    strikes just when its mark does. Marking or striking a step changes no other, in any section, and
    no tuning. A strike opens and shuts no tap, and goes when its mark is cleared. Retuning a whistle
-   changes no mark. A drag's marks count while it lasts, even if it's then abandoned.
+   changes no mark. A mouse's drag counts while it lasts, even if it's then abandoned.
 4. **A starved note names the open outlet that's drawing the most water,** both on its own pipes and
    on the whole street. Those differ just when the street's isn't joined to it. A note is starved
    just when it has a path to a supply and less than 75% of full pressure.
@@ -132,6 +132,19 @@ rule 11. REVIEWS.md has the bugs that are known there.
 While the music plays, a grid that's too wide for the window scrolls sideways to keep the playhead
 in sight. It holds off while it's being touched, scrolled or keyed in, and for three seconds
 afterward. It never scrolls the page, and stays where it's left while the music is paused.
+
+## Touch
+
+A touch that turns into a scroll only scrolls, however long the finger rested first. It changes no
+mark, playhead, water or sound.
+
+- A tap on the grid acts when the finger lifts, on the step and the section where it landed. The
+  browser says what's a tap, so a touch that stops the grid from coasting isn't one.
+- The tempo changes once a finger slides along it, or lifts.
+- A finger on the pipes or on a place's dots always drags, and never scrolls. On the rest of a
+  place, it scrolls or taps.
+- A stylus can scroll too, so it's treated as a finger. Where it drags instead, its marks appear
+  when it lifts.
 
 ## Decisions
 

@@ -4,7 +4,7 @@ import assert from "node:assert/strict";
 import { after, test } from "node:test";
 import { isDeepStrictEqual } from "node:util";
 import { startBrowser } from "./support/chromium.mjs";
-import { phone, turns, withHands } from "./support/hands.mjs";
+import { desktop, phone, turns, withHands } from "./support/hands.mjs";
 
 const browser = await startBrowser(process.env.SITE);
 after(() => browser.close());
@@ -152,4 +152,48 @@ test("a finger that stops the grid from coasting changes nothing", () =>
     await touch("touchEnd", null, 0.2);
     await tab.wait(1);
     assert.deepEqual(await tab.shown(), before);
+  }));
+
+test("a tap marks the section that it landed in, though the song has moved on", () =>
+  onPhone("", async tab => {
+    await tab.goTo("Joy Street");
+    await tab.press("Look at step 32");
+    const isMarked = async () => (await tab.shown()).marks.includes("No. 3, step 2;");
+    assert.equal(await isMarked(), false);
+    await tab.press("Play");
+    await tab.putDown("No. 3, step 2");
+    await tab.wait(0.4);
+    const chorus = await tab.shown();
+    assert.match(chorus.places, /place 2, Chorus true/);
+    await tab.lift();
+    assert.equal((await tab.shown()).marks, chorus.marks);
+    await tab.press("Pick place 1, Verse");
+    assert.equal(await isMarked(), true);
+  }));
+
+test("a finger still taps the tempo, and slides it as it goes, each as one step to undo", () =>
+  onPhone(turns, async tab => {
+    const tempo = async () => parseInt((await tab.shown()).tempo);
+    await tab.press("Tempo");
+    const tapped = await tempo();
+    await tab.putDown("Tempo");
+    await tab.slide(60, 0);
+    const slid = await tempo();
+    await tab.lift();
+    assert.ok(60 < tapped && tapped < slid && await tempo() === slid, `${tapped}, then ${slid}`);
+    for (const earlier of [tapped, 60]) {
+      await tab.press("Undo");
+      assert.equal(await tempo(), earlier);
+    }
+  }));
+
+test("a stylus that drags without scrolling marks the steps that it crossed", () =>
+  withHands(browser, turns, desktop, async tab => {
+    const [from, to] = [await tab.find("No. 2, step 2"), await tab.find("No. 2, step 4")];
+    for (const [type, point] of [["Pressed", from], ["Moved", to], ["Released", to]]) {
+      await tab.send("Input.dispatchMouseEvent",
+        { type: `mouse${type}`, ...point, button: "left", clickCount: 1, pointerType: "pen" });
+    }
+    const { marks } = await tab.shown();
+    assert.deepEqual(marks.match(/(?<=No\. 2, step )\d+/g), ["2", "3", "4", "7", "8"]);
   }));

@@ -68,9 +68,10 @@ test "any drag that's abandoned, in any way, leaves the piece as it was for good
     if ending == "interruption" {
       tab.finger_down(drag.target, drag.from, drag.y)
 
-      // A finger that moves on the grid scrolls it.
-      if drag.target != "No. 2, step 4" { tab.finger_move(drag.target, drag.to, drag.y) }
-      expect shown(tab) != before
+      // A finger doesn't drag on the grid. It scrolls, or taps.
+      is_on_grid = drag.target == "No. 2, step 4"
+      if not is_on_grid { tab.finger_move(drag.target, drag.to, drag.y) }
+      expect (shown(tab) == before) == is_on_grid
       tab.cancel_touch()
     } else {
       begin(tab, drag)

@@ -34,7 +34,7 @@ test "a drag marks every step that it crosses, and stops at the end of the row" 
 test "a touch that's interrupted leaves no mark" {
   tab = open_tab("/")
   tab.finger_down("No. 2, step 4", 10.0, 10.0)
-  expect marks(tab, 4) == "...x...."
+  expect marks(tab, 4) == "........"
   tab.cancel_touch()
   expect marks(tab, 4) == "........"
   tab.tap("No. 2, step 2")

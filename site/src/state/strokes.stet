@@ -31,16 +31,23 @@ pub var pen = Pen.mark
 var stroke: Stroke? = none
 var pointer = 0
 
+// A finger or a stylus that lands may be about to scroll, so it changes nothing yet. These are what
+// it asked for. The slider has none until its knob moves.
+var touched_step: Stroke? = none
+var touched_slider: (Int, Tempo?)? = none
+
 pub live held_pass: Pass? = if studio.has_draft and @stroke is some(:marking(_, pass, _, _, _)) {
   pass
 } else {
   none
 }
 
-fn begin(event: PointerEvent, begun: Stroke) {
+pub fn may_scroll(event: PointerEvent) -> Bool { event.touch or event.pen }
+
+fn begin(pointer_id: Int, begun: Stroke) {
   studio.begin_draft()
   @stroke = begun
-  @pointer = event.id
+  @pointer = pointer_id
 }
 
 // A stroke is over once its draft has gone, as it does on Escape or Undo. Only a stroke leaves a
@@ -63,8 +70,10 @@ pub fn finish(event: PointerEvent) {
   if finished != :sliding { player.try_out() }
 }
 
-// The browser cancels a touch that turns out to be a scroll, and that shouldn't leave a mark.
+// The browser cancels a touch that turns out to be a scroll, or is interrupted.
 pub fn cancel(event: PointerEvent) {
+  @touched_step = none
+  @touched_slider = none
   if lift(event) is not none { studio.drop_draft() }
 }
 
@@ -103,8 +112,23 @@ pub fn toggle(site: Site, step: Step) {
 pub fn begin_marking(event: PointerEvent, site: Site, step: Step) {
   if event.button != 0 { return }
   is_set = @pen.has_set(studio.music.score, sheet.section, site, step)
-  begin(event, :marking(@pen, sheet.pass(), site, step, not is_set))
+  marking = Stroke.marking(@pen, sheet.pass(), site, step, not is_set)
+  @touched_step = if may_scroll(event) { marking } else { none }
+  if may_scroll(event) { return }
+  begin(event.id, marking)
   mark_through(event, step)
+}
+
+// A touch that stops a scroll lifts just as a tap does, so only a click shows which it was. It goes
+// to the step where it landed, though the grid may have turned since.
+pub fn tap(event: PointerEvent, cells_crossed: Int) {
+  marking = @touched_step.take() else return
+  :marking(_, _, _, first, _) = marking else return
+  begin(event.id, marking)
+
+  // On a drawing tablet, a stylus drags and doesn't scroll.
+  mark_through(event, if event.pen { first + cells_crossed } else { first })
+  finish(event)
 }
 
 pub fn mark_through(event: PointerEvent, reached: Int) {
@@ -124,7 +148,7 @@ pub fn pick_up_pen(chosen: Pen) { @pen = chosen }
 pub fn pick_up(chosen: Tool) { @tool = chosen }
 
 pub fn begin_laying(event: PointerEvent, nearest: Junction, far: Junction) {
-  if event.button == 0 { begin(event, :laying(nearest, far)) }
+  if event.button == 0 { begin(event.id, :laying(nearest, far)) }
 }
 
 pub fn lay_to(event: PointerEvent, reached: Junction) {
@@ -139,11 +163,27 @@ fn lay(start: Junction, end: Junction) {
 }
 
 pub fn begin_sliding(event: PointerEvent) {
-  if event.button == 0 { begin(event, :sliding) }
+  if event.button != 0 { return }
+  if may_scroll(event) { @touched_slider = (event.id, none) } else { begin(event.id, :sliding) }
+}
+
+pub fn finish_sliding(event: PointerEvent) {
+  if @touched_slider.take() is some((_, some(tapped))) { slide_to(tapped) }
+  finish(event)
 }
 
 // The keys move the slider with no stroke, and each press is kept at once.
 pub fn slide_to(tempo: Tempo) {
+  // The knob jumps to a finger as it lands, but only moves again if the finger is sliding it.
+  if @touched_slider.take() is some((finger, landed_on)) {
+    if landed_on is none {
+      @touched_slider = (finger, tempo)
+      return
+    }
+
+    begin(finger, :sliding)
+  }
+
   if @stroke is some(:sliding) {
     studio.change_draft(it => it.tempo = tempo)
   } else {

@@ -9,6 +9,7 @@ import ../rules/song { Place }
 import ../state/arranging
 import ../state/forecaster
 import ../state/player
+import ../state/strokes
 import ../state/studio
 
 live places = studio.music.song.places
@@ -51,6 +52,12 @@ pub view SongStrip() {
   </div>
 }
 
+// A finger that rested on a card would lift it, and a swipe would then rearrange the song. So a
+// finger drags a place only by its dots.
+fn leave_to_scroll(event: PointerEvent) {
+  if strokes.may_scroll(event) { event.stop_propagation() }
+}
+
 view PlaceCard(place: Place) {
   at = @places.find(place) else return
   outlook = if at == player.place {
@@ -64,6 +71,7 @@ view PlaceCard(place: Place) {
     aria-label="Pick {name_of(place)}"
     aria-describedby="figures-{place.id}"
     aria-current={at == player.place}
+    on.pointerdown={leave_to_scroll(event)}
     on.click={player.jump_to_place(at)}
   >
     <b class="section-name">{place.section.label}</b>
@@ -74,6 +82,7 @@ view PlaceCard(place: Place) {
   <button
     class="ghost icon remove"
     aria-label="Remove {name_of(place)}"
+    on.pointerdown={leave_to_scroll(event)}
     on.click={arranging.remove(place.id)}
   >
     <Icon name={icons.x}/>

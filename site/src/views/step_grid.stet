@@ -193,8 +193,11 @@ view Cell(site: Site, step: Step) {
     tabindex={if @tab_stop == (site, step) { 0 } else { -1 }}
     on.focus={@last_focused = (site, step)}
     on.keydown={steer(event, site, step)}
-    // A click with no count came from a key or a screen reader. The others have had their stroke.
-    on.click={if event.click_count == 0 { strokes.toggle(site, step) }}
+    // A click with no count came from a key or a screen reader.
+    on.click={
+      if event.click_count == 0 { return strokes.toggle(site, step) }
+      strokes.tap(event, cells_crossed(event))
+    }
     on.pointerdown={strokes.begin_marking(event, site, step)}
     on.pointermove={strokes.mark_through(event, step + cells_crossed(event))}
     on.pointerup={strokes.finish(event)}

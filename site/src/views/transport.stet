@@ -30,7 +30,7 @@ pub view Transport() {
       value={studio.music.tempo}
       on.input={strokes.slide_to(value)}
       on.pointerdown={strokes.begin_sliding(event)}
-      on.pointerup={strokes.finish(event)}
+      on.pointerup={strokes.finish_sliding(event)}
       on.pointercancel={strokes.cancel(event)}
     />
     <span class="tempo muted">"{studio.music.tempo} bpm"</span>
