@@ -8,6 +8,8 @@ export const turns = "tune=ATwBAAUDAAwYJDACAEgDAAAABABMwAAAAAUBAAAwAAA";
 export const desktop = { width: 1400, height: 1000, deviceScaleFactor: 1, mobile: false };
 export const phone = { width: 390, height: 800, deviceScaleFactor: 1, mobile: true };
 
+const keyCodes = { Tab: 9, Enter: 13, Escape: 27, End: 35, Home: 36, ArrowUp: 38, ArrowDown: 40 };
+
 // This runs in the page. A target is a label or a control's text, or else a selector.
 function middleOf(target) {
   const isIt = it => (it.ariaLabel ?? it.textContent.trim()) === target && it.checkVisibility();
@@ -91,6 +93,20 @@ export function withHands(browser, fragment, screen, use, options = {}) {
           }
         }
         await settle();
+      },
+
+      // A key is a name such as "Enter", or a character, and may follow "alt+" or "ctrl+".
+      async type(...keys) {
+        for (const chord of keys) {
+          const [key, held] = chord.split("+").reverse();
+          const modifiers = { alt: 1, ctrl: 2 }[held] ?? 0;
+          const windowsVirtualKeyCode = keyCodes[key] ?? key.toUpperCase().charCodeAt(0);
+          const text = key === "Enter" ? "\r" : key.length === 1 && !held ? key : undefined;
+          const event = { key, modifiers, windowsVirtualKeyCode };
+          await send("Input.dispatchKeyEvent", { type: "keyDown", ...event, text });
+          await send("Input.dispatchKeyEvent", { type: "keyUp", ...event });
+          await settle();
+        }
       },
 
       async goTo(street) {
