@@ -3,7 +3,7 @@
 import assert from "node:assert/strict";
 import { after, test } from "node:test";
 import { startBrowser } from "./support/chromium.mjs";
-import { desktop, withHands } from "./support/hands.mjs";
+import { desktop, phone, withHands } from "./support/hands.mjs";
 
 const browser = await startBrowser(process.env.SITE);
 after(() => browser.close());
@@ -49,3 +49,40 @@ for (const chorus of [32, 16]) {
       assert.deepEqual(await lengths(tab), [32, chorus, 32, 32]);
     }));
 }
+
+const listed = tab =>
+  tab.run(() => parseInt(document.querySelector("[aria-label=Length]").selectedOptions[0].text));
+
+// The list keeps the focus throughout, so nothing but opening it can say which section is meant.
+for (const [name, screen] of Object.entries({ desktop, phone })) {
+  test(`on a ${name}, however it's opened and for however long, no other section changes`, () =>
+    onJoyStreet(screen, async tab => {
+      let seed = screen.width;
+      const draw = choices => choices[(seed = seed * 48_271 % 2_147_483_647) % choices.length];
+      const right = { Verse: 32, Chorus: 32, Bridge: 32, Ending: 32 };
+      await tab.press("Play");
+      await tab.press("Length");
+      await tab.type("Escape");
+      for (let turn = 0; turn < 10; turn++) {
+        await tab.wait(draw([0, 4]));
+        const meant = await section(tab), key = draw([null, "Enter", "alt+ArrowDown"]);
+        await (key ? tab.type(key) : tab.press("Length"));
+        await tab.wait(draw([0, 4, 8]));
+        assert.equal(await listed(tab), right[meant], `the open list, on turn ${turn}`);
+        const steps = draw([null, 12, 16, 24, 32]);
+        await (steps ? choose(tab, right[meant] = steps) : tab.type("Escape"));
+        assert.equal(await listed(tab), right[await section(tab)], `the list, after turn ${turn}`);
+      }
+      assert.deepEqual(await lengths(tab), Object.values(right));
+    }));
+}
+
+test("a list that was opened for one street resizes nothing on the next", () =>
+  onJoyStreet(desktop, async tab => {
+    await tab.press("Length");
+
+    // This takes no focus from the list, and nor would another tab.
+    await tab.goTo("Swoon Street");
+    await choose(tab, 12);
+    assert.deepEqual([await listed(tab), (await tab.shown()).canUndo], [32, false]);
+  }));
