@@ -103,6 +103,8 @@ rule 11. REVIEWS.md has the bugs that are known there.
   place picks its first step, with the water that the round would have left by then.
 - **The grid** shows the playhead's place, and edits that place's section. It turns with the music,
   except during a drag, which stays in its section.
+- **Length** resizes the section that was showing when its list was opened, though the grid may have
+  turned since. The list closes if the street changes.
 - **Repeat** plays the playhead's place over and over, and the tank carries on from pass to pass. It
   isn't saved, shared or recorded.
 - **Rearranging** is heard as soon as any edit is, and the playhead stays with its place. If that's

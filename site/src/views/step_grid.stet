@@ -1,7 +1,6 @@
 // The step grid, with a row for each tap.
 import ../rules/mixer { Switch }
 import ../rules/names
-import ../rules/piece { Length }
 import ../rules/score { Outlet, Site, Step }
 import ../rules/tally { Tally }
 import ../state/player
@@ -11,6 +10,7 @@ import ../state/strokes { Pen }
 import ../state/studio
 import ../state/switches
 import ./arrows
+import ./length_chooser { LengthChooser }
 import ./ribbon { Ribbon }
 import ./words
 
@@ -97,13 +97,8 @@ pub view Legend() {
   live tally = Tally.of(sheet.beats, _ => true)
 
   <div class="row legend">
-    <select
-      aria-label="Length"
-      value={studio.music.length(sheet.section)}
-      on.change={studio.change(it => it.resize(sheet.section, value))}
-    >
-      for length in Length.all { <option value={length.name}>{length.label}</option> }
-    </select>
+    // A list that was opened for one street closes if another tab goes to the next.
+    <LengthChooser key={studio.street}/>
     if studio.music.score.outlets.is_empty() {
       <p>
         "There are no taps yet. Click a house to give it a whistle, and its row will appear here."
