@@ -2,6 +2,7 @@
 // A closed list leaves the page its keys, and can still be worked with the rest.
 import assert from "node:assert/strict";
 import { after, test } from "node:test";
+import { isDeepStrictEqual } from "node:util";
 import { startBrowser } from "./support/chromium.mjs";
 import { desktop, turns, withHands } from "./support/hands.mjs";
 
@@ -55,4 +56,40 @@ test("with no mouse, Length can be set to each of its values, open or closed", (
     }
     assert.deepEqual(found, [12, 16, 24, 32, 24, 16]);
     assert.equal((await look(tab)).tool, "Narrow pipe");
+  }));
+
+// What the help says of each key, in an order that has each one change something.
+const helpsKeys = [
+  ["r", { playhead: "1" }],
+  [" ", { isPlaying: true }],
+  [" ", { isPlaying: false }],
+  ["2", { tool: "Wide main" }],
+  ["3", { tool: "Dig up" }],
+  ["1", { tool: "Narrow pipe" }],
+  ["s", { pen: "Strike" }],
+  ["m", { pen: "Mark" }],
+];
+
+test("whatever has the focus, the keys do what the help says and change no list", () =>
+  inTurns(async tab => {
+    const wrong = [];
+    async function tryKeys({ name, target }) {
+      await tab.run(() => bench.click("Look at step 2"));
+      await tab.run(it => document.querySelector(it).focus(), target);
+      for (const [key, change] of helpsKeys) {
+        const right = { ...await look(tab), ...change };
+        await tab.type(key);
+        if (!isDeepStrictEqual(await look(tab), right)) return wrong.push(`${name}: "${key}"`);
+      }
+    }
+
+    await tab.press("Adjust No. 1");
+    await tab.press("Copy a section");
+    for (const control of await tab.controls("[role=dialog]")) await tryKeys(control);
+    await tab.type("Escape");
+
+    // On a place's dots, Space lifts the place.
+    const controls = (await tab.controls()).filter(it => !it.name.startsWith("Move place"));
+    for (const control of controls) await tryKeys(control);
+    assert.deepEqual(wrong, []);
   }));

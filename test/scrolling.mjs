@@ -84,19 +84,6 @@ test("a tap marks a step, goes to it and sounds it, and is one step to undo", ()
     assert.deepEqual([undone.marks, undone.canUndo], [before.marks, false]);
   }));
 
-// This runs in the page. It numbers one control of each kind, and gives their names.
-function numberControls() {
-  const controls = document.querySelectorAll("button, input, select, [tabindex='0']");
-  const kindOf = it =>
-    [it.parentElement.classList[0], it.tagName, it.classList[0], it.classList[1], it.ariaPressed];
-  const kinds = new Map([...controls].filter(it => it.checkVisibility())
-    .map(it => [kindOf(it).join(), it]));
-  return [...kinds.values()].map((it, at) => {
-    it.dataset.kind = at;
-    return it.ariaLabel ?? it.textContent;
-  });
-}
-
 test("whatever a finger lands on, it changes nothing before it scrolls, or afterward", () =>
   onPhone("", async tab => {
     await tab.goTo("Joy Street");
@@ -104,8 +91,7 @@ test("whatever a finger lands on, it changes nothing before it scrolls, or after
     await tab.press("Look at step 9");
     await tab.run(() => bench.until("the strip", () => !document.querySelector(".song.behind")));
     const before = await tab.shown(), changed = [], unscrolled = [];
-    for (const [at, name] of (await tab.run(numberControls)).entries()) {
-      const target = `[data-kind="${at}"]`;
+    for (const { name, target } of await tab.controls()) {
       if (await tab.run(it => getComputedStyle(document.querySelector(it)).touchAction, target)
         === "none") {
         unscrolled.push(name.split(/[ .]/, 2).join(" "));

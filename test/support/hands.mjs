@@ -37,6 +37,19 @@ function shown() {
   };
 }
 
+// So does this. It finds every list, and one of each other kind of control.
+function controls(within) {
+  const all = document.querySelectorAll(`${within} :is(button, input, select, [tabindex="0"])`);
+  const kindOf = it => it.tagName === "SELECT" ? it
+    : [it.parentElement.classList[0], it.tagName, ...it.classList, it.ariaPressed].join();
+  const kinds = new Map([...all].filter(it => it.checkVisibility()).map(it => [kindOf(it), it]));
+  return [...kinds.values()].map((it, at) => {
+    it.dataset.kind = `${within} ${at}`;
+    const name = it.ariaLabel ?? (it.labels?.[0]?.firstChild ?? it).textContent;
+    return { name, target: `[data-kind="${it.dataset.kind}"]` };
+  });
+}
+
 // Opens the page on the bench, and gives `use` a tab that has hands.
 export function withHands(browser, fragment, screen, use, options = {}) {
   return browser.open(fragment, installBench, options, async ({ send, run }) => {
@@ -64,6 +77,7 @@ export function withHands(browser, fragment, screen, use, options = {}) {
       send,
       run,
       find,
+      controls: (within = "body") => run(controls, within),
       shown: () => run(shown),
       wait: seconds => run(seconds => bench.wait(seconds), seconds),
 
