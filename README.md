@@ -194,7 +194,10 @@ Where the brief was silent, we decided these:
 - A new place goes at the end of the song, and leaves the playhead where it is.
 - Strike changes only a whistle's marks, and makes none. Its break takes the first quarter of the
   step, up to 0.08 s. On a note's first step it sounds as any first step does.
-- Space plays or pauses everywhere but on a place's dots, where it lifts and drops the place.
+- Space plays or pauses everywhere but on a place's dots, where it lifts and drops the place, in an
+  open list, and in a dialog, where it presses a button. Copy a section doesn't count as a dialog.
+- A closed list leaves the page all of the keys in the help. The arrows, Home and End choose from
+  it, and Enter or Alt+Down opens it. It then has every key until it closes.
 - A piece that's just one Verse with no strikes is still shared in the older, shorter link.
 - A pressure is rounded to the nearest 0.1% before a note is judged by it.
 - Water is measured by the step, so the tempo doesn't change the plumbing.

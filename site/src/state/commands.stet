@@ -29,14 +29,15 @@ pub const all: List<Command<Order>> = [
 
 var listener = shortcuts.Listener()
 
-// A place's handle tells a screen reader that Space drops it, so there it doesn't play.
-fn is_on_handle() -> Bool {
-  document.active_element?.matches(".sortable-handle") else false
-}
+fn has_focus(selector: Str) -> Bool { document.active_element?.matches(selector) else false }
 
 pub fn hear(event: KeyEvent) {
-  if event.key == " " and is_on_handle() { return }
-  order = @listener.press(event, all) else return
+  // A place's handle tells a screen reader that Space drops it, so there it doesn't play.
+  if event.key == " " and has_focus(".sortable-handle") { return }
+
+  // A list counts as a text field, and would keep every key. An open one's don't reach the page.
+  in_text_field = event.in_text_field and not has_focus("select")
+  order = @listener.press(KeyEvent { ..event, in_text_field }, all) else return
   match order {
     :play_or_pause => if not event.repeat { player.play_or_pause() }
     :rewind => player.rewind()

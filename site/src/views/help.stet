@@ -70,6 +70,7 @@ view Explanation() {
   <p>
     "On the grid, the arrow keys move and Enter marks or strikes a step, or looks at it if you're "
     "on its number. Shift+Tab goes from a step to its row's switches, where the arrows move and "
-    "Enter turns one on or off. Among the pipes, hold Shift with an arrow key to use the tool."
+    "Enter turns one on or off. Among the pipes, hold Shift with an arrow key to use the tool. On "
+    "a list, use the arrows, or open it with Alt and the down arrow."
   </p>
 }
