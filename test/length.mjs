@@ -8,7 +8,7 @@ import { desktop, phone, withHands } from "./support/hands.mjs";
 const browser = await startBrowser(process.env.SITE);
 after(() => browser.close());
 
-// Its places are a Verse, a Chorus, two Bridges, a Chorus and an Ending, each of 7.7 s.
+// It begins with a Verse and then a Chorus, and each of its six places lasts 7.3 s.
 const onJoyStreet = (screen, use) => withHands(browser, "", screen, async tab => {
   await tab.goTo("Joy Street");
   await use(tab);

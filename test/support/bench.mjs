@@ -7,7 +7,7 @@ export function installBench({ device = "working", rate = 44_100 }) {
   const settle = () => new Promise(resolve => realTimeout(resolve));
   const timers = new Map();
   const queued = [];
-  let milliseconds = 0, lastTimer = 0, audio, download;
+  let milliseconds = 0, lastTimer = 0, timersResume = 0, audio, download;
 
   async function until(what, find) {
     for (let tries = 0; tries < 3000; tries++) {
@@ -23,8 +23,21 @@ export function installBench({ device = "working", rate = 44_100 }) {
     window.clearTimeout = id => timers.delete(id);
     window.setTimeout = (run, delay = 0, ...args) => {
       // A real timer is always a little late, and that mustn't add up from step to step.
-      timers.set(++lastTimer, { due: milliseconds + delay + 3, run: () => run(...args) });
+      const due = Math.max(milliseconds + delay + 3, timersResume);
+      timers.set(++lastTimer, { due, isPages: true, run: () => run(...args) });
       return lastTimer;
+    };
+
+    // A source says that it has ended by the sound card's clock, which no hidden tab slows.
+    function endAt(source, seconds) {
+      const due = Math.max(seconds * 1000, milliseconds) + 3;
+      timers.set(++lastTimer, { due, run: () => source.dispatchEvent(new Event("ended")) });
+    }
+
+    const stop = AudioScheduledSourceNode.prototype.stop;
+    AudioScheduledSourceNode.prototype.stop = function (when = 0) {
+      endAt(this, when);
+      stop.call(this, when);
     };
 
     window.AudioContext = class extends OfflineAudioContext {
@@ -48,6 +61,7 @@ export function installBench({ device = "working", rate = 44_100 }) {
       const when = Math.max(wanted, audio.currentTime);
       const ahead = when - audio.currentTime;
       queued.push({ first: Math.round(when * rate), length: this.buffer.length, ahead });
+      if (bench.peak(this.buffer.getChannelData(0)) > 0.1) bench.notes.push(when);
       start.call(this, when, ...rest);
     };
   }
@@ -61,6 +75,9 @@ export function installBench({ device = "working", rate = 44_100 }) {
 
   window.bench = {
     queued,
+
+    // When each step that has a note in it begins, in seconds.
+    notes: [],
     until,
     opened,
     playhead: () => document.querySelector(".ruler [aria-current=true]").textContent,
@@ -96,6 +113,14 @@ export function installBench({ device = "working", rate = 44_100 }) {
 
     // Time passes, but the page is too busy to run its timers.
     stall(seconds) { milliseconds += seconds * 1000; },
+
+    // The page's timers wait this long, as they may in a hidden tab that's silent.
+    hide(seconds) {
+      timersResume = milliseconds + seconds * 1000;
+      for (const timer of timers.values()) {
+        if (timer.isPages) timer.due = Math.max(timer.due, timersResume);
+      }
+    },
 
     // All that came out of the speakers, as 16-bit samples that go left, right, left and so on.
     async heard() {

@@ -31,11 +31,12 @@ function findChromium() {
   return found;
 }
 
-export async function startBrowser(site) {
+export async function startBrowser(site, { isMuted = true } = {}) {
   const server = await serve(site);
   const profile = mkdtempSync(join(tmpdir(), "organ-"));
   const flags = ["--headless", "--remote-debugging-pipe", `--user-data-dir=${profile}`];
-  flags.push("--mute-audio", "--disable-background-networking");
+  flags.push("--disable-background-networking");
+  if (isMuted) flags.push("--mute-audio");
   if (process.env.STET_NO_BROWSER_SANDBOX === "1") flags.push("--no-sandbox");
   const stdio = ["ignore", "ignore", "ignore", "pipe", "pipe"];
   const chromium = spawn(findChromium(), flags, { stdio });
@@ -89,7 +90,8 @@ export async function startBrowser(site) {
         return result.value;
       }
 
-      return await use({ send: inTab, run });
+      const leave = () => send("Target.createTarget", { url: "about:blank", ...context });
+      return await use({ send: inTab, run, leave });
     } finally {
       await send("Target.disposeBrowserContext", context);
     }
