@@ -5,6 +5,7 @@ import assert from "node:assert/strict";
 import { after, test } from "node:test";
 import { installBench } from "./support/bench.mjs";
 import { startBrowser } from "./support/chromium.mjs";
+import { turns } from "./support/hands.mjs";
 
 const browser = await startBrowser(process.env.SITE);
 after(() => browser.close());
@@ -33,5 +34,24 @@ for (const trial of trials) {
     const times = [0, ...notes.map(time => time - queued[0].first / 44_100)];
     const note = times.find((time, at) => time - times[at - 1] > trial.rest);
     assert.equal(note?.toFixed(1), `${trial.due}`);
+  });
+}
+
+// Any code that needed a timer to queue a step would stop here, at whatever point the tab was left.
+for (const [tempo, moment] of [[50, 0], [67, 0.31], [100, 0.74], [133, 1], [171, 0.1], [200, 2]]) {
+  test(`at ${tempo} bpm, a rest is silent and keeps time with no timers at all`, async () => {
+    const found = await browser.visit(turns, installBench, { tempo, moment }, async options => {
+      await bench.setTempo(options.tempo);
+      for (const row of ["No. 1", "No. 2", "Hydrant C"]) await bench.click(`Mute ${row}`);
+      await bench.click("Play");
+      await bench.wait(options.moment);
+      bench.hide(Infinity);
+      await bench.wait(11 - options.moment);
+      return { queued: bench.queued, peak: bench.peak(await bench.heard()) };
+    });
+    const last = found.queued.at(-1), inHand = (last.first + last.length) / 44_100 - 11;
+    assert.ok(inHand > 0.3, `it has ${inHand.toFixed(2)} s of sound in hand`);
+    assert.deepEqual([gaps(found.queued), found.peak], [[], 0]);
+    assert.deepEqual(found.queued.filter(step => step.ahead > 0.5), []);
   });
 }
