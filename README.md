@@ -148,6 +148,16 @@ mark, playhead, water or sound.
 - A stylus can scroll too, so it's treated as a finger. Where it drags instead, its marks appear
   when it lifts.
 
+## In a hidden tab
+
+The song keeps time through rests of any length, and the rests are silent. Steps are queued by the
+sound card's clock as well as by the page's timers, which a browser slows in a silent, hidden tab.
+
+A browser can still freeze or discard a hidden tab outright, as a phone or an energy saver may, most
+likely during a long rest. The song then stops. It goes on from the next step when a frozen tab is
+shown again, and a discarded one reloads. With no sound device, a hidden tab's playhead can fall
+behind.
+
 ## Decisions
 
 The owner decided these:

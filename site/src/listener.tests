@@ -8,5 +8,6 @@ pub Listener is Speaker {
   fn open(self) -> Speaker.open { :ok }
   fn play(self, _chord: Chord, _seconds: F64) {}
   fn queued(self) -> Duration? { none }
+  fn wait(self, _time: Duration) -> Speaker.wait { :no_sound }
   fn hush(self) {}
 }

@@ -16,6 +16,9 @@ pub port Speaker {
   // How long it is until the last chord ends, or none if there's no sound to be had.
   queued() -> Duration?
 
+  // Lets this much time pass, and isn't late in a hidden tab. With no sound to be had, it can't.
+  wait(time: Duration) within forever -> waited | no_sound
+
   hush()
 }
 
@@ -44,6 +47,7 @@ pub BrowserSpeaker is Speaker {
 
   fn play(self, chord: Chord, seconds: F64) { queue(chord, seconds) }
   fn queued(self) -> Duration? { time_left() }
+  fn wait(self, time: Duration) -> Speaker.wait { await wait_on_output(time) }
   fn hush(self) { fade_out() }
 }
 
@@ -70,6 +74,19 @@ fn time_left() -> Duration? {
   }
 
   none
+}
+
+// A browser slows the timers of a hidden tab that's silent, but still says on time when a source
+// has ended. The timer is for when the sound card's clock stops.
+fn wait_on_output(time: Duration) -> Speaker.wait {
+  (audio, volume) = @output.map(it => (it.context, it.volume)) else return :no_sound
+  if audio.state != :running { return :no_sound }
+  silence = ConstantSourceNode(audio, offset: 0)
+  silence.connect(volume)
+  silence.start()
+  silence.stop(audio.current_time + max(time, 0s).float_seconds())
+  await race(() => await sleep(time), () => { _ = await silence.next_ended() })
+  :waited
 }
 
 fn Output.append(edit self, sound: Stereo) {

@@ -68,6 +68,10 @@ var mime_ends = Clock.monotonic()
 fn mime_left() -> Duration { max(@mime_ends - Clock.monotonic(), 0s) }
 fn time_queued() -> Duration { Speaker.queued() else mime_left() }
 
+fn let_pass(time: Duration) {
+  if await Speaker.wait(time) is not :waited { await sleep(time) }
+}
+
 fn sound(cue: Cue) {
   Speaker.play(switches.current.chord(cue.played), cue.music.step_seconds())
   @mime_ends = Clock.monotonic() + mime_left() + cue.duration()
@@ -83,7 +87,7 @@ action perform() {
   first = Position { ..@here, pass_level: @pass_level }.cue(studio.music, @now.tank_before)
   sound(first)
   @lineup = Lineup(first)
-  while keep_time() is some(rest) { await sleep(rest) }
+  while keep_time() is some(rest) { await let_pass(rest) }
 }
 
 // A browser puts off its timers while it's busy with a drag or a held key, for seconds on end if
