@@ -26,3 +26,27 @@ for (const [name, screen] of Object.entries({ desktop, phone })) {
       assert.equal(looks[2].readings, looks[1].readings);
     }));
 }
+
+// This runs in the page, and names the controls that have something else over their middles.
+function coveredControls() {
+  const controls = document.querySelectorAll("button, input, select, [tabindex='0']");
+  return [...controls].filter(it => it.checkVisibility()).filter(it => {
+    it.scrollIntoView({ block: "center", inline: "center" });
+    const { x, y, width, height } = it.getBoundingClientRect();
+    return !it.disabled && !it.contains(document.elementFromPoint(x + width / 2, y + height / 2));
+  }).map(it => it.ariaLabel ?? it.textContent);
+}
+
+for (const [name, screen] of Object.entries({ desktop, phone })) {
+  test(`on a ${name}, nothing covers any control, wherever the playhead is`, () =>
+    withHands(browser, "", screen, async tab => {
+      await tab.goTo("Joy Street");
+      const covered = [];
+      for (const label of ["Rewind", "Look at step 32", "No. 1 C3", "Look at step 9", "Play"]) {
+        await tab.run(it => bench.click(it), label);
+        await tab.wait(0.5);
+        covered.push(...await tab.run(coveredControls));
+      }
+      assert.deepEqual(covered, []);
+    }));
+}
