@@ -56,6 +56,7 @@
   translate: calc(var(--step) * 100%);
   border-radius: 6px 6px 0 0;
   background: #f4c15238;
+  pointer-events: none;
 }
 
 .legend { padding: 0.45rem 0.75rem; font-size: 0.8rem; column-gap: 1rem; }
