@@ -39,7 +39,7 @@ tones and spray that the synthesizer is asked for.
 
 The proofs are about the calculations. The pressures themselves, the sound, and the code that joins
 the calculations to the controls, the screen, the speaker and saving are only tested, apart from
-rule 11. REVIEWS.md has the bugs that are known there.
+rule 11. Known faults, below, has the bugs that are known there.
 
 1. **Flow into each junction balances flow out,** to the milliliter, counting the pump, the tank and
    the taps. The tank loses just what it gives, and is never overdrawn or overfilled.
@@ -182,6 +182,11 @@ The owner decided these:
 - **A browser keeps one friend's street,** and asks before a link replaces the edits to it.
 - **The decisions below about songs all stand,** including that a page from before songs can't read
   the newer saves.
+- **The decisions below about the switches and following the playhead stand.** Each tab keeps its
+  own switches.
+- **An edit in another tab may make Start over final,** since it clears this tab's Undo.
+- **A drag whose release never reaches the page stays open.** It goes on marking, and a reload loses
+  it. That has only been simulated.
 
 Where the brief was silent, we decided these:
 
@@ -226,6 +231,7 @@ Where the brief was silent, we decided these:
 - A link that has been shared keeps its meaning. One that doesn't describe a street is refused.
 - A row that's left out still draws its water. So a muted hydrant still makes the chord swoon, and
   the street, the readings, the strip and the jobs show what they would with no switch on.
+- The playhead's own number sounds its step again, with the water that's showing.
 - Pressing a switch sounds no step. A held note that's let back in speaks as a new one does.
 - Each tab has its own switches. Another tab's Start over is just an edit to this one, as it is for
   Repeat.
@@ -233,6 +239,14 @@ Where the brief was silent, we decided these:
   them. Enter presses one. The keys M and S still pick the pens.
 - The grid follows by turning as a page does. Once the playhead would be out of sight, it's put at
   the left edge. Any press, wheel or key in the grid holds that off, even on a switch, or Space.
+
+## Known faults
+
+The owner is leaving these:
+
+- A recording that's asked for while another is being made is dropped, with no notice.
+- A link can be dropped, with no notice, on the first visit after the browser has crashed.
+- Dig up is cut off on a phone that's 360 pixels wide or less.
 
 ## Gaps in the sound
 
@@ -295,6 +309,12 @@ recording is 41 MB, and takes 12 s to make.
   clock, so it doesn't show that a given machine is fast enough. On the real clock it checks only
   that there's sound. test/song.mjs does the same for a song with a strike, and edits the longest
   song with no timers running.
+- **That a hidden tab keeps time.** test/hidden.mjs stops the page's timers. slow/hidden.mjs plays
+  two long rests in a tab that's really hidden, on the real clock.
+- **That scrolling changes nothing, and Length resizes the section that it was opened for.**
+  test/scrolling.mjs and test/length.mjs use the browser's own touches, clicks and keys. So do
+  test/lists.mjs, for the keys on every kind of control, and test/presses.mjs, for a step's number.
+  The touch screen is an emulated one.
 - **That no switch changes a link, a saved street or a recording.** The switches aren't part of a
   piece, and tests compare all three with them on and off. test/switches.mjs checks, sample for
   sample, that a muted row is silent, and that a note that's cut off ends as any other does.

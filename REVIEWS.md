@@ -1,5 +1,8 @@
 # Reviews
 
+These are as they were written. README.md says which of their bugs are still there, under Known
+faults, and what the owner decided.
+
 ## 2027-01-08, after Mute and Solo
 
 I tried the built page in Chromium, with a mouse, keys and an emulated 390-pixel touch screen. I

@@ -46,7 +46,9 @@ test("after a choice from a list, Space plays or pauses and 2 picks the wide mai
 
 test("with no mouse, Length can be set to each of its values, open or closed", () =>
   inTurns(async tab => {
-    while (await tab.run(() => document.activeElement.ariaLabel) !== "Length") await tab.type("Tab");
+    for (let stop = 0; stop < 60; stop++) {
+      if (await tab.run(() => document.activeElement.ariaLabel) !== "Length") await tab.type("Tab");
+    }
     const found = [];
     const closed = [["Home"], ["ArrowDown"], ["ArrowDown"], ["ArrowDown"]];
     const open = [["Enter", "2", "Enter"], ["alt+ArrowDown", "ArrowUp", "Enter"]];

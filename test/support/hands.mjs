@@ -103,7 +103,8 @@ export function withHands(browser, fragment, screen, use, options = {}) {
           await Promise.all([touch("touchStart", [point]), tab.lift()]);
         } else {
           for (const type of ["mousePressed", "mouseReleased"]) {
-            await send("Input.dispatchMouseEvent", { type, ...point, button: "left", clickCount: 1 });
+            const event = { type, ...point, button: "left", clickCount: 1 };
+            await send("Input.dispatchMouseEvent", event);
           }
         }
         await settle();
