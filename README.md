@@ -152,6 +152,8 @@ mark, playhead, water or sound.
 
 The song keeps time through rests of any length, and the rests are silent. Steps are queued by the
 sound card's clock as well as by the page's timers, which a browser slows in a silent, hidden tab.
+Eight minutes of silence at 200 bpm had no gap in two runs. A run on a machine that was busy with
+other work had seven, of about half a second at most.
 
 A browser can still freeze or discard a hidden tab outright, as a phone or an energy saver may, most
 likely during a long rest. The song then stops. It goes on from the next step when a frozen tab is
