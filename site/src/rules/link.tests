@@ -3,6 +3,8 @@ import ./samples { sampler, sampler_link, song_of }
 import ./shelf { Street }
 import ./tunes
 
+fn bytes_of(text: Str) -> List<u8> { codec.from_base64(text) else panic("it's base64") }
+
 test "any piece reads back the same" (music: Piece, street: Street) {
   expect decode(encode(music)) == Piece { ..music, song: song_of(music.song.sections()) }
   expect decode(encode(street.original())) == street.original()
@@ -15,7 +17,7 @@ test "a link that's cut short is refused" {
 
 test "a damaged link is refused, or else it can be played" (is_song: Bool, at: u8, byte: u8) {
   sent = if is_song { samples.twinkle() } else { tunes.swoon_street() }
-  var bytes = codec.from_base64(encode(sent)) else panic("it's base64")
+  var bytes = bytes_of(encode(sent))
   bytes[Int(at) % bytes.size] = byte
   music = decode(codec.base64_url(bytes)) else return
   expect beat.play_rounds(music, 1).size == music.outline().sum(it => it.1.steps)
@@ -36,35 +38,6 @@ test "a link's tempo, length and tank mean what they always have" {
   ]
   for (text, music) in links { expect decode(text) == music and encode(music) == text }
   expect links.map(it => it.1.length(:verse).steps) == [12, 16, 24, 32]
-}
-
-fn opens_with(at: Size, byte: u8) -> Bool {
-  var bytes = codec.from_base64(sampler_link) else panic("it's base64")
-  if at == bytes.size { bytes.push(byte) } else { bytes[at] = byte }
-  decode(codec.base64_url(bytes)) is not none
-}
-
-test opens_with {
-  0, 1   => true
-  0, 2   => false  // A song that's been cut short.
-  0, 3   => false  // A later version.
-  1, 49  => false  // Too slow.
-  1, 201 => false  // Too fast.
-  2, 4   => false  // No such length.
-  3, 3   => false  // A tank on a curb.
-  3, 18  => false  // A tank past the last house.
-  6, 216 => false  // A pipe from past the last junction.
-  6, 10  => false  // A pipe down from the bottom row.
-  6, 204 => false  // A pipe on from the last column.
-  6, 12  => false  // Two pipes in one trench.
-  10, 0  => false  // An outlet at the pump.
-  10, 19 => false  // An outlet past the end of the street.
-  10, 3  => false  // Two outlets at one site.
-  11, 3  => false  // No such opening.
-  18, 3  => false  // No such voice.
-  19, 47 => false  // Too low.
-  19, 85 => false  // Too high.
-  52, 0  => false  // A byte too many.
 }
 
 test "the streets that came before songs have the tunes and pipes that they had" {
@@ -106,26 +79,47 @@ test "a link with every section, a strike in each and one with no place means wh
   expect decode(song_link) == music and encode(music) == song_link
 }
 
-fn song_opens_with(at: Size, byte: u8) -> Bool {
-  var bytes = codec.from_base64(song_link) else panic("it's base64")
+// Whether a link still opens once this byte has been put in it, or added at its end.
+fn opens_with(text: Str, at: Size, byte: u8) -> Bool {
+  var bytes = bytes_of(text)
   if at == bytes.size { bytes.push(byte) } else { bytes[at] = byte }
   decode(codec.base64_url(bytes)) is not none
 }
 
-test song_opens_with {
-  0, 2  => true
-  0, 1  => false  // A loop with more after it.
-  0, 3  => false  // A later version.
-  20, 4 => false  // No such length.
-  47, 4 => false  // A strike with no mark.
-  63, 3 => false  // More places than it says.
-  64, 4 => false  // No such section.
-  68, 0 => false  // A byte too many.
+test opens_with {
+  sampler_link, 0, 1   => true
+  sampler_link, 0, 2   => false  // A song that's been cut short.
+  sampler_link, 0, 3   => false  // A later version.
+  sampler_link, 1, 49  => false  // Too slow.
+  sampler_link, 1, 201 => false  // Too fast.
+  sampler_link, 2, 4   => false  // No such length.
+  sampler_link, 3, 3   => false  // A tank on a curb.
+  sampler_link, 3, 18  => false  // A tank past the last house.
+  sampler_link, 6, 216 => false  // A pipe from past the last junction.
+  sampler_link, 6, 10  => false  // A pipe down from the bottom row.
+  sampler_link, 6, 204 => false  // A pipe on from the last column.
+  sampler_link, 6, 12  => false  // Two pipes in one trench.
+  sampler_link, 10, 0  => false  // An outlet at the pump.
+  sampler_link, 10, 19 => false  // An outlet past the end of the street.
+  sampler_link, 10, 3  => false  // Two outlets at one site.
+  sampler_link, 11, 3  => false  // No such opening.
+  sampler_link, 18, 3  => false  // No such voice.
+  sampler_link, 19, 47 => false  // Too low.
+  sampler_link, 19, 85 => false  // Too high.
+  sampler_link, 52, 0  => false  // A byte too many.
+  song_link, 0, 2      => true
+  song_link, 0, 1      => false  // A loop with more after it.
+  song_link, 0, 3      => false  // A later version.
+  song_link, 20, 4     => false  // No such length.
+  song_link, 47, 4     => false  // A strike with no mark.
+  song_link, 63, 3     => false  // More places than it says.
+  song_link, 64, 4     => false  // No such section.
+  song_link, 68, 0     => false  // A byte too many.
 }
 
 test "a link has from 1 to 12 places" {
   count = each(0, 1, 12, 13)
-  var bytes = codec.from_base64(song_link) else panic("it's base64")
+  var bytes = bytes_of(song_link)
   bytes.truncate(63)
   bytes.push(u8(count))
   bytes.grow_by(count, 2)
