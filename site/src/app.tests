@@ -1,4 +1,5 @@
 import test_tabs { BrowserTab, css, open_tab }
+import ./hands { open_phone }
 
 with test_tabs
 
@@ -49,8 +50,7 @@ test "a hydrant's letter is on a tag, and a pitch isn't" {
 }
 
 test "the page fits a phone" {
-  tab = open_tab("/")
-  tab.resize(360, 740)
+  tab = open_phone("/", phone: :small, has_touch: each(false, true))
   expect not tab.overflows_horizontally(css("html"))
 }
 

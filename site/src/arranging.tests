@@ -1,9 +1,11 @@
 // Building a song with the strip's controls.
 import test_tabs { BrowserTab, css, open_tab }
 import ./audio/speaker { Speaker }
-import ./hands { add_place, agree_to_start_over, copy_link, go_to, is_marked, open_piece, order }
+import ./hands {
+  add_place, address_of, agree_to_start_over, copy_link, go_to, is_marked, open_phone, open_piece,
+  order,
+}
 import ./listener { Listener }
-import ./rules/link
 import ./rules/piece { Piece }
 import ./rules/samples { song_of, twinkle }
 import ./rules/score { Section }
@@ -44,7 +46,7 @@ test "a copy and a mark change one section, in all of its places, and can be und
   tab.click("Pick place 4, Verse")
   expect is_marked(tab, "No. 1, step 1")
   for _ in 0..3 { tab.click("Undo") }
-  expect copy_link(tab) == "/#tune={link.encode(twinkle())}" and tab.is_disabled("Undo")
+  expect copy_link(tab) == address_of(twinkle()) and tab.is_disabled("Undo")
 }
 
 test "the length that's chosen is that of the grid's section alone" {
@@ -68,7 +70,7 @@ fn expect_whole_song(tab: BrowserTab) {
 test "a reload, a link and Undo each bring back a whole song, and a section with no place" {
   set_time_limit(180s)
   tab = make_twinkle()
-  expect copy_link(tab) == "/#tune={link.encode(twinkle())}"
+  expect copy_link(tab) == address_of(twinkle())
   add_place(tab, "Bridge")
   tab.click("Pick place 5, Bridge")
   tab.press_in("No. 6, step 2", "enter")
@@ -145,8 +147,8 @@ test "a job has no song controls" {
 }
 
 test "the longest song fits a phone" {
-  tab = open_piece(Piece { ..twinkle(), song: song_of(List.filled(12, Section.chorus)) })
-  tab.resize(360, 740)
+  longest = Piece { ..twinkle(), song: song_of(List.filled(12, Section.chorus)) }
+  tab = open_phone(address_of(longest), phone: :small, has_touch: each(false, true))
   expect not tab.overflows_horizontally(css("html"))
     and not tab.overflows_horizontally(css(".song"))
 }

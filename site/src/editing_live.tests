@@ -1,10 +1,9 @@
 // Edits that are made while the music plays.
 import test_tabs { BrowserTab, css, open_tab, wait }
 import ./audio/speaker { Speaker }
-import ./hands { is_marked }
-import ./listener { Listener }
+import ./hands { is_marked, open_piece, playhead }
+import ./listener { Listener, chords_queued }
 import ./rules/beat { Beat }
-import ./rules/link
 import ./rules/names
 import ./rules/piece { Piece, Tempo }
 import ./rules/tone { chord_of }
@@ -68,7 +67,7 @@ test "an edit is heard within 0.5 s, and each step has the water that the last o
   before = leaky_street(each(50, 110, 200))
   (length, change) = (30s / before.tempo, each(Edit.mend_the_gap, :move_the_tank))
   into_step = each(5ms, length - 5ms)
-  tab = open_tab("/#tune={link.encode(before)}")
+  tab = open_piece(before)
   tab.click("Play")
 
   // The edit comes during the second step.
@@ -76,15 +75,15 @@ test "an edit is heard within 0.5 s, and each step has the water that the last o
   var after = copy before, shown = List<Text>()
   for step in 0..steps_heard {
     if step == 1 { after = make(tab, change, before) }
-    expect tab.texts(css(".ruler [aria-current=true]")) == ["{step + 1}"]
+    expect playhead(tab) == "{step + 1}"
     shown.append(tab.texts(css(".tank-level")))
     wait(length)
   }
 
-  heard = Speaker.play.calls[..steps_heard].map(call => call.args.chord)
+  chords = chords_queued()[..steps_heard]
   latest = 2 + (into_step + 500ms) / length
   allowed = List.filled_by(latest + 1, first => spliced(before, after, first))
-  played = allowed.first_where(beats => beats.map(chord_of) == heard) else []
-  expect played.map(chord_of) == heard
+  played = allowed.first_where(beats => beats.map(chord_of) == chords) else []
+  expect played.map(chord_of) == chords
   expect shown == played.map(it => "The tank holds {names.liters(it.tank_after)} of 60.0 L.")
 }

@@ -1,6 +1,6 @@
 import test_tabs { css, open_tab, wait }
 import ./audio/speaker { Speaker }
-import ./hands { gauge }
+import ./hands { gauge, playhead }
 import ./listener { Listener }
 
 with test_tabs, Speaker = Listener {}
@@ -14,7 +14,7 @@ test "a retuned whistle is relabeled, and heard on its first marked step" {
   expect tab.texts(css("#site-16 .tuning")) == ["C6"]
   expect tab.texts(css(".paint-16 .lane-name")) == ["No. 8 C6"]
   expect tab.is_visible("At full pressure it draws 1.2 L a step.")
-  expect tab.texts(css(".ruler [aria-current=true]")) == ["4"]
+  expect playhead(tab) == "4"
   last = Speaker.play.calls.flat_map(call => call.args.chord.tones).last() else panic("no sound")
   expect last.site == 16 and last.voice == :flute and last.cents == 8400
 }

@@ -1,21 +1,12 @@
 // On a phone, the grid scrolls to keep the playhead in sight.
 import test_tabs { BrowserTab, css, open_blank_tab, wait }
 import ./audio/speaker { Speaker }
-import ./hands { go_to, order }
+import ./hands { address_of, go_to, open_phone, order, playhead, playheads_number }
 import ./listener { Listener }
-import ./rules/link
 import ./rules/piece { Piece }
 import ./rules/samples { song_of }
 
 with test_tabs, Speaker = Listener {}
-
-fn open_phone(address: Str, has_touch: Bool = true) -> BrowserTab {
-  tab = open_blank_tab()
-  if has_touch { tab.add_touch_screen() }
-  tab.resize(390, 800)
-  tab.visit(address)
-  tab
-}
 
 // A Verse of 32 steps and a Chorus of 16, with one row. A step is 0.5 s.
 fn play_long_and_short() -> BrowserTab {
@@ -26,7 +17,7 @@ fn play_long_and_short() -> BrowserTab {
   }
 
   music.score.fit(1, :hydrant(:half))
-  tab = open_phone("/#tune={link.encode(music)}")
+  tab = open_phone(address_of(music))
   tab.click("Play")
   tab
 }
@@ -40,7 +31,6 @@ fn is_in_sight(tab: BrowserTab) -> Bool {
 }
 
 fn grid_x(tab: BrowserTab) -> F64 { tab.bounding_box(css(".step-grid")).x }
-fn playhead(tab: BrowserTab) -> Text { tab.texts(css(".ruler [aria-current=true]")).join("") }
 
 fn expect_three_seconds_grace(tab: BrowserTab) {
   left_at = grid_x(tab)
@@ -75,7 +65,7 @@ test "a grid that's scrolled away stays there for three seconds, or for good whi
   tab.scroll_by("No. 1, step 2", 700.0, 0.0)
   expect_three_seconds_grace(tab)
   tab.click("Pause")
-  tab.scroll_by(css(".ruler [aria-current=true]"), 700.0, 0.0)
+  tab.scroll_by(css(playheads_number), 700.0, 0.0)
   left_at = grid_x(tab)
   wait(10s)
   tab.click("Rewind")

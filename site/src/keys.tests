@@ -1,6 +1,6 @@
 import test_tabs { BrowserTab, css, open_tab }
 import ./audio/speaker { Speaker }
-import ./hands { is_marked, point_at_peg }
+import ./hands { is_marked, playhead, point_at_peg }
 import ./listener { Listener }
 
 with test_tabs, Speaker = Listener {}
@@ -47,7 +47,7 @@ test "a drag on the grid that's abandoned doesn't go on moving the playhead, or 
   tab.point_at("No. 2, step 4", 90.0, 10.0)
   tab.pointer_up()
   expect not is_marked(tab, "No. 2, step 4") and Speaker.play.calls.is_empty()
-  expect tab.texts(css(".ruler [aria-current=true]")) == ["4"]
+  expect playhead(tab) == "4"
 }
 
 test "the keys can look at a step, without changing its marks" {

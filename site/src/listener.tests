@@ -11,3 +11,6 @@ pub Listener is Speaker {
   fn wait(self, _time: Duration) -> Speaker.wait { :no_sound }
   fn hush(self) {}
 }
+
+// Every chord that has gone to the speaker, whether it has been heard yet or not.
+pub fn chords_queued() -> List<Chord> { Speaker.play.calls.map(it => it.args.chord) }

@@ -1,15 +1,15 @@
 // The rows' Mute and Solo switches.
 import test_tabs { BrowserTab, css, open_blank_tab, open_tab, wait }
 import ./audio/speaker { Speaker }
-import ./hands { add_place, agree_to_start_over, copy_link, go_to, is_marked }
-import ./listener { Listener }
+import ./hands {
+  add_place, agree_to_start_over, copy_link, download_recording, go_to, is_marked, open_phone,
+  turns,
+}
+import ./listener { Listener, chords_queued }
 import ./rules/tone { Chord }
 
 with test_tabs, Speaker = Listener {}
 
-// No. 1 plays steps 1 and 2, No. 2 plays 7 and 8, and Hydrant C opens on 13 and 14. A step is 0.5
-// s.
-const turns = "/#tune=ATwBAAUDAAwYJDACAEgDAAAABABMwAAAAAUBAAAwAAA"
 const all_three = "11....22....CC.."
 
 fn letter(chord: Chord) -> Text {
@@ -17,10 +17,8 @@ fn letter(chord: Chord) -> Text {
   chord.tones.map(it => "{it.site / 2}").join("") + (if chord.spray > 0 { "C" } else { "" })
 }
 
-// What has gone to the speaker, after this many chords.
-fn heard(after: Size) -> Text {
-  Speaker.play.calls[after..].map(it => letter(it.args.chord)).join("")
-}
+// Spells out the rows in each chord that has gone to the speaker, after this many chords.
+fn rows_queued(after: Size) -> Text { chords_queued()[after..].map(letter).join("") }
 
 fn play_through(tab: BrowserTab, steps: Int = 16) -> Text {
   tab.click("Rewind")
@@ -28,7 +26,7 @@ fn play_through(tab: BrowserTab, steps: Int = 16) -> Text {
   tab.click("Play")
   wait(500ms * (steps - 1))
   tab.click("Pause")
-  heard(before)
+  rows_queued(before)
 }
 
 fn dimmed(tab: BrowserTab) -> List<Text> { tab.texts(css(".left-out .lane-name")) }
@@ -43,7 +41,7 @@ test "a muted row is silent and dimmed, and is heard again once it's unmuted" {
   expect tab.attribute(css(".lane.paint-2"), "aria-description") == "Not heard"
   tab.click("Mute No. 1")
   wait(3900ms)
-  expect heard(0) == "......22....CC.." + "11" and dimmed(tab).is_empty()
+  expect rows_queued(0) == "......22....CC.." + "11" and dimmed(tab).is_empty()
   expect Speaker.open.calls.size == 1 and Speaker.hush.calls.is_empty()
 }
 
@@ -55,7 +53,7 @@ test "just the soloed rows are heard" {
   expect dimmed(tab) == ["No. 1 C5", "No. 2 E5"]
   tab.click("Solo No. 2")
   wait(8500ms)
-  expect heard(0) == "............CC.." + "......22....CC.." and dimmed(tab) == ["No. 1 C5"]
+  expect rows_queued(0) == "............CC.." + "......22....CC.." and dimmed(tab) == ["No. 1 C5"]
 }
 
 test "a row that's soloed is heard though it's muted, and stays muted" {
@@ -67,25 +65,19 @@ test "a row that's soloed is heard though it's muted, and stays muted" {
   expect play_through(tab) == "11..........CC.." and dimmed(tab) == ["No. 2 E5"]
 }
 
-fn record(tab: BrowserTab) {
-  tab.click("Share")
-  tab.click("Download a recording")
-  wait(1s)
-}
-
 test "the switches aren't edits, and aren't saved, shared or recorded" {
   set_time_limit(120s)
   tab = open_tab(turns)
-  record(tab)
+  download_recording(tab)
   saved = tab.stored(:unsent, "streets")
   for row in ["No. 1", "No. 2", "Hydrant C"] { tab.click("Mute {row}") }
   expect play_through(tab) == "................"
   tab.click("Look at step 1")
   wait(1s)
-  expect heard(Speaker.play.calls.size - 2) == ".."
+  expect rows_queued(Speaker.play.calls.size - 2) == ".."
   expect tab.is_disabled("Undo") and tab.is_disabled("Start over") and copy_link(tab) == turns
   expect saved is not none and tab.stored(:unsent, "streets") == saved
-  record(tab)
+  download_recording(tab)
   expect tab.downloads()[0].body == tab.downloads()[1].body
   tab.reload()
   expect play_through(tab) == all_three
@@ -116,7 +108,7 @@ test "a switch covers every section, and the sound of an edit" {
   tab.click("Pick place 2, Chorus")
   tab.click("No. 1, step 3")
   wait(1s)
-  expect is_marked(tab, "No. 1, step 3") and heard(0) == "...."
+  expect is_marked(tab, "No. 1, step 3") and rows_queued(0) == "...."
   expect play_through(tab, steps: 20) == "......22....CC.." + "...."
   tab.click("Mute No. 1")
   expect play_through(tab, steps: 20) == all_three + "..1."
@@ -189,10 +181,7 @@ test "the switches have a Tab stop in the focused row, and the arrows go between
 
 test "on a phone the switches can be tapped, and stay put as the grid scrolls" {
   set_time_limit(120s)
-  tab = open_blank_tab()
-  tab.add_touch_screen()
-  tab.resize(360, 740)
-  tab.visit(turns)
+  tab = open_phone(turns, phone: :small)
   tab.tap("Mute No. 1")
   tab.scroll_by("No. 1, step 2", 200.0, 0.0)
   scrolled = tab.bounding_box("No. 1, step 1").x

@@ -1,7 +1,7 @@
 import test_tabs { BrowserTab, css, open_tab, wait }
 import ./audio/speaker { Speaker }
-import ./hands { go_to }
-import ./listener { Listener }
+import ./hands { go_to, playhead }
+import ./listener { Listener, chords_queued }
 import ./rules/beat
 import ./rules/names
 import ./rules/tone { chord_of }
@@ -9,12 +9,10 @@ import ./rules/tunes
 
 with test_tabs, Speaker = Listener {}
 
-fn playhead(tab: BrowserTab) -> Text { tab.texts(css(".ruler [aria-current=true]")).join("") }
-
 // Has an x for each step on which the whistle at this site has sounded, or is queued to.
-fn heard(site: Int) -> Text {
-  Speaker.play.calls
-    .map(call => if call.args.chord.tones.any(it => it.site == site) { "x" } else { "." })
+fn notes_queued(site: Int) -> Text {
+  chords_queued()
+    .map(chord => if chord.tones.any(it => it.site == site) { "x" } else { "." })
     .join("")
 }
 
@@ -24,8 +22,8 @@ test "each tap is heard on just its marked steps, round and round" {
   tab.type("Tempo", "120")
   tab.click("Play")
   wait(8950ms)
-  expect heard(14) == "xx....x......x..xx....x...x.....xx...."
-  expect heard(4) == "................xxxxxxxxxxxxxxx......."
+  expect notes_queued(14) == "xx....x......x..xx....x...x.....xx...."
+  expect notes_queued(4) == "................xxxxxxxxxxxxxxx......."
   for step, call in Speaker.play.calls {
     expect (call.args.chord.spray > 0) == (step % 4 == 0) and call.args.seconds == 0.25
   }
@@ -39,7 +37,7 @@ test "Pause holds its place, Play goes on from there, and Rewind goes back" {
   wait(950ms)
   tab.click("Pause")
   wait(5s)
-  expect playhead(tab) == "4" and heard(16) == "...xx." and Speaker.hush.calls.size == 1
+  expect playhead(tab) == "4" and notes_queued(16) == "...xx." and Speaker.hush.calls.size == 1
   tab.click("Play")
   wait(350ms)
   expect playhead(tab) == "5"
@@ -104,13 +102,13 @@ test "marking a step sounds it while paused, and leaves the playhead alone while
   tab = open_tab("/")
   tab.click("No. 2, step 3")
   wait(1s)
-  expect heard(4) == "x." and playhead(tab) == "3"
+  expect notes_queued(4) == "x." and playhead(tab) == "3"
   tab.click("Play")
   wait(200ms)
   tab.click("No. 2, step 6")
   expect playhead(tab) == "3"
   wait(500ms)
-  expect heard(4) == "x." + "x..x."
+  expect notes_queued(4) == "x." + "x..x."
 }
 
 test "the music goes on in the next street, from its first step" {
@@ -119,5 +117,5 @@ test "the music goes on in the next street, from its first step" {
   wait(950ms)
   tab.click("Next street")
   wait(450ms)
-  expect playhead(tab) == "3" and heard(10) == "......" + "xx..."
+  expect playhead(tab) == "3" and notes_queued(10) == "......" + "xx..."
 }

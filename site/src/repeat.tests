@@ -1,9 +1,8 @@
 import test_tabs { BrowserTab, css, wait }
 import ./audio/speaker { Speaker }
-import ./hands { copy_link, go_to, liters, open_piece, order }
-import ./listener { Listener }
+import ./hands { address_of, copy_link, download_recording, go_to, liters, open_piece, order }
+import ./listener { Listener, chords_queued }
 import ./rules/beat
-import ./rules/link
 import ./rules/piece { Piece }
 import ./rules/samples { song_of, twinkle }
 import ./rules/tone { chord_of }
@@ -36,8 +35,7 @@ test "the tank carries on from pass to pass, and into the next place once Repeat
 
   // The first two chords are from picking the place.
   written_out = Piece { ..twinkle(), song: song_of([:verse, :chorus, :chorus, :chorus, :chorus]) }
-  expect Speaker.play.calls[2..54].map(it => it.args.chord)
-    == beat.play_rounds(written_out, 1)[32..84].map(chord_of)
+  expect chords_queued()[2..54] == beat.play_rounds(written_out, 1)[32..84].map(chord_of)
 }
 
 test "a step that's picked keeps its pass's water, and a place that's picked has the round's" {
@@ -56,10 +54,8 @@ test "Repeat isn't saved, shared or recorded, and doesn't follow to another stre
   tab = open_piece(twinkle())
   tab.click("Repeat")
   expect tab.attribute("Repeat", "aria-pressed") == "true" and tab.is_disabled("Undo")
-  expect copy_link(tab) == "/#tune={link.encode(twinkle())}"
-  tab.click("Share")
-  tab.click("Download a recording")
-  wait(1s)
+  expect copy_link(tab) == address_of(twinkle())
+  download_recording(tab)
   expect tab.downloads().map(it => it.body.size) == [44 + 4 * 25 * 44_100]
   tab.reload()
   expect tab.attribute("Repeat", "aria-pressed") == "false"

@@ -1,8 +1,7 @@
 import test_tabs { css, open_tab, wait }
 import ./audio/speaker { Speaker }
-import ./hands { agree_to_start_over, copy_link, go_to, is_marked }
+import ./hands { agree_to_start_over, copy_link, download_recording, go_to, is_marked, open_piece }
 import ./listener { Listener }
-import ./rules/link
 import ./rules/samples { sampler_link }
 
 with test_tabs, Speaker = Listener {}
@@ -80,18 +79,14 @@ test "a recording has four rounds of the piece as it stands" {
   tab = open_tab("/")
   tab.type("Tempo", "200")
   tab.type("Length", "12 steps, waltz")
-  tab.click("Share")
-  tab.click("Download a recording")
-  wait(1s)
+  download_recording(tab)
   expect tab.downloads().map(it => (it.name, it.body.size))
     == [("Swoon Street.wav", 44 + 4 * (48 * 6615 + 44_100))]
 }
 
 test "a recording of a song with several places is one round" {
   set_time_limit(120s)
-  tab = open_tab("/#tune={link.encode(samples.twinkle())}")
-  tab.click("Share")
-  tab.click("Download a recording")
-  wait(1s)
+  tab = open_piece(samples.twinkle())
+  download_recording(tab)
   expect tab.downloads().map(it => it.body.size) == [44 + 4 * 25 * 44_100]
 }

@@ -2,7 +2,7 @@
 import test_tabs { BrowserTab, css, open_tab, wait }
 import ./audio/speaker { Speaker }
 import ./hands { figures, is_marked, open_piece, order }
-import ./listener { Listener }
+import ./listener { Listener, chords_queued }
 import ./rules/beat
 import ./rules/names
 import ./rules/piece { Piece }
@@ -21,8 +21,7 @@ test "Play sounds the song as it's recorded, the grid turns with it, and Rewind 
   expect tab.count(css(".ruler button")) == 32
   expect tab.texts(css(".count")) == ["11 steady", "1 starved", "4 dry"]
   wait(8s)
-  expect Speaker.play.calls[..98].map(it => it.args.chord)
-    == beat.play_rounds(twinkle(), 2)[..98].map(chord_of)
+  expect chords_queued()[..98] == beat.play_rounds(twinkle(), 2)[..98].map(chord_of)
   wait(8s)
   tab.click("Rewind")
   expect tab.count(css(".ruler button")) == 32
@@ -38,8 +37,6 @@ fn play_to_step_5_of_the_second_place() -> BrowserTab {
   expect order(tab) == "Verse [Chorus] Chorus Verse" and tab.is_visible("Step 5")
   tab
 }
-
-fn chords_queued() -> List<Chord> { Speaker.play.calls.map(it => it.args.chord) }
 
 test "when a later place is removed, no step is skipped and the music doesn't stop" {
   set_time_limit(120s)

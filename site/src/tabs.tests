@@ -1,9 +1,8 @@
 // All of a browser's tabs show the same street.
 import test_tabs { BrowserTab, css, open_tab, wait }
 import ./audio/speaker { Speaker }
-import ./hands { go_to }
+import ./hands { go_to, open_piece }
 import ./listener { Listener }
-import ./rules/link
 import ./rules/samples { sampler_link }
 import ./rules/tunes
 
@@ -34,7 +33,7 @@ type Arrival = menu | next_street | link
 
 test "however a street comes to a tab, it looks as it does in a new one" {
   set_time_limit(120s)
-  watched = open_tab("/#tune={link.encode(tunes.the_last_drop())}")
+  watched = open_piece(tunes.the_last_drop())
   drain_the_tank(watched)
   arrival = each(Arrival.menu, :next_street, :link)
   mover = if each(true, false) { watched } else { open_tab("/") }
