@@ -2,7 +2,7 @@
 import json
 import test_tabs { BrowserTab, TabStorageArea, css, open_tab, wait }
 import ./audio/speaker { Speaker }
-import ./hands { go_to }
+import ./hands { go_to, is_marked }
 import ./listener { Listener }
 import ./rules/piece { Piece }
 import ./rules/shelf { Shelf, Street }
@@ -92,4 +92,14 @@ test "what an earlier version saved still stands in for streets that can't be to
   tab.store(:unsent, "streets", "?")
   tab.reload()
   expect tab.is_visible("77 bpm") and notices(tab) == ["The saved streets couldn't be read."]
+}
+
+test "the page still works if what was saved is damaged, or nothing more can be" {
+  set_time_limit(120s)
+  tab = open_with(each(:local, :unsent), `{"current":"swoon","edited":[["swoon",{"tempo":0}]]}`)
+  expect tab.is_visible("110 bpm")
+  tab.set_storage_full(true)
+  tab.click("No. 2, step 3")
+  tab.click("No. 2, step 5")
+  expect is_marked(tab, "No. 2, step 3") and is_marked(tab, "No. 2, step 5")
 }

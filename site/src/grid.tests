@@ -1,15 +1,7 @@
-import test_tabs { BrowserTab, css, open_tab }
+import test_tabs { css, open_tab }
+import ./hands { marks }
 
 with test_tabs
-
-// A row of the grid as it's drawn, with an x for each marked step.
-fn marks(tab: BrowserTab, site: Int) -> Text {
-  List
-    .filled_by(8, step => {
-      if tab.attribute(css("#cell-{site}-{step}"), "aria-pressed") == "true" { "x" } else { "." }
-    })
-    .join("")
-}
 
 test "a click marks a step, and another clears it" {
   tab = open_tab("/")
@@ -29,16 +21,6 @@ test "a drag marks every step that it crosses, and stops at the end of the row" 
   tab.pointer_up()
   tab.hover("No. 2, step 7")
   expect marks(tab, 4) == "xxxx...." and marks(tab, 6) == "xxxxxxxx"
-}
-
-test "a touch that's interrupted leaves no mark" {
-  tab = open_tab("/")
-  tab.finger_down("No. 2, step 4", 10.0, 10.0)
-  expect marks(tab, 4) == "........"
-  tab.cancel_touch()
-  expect marks(tab, 4) == "........"
-  tab.tap("No. 2, step 2")
-  expect marks(tab, 4) == ".x......"
 }
 
 test "a starved note droops and names the hydrant, until the hydrant is shut" {

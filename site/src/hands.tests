@@ -49,6 +49,15 @@ pub fn is_marked(tab: BrowserTab, cell: Str) -> Bool {
   tab.attribute(cell, "aria-pressed") == "true"
 }
 
+// The first eight steps of a row as they're drawn, with an x for each that's marked.
+pub fn marks(tab: BrowserTab, site: Int) -> Text {
+  List
+    .filled_by(8, step => {
+      if tab.attribute(css("#cell-{site}-{step}"), "aria-pressed") == "true" { "x" } else { "." }
+    })
+    .join("")
+}
+
 // The number over the playhead's step.
 pub const playheads_number = ".ruler [aria-current=true]"
 

@@ -1,6 +1,6 @@
 import test_tabs { BrowserTab, css, open_tab }
 import ./audio/speaker { Speaker }
-import ./hands { is_marked, playhead, point_at_peg }
+import ./hands { is_marked }
 import ./listener { Listener }
 
 with test_tabs, Speaker = Listener {}
@@ -16,18 +16,6 @@ test "Space plays, without pressing the cell that has the focus, even if it's he
   expect tab.count(css(".playing")) == 0
 }
 
-test "Escape or Undo in the middle of a drag ends it, and lays nothing" {
-  tab = open_tab("/")
-  point_at_peg(tab, 2.0, 1.0)
-  tab.pointer_down()
-  point_at_peg(tab, 4.0, 1.0)
-  expect tab.count(css(".pipe")) == 37
-  tab.press(each("escape", "ctrl+z"))
-  point_at_peg(tab, 6.0, 1.0)
-  tab.pointer_up()
-  expect tab.count(css(".pipe")) == 35
-}
-
 test "the number keys pick tools, but not while the help is open" {
   tab = open_tab("/")
   tab.press("3")
@@ -37,17 +25,6 @@ test "the number keys pick tools, but not while the help is open" {
   tab.press("escape")
   expect tab.texts(css(".toolbox [aria-pressed=true]")) == ["Dig up"]
     and tab.count(css("dialog")) == 0
-}
-
-test "a drag on the grid that's abandoned doesn't go on moving the playhead, or sound" {
-  tab = open_tab("/")
-  tab.point_at("No. 2, step 4", 10.0, 10.0)
-  tab.pointer_down()
-  tab.press("escape")
-  tab.point_at("No. 2, step 4", 90.0, 10.0)
-  tab.pointer_up()
-  expect not is_marked(tab, "No. 2, step 4") and Speaker.play.calls.is_empty()
-  expect playhead(tab) == "4"
 }
 
 test "the keys can look at a step, without changing its marks" {

@@ -1,6 +1,6 @@
 import test_tabs { css, open_tab, wait }
 import ./audio/speaker { Speaker }
-import ./hands { agree_to_start_over, go_to }
+import ./hands { agree_to_start_over, go_to, is_marked }
 import ./listener { Listener }
 
 with test_tabs, Speaker = Listener {}
@@ -55,4 +55,14 @@ test "the question goes if another tab opens another street" {
   expect first.count(css("dialog")) == 0 and first.is_visible("77 bpm")
   go_to(first, "The Last Drop")
   expect first.is_visible("88 bpm")
+}
+
+test "Start over is off until there's an edit, and Undo brings back the marks that it took" {
+  tab = open_tab("/")
+  expect tab.is_disabled("Start over")
+  tab.click("No. 2, step 3")
+  agree_to_start_over(tab)
+  expect not is_marked(tab, "No. 2, step 3")
+  tab.click("Undo")
+  expect is_marked(tab, "No. 2, step 3")
 }

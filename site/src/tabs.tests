@@ -1,7 +1,7 @@
 // All of a browser's tabs show the same street.
 import test_tabs { BrowserTab, css, open_tab, wait }
 import ./audio/speaker { Speaker }
-import ./hands { go_to, open_piece }
+import ./hands { go_to, is_marked, open_piece, point_at_peg }
 import ./listener { Listener }
 import ./rules/samples { sampler_link }
 import ./rules/tunes
@@ -47,4 +47,20 @@ test "however a street comes to a tab, it looks as it does in a new one" {
   }
 
   expect watched.texts(css("section")) == open_tab("/").texts(css("section"))
+}
+
+test "a drag in one tab doesn't erase what another saves meanwhile" {
+  set_time_limit(120s)
+  (first, second) = (open_tab("/"), open_tab("/"))
+  first.click("No. 2, step 1")
+  point_at_peg(first, 2.0, 1.0)
+  first.pointer_down()
+  second.click("No. 2, step 3")
+  point_at_peg(first, 5.0, 1.0)
+  first.pointer_up()
+  for tab in [first, second] {
+    expect is_marked(tab, "No. 2, step 1") and is_marked(tab, "No. 2, step 3")
+  }
+
+  expect first.is_disabled("Undo")
 }
