@@ -2,9 +2,8 @@
 // Counts the gaps in ten seconds of music, on the real clock. That depends on the machine, so it's
 // a measurement and not a test. Run `stet build`, and then `slow/gaps.mjs site/tmp/site`. A
 // word after that picks the trials whose names have it.
-import { installBench } from "../test/support/bench.mjs";
 import { startBrowser } from "../test/support/chromium.mjs";
-import { largestStreet, longestSong } from "../test/support/largest.mjs";
+import { largestStreet, longestSong } from "../test/support/links.mjs";
 
 // Drags along an element once a second while the music plays, with the browser's own mouse events.
 // Those put off the page's timers, which made-up ones don't.
@@ -126,7 +125,7 @@ try {
     console.log(`${trial.street} at ${trial.tempo} bpm, with ${share}% of the CPU`);
     for (let run = 0; run < 5; run++) {
       const options = { ...trial, device: "real" };
-      console.log(`  ${await browser.visit(trial.fragment, installBench, options, listen)}`);
+      console.log(`  ${await browser.visit(trial.fragment, options, listen)}`);
     }
   }
 } finally {

@@ -3,7 +3,6 @@
 // `slow/hidden.mjs site/tmp/site`. It takes two minutes.
 import assert from "node:assert/strict";
 import { after, test } from "node:test";
-import { installBench } from "../test/support/bench.mjs";
 import { startBrowser } from "../test/support/chromium.mjs";
 
 // A muted Chromium takes every tab for a silent one.
@@ -35,7 +34,7 @@ const trials = [
 
 for (const { tempo, labels, leaveAt, rest, due } of trials) {
   test(`${labels.join(", ")}: the note after the rest comes at ${due} s`, () =>
-    browser.open("", installBench, { device: "real" }, async tab => {
+    browser.open("", { device: "real" }, async tab => {
       await tab.run(play, tempo, labels);
       await sleep(leaveAt);
       await tab.leave();

@@ -3,14 +3,13 @@
 // This loses all of that, in the built page, and looks at what the next visit finds.
 import assert from "node:assert/strict";
 import { after, test } from "node:test";
-import { installBench } from "./support/bench.mjs";
 import { startBrowser } from "./support/chromium.mjs";
 
 const browser = await startBrowser(process.env.SITE);
 after(() => browser.close());
 
 test("edits outlast a crash of the browser", async () => {
-  const marked = await browser.visit("", installBench, { device: "real" }, async () => {
+  const marked = await browser.visit("", { device: "real" }, async () => {
     await bench.click("No. 2, step 3");
     await bench.click("No. 2, step 5");
     await new Promise(resolve => setTimeout(resolve, 3000));

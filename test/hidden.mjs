@@ -3,15 +3,12 @@
 // slow/hidden.mjs tries a tab that's really hidden.
 import assert from "node:assert/strict";
 import { after, test } from "node:test";
-import { installBench } from "./support/bench.mjs";
 import { startBrowser } from "./support/chromium.mjs";
-import { turns } from "./support/hands.mjs";
+import { turns } from "./support/links.mjs";
+import { gaps, sampleRate } from "./support/sound.mjs";
 
 const browser = await startBrowser(process.env.SITE);
 after(() => browser.close());
-
-const gaps = queued =>
-  queued.slice(1).filter((step, at) => step.first !== queued[at].first + queued[at].length);
 
 // `rest` is how long the rest before the note lasts, at least, and `due` is when the note comes.
 const trials = [
@@ -21,17 +18,17 @@ const trials = [
 
 for (const trial of trials) {
   test(`${trial.labels.join(", ")}: the note after the rest comes at ${trial.due} s`, async () => {
-    const { queued, notes } = await browser.visit("", installBench, trial, async trial => {
+    const queued = await browser.visit("", trial, async trial => {
       for (const label of ["Streets", "Joy Street", ...trial.labels]) await bench.click(label);
       await bench.setTempo(trial.tempo);
       await bench.click("Play");
       await bench.wait(trial.leaveAt);
       bench.hide(60);
       await bench.wait(trial.due + 1 - trial.leaveAt);
-      return { queued: bench.queued, notes: bench.notes };
+      return bench.queued;
     });
     assert.deepEqual(gaps(queued), []);
-    const times = [0, ...notes.map(time => time - queued[0].first / 44_100)];
+    const times = [0, ...queued.filter(it => it.hasNote).map(it => it.begins - queued[0].begins)];
     const note = times.find((time, at) => time - times[at - 1] > trial.rest);
     assert.equal(note?.toFixed(1), `${trial.due}`);
   });
@@ -40,16 +37,16 @@ for (const trial of trials) {
 // Any code that needed a timer to queue a step would stop here, at whatever point the tab was left.
 for (const [tempo, moment] of [[50, 0], [67, 0.31], [100, 0.74], [133, 1], [171, 0.1], [200, 2]]) {
   test(`at ${tempo} bpm, a rest is silent and keeps time with no timers at all`, async () => {
-    const found = await browser.visit(turns, installBench, { tempo, moment }, async options => {
+    const found = await browser.visit(turns, { tempo, moment }, async options => {
       await bench.setTempo(options.tempo);
       for (const row of ["No. 1", "No. 2", "Hydrant C"]) await bench.click(`Mute ${row}`);
       await bench.click("Play");
       await bench.wait(options.moment);
       bench.hide(Infinity);
       await bench.wait(11 - options.moment);
-      return { queued: bench.queued, peak: bench.peak(await bench.heard()) };
+      return { queued: bench.queued, peak: await bench.peakHeard() };
     });
-    const last = found.queued.at(-1), inHand = (last.first + last.length) / 44_100 - 11;
+    const last = found.queued.at(-1), inHand = (last.first + last.length) / sampleRate - 11;
     assert.ok(inHand > 0.3, `it has ${inHand.toFixed(2)} s of sound in hand`);
     assert.deepEqual([gaps(found.queued), found.peak], [[], 0]);
     assert.deepEqual(found.queued.filter(step => step.ahead > 0.5), []);

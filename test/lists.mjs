@@ -4,7 +4,8 @@ import assert from "node:assert/strict";
 import { after, test } from "node:test";
 import { isDeepStrictEqual } from "node:util";
 import { startBrowser } from "./support/chromium.mjs";
-import { desktop, turns, withHands } from "./support/hands.mjs";
+import { desktop, withHands } from "./support/hands.mjs";
+import { turns } from "./support/links.mjs";
 
 const browser = await startBrowser(process.env.SITE);
 after(() => browser.close());

@@ -3,7 +3,9 @@
 import assert from "node:assert/strict";
 import { after, test } from "node:test";
 import { startBrowser } from "./support/chromium.mjs";
-import { desktop, phone, turns, withHands } from "./support/hands.mjs";
+import { desktop, phone, withHands } from "./support/hands.mjs";
+import { turns } from "./support/links.mjs";
+import { audible } from "./support/sound.mjs";
 
 const browser = await startBrowser(process.env.SITE);
 after(() => browser.close());
@@ -17,11 +19,9 @@ for (const [name, screen] of Object.entries({ desktop, phone })) {
         await tab.wait(1);
         looks.push(await tab.shown());
       }
-      const peaks = await tab.run(async () => {
-        const heard = await bench.heard();
-        return [0, 1, 2].map(at => bench.peak(heard.subarray(at * 88_200, (at + 0.3) * 88_200)));
-      });
-      assert.deepEqual(peaks.map(peak => peak > 2000), [true, true, true]);
+      const peaks = await tab.run(() =>
+        Promise.all([0, 1, 2].map(second => bench.peakHeard(second, second + 0.3))));
+      assert.deepEqual(peaks.map(peak => peak > audible), [true, true, true]);
       assert.deepEqual(looks.map(it => it.playhead), ["1", "2", "2"]);
       assert.equal(looks[2].readings, looks[1].readings);
     }));

@@ -4,7 +4,9 @@ import assert from "node:assert/strict";
 import { after, test } from "node:test";
 import { isDeepStrictEqual } from "node:util";
 import { startBrowser } from "./support/chromium.mjs";
-import { desktop, phone, turns, withHands } from "./support/hands.mjs";
+import { desktop, phone, withHands } from "./support/hands.mjs";
+import { turns } from "./support/links.mjs";
+import { audible, expectHeardAsRecorded } from "./support/sound.mjs";
 
 const browser = await startBrowser(process.env.SITE);
 after(() => browser.close());
@@ -23,15 +25,6 @@ async function swipe(tab, target, rest, across, down) {
   await tab.slide(across, down);
   await tab.lift();
   assert.notEqual(await scrolled(tab), before, `nothing scrolled from ${target}`);
-}
-
-async function expectHeardAsRecorded(tab) {
-  const found = await tab.run(async () => {
-    const heard = (await bench.heard()).subarray(2 * bench.queued[0].first);
-    const difference = bench.largestDifference(heard, await bench.recorded());
-    return { peak: bench.peak(heard), difference };
-  });
-  assert.ok(found.peak > 2000 && found.difference <= 1, JSON.stringify(found));
 }
 
 for (const rest of [0.1, 0.4]) {
@@ -78,7 +71,7 @@ test("a tap marks a step, goes to it and sounds it, and is one step to undo", ()
     await tab.wait(0.3);
     const tapped = await tab.shown();
     assert.ok(tapped.marks.includes("No. 2, step 5") && tapped.playhead === "5");
-    assert.ok(await tab.run(async () => bench.peak(await bench.heard())) > 2000);
+    assert.ok(await tab.run(() => bench.peakHeard()) > audible);
     await tab.press("Undo");
     const undone = await tab.shown();
     assert.deepEqual([undone.marks, undone.canUndo], [before.marks, false]);

@@ -2,53 +2,50 @@
 // Listens to the built page through Chromium's Web Audio, as its rows are muted and soloed.
 import assert from "node:assert/strict";
 import { after, test } from "node:test";
-import { installBench } from "./support/bench.mjs";
 import { startBrowser } from "./support/chromium.mjs";
-import { longestSong } from "./support/largest.mjs";
-
-// No. 1 plays steps 1 and 2, No. 2 plays 7 and 8, and Hydrant C opens on 13 and 14, at 60 bpm.
-const turns = "tune=ATwBAAUDAAwYJDACAEgDAAAABABMwAAAAAUBAAAwAAA";
-
-// No. 1 holds steps 1 to 4, at 60 bpm.
-const heldNote = "tune=ATwBAAIBAAwCAEgPAAAA";
+import { heldNote, longestSong, turns } from "./support/links.mjs";
+import { audible, expectHeardAsRecorded, expectSteadySteps } from "./support/sound.mjs";
 
 const browser = await startBrowser(process.env.SITE);
 after(() => browser.close());
 
 test("a muted row makes no sound at all, and comes back with no gap", async () => {
-  const { peaks, starts } = await browser.visit(turns, installBench, {}, async () => {
+  const { peaks, queued } = await browser.visit(turns, {}, async () => {
     await bench.click("Mute No. 1");
     await bench.click("Play");
     await bench.wait(4.7);
     await bench.click("Mute No. 1");
     await bench.wait(4);
-    const heard = await bench.heard(), starts = bench.queued.map(step => step.first);
-    const peak = (from, to) => bench.peak(heard.subarray(2 * starts[from], 2 * starts[to]));
-    return { peaks: [peak(0, 6), peak(6, 8), peak(12, 14), peak(16, 17)], starts };
+    const { queued } = bench, spans = [[0, 6], [6, 8], [12, 14], [16, 17]];
+    const peak = ([from, to]) => bench.peakHeard(queued[from].begins, queued[to].begins);
+    return { peaks: await Promise.all(spans.map(peak)), queued };
   });
   assert.equal(peaks[0], 0);
-  assert.ok(peaks.slice(1).every(peak => peak > 2000), `the peaks are ${peaks}`);
-  assert.deepEqual(starts, Array.from({ length: 19 }, (_, at) => starts[0] + at * 22_050));
+  assert.ok(peaks.slice(1).every(peak => peak > audible), `the peaks are ${peaks}`);
+  expectSteadySteps(queued, 19, 60);
 });
 
-test("a note that's cut off dies away just as if its marks had ended there", async () => {
-  const found = await browser.visit(heldNote, installBench, {}, async () => {
-    await bench.click("Play");
+test("a note that's cut off dies away just as if its marks had ended there", () =>
+  browser.open(heldNote, {}, async tab => {
+    const later = await tab.run(async () => {
+      await bench.click("Play");
 
-    // The third step begins at 1.04 s, which is 0.5 s after the switch.
-    await bench.wait(0.54);
-    await bench.click("Mute No. 1");
-    await bench.wait(4);
-    const heard = (await bench.heard()).subarray(2 * bench.queued[0].first);
-    for (const step of [3, 4]) await bench.click(`No. 1, step ${step}`);
-    const difference = bench.largestDifference(heard, await bench.recorded());
-    return { difference, peak: bench.peak(heard), later: bench.peak(heard.subarray(3 * 88_200)) };
-  });
-  assert.ok(found.peak > 2000 && found.difference <= 1 && found.later === 0, JSON.stringify(found));
-});
+      // The third step begins at 1.04 s, which is 0.5 s after the switch.
+      await bench.wait(0.54);
+      await bench.click("Mute No. 1");
+      await bench.wait(4);
+      const peak = await bench.peakHeard(bench.queued[0].begins + 3);
+
+      // These shorten the note in the recording, and are too late to be heard.
+      for (const step of [3, 4]) await bench.click(`No. 1, step ${step}`);
+      return peak;
+    });
+    assert.equal(later, 0);
+    await expectHeardAsRecorded(tab);
+  }));
 
 test("switches keep the longest song going while a busy browser puts off its timers", async () => {
-  const queued = await browser.visit(longestSong, installBench, {}, async () => {
+  const queued = await browser.visit(longestSong, {}, async () => {
     await bench.click("Play");
     await bench.wait(1);
     for (let turn = 0; turn < 20; turn++) {
@@ -57,6 +54,5 @@ test("switches keep the longest song going while a busy browser puts off its tim
     }
     return bench.queued;
   });
-  const starts = queued.map(step => step.first - queued[0].first);
-  assert.deepEqual(starts, Array.from({ length: 37 }, (_, at) => at * 6615));
+  expectSteadySteps(queued, 37, 200);
 });

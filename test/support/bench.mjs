@@ -7,7 +7,7 @@ export function installBench({ device = "working", rate = 44_100 }) {
   const settle = () => new Promise(resolve => realTimeout(resolve));
   const timers = new Map();
   const queued = [];
-  let milliseconds = 0, lastTimer = 0, timersResume = 0, audio, download;
+  let milliseconds = 0, lastTimer = 0, timersResume = 0, audio, rendering, download;
 
   async function until(what, find) {
     for (let tries = 0; tries < 3000; tries++) {
@@ -54,30 +54,51 @@ export function installBench({ device = "working", rate = 44_100 }) {
       }
     };
     if (device === "missing") delete window.AudioContext;
+  }
 
+  function watchSteps() {
     const start = AudioBufferSourceNode.prototype.start;
     AudioBufferSourceNode.prototype.start = function (wanted = 0, ...rest) {
       // A real sound card can't play in the past, and starts a late sound at once.
-      const when = Math.max(wanted, audio.currentTime);
-      const ahead = when - audio.currentTime;
-      queued.push({ first: Math.round(when * rate), length: this.buffer.length, ahead });
-      if (bench.peak(this.buffer.getChannelData(0)) > 0.1) bench.notes.push(when);
-      start.call(this, when, ...rest);
+      const { currentTime, sampleRate } = this.context, begins = Math.max(wanted, currentTime);
+      queued.push({
+        begins,
+        ahead: begins - currentTime,
+        rate: sampleRate,
+        first: Math.round(begins * sampleRate),
+        length: this.buffer.length,
+        hasNote: peak(this.buffer.getChannelData(0)) > 0.1,
+      });
+      start.call(this, begins, ...rest);
     };
+  }
+
+  const peak = samples => samples.reduce((most, it) => Math.max(most, Math.abs(it)), 0);
+
+  // Where a moment is in a list of samples that go left, right, left and so on.
+  const indexAt = seconds => 2 * Math.round(seconds * rate);
+
+  // All that came out of the speakers, in 16 bits. It's rendered once, so this ends the listening.
+  async function heard() {
+    const sound = await (rendering ??= audio.startRendering());
+    const sides = [sound.getChannelData(0), sound.getChannelData(1)];
+    const length = 2 * Math.floor(audio.currentTime * rate);
+    return Int16Array.from({ length }, (_, at) => sides[at % 2][at >> 1] * 32_767);
   }
 
   const opened = () => until("the link", () => document.querySelector(".ruler") && !location.hash);
 
   if (device !== "real") takeOverTime();
+  watchSteps();
 
   const createObjectURL = URL.createObjectURL;
   URL.createObjectURL = blob => createObjectURL(download = blob);
 
   window.bench = {
+    // Each step that has gone to the sound card. It `begins` at so many seconds, and was queued so
+    // many `ahead` of that. `first` and `length` are in samples, of which a second has `rate`.
     queued,
-
-    // When each step that has a note in it begins, in seconds.
-    notes: [],
+    peak,
     until,
     opened,
     playhead: () => document.querySelector(".ruler [aria-current=true]").textContent,
@@ -122,15 +143,12 @@ export function installBench({ device = "working", rate = 44_100 }) {
       }
     },
 
-    // All that came out of the speakers, as 16-bit samples that go left, right, left and so on.
-    async heard() {
-      const sound = await audio.startRendering();
-      const sides = [sound.getChannelData(0), sound.getChannelData(1)];
-      const length = 2 * Math.floor(audio.currentTime * rate);
-      return Int16Array.from({ length }, (_, at) => sides[at % 2][at >> 1] * 32_767);
+    // The loudest sample that was heard between two moments, which are in seconds.
+    async peakHeard(from = 0, to = Infinity) {
+      return peak((await heard()).subarray(indexAt(from), indexAt(to)));
     },
 
-    // The same, for the page's WAV file.
+    // The samples of the page's WAV file, which follow a header of 44 bytes.
     async recorded() {
       await this.click("Share");
       await this.click("Download a recording");
@@ -138,8 +156,13 @@ export function installBench({ device = "working", rate = 44_100 }) {
       return new Int16Array(await file.arrayBuffer(), 44);
     },
 
-    peak: samples => samples.reduce((most, it) => Math.max(most, Math.abs(it)), 0),
-    largestDifference: (samples, others) =>
-      samples.reduce((most, it, at) => Math.max(most, Math.abs(it - others[at])), 0),
+    // Lays what was heard from one moment on over the recording from another.
+    async compare({ heardFrom = queued[0].begins, recordedFrom = 0 }) {
+      const played = (await heard()).subarray(indexAt(heardFrom));
+      const whole = await this.recorded(), recorded = whole.subarray(indexAt(recordedFrom));
+      if (recorded.length < played.length) throw new Error("The recording ends too soon.");
+      const difference = peak(Int32Array.from(played, (it, at) => it - recorded[at]));
+      return { peak: peak(played), difference, samplesRecorded: whole.length / 2 };
+    },
   };
 }

@@ -6,6 +6,7 @@ import { readFile } from "node:fs/promises";
 import { createServer } from "node:http";
 import { tmpdir } from "node:os";
 import { delimiter, extname, join } from "node:path";
+import { installBench } from "./bench.mjs";
 
 const types = { ".html": "text/html", ".js": "text/javascript", ".svg": "image/svg+xml" };
 
@@ -59,10 +60,9 @@ export async function startBrowser(site, { isMuted = true } = {}) {
     return result;
   }
 
-  // Opens the page with nothing saved, and gives the result of `use(tab)`. `prepare` runs before
-  // the page's code. It and the functions for `tab.run` run in the page, so they can't use this
-  // program's variables.
-  async function open(fragment, prepare, options, use) {
+  // Opens the page on the bench, with nothing saved, and gives the result of `use(tab)`. The
+  // functions for `tab.run` run in the page, so they can't use this program's variables.
+  async function open(fragment, options, use) {
     const context = await send("Target.createBrowserContext");
     try {
       await send("Browser.setDownloadBehavior", { behavior: "deny", ...context });
@@ -74,7 +74,7 @@ export async function startBrowser(site, { isMuted = true } = {}) {
         await inTab("Emulation.setCPUThrottlingRate", { rate: options.slowdown });
       }
       await inTab("Page.addScriptToEvaluateOnNewDocument", {
-        source: `(${prepare})(${JSON.stringify(options)})`,
+        source: `(${installBench})(${JSON.stringify(options)})`,
       });
       const url = `http://127.0.0.1:${server.address().port}/#${fragment}`;
       await inTab("Page.navigate", { url });
@@ -102,7 +102,7 @@ export async function startBrowser(site, { isMuted = true } = {}) {
 
     // Gives the result of `steps`, which runs in the page. `options.hand` runs here meanwhile, and
     // can send the tab real input.
-    visit: (fragment, prepare, options, steps) => open(fragment, prepare, options, async tab => {
+    visit: (fragment, options, steps) => open(fragment, options, async tab => {
       const [result] = await Promise.all([tab.run(steps, options), options.hand?.(tab.send)]);
       return result;
     }),

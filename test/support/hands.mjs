@@ -1,9 +1,5 @@
 // Works the page with the browser's own mouse, touch and key events. Unlike made-up ones, those
 // scroll, open lists, and land on whatever is on top.
-import { installBench } from "./bench.mjs";
-
-// No. 1 plays steps 1 and 2, No. 2 plays 7 and 8, and Hydrant C opens on 13 and 14, at 60 bpm.
-export const turns = "tune=ATwBAAUDAAwYJDACAEgDAAAABABMwAAAAAUBAAAwAAA";
 
 export const desktop = { width: 1400, height: 1000, deviceScaleFactor: 1, mobile: false };
 export const phone = { width: 390, height: 800, deviceScaleFactor: 1, mobile: true };
@@ -52,7 +48,7 @@ function controls(within) {
 
 // Opens the page on the bench, and gives `use` a tab that has hands.
 export function withHands(browser, fragment, screen, use, options = {}) {
-  return browser.open(fragment, installBench, options, async ({ send, run }) => {
+  return browser.open(fragment, options, async ({ send, run }) => {
     await send("Emulation.setDeviceMetricsOverride", screen);
     await send("Emulation.setTouchEmulationEnabled", { enabled: screen.mobile, maxTouchPoints: 5 });
     await run(async () => { await bench.opened(); });

@@ -1,4 +1,12 @@
-// Links to the most that the limits allow.
+// Links that several scripts open.
+
+// No. 1 plays steps 1 and 2, No. 2 plays 7 and 8, and Hydrant C opens on 13 and 14, at 60 bpm.
+export const turns = "tune=ATwBAAUDAAwYJDACAEgDAAAABABMwAAAAAUBAAAwAAA";
+
+// No. 1 holds steps 1 to 4, at 60 bpm.
+export const heldNote = "tune=ATwBAAIBAAwCAEgPAAAA";
+
+// The rest are the most that the limits allow.
 const row = [255, 255, 255, 255];
 
 // All 87 pipes, a tank, and all 17 taps open on each of 32 steps, at 200 bpm.
