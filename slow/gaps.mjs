@@ -2,40 +2,18 @@
 // Counts the gaps in ten seconds of music, on the real clock. That depends on the machine, so it's
 // a measurement and not a test. Run `stet build`, and then `slow/gaps.mjs site/tmp/site`. A
 // word after that picks the trials whose names have it.
-import { startBrowser } from "../test/support/chromium.mjs";
+import { sleep, startBrowser } from "../test/support/chromium.mjs";
+import { phone, withHands } from "../test/support/hands.mjs";
 import { largestStreet, longestSong } from "../test/support/links.mjs";
+import { gaps } from "../test/support/sound.mjs";
 
-// Drags along an element once a second while the music plays, with the browser's own mouse events.
-// Those put off the page's timers, which made-up ones don't.
-const dragging = selector => async inTab => {
-  const sleep = milliseconds => new Promise(resolve => setTimeout(resolve, milliseconds));
-  const ask = async expression =>
-    (await inTab("Runtime.evaluate", { expression, returnByValue: true })).result.value;
-  const screen = { width: 1400, height: 1300, deviceScaleFactor: 1, mobile: false };
-  await inTab("Emulation.setDeviceMetricsOverride", screen);
-  while (!await ask(`!!document.querySelector(".playing")`)) await sleep(100);
-  await sleep(1000);
+const smallWindow = { width: 800, height: 600, deviceScaleFactor: 1, mobile: false };
 
-  const box = await ask(`document.querySelector("${selector}").getBoundingClientRect().toJSON()`);
-  const began = Date.now();
-  for (let stroke = 0; Date.now() - began < 7000; stroke++) {
-    const y = box.y + box.height * [0.28, 0.56, 0.83][stroke % 3];
-    const mouse = (type, share) => inTab("Input.dispatchMouseEvent", {
-      type, x: box.x + box.width * (0.13 + 0.84 * share), y, button: "left", clickCount: 1,
-    });
-    await inTab("Input.dispatchKeyEvent", { type: "keyDown", key: stroke % 2 ? "2" : "1" });
-    await mouse("mousePressed", 0);
-    for (let move = 1; move <= 60; move++) {
-      mouse("mouseMoved", move / 60);
-      await sleep(16);
-    }
-    await mouse("mouseReleased", 1);
-  }
-};
+// All that's dragged is in sight in this one.
+const tallWindow = { ...smallWindow, width: 1400, height: 1300 };
 
 // On a phone's screen, the grid scrolls to follow the playhead.
-const onPhone = inTab => inTab("Emulation.setDeviceMetricsOverride",
-  { width: 390, height: 800, deviceScaleFactor: 3, mobile: true });
+const sharpPhone = { ...phone, deviceScaleFactor: 3 };
 
 const drags = {
   marks: ".lane.paint-4",
@@ -44,38 +22,47 @@ const drags = {
   places: ".places",
 };
 
+const longest = { fragment: longestSong, tempo: 200 };
+
 const trials = [
-  { street: "The largest street", fragment: largestStreet, tempo: 200, slowdown: 1 },
+  { street: "The largest street", fragment: largestStreet, tempo: 200 },
   { street: "Swoon Street", fragment: "", tempo: 110, slowdown: 4 },
   { street: "Swoon Street", fragment: "", tempo: 200, slowdown: 4 },
   { street: "The largest street", fragment: largestStreet, tempo: 200, slowdown: 4 },
-  ...["nothing", "marks", "pipes", "places", "switches"].map(edits => (
-    { street: `The longest song, editing ${edits},`, fragment: longestSong, tempo: 200, edits }
+  { street: "The longest song, editing nothing,", ...longest },
+  ...["marks", "pipes", "places", "switches"].map(edits => (
+    { street: `The longest song, editing ${edits},`, ...longest, edits }
   )),
-  { street: "The longest song, on a phone,", fragment: longestSong, tempo: 200, hand: onPhone },
-  ...Object.entries(drags).map(([name, selector]) => ({
-    street: `The longest song, dragging ${name},`,
-    fragment: longestSong,
-    tempo: 200,
-    hand: dragging(selector),
-  })),
+  { street: "The longest song, on a phone,", ...longest, screen: sharpPhone },
+  ...Object.entries(drags).map(([name, dragged]) => (
+    { street: `The longest song, dragging ${name},`, ...longest, screen: tallWindow, dragged }
+  )),
 ];
 
-async function listen({ tempo, edits }) {
-  const start = AudioBufferSourceNode.prototype.start;
-  const gaps = [];
-  let end, steps = 0, leastQueued = Infinity;
-  AudioBufferSourceNode.prototype.start = function (wanted) {
-    const now = this.context.currentTime, when = Math.max(wanted, now);
-    if (steps++ > 0) {
-      if (when - end > 0.0001) gaps.push(`${(when - end).toFixed(2)} s before step ${steps}`);
-      leastQueued = Math.min(leastQueued, Math.max(0, end - now));
+// Drags along an element once a second, with the browser's own mouse events. Those put off the
+// page's timers, which made-up ones don't.
+async function keepDragging(tab, selector) {
+  await sleep(1);
+  const box = await tab.run(it => document.querySelector(it).getBoundingClientRect().toJSON(),
+    selector);
+  const began = Date.now();
+  for (let stroke = 0; Date.now() - began < 7000; stroke++) {
+    // These are on the three rows of pegs, clear of the pump.
+    const y = box.y + box.height * [0.28, 0.56, 0.83][stroke % 3];
+    const along = share => ({ x: box.x + box.width * (0.13 + 0.84 * share), y });
+    await tab.type(stroke % 2 ? "2" : "1");
+    await tab.mouse("Pressed", along(0));
+    for (let move = 1; move <= 60; move++) {
+      tab.mouse("Moved", along(move / 60));
+      await sleep(0.016);
     }
-    end = when + this.buffer.duration;
-    start.call(this, wanted);
-  };
+    await tab.mouse("Released", along(1));
+  }
+}
 
-  const sleep = milliseconds => new Promise(resolve => setTimeout(resolve, milliseconds));
+// This runs in the page. It edits four times a second, and says how the strip kept up.
+async function keepEditing(edits) {
+  const pause = milliseconds => new Promise(resolve => setTimeout(resolve, milliseconds));
   const lay = way => document.querySelector(".underground")
     .dispatchEvent(new KeyboardEvent("keydown",
       { key: `Arrow${way}`, shiftKey: true, bubbles: true }));
@@ -86,46 +73,56 @@ async function listen({ tempo, edits }) {
     switches: turn => bench.click(`${turn % 3 ? "Mute" : "Solo"} No. ${turn % 8 + 1}`),
   }[edits];
 
-  await bench.setTempo(tempo);
-  await sleep(1000);
-  const notes = [];
-  if (edit) {
-    // It edits four times a second, from late in the song until the next round has begun.
-    await bench.click("Pick place 11, Bridge");
-
-    // Picking a place sounds its step, which isn't part of the music.
-    await sleep(1000);
-    steps = 0;
-    leastQueued = Infinity;
-    await bench.click("Play");
-    await sleep(1000);
-    const began = performance.now();
-    let turn = 0, lastEdit;
-    while (performance.now() - began < 10_000) {
-      await sleep(began + 250 * turn - performance.now());
-      lastEdit = performance.now();
-      await edit(turn++);
-    }
-    await sleep(0);
-    await bench.until("the strip", () => !document.querySelector(".song.behind"));
-    const behind = (performance.now() - lastEdit) / 1000;
-    notes.push(`${turn} edits`, `the strip ${behind.toFixed(2)} s behind the last`);
-  } else {
-    await bench.click("Play");
-    await sleep(10_000);
+  await pause(1000);
+  const began = performance.now();
+  let turn = 0, lastEdit;
+  while (performance.now() - began < 10_000) {
+    await pause(began + 250 * turn - performance.now());
+    lastEdit = performance.now();
+    await edit(turn++);
   }
-  const spare = `${leastQueued.toFixed(2)} s to spare`;
-  return [`${steps} steps`, ...notes, spare, `${gaps.length} gaps`, ...gaps].join(", ");
+  await pause(0);
+  await bench.until("the strip", () => !document.querySelector(".song.behind"));
+  const behind = (performance.now() - lastEdit) / 1000;
+  return [`${turn} edits`, `the strip ${behind.toFixed(2)} s behind the last`];
+}
+
+async function listen(tab, { tempo, edits, dragged }) {
+  await tab.run(tempo => bench.setTempo(tempo), tempo);
+  await sleep(1);
+  if (edits) {
+    // The edits go on from late in the song until the next round has begun.
+    await tab.run(() => bench.click("Pick place 11, Bridge"));
+    await sleep(1);
+  }
+
+  // Picking a place sounds its step, which isn't part of the music.
+  const auditioned = await tab.run(() => bench.queued.length);
+  await tab.run(() => bench.click("Play"));
+  const remarks = edits ? await tab.run(keepEditing, edits) : [];
+  if (!edits) await Promise.all([sleep(10), dragged && keepDragging(tab, dragged)]);
+
+  const queued = await tab.run(from => bench.queued.slice(from), auditioned);
+  const silences = gaps(queued).filter(gap => gap.seconds > 0);
+  const spare = silences.length > 0 ? 0 : Math.min(...queued.slice(1).map(step => step.ahead));
+  return [
+    `${queued.length} steps`,
+    ...remarks,
+    `${spare.toFixed(2)} s to spare`,
+    `${silences.length} gaps`,
+    ...silences.map(gap => `${gap.seconds.toFixed(2)} s before step ${gap.before + 1}`),
+  ].join(", ");
 }
 
 const browser = await startBrowser(process.argv[2]);
 try {
   for (const trial of trials.filter(it => it.street.includes(process.argv[3] ?? ""))) {
-    const share = 100 / (trial.slowdown ?? 1);
-    console.log(`${trial.street} at ${trial.tempo} bpm, with ${share}% of the CPU`);
+    const { street, fragment, tempo, slowdown = 1, screen = smallWindow } = trial;
+    console.log(`${street} at ${tempo} bpm, with ${100 / slowdown}% of the CPU`);
     for (let run = 0; run < 5; run++) {
-      const options = { ...trial, device: "real" };
-      console.log(`  ${await browser.visit(trial.fragment, options, listen)}`);
+      const options = { device: "real", slowdown };
+      const report = await withHands(browser, fragment, screen, tab => listen(tab, trial), options);
+      console.log(`  ${report}`);
     }
   }
 } finally {

@@ -5,33 +5,18 @@ import assert from "node:assert/strict";
 import { after, test } from "node:test";
 import { startBrowser } from "./support/chromium.mjs";
 import { turns } from "./support/links.mjs";
+import { expectNoteOnTime, titleOf, trials } from "./support/rests.mjs";
 import { gaps, sampleRate } from "./support/sound.mjs";
 
 const browser = await startBrowser(process.env.SITE);
 after(() => browser.close());
 
-// `rest` is how long the rest before the note lasts, at least, and `due` is when the note comes.
-const trials = [
-  { tempo: 132, labels: ["Solo No. 3"], leaveAt: 1.5, rest: 7, due: 7.7 },
-  { tempo: 50, labels: ["Remove place 4, Chorus", "Solo No. 1"], leaveAt: 5, rest: 35, due: 76.8 },
-];
-
 for (const trial of trials) {
-  test(`${trial.labels.join(", ")}: the note after the rest comes at ${trial.due} s`, async () => {
-    const queued = await browser.visit("", trial, async trial => {
-      for (const label of ["Streets", "Joy Street", ...trial.labels]) await bench.click(label);
-      await bench.setTempo(trial.tempo);
-      await bench.click("Play");
-      await bench.wait(trial.leaveAt);
-      bench.hide(60);
-      await bench.wait(trial.due + 1 - trial.leaveAt);
-      return bench.queued;
-    });
-    assert.deepEqual(gaps(queued), []);
-    const times = [0, ...queued.filter(it => it.hasNote).map(it => it.begins - queued[0].begins)];
-    const note = times.find((time, at) => time - times[at - 1] > trial.rest);
-    assert.equal(note?.toFixed(1), `${trial.due}`);
-  });
+  test(titleOf(trial), () =>
+    browser.open("", {}, tab => expectNoteOnTime(tab, trial, {
+      wait: seconds => tab.run(seconds => bench.wait(seconds), seconds),
+      hide: () => tab.run(() => bench.hide(60)),
+    })));
 }
 
 // Any code that needed a timer to queue a step would stop here, at whatever point the tab was left.

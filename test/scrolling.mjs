@@ -169,9 +169,8 @@ test("a finger still taps the tempo, and slides it as it goes, each as one step 
 test("a stylus that drags without scrolling marks the steps that it crossed", () =>
   withHands(browser, turns, desktop, async tab => {
     const [from, to] = [await tab.find("No. 2, step 2"), await tab.find("No. 2, step 4")];
-    for (const [type, point] of [["Pressed", from], ["Moved", to], ["Released", to]]) {
-      await tab.send("Input.dispatchMouseEvent",
-        { type: `mouse${type}`, ...point, button: "left", clickCount: 1, pointerType: "pen" });
+    for (const [action, point] of [["Pressed", from], ["Moved", to], ["Released", to]]) {
+      await tab.mouse(action, point, "pen");
     }
     const { marks } = await tab.shown();
     assert.deepEqual(marks.match(/(?<=No\. 2, step )\d+/g), ["2", "3", "4", "7", "8"]);

@@ -10,6 +10,9 @@ import { installBench } from "./bench.mjs";
 
 const types = { ".html": "text/html", ".js": "text/javascript", ".svg": "image/svg+xml" };
 
+// This is on the real clock.
+export const sleep = seconds => new Promise(resolve => setTimeout(resolve, seconds * 1000));
+
 async function serve(folder) {
   const server = createServer(async (request, response) => {
     const { pathname } = new URL(request.url, "http://127.0.0.1");
@@ -100,12 +103,8 @@ export async function startBrowser(site, { isMuted = true } = {}) {
   return {
     open,
 
-    // Gives the result of `steps`, which runs in the page. `options.hand` runs here meanwhile, and
-    // can send the tab real input.
-    visit: (fragment, options, steps) => open(fragment, options, async tab => {
-      const [result] = await Promise.all([tab.run(steps, options), options.hand?.(tab.send)]);
-      return result;
-    }),
+    // Gives the result of `steps(options)`, which runs in the page. For real input, see hands.mjs.
+    visit: (fragment, options, steps) => open(fragment, options, tab => tab.run(steps, options)),
 
     async close() {
       send("Browser.close");

@@ -1,5 +1,6 @@
 // Works the page with the browser's own mouse, touch and key events. Unlike made-up ones, those
 // scroll, open lists, and land on whatever is on top.
+import { sleep } from "./chromium.mjs";
 
 export const desktop = { width: 1400, height: 1000, deviceScaleFactor: 1, mobile: false };
 export const phone = { width: 390, height: 800, deviceScaleFactor: 1, mobile: true };
@@ -87,10 +88,14 @@ export function withHands(browser, fragment, screen, use, options = {}) {
           const moved = ({ x, y, id }) => ({ x: x + across / 4, y: y + down / 4, id });
           await touch("touchMove", fingers.map(moved));
         }
-        await new Promise(resolve => setTimeout(resolve, 150));
+        await sleep(0.15);
       },
 
       lift: () => touch("touchEnd", []),
+
+      // The action is "Pressed", "Moved" or "Released", and the pointer is "mouse" or "pen".
+      mouse: (action, point, pointerType = "mouse") => send("Input.dispatchMouseEvent",
+        { type: `mouse${action}`, ...point, button: "left", clickCount: 1, pointerType }),
 
       // This is a tap on a phone, and otherwise a click.
       async press(target) {
@@ -98,10 +103,7 @@ export function withHands(browser, fragment, screen, use, options = {}) {
         if (screen.mobile) {
           await Promise.all([touch("touchStart", [point]), tab.lift()]);
         } else {
-          for (const type of ["mousePressed", "mouseReleased"]) {
-            const event = { type, ...point, button: "left", clickCount: 1 };
-            await send("Input.dispatchMouseEvent", event);
-          }
+          for (const action of ["Pressed", "Released"]) await tab.mouse(action, point);
         }
         await settle();
       },
