@@ -1,6 +1,6 @@
 import test_tabs { css, open_tab, wait }
 import ./audio/speaker { Speaker }
-import ./hands { gauge, playhead }
+import ./hands { gauge, go_to, playhead }
 import ./listener { Listener }
 
 with test_tabs, Speaker = Listener {}
@@ -58,4 +58,19 @@ test "a tap whose only mark is past the end of the loop is said never to open" {
   expect not tab.has_text(css(".notes"), "Its tap never opens.")
   tab.type("Length", "16 steps")
   expect tab.has_text(css(".notes"), "Its tap never opens.")
+}
+
+test "new whistles are flutes that climb a pentatonic scale, and a new hydrant is half open" {
+  set_time_limit(120s)
+  tab = open_tab("/")
+  go_to(tab, "Your Own Street")
+  for house in 1..=8 {
+    tab.press_in("Attach a whistle to No. {house}", "enter")
+    expect tab.texts(css(".notes [aria-pressed=true]")) == ["Flute"]
+  }
+
+  expect tab.texts(css(".lane-name b")) == ["C4", "D4", "E4", "G4", "A4", "C5", "D5", "E5"]
+  tab.click("Add Hydrant A")
+  expect tab.texts(css(".notes [aria-pressed=true]")) == ["Half open"]
+  expect tab.is_visible("At full pressure it draws 12.0 L a step.")
 }

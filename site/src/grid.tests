@@ -1,5 +1,5 @@
-import test_tabs { css, open_tab }
-import ./hands { marks }
+import test_tabs { BrowserTab, css, open_tab }
+import ./hands { marks, playhead, turns }
 
 with test_tabs
 
@@ -21,6 +21,27 @@ test "a drag marks every step that it crosses, and stops at the end of the row" 
   tab.pointer_up()
   tab.hover("No. 2, step 7")
   expect marks(tab, 4) == "xxxx...." and marks(tab, 6) == "xxxxxxxx"
+}
+
+fn drag_along_row(tab: BrowserTab, steps: [Int]) {
+  for at, step in steps {
+    tab.point_at("No. 2, step {step}", 10.0, 10.0)
+    if at == 0 { tab.pointer_down() }
+  }
+
+  tab.pointer_up()
+}
+
+test "a drag keeps the marks that it turns back over, and one from a mark clears" {
+  tab = open_tab(turns)
+  drag_along_row(tab, [3, 5, 4])
+  expect marks(tab, 4) == "..xxx.xx" and playhead(tab) == "4"
+  drag_along_row(tab, [4, 7])
+  expect marks(tab, 4) == "..x....x" and playhead(tab) == "7"
+  tab.press("ctrl+z")
+  expect marks(tab, 4) == "..xxx.xx"
+  tab.press("ctrl+shift+z")
+  expect marks(tab, 4) == "..x....x" and tab.count(css(".paint-4 .ribbon")) == 2
 }
 
 test "a starved note droops and names the hydrant, until the hydrant is shut" {

@@ -1,10 +1,10 @@
 import test_tabs { BrowserTab, css, open_tab, wait }
 import ./audio/speaker { Speaker }
-import ./hands { go_to, playhead }
+import ./hands { go_to, playhead, turns }
 import ./listener { Listener, chords_queued }
 import ./rules/beat
 import ./rules/names
-import ./rules/tone { chord_of }
+import ./rules/tone { Chord, chord_of }
 import ./rules/tunes
 
 with test_tabs, Speaker = Listener {}
@@ -95,6 +95,14 @@ test "a loop that's cut short under the playhead starts again, and keeps its lat
   expect playhead(tab) == "1" and tab.count(css(".ruler button")) == 12
   tab.type("Length", "32 steps")
   expect tab.attribute("No. 2, step 20", "aria-pressed") == "true"
+}
+
+test "a step that's picked while paused sounds for 0.3 s, and rings out for 0.8 s" {
+  tab = open_tab(turns)
+  tab.click("Look at step 7")
+  wait(2s)
+  expect Speaker.play.calls.map(it => it.args.seconds) == [0.3, 0.8]
+  expect chords_queued()[0].tones.map(it => it.site) == [4] and chords_queued()[1] == Chord {}
 }
 
 test "marking a step sounds it while paused, and leaves the playhead alone while playing" {

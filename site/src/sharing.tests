@@ -32,6 +32,13 @@ test "a link that was shared before opens the same street, and is copied as it c
   expect copy_link(tab) == "/#tune={sampler_link}"
 }
 
+test "Joy Street's link is what it always has been" {
+  tab = open_tab("/")
+  go_to(tab, "Joy Street")
+  expect copy_link(tab)
+    == "/#tune=AoQDChAJAAwYJDA8SFRhbXmFkZ2ptQIBMP8A_wAEATcA_wD_BgFDAAAAAAgASAAADwAJAQABAQEBCgBKAMAw-AwATA8wwAcOAE0wDAAAEABPwAMAAAP_AP_wAP8AD0RERAQAAA_4EREREQDAMAcPMMAAMAwAAMADAAADAAAAAAAAAAAAAADwwMAAAwAAAAAPA8MMMDQ0AAAICAAAAAAAA_8A_3AA_wAPAMA_Dw8wz3gBAQERMMwwB88zwHAwDAAAwAMAABAAEAAAEAAQAAAAAAAABAAAAAAQBAAAAQAAAAAAAQAAEAAQAAAQAAAAAAAAAAAEEAAAAAAEAAAAAAAAAAABAAAAAAAAAAAAAAAAAAAAAAAABAAAAAAAAAAAAAAAAAAAABAAEAAAEAAAAAAVAAQABBAAAAAABAEAAAAAAAAAAQAABgABAgECAw"
+}
+
 test "opening a second link can be undone" {
   tab = open_tab("/")
   first = copy_link(tab)

@@ -1,7 +1,7 @@
 // Each street does what its card says that it does.
 import test_tabs { BrowserTab, css, open_tab, wait }
 import ./audio/speaker { Speaker }
-import ./hands { drag_through, figures, go_to, liters, order }
+import ./hands { drag_through, figures, go_to, liters, order, turns }
 import ./listener { Listener }
 import ./rules/beat
 import ./rules/network { TankLevel, tank_capacity }
@@ -99,4 +99,16 @@ test "an empty street is built by following its card" {
   expect not tab.has_text(css(".notes"), "It has no water.")
   tab.click("No. 2, step 1")
   expect tab.has_text(css(".notes"), "Its tap never opens.")
+}
+
+test "Next street goes from a friend's street through all the others, and starts again" {
+  set_time_limit(120s)
+  tab = open_tab(turns)
+  for title in [
+    "Swoon Street", "Water Tower Waltz", "The Last Drop", "Joy Street", "Your Own Street",
+    "Job 1: The Dry End", "Job 2: Keep the Wobble", "Job 3: Fire Drill", "Swoon Street",
+  ] {
+    tab.click("Next street")
+    expect tab.texts(css(".street-card h2")) == [title]
+  }
 }

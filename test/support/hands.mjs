@@ -98,8 +98,7 @@ export function withHands(browser, fragment, screen, use, options = {}) {
         { type: `mouse${action}`, ...point, button: "left", clickCount: 1, pointerType }),
 
       // This is a tap on a phone, and otherwise a click.
-      async press(target) {
-        const point = await find(target);
+      async pressAt(point) {
         if (screen.mobile) {
           await Promise.all([touch("touchStart", [point]), tab.lift()]);
         } else {
@@ -107,6 +106,8 @@ export function withHands(browser, fragment, screen, use, options = {}) {
         }
         await settle();
       },
+
+      press: async target => tab.pressAt(await find(target)),
 
       // A key is a name such as "Enter", or a character, and may follow "alt+" or "ctrl+".
       async type(...keys) {
