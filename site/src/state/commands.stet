@@ -1,14 +1,15 @@
 // The keyboard's shortcuts.
 import browser
 import widgets/shortcuts { Command }
+import ./pens { Pen }
 import ./player
-import ./strokes { Pen, Tool }
 import ./studio
+import ./tools { Tool }
 
 pub type Order =
   | play_or_pause
   | rewind
-  | pick_up(Tool)
+  | pick_up_tool(Tool)
   | pick_up_pen(Pen)
   | undo
   | redo
@@ -17,9 +18,9 @@ pub type Order =
 pub const all: List<Command<Order>> = [
   Command { id: :play_or_pause, label: "Play or pause", keys: "space" },
   Command { id: :rewind, label: "Rewind, and fill the tank", keys: "r" },
-  Command { id: :pick_up(:narrow), label: "Narrow pipe", keys: "1" },
-  Command { id: :pick_up(:wide), label: "Wide main", keys: "2" },
-  Command { id: :pick_up(:dig), label: "Dig up", keys: "3" },
+  Command { id: :pick_up_tool(:narrow), label: "Narrow pipe", keys: "1" },
+  Command { id: :pick_up_tool(:wide), label: "Wide main", keys: "2" },
+  Command { id: :pick_up_tool(:dig), label: "Dig up", keys: "3" },
   Command { id: :pick_up_pen(:mark), label: "Mark steps", keys: "m" },
   Command { id: :pick_up_pen(:strike), label: "Strike marks afresh", keys: "s" },
   Command { id: :undo, label: "Undo", keys: "mod+z" },
@@ -41,8 +42,8 @@ pub fn hear(event: KeyEvent) {
   match order {
     :play_or_pause => if not event.repeat { player.play_or_pause() }
     :rewind => player.rewind()
-    :pick_up(tool) => strokes.pick_up(tool)
-    :pick_up_pen(pen) => strokes.pick_up_pen(pen)
+    :pick_up_tool(tool) => tools.pick_up(tool)
+    :pick_up_pen(pen) => pens.pick_up(pen)
     :undo => studio.undo()
     :redo => studio.redo()
     :abandon_drag => studio.drop_draft()

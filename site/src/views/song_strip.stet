@@ -9,7 +9,7 @@ import ../rules/song { Place }
 import ../state/arranging
 import ../state/forecaster
 import ../state/player
-import ../state/strokes
+import ../state/presses
 import ../state/studio
 
 live places = studio.music.song.places
@@ -55,7 +55,7 @@ pub view SongStrip() {
 // A finger that rested on a card would lift it, and a swipe would then rearrange the song. So a
 // finger drags a place only by its dots.
 fn leave_to_scroll(event: PointerEvent) {
-  if strokes.may_scroll(event) { event.stop_propagation() }
+  if presses.may_scroll(event) { event.stop_propagation() }
 }
 
 view PlaceCard(place: Place) {

@@ -3,10 +3,12 @@ import ../rules/mixer { Switch }
 import ../rules/names
 import ../rules/score { Outlet, Site, Step }
 import ../rules/tally { Tally }
+import ../state/pens { Pen }
 import ../state/player
+import ../state/presses
 import ../state/selection
 import ../state/sheet
-import ../state/strokes { Pen }
+import ../state/strokes
 import ../state/studio
 import ../state/switches
 import ./arrows
@@ -60,7 +62,7 @@ fn steer_switches(event: KeyEvent, site: Site, switch: Switch) {
 pub view StepGrid() {
   <div
     class="step-grid"
-    class.striking={strokes.pen == :strike}
+    class.striking={pens.in_hand == :strike}
     style.--steps={@step_count}
     // The focus falls back on this when the grid turns to a section that's too short to have its
     // cell.
@@ -111,7 +113,7 @@ pub view Legend() {
       <p class="muted end">
         "Click"
         <span class="mouse-only">" or drag"</span>
-        match strokes.pen {
+        match pens.in_hand {
           :mark => " to open a tap. Marks that touch make one held note."
           :strike => " on a whistle's marks to strike them afresh, or join them."
         }
@@ -123,9 +125,7 @@ pub view Legend() {
 view PenChooser() {
   <div class="segmented" role="group" aria-label="What a press on the grid does">
     for pen in Pen.all {
-      <button aria-pressed={strokes.pen == pen} on.click={strokes.pick_up_pen(pen)}>
-        {pen.label}
-      </button>
+      <button aria-pressed={pens.in_hand == pen} on.click={pens.pick_up(pen)}>{pen.label}</button>
     }
   </div>
 }
@@ -190,13 +190,13 @@ view Cell(site: Site, step: Step) {
     on.keydown={steer(event, site, step)}
     // A click with no count came from a key or a screen reader.
     on.click={
-      if event.click_count == 0 { return strokes.toggle(site, step) }
-      strokes.tap(event, cells_crossed(event))
+      if event.click_count == 0 { return pens.toggle(site, step) }
+      presses.click_cell(event, cells_crossed(event))
     }
-    on.pointerdown={strokes.begin_marking(event, site, step)}
+    on.pointerdown={presses.press_cell(event, site, step)}
     on.pointermove={strokes.mark_through(event, step + cells_crossed(event))}
     on.pointerup={strokes.finish(event)}
-    on.pointercancel={strokes.cancel(event)}
+    on.pointercancel={presses.cancel(event)}
   >
     if reading is some(open) { <Ribbon reading={open} step={step}/> }
   </button>

@@ -3,14 +3,14 @@ import icons { Icon }
 import ../rules/mains { column_count }
 import ../rules/names
 import ../rules/piece { House }
-import ../state/strokes { Tool }
 import ../state/studio
+import ../state/tools { Tool }
 
 pub view Toolbox() {
   <div class="row toolbox">
     <div class="segmented" role="group" aria-label="Tool">
       for tool in Tool.all {
-        <button aria-pressed={strokes.tool == tool} on.click={strokes.pick_up(tool)}>
+        <button aria-pressed={tools.in_hand == tool} on.click={tools.pick_up(tool)}>
           if tool == :dig {
             <Icon name={icons.shovel}/>
           } else {

@@ -2,7 +2,7 @@
 import icons { Icon }
 import ../rules/piece { fastest_tempo, slowest_tempo }
 import ../state/player
-import ../state/strokes
+import ../state/presses
 import ../state/studio
 
 pub view Transport() {
@@ -28,10 +28,10 @@ pub view Transport() {
       min={slowest_tempo}
       max={fastest_tempo}
       value={studio.music.tempo}
-      on.input={strokes.slide_to(value)}
-      on.pointerdown={strokes.begin_sliding(event)}
-      on.pointerup={strokes.finish_sliding(event)}
-      on.pointercancel={strokes.cancel(event)}
+      on.input={presses.move_knob(value)}
+      on.pointerdown={presses.press_slider(event)}
+      on.pointerup={presses.release_slider(event)}
+      on.pointercancel={presses.cancel(event)}
     />
     <span class="tempo muted">"{studio.music.tempo} bpm"</span>
   </div>

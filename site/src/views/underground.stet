@@ -5,8 +5,10 @@ import ../rules/names
 import ../rules/score { junction_under }
 import ../rules/water { Flow, Pressure }
 import ../state/player
+import ../state/presses
 import ../state/strokes
 import ../state/studio
+import ../state/tools
 import ./arrows
 import ./layout { street_width, x_of, y_of }
 
@@ -26,7 +28,7 @@ fn steer(event: KeyEvent) {
   @cursor = end
   Window.scroll_into_view("cursor")
   if event.shift {
-    studio.change(it => it.mains.set_between(start, end, strokes.tool.bore))
+    studio.change(it => it.mains.set_between(start, end, tools.in_hand.bore))
   }
 }
 
@@ -43,14 +45,14 @@ pub view Underground() {
     tabindex="0"
     aria-label="The mains. The arrow keys move, and use the tool while Shift is held."
     on.keydown={steer(event)}
-    on.pointerdown={strokes.begin_laying(
+    on.pointerdown={presses.press_pipes(
       event,
       layout.nearest_junction(event),
       layout.far_junction(event),
     )}
     on.pointermove={follow(event)}
     on.pointerup={strokes.finish(event)}
-    on.pointercancel={strokes.cancel(event)}
+    on.pointercancel={presses.cancel(event)}
   >
     for junction in 0..junction_count {
       <circle class="peg" cx={x_of(junction)} cy={y_of(junction)} r="3.5"/>
