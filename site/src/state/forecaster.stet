@@ -1,17 +1,17 @@
 // Keeps the strip's figures up to date. They're solved in a worker, so that the music has no gap.
 import worker
 import ../rules/forecast { Forecast, Outlook, Round }
-import ./player
+import ./playhead
 import ./studio
 
 pub var known = Forecast()
 
-pub live playhead_outlook = Outlook.of(player.beats)
+pub live playhead_outlook = Outlook.of(playhead.beats)
 
 live round = Round {
   music: studio.music,
-  starting_level: player.starting_level,
-  place: player.place,
+  starting_level: playhead.level_at_round_start,
+  place: playhead.place_index,
   left: @playhead_outlook.tank_after,
 }
 

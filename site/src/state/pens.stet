@@ -34,6 +34,7 @@ pub fn toggle(site: Site, step: Step) {
     is_set = pen.has_set(it.score, section, site, step)
     pen.set(edit it.score, section, site, step, not is_set)
   })
-  player.look_at(step)
-  player.try_out()
+
+  player.show_edit(step)
+  player.sound_edit()
 }

@@ -1,80 +1,43 @@
-// Where the performance has got to, and what the water is doing there.
+// Plays the music, by queuing its steps for the speaker and taking the playhead along.
 import ../audio/speaker { Speaker }
-import ../rules/beat
 import ../rules/lineup { Lineup }
-import ../rules/network { TankLevel }
-import ../rules/playhead { Cue, Position }
+import ../rules/playhead as positions { Cue }
 import ../rules/score { Step }
-import ../rules/tone { Chord }
-import ./forecaster
+import ./audition
+import ./playhead
 import ./studio
 import ./switches
+import ./timekeeper
 
 // Four steps fill an empty queue at the fastest tempo, and a slow machine plays some of them as it
 // works. One that can never catch up still has to answer Pause.
 const most_cued_at_once = 8
 
-var position = Position { song: studio.music.song }
 var lineup: Lineup? = none
 
 pub var is_repeating = false
 
-live here = @position.in_song(studio.music.song)
-
-// These are kept apart from the step, so that the whole pass isn't solved again at each one.
-pub live place = @here.place
-pub live section = @here.section()
-pub live starting_level = @here.starting_level
-live played_level = @here.pass_level
-
-live pass_level = @played_level else picked_level()
-
-live planned = beat.play_pass(studio.music, @section, @pass_level)
-
-pub live beats = @here.pass(studio.music, @planned)
-pub live step = @here.step_in(studio.music)
 pub live is_playing = perform.running
 
 // The grid has an edit at once, but the water that's shown is that of the step as it sounds. That
 // may be from before the edit, and may even have been cut from the song.
-live heard = if @is_playing { @lineup?.heard() } else { none }
+live heard_cue = if @is_playing { @lineup?.heard() } else { none }
 
-pub live now = @heard?.played else @beats[@step]
-pub live step_now = @heard?.position.step else @step
-
-// Solving a long song up to a late place would make a drag stutter, so that goes by the strip.
-fn picked_level() -> TankLevel {
-  if studio.has_draft and forecaster.known.outlooks.get(@place - 1) is some(before) {
-    return before.tank_after
-  }
-
-  forecaster.known.for_piece(studio.music).level_at(@starting_level, @place)
-}
+// While the music is paused, these are the playhead's.
+pub live heard_beat = @heard_cue?.played else playhead.current_beat
+pub live heard_step = @heard_cue?.position.step else playhead.step
 
 // If its place is removed, the playhead has to know which came next by then.
 task keep_up_with_the_order {
   run while not @is_playing
   restart on studio.music.song
 
-  @position = @here
+  playhead.adopt_the_order()
 }
 
-// A browser with no sound device never answers, and the show goes on without it.
-fn open_speaker() { _ = await Speaker.open() }
-
-// With no sound to be had, the street plays in mime, by the page's own clock.
-var mime_ends = Clock.monotonic()
-
-fn mime_left() -> Duration { max(@mime_ends - Clock.monotonic(), 0s) }
-fn time_queued() -> Duration { Speaker.queued() else mime_left() }
-
-fn let_pass(time: Duration) {
-  if await Speaker.wait(time) is not :waited { await sleep(time) }
-}
-
-fn sound(cue: Cue) {
+fn send_to_speaker(cue: Cue) {
   Speaker.play(switches.current.chord(cue.played), cue.music.step_seconds())
-  @mime_ends = Clock.monotonic() + mime_left() + cue.duration()
+  timekeeper.add_step(cue.duration())
 }
 
 action perform() {
@@ -82,12 +45,14 @@ action perform() {
 
   audition.stop()
   @lineup = none
-  await open_speaker()
-  @mime_ends = Clock.monotonic()
-  first = Position { ..@here, pass_level: @pass_level }.cue(studio.music, @now.tank_before)
-  sound(first)
+
+  // A browser with no sound device never answers, and the show goes on without it.
+  _ = await Speaker.open()
+  timekeeper.start_afresh()
+  first = playhead.cue()
+  send_to_speaker(first)
   @lineup = Lineup(first)
-  while keep_time() is some(rest) { await let_pass(rest) }
+  while keep_time() is some(rest) { await timekeeper.let_pass(rest) }
 }
 
 // A browser puts off its timers while it's busy with a drag or a held key, for seconds on end if
@@ -102,24 +67,16 @@ task keep_time_through_edits {
 fn keep_time() -> Duration? {
   var steps = try @lineup.take()
   for _ in 0..most_cued_at_once {
-    sound(steps.cue_next(studio.music, @is_repeating, time_queued()) else break)
+    cue = steps.cue_next(studio.music, @is_repeating, timekeeper.time_queued()) else break
+    send_to_speaker(cue)
   }
 
   // A page that has fallen behind draws only the step that the sound has got to.
-  queued = time_queued()
+  queued = timekeeper.time_queued()
   steps.catch_up(queued)
-  @position = steps.heard().position
+  playhead.follow(steps.heard())
   @lineup = steps
   steps.rest(queued)
-}
-
-// Sounds the step that's showing, and lets it ring out.
-action audition() {
-  restart if running
-
-  await open_speaker()
-  Speaker.play(switches.current.chord(@now), 0.3)
-  Speaker.play(Chord {}, 0.8)
 }
 
 pub fn play_or_pause() {
@@ -132,29 +89,29 @@ pub fn set_repeating(is_on: Bool) { @is_repeating = is_on }
 
 // Goes back to the start of the song, with a full tank.
 pub fn rewind() {
-  @position = Position { song: studio.music.song }
+  playhead.move_to_start()
   if perform.running { perform() }
 }
 
-fn move_to(wanted: Step) {
-  if wanted != @here.step { @position = @here.picking(wanted) }
+pub fn pick_step(step: Step) {
+  playhead.move_to_step(step)
+  sound_what_was_picked()
 }
 
-pub fn jump_to(wanted: Step) {
-  move_to(wanted)
-  if perform.running { perform() } else { audition() }
+pub fn pick_place(index: Size) {
+  playhead.move_to_place(index)
+  sound_what_was_picked()
 }
 
-pub fn jump_to_place(wanted: Size) {
-  @position = Position { song: studio.music.song, place: wanted, starting_level: @starting_level }
-  if perform.running { perform() } else { audition() }
+fn sound_what_was_picked() {
+  if perform.running { perform() } else { audition.sound_the_playhead() }
 }
 
 // These two show and sound what an edit did, unless that would interrupt the music.
-pub fn look_at(wanted: Step) {
-  if not perform.running { move_to(wanted) }
+pub fn show_edit(step: Step) {
+  if not perform.running { playhead.move_to_step(step) }
 }
 
-pub fn try_out() {
-  if not perform.running { audition() }
+pub fn sound_edit() {
+  if not perform.running { audition.sound_the_playhead() }
 }

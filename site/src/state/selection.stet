@@ -1,6 +1,7 @@
 // The whistle or hydrant that's being adjusted.
 import ../rules/score { Fitting, Pitch, Site, Whistle, is_house }
 import ./player
+import ./playhead
 import ./studio
 
 // New whistles climb a pentatonic scale, so that any pattern of them sounds well.
@@ -32,9 +33,9 @@ pub fn remove() {
 pub fn refit(fitting: Fitting) {
   chosen = @site else return
   studio.change(it => it.score.fit(chosen, fitting))
-  if player.now.at(chosen) is none {
-    player.look_at(player.beats.find_where(it => it.at(chosen) is not none) else return)
+  if player.heard_beat.at(chosen) is none {
+    player.show_edit(playhead.beats.find_where(it => it.at(chosen) is not none) else return)
   }
 
-  player.try_out()
+  player.sound_edit()
 }

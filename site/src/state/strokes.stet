@@ -47,7 +47,7 @@ pub fn finish(event: PointerEvent) {
   finished = lift(event) else return
   if finished is :laying(last, clicked) { lay(last, clicked) }
   studio.keep_draft()
-  if finished != :sliding { player.try_out() }
+  if finished != :sliding { player.sound_edit() }
 }
 
 pub fn abandon(event: PointerEvent) {
@@ -71,7 +71,7 @@ pub fn mark_through(event: PointerEvent, reached: Int) {
   }
 
   if written != studio.music.score { studio.change_draft(it => it.score = copy written) }
-  if sheet.playhead is not none { player.look_at(last) }
+  if sheet.playhead is not none { player.show_edit(last) }
 }
 
 pub fn lay_to(event: PointerEvent, reached: Junction) {

@@ -2,7 +2,7 @@
 import icons { Icon }
 import ../rules/names
 import ../rules/score { Opening, Outlet, Voice, Whistle, highest_pitch, lowest_pitch }
-import ../state/player
+import ../state/playhead
 import ../state/selection
 import ../state/studio
 
@@ -31,7 +31,7 @@ pub view FittingPanel(outlet: Outlet) {
 
 // This panel covers the street's card, so it says what a new fitting needs next.
 fn advice(outlet: Outlet) -> Text {
-  if not player.beats[player.step].water.reaches(score.junction_under(outlet.site)) {
+  if not playhead.current_beat.water.reaches(score.junction_under(outlet.site)) {
     "It has no water. Drag a pipe from the pump to the gauge below it."
   } else if not studio.music.parts().any(it => it.site == outlet.site) {
     "Its tap never opens. Mark some steps in its row of the grid."

@@ -23,13 +23,13 @@ fn mood_of(reading: Reading?) -> Mood {
 
 // How much of the pressure has gone, from 0 to 1. A house that never had any stands up straight.
 fn swoon_at(site: Site) -> F64 {
-  if not player.now.water.reaches(junction_under(site)) { return 0.0 }
-  1.0 - F64(player.now.water.pressures[junction_under(site)]) / F64(full_pressure)
+  if not player.heard_beat.water.reaches(junction_under(site)) { return 0.0 }
+  1.0 - F64(player.heard_beat.water.pressures[junction_under(site)]) / F64(full_pressure)
 }
 
 pub view House(site: Site) {
   height = wall_heights[site / 2 - 1]
-  mood = mood_of(player.now.at(site))
+  mood = mood_of(player.heard_beat.at(site))
   fitting = studio.music.score.at(site)?.fitting
 
   <g id="site-{site}" class="house paint-{site} mood-{mood.name}">
@@ -92,7 +92,7 @@ view Tank(roof: Int) {
       y="-46"
       width="44"
       height="46"
-      style.--fullness={F64(player.now.tank_after) / F64(tank_capacity)}
+      style.--fullness={F64(player.heard_beat.tank_after) / F64(tank_capacity)}
     />
     <path class="hoops" d="M-24 -48h48V0h-48zM-24 -32h9M-24 -16h9"/>
     <path class="lid" d="M-29 -47L0 -64L29 -47z"/>

@@ -5,7 +5,7 @@ import ../state/player
 import ../state/studio
 
 pub view Curb(site: Site) {
-  drawn = player.now.at(site)?.drawn else 0
+  drawn = player.heard_beat.at(site)?.drawn else 0
 
   <g id="site-{site}" class="curb">
     if studio.music.score.at(site) is not none {

@@ -6,6 +6,7 @@ import ../rules/names
 import ../rules/network { tank_capacity }
 import ../rules/tone
 import ../state/player
+import ../state/playhead
 import ./words
 
 data Line { outlet: Text, pressure: Text, water: Text, sound: Text, is_starved: Bool }
@@ -40,13 +41,13 @@ pub view Readings() {
     column("water", "Water", sortable: false, numeric: true),
     column("sound", "Sound", sortable: false, numeric: true),
   ]
-  live lines = player.now.readings.map(line_of)
+  live lines = player.heard_beat.readings.map(line_of)
   live table = data_table.table(@lines, line => line.outlet, @columns)
-  live has_long_verdict = player.beats.any(played => played.readings.any(names_two_outlets))
+  live has_long_verdict = playhead.beats.any(played => played.readings.any(names_two_outlets))
 
-  <h2>"Step {player.step_now + 1}"</h2>
-  <p class="verdict" class.long={@has_long_verdict}>{words.verdict(player.now)}</p>
-  <Ledger played={player.now}/>
+  <h2>"Step {player.heard_step + 1}"</h2>
+  <p class="verdict" class.long={@has_long_verdict}>{words.verdict(player.heard_beat)}</p>
+  <Ledger played={player.heard_beat}/>
   <div class="outlets">
     // The table's own empty state is tall, and would make the page jump at each rest.
     if @lines.is_empty() {

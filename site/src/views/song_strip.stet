@@ -9,6 +9,7 @@ import ../rules/song { Place }
 import ../state/arranging
 import ../state/forecaster
 import ../state/player
+import ../state/playhead
 import ../state/presses
 import ../state/studio
 
@@ -60,7 +61,7 @@ fn leave_to_scroll(event: PointerEvent) {
 
 view PlaceCard(place: Place) {
   at = @places.find(place) else return
-  outlook = if at == player.place {
+  outlook = if at == playhead.place_index {
     forecaster.playhead_outlook
   } else {
     forecaster.known.last_known(place)
@@ -70,9 +71,9 @@ view PlaceCard(place: Place) {
     class="plain place"
     aria-label="Pick {name_of(place)}"
     aria-describedby="figures-{place.id}"
-    aria-current={at == player.place}
+    aria-current={at == playhead.place_index}
     on.pointerdown={leave_to_scroll(event)}
-    on.click={player.jump_to_place(at)}
+    on.click={player.pick_place(at)}
   >
     <b class="section-name">{place.section.label}</b>
     <span id="figures-{place.id}" class="figures">

@@ -89,7 +89,7 @@ view StepNumber(step: Step) {
     tabindex={if @tab_stop == (none, step) { 0 } else { -1 }}
     on.focus={@last_focused = (none, step)}
     on.keydown={steer(event, none, step)}
-    on.click={player.jump_to(step)}
+    on.click={player.pick_step(step)}
   >
     "{step + 1}"
   </button>

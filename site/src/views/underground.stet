@@ -69,7 +69,8 @@ pub view Underground() {
 
 // A pipe that has just been laid carries nothing until that edit is heard.
 fn flow_in(trench: Trench) -> Flow {
-  player.now.water.flows.first_where(it => it.trench == trench) else Flow { trench, amount: 0 }
+  player.heard_beat.water.flows.first_where(it => it.trench == trench)
+    else Flow { trench, amount: 0 }
 }
 
 fn line(from: Junction, to: Junction) -> Text { "M{x_of(from)} {y_of(from)}L{x_of(to)} {y_of(to)}" }
@@ -91,13 +92,13 @@ fn starvation(pressure: Pressure) -> Int {
 
 view PipeLength(flow: Flow, bore: Bore) {
   (from, to) = (flow.trench.from, flow.trench.to)
-  pressure = (player.now.water.pressures[from] + player.now.water.pressures[to]) / 2
+  pressure = (player.heard_beat.water.pressures[from] + player.heard_beat.water.pressures[to]) / 2
   course = if flow.amount < 0 { line(to, from) } else { line(from, to) }
 
   <g
     id="pipe-{from}-{to}"
     class="pipe bore-{bore.name}"
-    class.wet={player.now.water.reaches(from)}
+    class.wet={player.heard_beat.water.reaches(from)}
     style.--starvation="{starvation(pressure)}%"
   >
     <path class="water" d={course}/>
@@ -110,16 +111,16 @@ view PipeLength(flow: Flow, bore: Bore) {
 view Riser(junction: Junction) {
   <g
     class="riser"
-    class.wet={player.now.water.reaches(junction)}
-    style.--starvation="{starvation(player.now.water.pressures[junction])}%"
+    class.wet={player.heard_beat.water.reaches(junction)}
+    style.--starvation="{starvation(player.heard_beat.water.pressures[junction])}%"
   >
     <path class="water" d="M{x_of(junction)} 0V{y_of(junction)}"/>
   </g>
 }
 
 view Gauge(junction: Junction) {
-  pressure = player.now.water.pressures[junction]
-  is_wet = player.now.water.reaches(junction)
+  pressure = player.heard_beat.water.pressures[junction]
+  is_wet = player.heard_beat.water.reaches(junction)
 
   <g
     id="gauge-{junction}"
