@@ -14,11 +14,12 @@ import ./state/studio
 import ./views/fitting { FittingPanel }
 import ./views/grid_scroller { GridScroller }
 import ./views/help { HelpButton }
+import ./views/legend { Legend }
 import ./views/link_question { LinkQuestion }
 import ./views/readings { Readings }
 import ./views/skyline { Skyline }
 import ./views/song_strip { SongStrip }
-import ./views/step_grid { Legend, StepGrid }
+import ./views/step_grid { StepGrid }
 import ./views/street_card { StreetCard, StreetMenu }
 import ./views/toolbox { Toolbox }
 import ./views/transport { Transport }
