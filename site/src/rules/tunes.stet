@@ -20,24 +20,8 @@ fn site_of(symbol: u8) -> Site {
   if symbol.is_digit() { 2 * Int(symbol - '0') } else { 2 * Int(symbol - 'A') + 1 }
 }
 
-// The whistles go on the houses in order. A part has a character for each step, which is a house's
-// number, a hydrant's letter, or a dot for a rest.
-fn scored(whistles: [(Pitch, Voice)], hydrants: Opening, parts: [Str]) -> Score {
-  var written = Score()
-  for at, (pitch, voice) in whistles { written.fit(2 * at + 2, :whistle(Whistle { pitch, voice })) }
-  for line in parts {
-    for step, symbol in line.bytes {
-      if symbol == '.' { continue }
-      site = site_of(symbol)
-      if not symbol.is_digit() { written.fit(site, :hydrant(hydrants)) }
-      written.mark(:verse, site, step, true)
-    }
-  }
-
-  written
-}
-
-// In these parts a dash holds a note, so a number that comes straight after its own note strikes.
+// A part has a character for each step. A house's number or a hydrant's letter begins a note, a
+// dash holds it, and a dot is a rest. So a number that comes straight after its own note strikes.
 fn add_section(edit written: Score, section: Section, parts: [Str]) {
   for line in parts {
     var sounding: Site? = none
@@ -52,6 +36,18 @@ fn add_section(edit written: Score, section: Section, parts: [Str]) {
       written.strike(section, site, step, symbol != '-' and last == site)
     }
   }
+}
+
+// The whistles go on the houses in order, and a hydrant on each curb that the Verse's parts name.
+fn scored(whistles: [(Pitch, Voice)], hydrants: Opening, verse: [Str]) -> Score {
+  var written = Score()
+  for at, (pitch, voice) in whistles { written.fit(2 * at + 2, :whistle(Whistle { pitch, voice })) }
+  for symbol in verse.join("").bytes {
+    if symbol is 'A'..='Z' { written.fit(site_of(symbol), :hydrant(hydrants)) }
+  }
+
+  add_section(edit written, :verse, verse)
+  written
 }
 
 pub fn swoon_street() -> Piece {
@@ -70,10 +66,10 @@ pub fn swoon_street() -> Piece {
       ],
       :half,
       [
-        "77.88.76555.676.77.88.786676555.",
-        "444444444444444.444444444444444.",
-        "333333333333333.333333333333333.",
-        "111111111111111.222222222222222.",
+        "7-.8-.765--.676.7-.8-.786-765--.",
+        "4--------------.4--------------.",
+        "3--------------.3--------------.",
+        "1--------------.2--------------.",
         "B...B...B...B...B...B...B...B...",
       ],
     ),
@@ -92,9 +88,9 @@ pub fn water_tower_waltz() -> Piece {
       ],
       :half,
       [
-        "5566887766556655446666..",
+        "5-6-8-7-6-5-6-5-4-6---..",
         "..3.3...3.3...3.3...3.3.",
-        "11....11....22....22....",
+        "1-....1-....2-....2-....",
         "C.....C.....C.....C.....",
       ],
     ),
@@ -111,7 +107,7 @@ pub fn the_last_drop() -> Piece {
     score: scored(
       [(74, :flute), (76, :flute), (78, :flute), (79, :flute), (81, :flute), (83, :warbler)],
       :half,
-      ["1.1.5.5.6.6.55..4.4.3.3.2.2.11.."],
+      ["1.1.5.5.6.6.5-..4.4.3.3.2.2.1-.."],
     ),
     tank: 10,
     tempo: 120,
@@ -127,14 +123,12 @@ pub fn joy_street() -> Piece {
       (77, :flute), (79, :flute),
     ],
     :half,
-    [],
+    [
+      "6-6-7-8-8-7-6-5-4-4-5-6-6--55---",
+      "1---1---2---2---1---1---2---2---",
+      "E.......E.......E.......E.......",
+    ],
   )
-  written.fit(site_of('E'), :hydrant(:half))
-  add_section(edit written, :verse, [
-    "6-6-7-8-8-7-6-5-4-4-5-6-6--55---",
-    "1---1---2---2---1---1---2---2---",
-    "E.......E.......E.......E.......",
-  ])
   add_section(edit written, :chorus, [
     "6-6-7-8-8-7-6-5-4-4-5-6-5--44---",
     "..3...3...3...3...3...3...3.....",
@@ -171,10 +165,10 @@ pub fn the_dry_end() -> Piece {
       ],
       :half,
       [
-        "4455664.4455664.6677888.6677888.",
-        "333333333333333.333333333333333.",
-        "222222222222222.222222222222222.",
-        "111111111111111.111111111111111.",
+        "4-5-6-4.4-5-6-4.6-7-8--.6-7-8--.",
+        "3--------------.3--------------.",
+        "2--------------.2--------------.",
+        "1--------------.1--------------.",
       ],
     ),
     tempo: 140,
@@ -192,10 +186,10 @@ pub fn keep_the_wobble() -> Piece {
       ],
       :half,
       [
-        "44.577.68876.54.",
-        "3333333333333333",
-        "2222222222222222",
-        "1111111111111111",
+        "4-.57-.68-76.54.",
+        "3---------------",
+        "2---------------",
+        "1---------------",
         "B..B..B.B..B..B.",
       ],
     ),
@@ -213,7 +207,7 @@ pub fn fire_drill() -> Piece {
       ],
       :full,
       [
-        "2.22112.22334.44336.6543",
+        "2.2-1-2.2-3-4.4-3-6.6543",
         "A.....A.....A.....A.....",
         "B.....B.....B.....B.....",
       ],
