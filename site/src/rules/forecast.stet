@@ -16,14 +16,15 @@ pub fn Outlook.of(pass: [Beat]) -> Outlook {
   }
 }
 
-fn solve(music: Piece, place: Size, level: TankLevel) -> Outlook {
+fn solve(music: Piece, place_index: Size, level: TankLevel) -> Outlook {
   claim result.tank_before == level
 
-  Outlook.of(play_pass(music, music.song.places[place].section, level))
+  Outlook.of(play_pass(music, music.song.places[place_index].section, level))
 }
 
-// The round that the page shows. The playhead is in `place`, whose pass leaves `left` in the tank.
-pub data Round { music: Piece, starting_level: TankLevel, place: Size, left: TankLevel }
+// The round that the page shows. The playhead is at `place_index`, and its pass leaves `left` in
+// the tank.
+pub data Round { music: Piece, starting_level: TankLevel, place_index: Size, left: TankLevel }
 
 // Places behind the playhead go from the start of the round, and those ahead from what it leaves.
 fn Round.level_for(self, at: Size, earlier: [Outlook]) -> TankLevel {
@@ -31,7 +32,7 @@ fn Round.level_for(self, at: Size, earlier: [Outlook]) -> TankLevel {
 
   if at == 0 {
     @starting_level
-  } else if at == @place + 1 {
+  } else if at == @place_index + 1 {
     @left
   } else {
     earlier[at - 1].tank_after
@@ -57,11 +58,14 @@ pub fn Forecast.for_piece(self, music: Piece) -> Forecast {
   if @music == music { self } else { Forecast { music, outlooks: [] } }
 }
 
-fn Forecast.recall_or_solve(self, place: Size, level: TankLevel) -> Outlook {
-  claim result == solve(@music, place, level)
+fn Forecast.recall_or_solve(self, place_index: Size, level: TankLevel) -> Outlook {
+  claim result == solve(@music, place_index, level)
 
-  if place < @outlooks.size and @outlooks[place].tank_before == level { return @outlooks[place] }
-  solve(@music, place, level)
+  if place_index < @outlooks.size and @outlooks[place_index].tank_before == level {
+    return @outlooks[place_index]
+  }
+
+  solve(@music, place_index, level)
 }
 
 // The playhead's own place is left out, since the grid has solved that.
@@ -71,7 +75,7 @@ pub fn Forecast.is_current(self, round: Round) -> Bool {
     @music == round.music
       and @outlooks.size == size
       and (every at, outlook in @outlooks {
-        at == round.place or outlook == solve(@music, at, round.level_for(at, @outlooks))
+        at == round.place_index or outlook == solve(@music, at, round.level_for(at, @outlooks))
       })
   }
 
@@ -80,14 +84,16 @@ pub fn Forecast.is_current(self, round: Round) -> Bool {
       or (@music == round.music
         and @outlooks.size == size
         and (every at, outlook in @outlooks {
-          at == round.place or outlook.tank_before == round.level_for(at, @outlooks)
+          at == round.place_index or outlook.tank_before == round.level_for(at, @outlooks)
         })))
 
   count = round.music.song.places.size
   if count == 1 { return true }
   if @outlooks.size != count or @music != round.music { return false }
   for at, outlook in @outlooks {
-    if at != round.place and outlook.tank_before != round.level_for(at, @outlooks) { return false }
+    if at != round.place_index and outlook.tank_before != round.level_for(at, @outlooks) {
+      return false
+    }
   }
 
   true
@@ -100,9 +106,9 @@ pub fn Forecast.updated(self, round: Round) -> Forecast {
   var outlooks = List<Outlook>()
   for at in 0..round.music.song.places.size {
     invariant outlooks.size == at
-    invariant every place, outlook in outlooks {
-      outlook == solve(known.music, place, outlook.tank_before)
-        and outlook.tank_before == round.level_for(place, outlooks)
+    invariant every place_index, outlook in outlooks {
+      outlook == solve(known.music, place_index, outlook.tank_before)
+        and outlook.tank_before == round.level_for(place_index, outlooks)
     }
 
     outlooks.push(known.recall_or_solve(at, round.level_for(at, outlooks)))
@@ -112,16 +118,16 @@ pub fn Forecast.updated(self, round: Round) -> Forecast {
 }
 
 // What's in the tank at the start of a place, if the song is played up to it.
-spec fn level_reached(music: Piece, starting_level: TankLevel, place: Size) -> TankLevel {
-  if place == 0 { return starting_level }
-  solve(music, place - 1, level_reached(music, starting_level, place - 1)).tank_after
+spec fn level_reached(music: Piece, starting_level: TankLevel, place_index: Size) -> TankLevel {
+  if place_index == 0 { return starting_level }
+  solve(music, place_index - 1, level_reached(music, starting_level, place_index - 1)).tank_after
 }
 
 // This is right however little is known, and is quick if the forecast is current.
-pub fn Forecast.level_at(self, starting_level: TankLevel, place: Size) -> TankLevel {
-  claim result == level_reached(@music, starting_level, place)
+pub fn Forecast.level_at(self, starting_level: TankLevel, place_index: Size) -> TankLevel {
+  claim result == level_reached(@music, starting_level, place_index)
 
   var level = starting_level
-  for earlier in 0..place { level = @recall_or_solve(earlier, level).tank_after }
+  for earlier in 0..place_index { level = @recall_or_solve(earlier, level).tank_after }
   level
 }

@@ -5,7 +5,7 @@ import ./piece { Piece }
 import ./score { Section, Site, Step }
 import ./song { Place, Song }
 
-// `place` counts along `song`, which is the order as the playhead last saw it.
+// `place_index` counts from 0 along `song`, which is the order as the playhead last saw it.
 //
 // The tank's water carries over, so no two rounds need sound alike. `starting_level` is what it
 // held when this round began, `pass_level` when this pass through the place did, and `level` when
@@ -13,31 +13,31 @@ import ./song { Place, Song }
 // `has_repeated` says that a place has been played over in this round.
 pub data Position {
   song: Song = Song(),
-  place: Size = 0,
+  place_index: Size = 0,
   step: Step = 0,
   starting_level: TankLevel = tank_capacity,
   pass_level: TankLevel? = none,
   level: TankLevel? = none,
   has_repeated: Bool = false,
-} where place < song.places.size
+} where place_index < song.places.size
 
-pub fn Position.section(self) -> Section { @song.places[@place].section }
+pub fn Position.section(self) -> Section { @song.places[@place_index].section }
 
 // Where the playhead's place is in a song that may have been rearranged, or none if it has gone.
-fn Position.place_in(self, order: Song) -> Size? {
+fn Position.index_in(self, order: Song) -> Size? {
   claim match result {
-    some(at) => at < order.places.size and order.places[at] == @song.places[@place]
-    none => not order.places.has(@song.places[@place])
+    some(at) => at < order.places.size and order.places[at] == @song.places[@place_index]
+    none => not order.places.has(@song.places[@place_index])
   }
 
-  order.places.find(@song.places[@place])
+  order.places.find(@song.places[@place_index])
 }
 
 // The place that was this far on from the playhead's, going round if need be.
 fn Position.place_ahead(self, distance: Size) -> Place {
   require distance < @song.places.size
 
-  at = @place + distance
+  at = @place_index + distance
   @song.places[if at < @song.places.size { at } else { at - @song.places.size }]
 }
 
@@ -66,12 +66,12 @@ fn Position.heir_in(self, order: Song) -> Size {
 }
 
 // The first step of a place. A round begins whenever the song's first place does.
-fn Position.entering(self, order: Song, place: Size, level: TankLevel?) -> Position {
-  require place < order.places.size
+fn Position.entering(self, order: Song, place_index: Size, level: TankLevel?) -> Position {
+  require place_index < order.places.size
 
-  starting_level = if place == 0 { level else @starting_level } else { @starting_level }
-  has_repeated = @has_repeated and place != 0
-  Position { song: order, place, starting_level, pass_level: level, level, has_repeated }
+  starting_level = if place_index == 0 { level else @starting_level } else { @starting_level }
+  has_repeated = @has_repeated and place_index != 0
+  Position { song: order, place_index, starting_level, pass_level: level, level, has_repeated }
 }
 
 // A step that's picked by hand has the water that it would have if the round were played up to it.
@@ -83,14 +83,14 @@ pub fn Position.picking(self, step: Step) -> Position {
 // The playhead stays with its place, or if that has gone, waits at the start of the next.
 pub fn Position.in_song(self, order: Song) -> Position {
   claim result.song == order and result.level == @level
-  claim if order.places.has(@song.places[@place]) {
-    order.places[result.place] == @song.places[@place]
-      and result == Position { ..self, song: order, place: result.place }
+  claim if order.places.has(@song.places[@place_index]) {
+    order.places[result.place_index] == @song.places[@place_index]
+      and result == Position { ..self, song: order, place_index: result.place_index }
   } else {
-    is_heir(self, order, result.place) and result.step == 0
+    is_heir(self, order, result.place_index) and result.step == 0
   }
 
-  if @place_in(order) is some(place) { return Position { ..self, song: order, place } }
+  if @index_in(order) is some(place_index) { return Position { ..self, song: order, place_index } }
   @entering(order, @heir_in(order), @level)
 }
 
@@ -168,13 +168,14 @@ pub fn Cue.duration(self) -> Duration {
 // that's been removed. With Repeat on, a place that's still there follows itself.
 pub spec fn follows(earlier: Cue, later: Cue) -> Bool {
   (from, to, left) = (earlier.position, later.position, earlier.played.tank_after)
-  (order, was_at) = (later.music.song, from.song.places[from.place])
+  (order, was_at) = (later.music.song, from.song.places[from.place_index])
   goes_on = order.places.has(was_at) and from.step + 1 < later.music.length(was_at.section).steps
-  place_before = order.places[if to.place == 0 { order.places.size - 1 } else { to.place - 1 }]
-  place_followed = if later.is_repeating { order.places[to.place] } else { place_before }
+  place_before =
+    order.places[if to.place_index == 0 { order.places.size - 1 } else { to.place_index - 1 }]
+  place_followed = if later.is_repeating { order.places[to.place_index] } else { place_before }
   later.played.tank_before == left
     and (if goes_on {
-      order.places[to.place] == was_at
+      order.places[to.place_index] == was_at
         and to.step == from.step + 1
         and to.starting_level == from.starting_level
         and to.pass_level == from.pass_level
@@ -182,10 +183,10 @@ pub spec fn follows(earlier: Cue, later: Cue) -> Bool {
       (if order.places.has(was_at) {
         place_followed == was_at
       } else {
-        is_heir(from, order, to.place)
+        is_heir(from, order, to.place_index)
       })
         and to.step == 0
-        and to.starting_level == (if to.place == 0 { left } else { from.starting_level })
+        and to.starting_level == (if to.place_index == 0 { left } else { from.starting_level })
         and to.pass_level == left
     })
 }
@@ -194,16 +195,17 @@ pub fn Cue.next(self, music: Piece, is_repeating: Bool = false) -> Cue {
   claim follows(self, result) and result.music == music and result.is_repeating == is_repeating
 
   (order, step, level) = (music.song, @position.step + 1, @played.tank_after)
-  position = match @position.place_in(order) {
-    some(place) if step < music.length(@position.section()).steps => Position {
+  position = match @position.index_in(order) {
+    some(place_index) if step < music.length(@position.section()).steps => Position {
       ..@position,
       song: order,
-      place,
+      place_index,
       step,
     }
-    some(place) if is_repeating =>
-      Position { ..@position, has_repeated: true }.entering(order, place, level)
-    some(place) if place + 1 < order.places.size => @position.entering(order, place + 1, level)
+    some(place_index) if is_repeating =>
+      Position { ..@position, has_repeated: true }.entering(order, place_index, level)
+    some(place_index) if place_index + 1 < order.places.size =>
+      @position.entering(order, place_index + 1, level)
     some(_) => @position.entering(order, 0, level)
     none => @position.entering(order, @position.heir_in(order), level)
   }
@@ -215,7 +217,7 @@ pub fn Cue.next(self, music: Piece, is_repeating: Bool = false) -> Cue {
 // round.
 pub proof fn the_tank_carries_over(music: Piece, last: Cue, is_repeating: Bool) {
   claim if last.next(music, is_repeating: is_repeating) returns cue {
-    section = music.song.places[cue.position.place].section
+    section = music.song.places[cue.position.place_index].section
     cue.played == beat.play(music, section, cue.position.step, last.played.tank_after)
   }
 }
@@ -257,7 +259,7 @@ pub proof fn no_edit_makes_water(
 // done to the song, the taps that open next are those of a place that's in it now.
 pub proof fn only_its_own_marks_are_heard(music: Piece, last: Cue, is_repeating: Bool) {
   claim if last.next(music, is_repeating: is_repeating) returns cue {
-    section = music.song.places[cue.position.place].section
+    section = music.song.places[cue.position.place_index].section
     cue.position.step < music.length(section).steps
       and (every site: Site {
         cue.played.readings.any(it => it.site == site)

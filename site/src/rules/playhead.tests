@@ -49,12 +49,12 @@ fn four_places() -> Piece {
   music
 }
 
-fn cue_in(music: Piece, place: Size) -> Cue {
-  Position { song: music.song, place, step: 4 }.cue(music, 9000)
+fn cue_in(music: Piece, place_index: Size) -> Cue {
+  Position { song: music.song, place_index, step: 4 }.cue(music, 9000)
 }
 
 fn where_is(cue: Cue) -> (Size, Section, Step) {
-  (cue.position.place, cue.position.section(), cue.position.step)
+  (cue.position.place_index, cue.position.section(), cue.position.step)
 }
 
 test "the playhead stays with its place as others come, go or move, or it's moved itself" {
@@ -72,11 +72,11 @@ test "the playhead stays with its place as others come, go or move, or it's move
 test "from a place that's removed it goes to the first that followed and is left, going round" {
   var music = four_places()
   last = cue_in(music, 1)
-  for (removed, place, section) in [(1, 1, Section.bridge), (1, 1, :ending), (1, 0, :verse)] {
+  for (removed, place_index, section) in [(1, 1, Section.bridge), (1, 1, :ending), (1, 0, :verse)] {
     _ = music.song.remove(removed)
-    expect where_is(last.next(music)) == (place, section, 0)
+    expect where_is(last.next(music)) == (place_index, section, 0)
     expect last.next(music).played.tank_before == last.played.tank_after < 9000
-    expect last.position.in_song(music.song).place == place
+    expect last.position.in_song(music.song).place_index == place_index
   }
 
   _ = music.song.add(:chorus)

@@ -11,7 +11,7 @@ pub live playhead_outlook = Outlook.of(playhead.beats)
 live round = Round {
   music: studio.music,
   starting_level: playhead.level_at_round_start,
-  place: playhead.place_index,
+  place_index: playhead.place_index,
   left: @playhead_outlook.tank_after,
 }
 

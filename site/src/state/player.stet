@@ -98,8 +98,8 @@ pub fn pick_step(step: Step) {
   sound_what_was_picked()
 }
 
-pub fn pick_place(index: Size) {
-  playhead.move_to_place(index)
+pub fn pick_place(place_index: Size) {
+  playhead.move_to_place(place_index)
   sound_what_was_picked()
 }
 

@@ -12,7 +12,7 @@ var position = Position { song: studio.music.song }
 live here = @position.in_song(studio.music.song)
 
 // These are kept apart from the step, so that the whole pass isn't solved again at each one.
-pub live place_index = @here.place
+pub live place_index = @here.place_index
 pub live level_at_round_start = @here.starting_level
 live section = @here.section()
 live level_carried_in = @here.pass_level
@@ -52,10 +52,10 @@ pub fn move_to_step(wanted: Step) {
   if wanted != @here.step { @position = @here.picking(wanted) }
 }
 
-pub fn move_to_place(index: Size) {
+pub fn move_to_place(wanted: Size) {
   @position = Position {
     song: studio.music.song,
-    place: index,
+    place_index: wanted,
     starting_level: @level_at_round_start,
   }
 }
