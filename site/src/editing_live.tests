@@ -10,7 +10,7 @@ import ./rules/tone { chord_of }
 
 with test_tabs, Speaker = Listener {}
 
-test "a mark that's 0.6 s ahead is shown at once, and heard in this round" {
+test "a mark that's 0.6 s ahead is shown at once, and heard in this pass" {
   tab = open_tab("/")
   tab.type("Tempo", "200")
   tab.click("Play")

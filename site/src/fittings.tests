@@ -29,7 +29,7 @@ test "a whistle that's removed leaves the grid, and a new one starts with no mar
   expect tab.count(css("#site-6 .whistle")) == 1
 }
 
-test "a new hydrant takes its place in the grid, and takes more pressure the wider it opens" {
+test "a new hydrant's row is in street order, and it takes more pressure the wider it opens" {
   tab = open_tab("/")
   tab.click("Add Hydrant A")
   expect tab.texts(css(".lane-name"))[1..4] == ["Hydrant A", "No. 1 F3", "Hydrant B"]
@@ -51,7 +51,7 @@ test "the tank moves from roof to roof" {
   expect tab.count(css(".tank")) == 0 and gauge(tab, 8) == "43%"
 }
 
-test "a tap whose only mark is past the end of the loop is said never to open" {
+test "a tap whose only mark is past the end of its section is said never to open" {
   tab = open_tab("/")
   tab.click("Add Hydrant A")
   tab.press_in("Hydrant A, step 17", "enter")

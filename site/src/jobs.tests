@@ -65,7 +65,7 @@ test "the fire drill needs a tank on the right roof, and its hydrants left on" {
   expect tab.is_visible(thanks) and tab.is_visible("Spend at most 23 coins (now 23)")
 }
 
-test "a mark that's hidden past the end of the loop doesn't spoil a job" {
+test "a mark that's hidden past the end of its section doesn't spoil a job" {
   tab = open_tab("/")
   go_to(tab, "Job 3: Fire Drill")
   tab.type("Rooftop tank", "Tank on No. 2")

@@ -34,7 +34,7 @@ test "the keys can look at a step, without changing its marks" {
   expect tab.is_visible("Step 5") and tab.is_disabled("Undo")
 }
 
-// A loop of 12 steps, with one whistle.
+// A Verse of 12 steps, with one whistle.
 const little_street = "/#tune=AW4AAAABAgA8AQAAAA"
 
 test "Tab and the arrows reach every control" {
@@ -61,8 +61,8 @@ test "Tab and the arrows reach every control" {
 }
 
 fn is_in_view(tab: BrowserTab, target: Str, left: F64, right: F64) -> Bool {
-  place = tab.bounding_box(target)
-  left <= place.x + place.width / 2.0 <= right
+  box = tab.bounding_box(target)
+  left <= box.x + box.width / 2.0 <= right
 }
 
 test "in a narrow window, the street scrolls to where the keys are working" {

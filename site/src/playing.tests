@@ -31,7 +31,7 @@ test "each tap is heard on just its marked steps, round and round" {
   expect playhead(tab) == "4"
 }
 
-test "Pause holds its place, Play goes on from there, and Rewind goes back" {
+test "Pause holds its step, Play goes on from there, and Rewind goes back" {
   tab = open_tab("/")
   tab.click("Play")
   wait(950ms)
@@ -82,7 +82,7 @@ test "a picked step and Rewind are shown and queued at once, ahead of what was w
   expect Speaker.open.calls.size == 3
 }
 
-test "a loop that's cut short under the playhead starts again, and keeps its later marks" {
+test "a section that's cut short under the playhead starts again, and keeps its later marks" {
   tab = open_tab("/")
   tab.click("Play")
   picked = each(20, 30)

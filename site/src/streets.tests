@@ -21,7 +21,7 @@ test "a hydrant among the far houses starves the melody of Swoon Street" {
   expect starved_at_far_end(tab) == 1
 }
 
-test "the waltz's tank keeps up, round after round" {
+test "the waltz's tank keeps up, pass after pass" {
   var level: TankLevel = tank_capacity
   for _ in 0..30 {
     beats = beat.play_pass(tunes.water_tower_waltz(), :verse, level)

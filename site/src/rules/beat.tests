@@ -73,7 +73,7 @@ test "each round goes on with what the last one left in the tank" {
   expect play_rounds(music, 0).is_empty()
 }
 
-test "any piece plays, and no water is made or lost over a round" (music: Piece, level: TankLevel) {
+test "any piece plays, and no water is made or lost over a pass" (music: Piece, level: TankLevel) {
   beats = play_pass(music, :verse, level)
   let_out = beats.sum(played => played.readings.sum(it => it.drawn))
   expect level + beats.sum(it => it.water.from_pump) == let_out + beats[beats.size - 1].tank_after

@@ -9,7 +9,7 @@ import ./score {
 }
 import ./song { Song }
 
-const loop_version: u8 = 1
+const verse_version: u8 = 1
 const song_version: u8 = 2
 const header_size = 6
 const outlet_size = 7
@@ -20,7 +20,7 @@ const later_sections: List<Section> = [:chorus, :bridge, :ending]
 pub fn encode(music: Piece) -> Text {
   (pipes, outlets) = (music.mains.pipes, music.score.outlets)
   var bytes: List<u8> = [
-    if is_plain_loop(music) { loop_version } else { song_version },
+    if is_one_plain_verse(music) { verse_version } else { song_version },
     u8(music.tempo),
     u8(Int(music.length(:verse))),
     u8(music.tank.map(it => Int(it)) else 0),
@@ -29,11 +29,11 @@ pub fn encode(music: Piece) -> Text {
   ]
   for pipe in pipes { bytes.push(pipe_byte(pipe)) }
   for outlet in outlets { put_outlet(edit bytes, outlet) }
-  if not is_plain_loop(music) { put_song(edit bytes, music) }
+  if not is_one_plain_verse(music) { put_song(edit bytes, music) }
   codec.base64_url(bytes)
 }
 
-fn is_plain_loop(music: Piece) -> Bool {
+fn is_one_plain_verse(music: Piece) -> Bool {
   music.song.sections() == [:verse]
     and music.lengths == piece.verse_of(music.length(:verse))
     and music.score.outlets.all(it => it.marks[1..].all(row => row.is_empty()))
@@ -90,8 +90,8 @@ pub fn decode(text: Str) -> Piece? {
   bytes = try codec.from_base64(text)
   [version, tempo, length, tank, pipe_count, outlet_count, ..] = bytes else return none
   first_outlet = header_size + Int(pipe_count)
-  loop_size = first_outlet + Int(outlet_count) * outlet_size
-  if bytes.size < loop_size { return none }
+  verse_end = first_outlet + Int(outlet_count) * outlet_size
+  if bytes.size < verse_end { return none }
 
   var music = Piece {
     tempo: try Tempo.of(tempo),
@@ -105,7 +105,7 @@ pub fn decode(text: Str) -> Piece? {
     music.mains.set_between(from, to, mains.Bore.all[byte & 1])
   }
 
-  for outlet in bytes[first_outlet..loop_size].chunks(outlet_size) {
+  for outlet in bytes[first_outlet..verse_end].chunks(outlet_size) {
     site = try Site.of(outlet[0])
     music.score.fit(site, try read_fitting(site, outlet[1], outlet[2]))
     for step in try read_row(outlet, 3) { music.score.mark(:verse, site, step, true) }
@@ -116,8 +116,8 @@ pub fn decode(text: Str) -> Piece? {
     return none
   }
 
-  if version == song_version { return with_song(music, bytes[loop_size..]) }
-  if version == loop_version and bytes.size == loop_size { music } else { none }
+  if version == song_version { return with_song(music, bytes[verse_end..]) }
+  if version == verse_version and bytes.size == verse_end { music } else { none }
 }
 
 fn with_song(take music: Piece, bytes: [u8]) -> Piece? {

@@ -108,7 +108,7 @@ test opens_with {
   sampler_link, 19, 85 => false  // Too high.
   sampler_link, 52, 0  => false  // A byte too many.
   song_link, 0, 2      => true
-  song_link, 0, 1      => false  // A loop with more after it.
+  song_link, 0, 1      => false  // A lone Verse with more after it.
   song_link, 0, 3      => false  // A later version.
   song_link, 20, 4     => false  // No such length.
   song_link, 47, 4     => false  // A strike with no mark.

@@ -25,7 +25,7 @@ pub fn moved(junction: Junction, across: Int, down: Int) -> Junction {
   )
 }
 
-// A place for a pipe, from a junction to the one below it or the one on its right.
+// Where a pipe can go, from a junction to the one below it or the one on its right.
 pub data Trench { from: Junction, to: Junction }
   where to == from + row_count or (to == from + 1 and to % row_count != 0)
 

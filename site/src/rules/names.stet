@@ -7,12 +7,12 @@ const note_names: List<Text> = ["C", "C♯", "D", "E♭", "E", "F", "F♯", "G",
 pub fn pitch(number: Pitch) -> Text { "{note_names[number % 12]}{number / 12 - 1}" }
 
 // Houses are numbered from 1, and curbs are lettered from A.
-pub fn address(place: Site) -> Text {
-  if is_house(place) { "{place / 2}" } else { "{Char('A' + u8(place / 2))}" }
+pub fn address(named: Site) -> Text {
+  if is_house(named) { "{named / 2}" } else { "{Char('A' + u8(named / 2))}" }
 }
 
-pub fn site(place: Site) -> Text {
-  if is_house(place) { "No. {address(place)}" } else { "Hydrant {address(place)}" }
+pub fn site(named: Site) -> Text {
+  if is_house(named) { "No. {address(named)}" } else { "Hydrant {address(named)}" }
 }
 
 pub fn setting(fitting: Fitting) -> Text {

@@ -13,7 +13,7 @@ test "the playhead plays the same steps as a recording, while the tank runs dry"
   expect cue.position.step == 31 and cue.position.starting_level < 50
 }
 
-test "from past the end of a shortened loop, the playhead goes to the next round" {
+test "from past the end of a shortened section, the playhead goes to the next round" {
   long = tunes.the_last_drop()
   short = Piece { ..long, lengths: piece.verse_of(:short_waltz) }
   last = Position { step: each(11, 12, 31) }.cue(each(long, short), 30_000)
@@ -29,11 +29,11 @@ test "clearing notes that have been played doesn't give a dry whistle their wate
     for house in 1..=6 { music.score.mark(:verse, 2 * house, step, false) }
   }
 
-  round = Position { step: 20, starting_level: 10_000, level: 0 }.pass(
+  shown = Position { step: 20, starting_level: 10_000, level: 0 }.pass(
     music,
     beat.play_pass(music, :verse, 10_000),
   )
-  expect round[20..].flat_map(it => it.readings.map(note => note.condition))
+  expect shown[20..].flat_map(it => it.readings.map(note => note.condition))
     == List.filled(6, beat.Condition.dry)
 }
 

@@ -56,32 +56,32 @@ pub fn explore(pipes: [Pipe], supplies: [Junction]) -> List<Stop> {
   claim supplies.is_empty() or result[0].junction == supplies[0]
   claim every at, stop in result { stop.feed is not none or is_sealed(pipes, result[..at]) }
 
-  var stops = List<Stop>(), places: List<Size?> = List.filled(mains.junction_count, none)
+  var stops = List<Stop>(), stop_indexes: List<Size?> = List.filled(mains.junction_count, none)
   loop {
-    decreases places.count(place => place is none)
-    invariant every i in 0..stops.size { places[stops[i].junction] == i }
-    invariant every j in 0..places.size {
-      if places[j] is some(i) { i < stops.size and stops[i].junction == j }
+    decreases stop_indexes.count(index => index is none)
+    invariant every i in 0..stops.size { stop_indexes[stops[i].junction] == i }
+    invariant every j in 0..stop_indexes.size {
+      if stop_indexes[j] is some(i) { i < stops.size and stops[i].junction == j }
     }
 
-    stop = next_stop(pipes, supplies, places) else return stops
-    places[stop.junction] = stops.size
+    stop = next_stop(pipes, supplies, stop_indexes) else return stops
+    stop_indexes[stop.junction] = stops.size
     stops.push(stop)
   }
 }
 
-// `places` has each junction's position among the stops, once it has been reached.
-fn next_stop(pipes: [Pipe], supplies: [Junction], places: [Size?]) -> Stop? {
+// `stop_indexes` has each junction's index among the stops, once it has been reached.
+fn next_stop(pipes: [Pipe], supplies: [Junction], stop_indexes: [Size?]) -> Stop? {
   for at, pipe in pipes {
     (from, to) = (pipe.trench.from, pipe.trench.to)
-    match (places[from], places[to]) {
+    match (stop_indexes[from], stop_indexes[to]) {
       (some(parent), none) => return Stop { junction: to, feed: Feed { pipe: at, parent } }
       (none, some(parent)) => return Stop { junction: from, feed: Feed { pipe: at, parent } }
       else => {}
     }
   }
 
-  Stop { junction: try supplies.first_where(supply => places[supply] is none), feed: none }
+  Stop { junction: try supplies.first_where(supply => stop_indexes[supply] is none), feed: none }
 }
 
 // The stops that the first supply reaches.

@@ -6,7 +6,7 @@ import ./player
 import ./studio
 import ./tools { Tool }
 
-pub type Order =
+pub type Shortcut =
   | play_or_pause
   | rewind
   | pick_up_tool(Tool)
@@ -15,7 +15,7 @@ pub type Order =
   | redo
   | abandon_drag
 
-pub const all: List<Command<Order>> = [
+pub const all: List<Command<Shortcut>> = [
   Command { id: :play_or_pause, label: "Play or pause", keys: "space" },
   Command { id: :rewind, label: "Rewind, and fill the tank", keys: "r" },
   Command { id: :pick_up_tool(:narrow), label: "Narrow pipe", keys: "1" },
@@ -38,8 +38,8 @@ pub fn hear(event: KeyEvent) {
 
   // A list counts as a text field, and would keep every key. An open one's don't reach the page.
   in_text_field = event.in_text_field and not has_focus("select")
-  order = @listener.press(KeyEvent { ..event, in_text_field }, all) else return
-  match order {
+  shortcut = @listener.press(KeyEvent { ..event, in_text_field }, all) else return
+  match shortcut {
     :play_or_pause => if not event.repeat { player.play_or_pause() }
     :rewind => player.rewind()
     :pick_up_tool(tool) => tools.pick_up(tool)

@@ -9,7 +9,7 @@ import ./studio
 import ./visits
 
 const prefix = "tune="
-const rounds_of_a_loop = 4
+const rounds_of_one_place = 4
 
 pub action copy_link() {
   skip if running
@@ -27,10 +27,10 @@ pub action download_recording() {
   skip if running
 
   (music, title) = (studio.music, studio.street.title)
-  is_loop = music.song.places.size == 1
-  rounds = if is_loop { rounds_of_a_loop } else { 1 }
+  has_one_place = music.song.places.size == 1
+  rounds = if has_one_place { rounds_of_one_place } else { 1 }
   toasts.show(
-    if is_loop { "Recording {rounds} times round the loop…" } else { "Recording the song…" }
+    if has_one_place { "Recording {rounds} times round the loop…" } else { "Recording the song…" }
   )
   if await worker.run(() => recording.wav_of(music, rounds)) is some(wav) {
     Files.download(File([Uint8Array(wav)], "{title}.wav", type: "audio/wav"))

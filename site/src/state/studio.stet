@@ -64,8 +64,8 @@ pub fn keep_draft() {
 pub fn drop_draft() { @draft = none }
 
 fn save(latest: Piece) {
-  place = @street
-  @saved.change(it => it.edited[place] = copy latest)
+  visited = @street
+  @saved.change(it => it.edited[visited] = copy latest)
 }
 
 pub fn undo() {
@@ -89,7 +89,7 @@ pub fn visit(chosen: Street) {
   @saved.change(it => it.current = chosen)
 }
 
-// This takes the place of the last link's piece, which Undo brings back. If that has been edited,
+// This replaces the last link's piece, which Undo brings back. If that has been edited,
 // it's shown instead, and the result is false.
 pub fn receive(sent: Piece) -> Bool {
   visit(:shared)

@@ -16,13 +16,13 @@ pub fn y_of(junction: Junction) -> F64 { first_row + row_gap * F64(row_of(juncti
 const peg_reach = 0.2
 
 // Where the pointer is in the underground drawing, counted in columns and rows.
-fn grid_place(event: PointerEvent) -> (F64, F64) {
+fn column_and_row(event: PointerEvent) -> (F64, F64) {
   scale = street_width / event.width
   ((event.x * scale - first_column) / column_gap, (event.y * scale - first_row) / row_gap)
 }
 
 pub fn nearest_junction(event: PointerEvent) -> Junction {
-  (column, row) = grid_place(event)
+  (column, row) = column_and_row(event)
   junction_at(
     column.round().to_int_clamped(0, column_count - 1),
     row.round().to_int_clamped(0, row_count - 1),
@@ -32,7 +32,7 @@ pub fn nearest_junction(event: PointerEvent) -> Junction {
 // The far end of the trench that the pointer is in, or the nearest junction if it isn't in one.
 pub fn far_junction(event: PointerEvent) -> Junction {
   nearest = nearest_junction(event)
-  (column, row) = grid_place(event)
+  (column, row) = column_and_row(event)
   (across, down) = (column - F64(column_of(nearest)), row - F64(row_of(nearest)))
   if max(across.abs(), down.abs()) < peg_reach { return nearest }
   if across.abs() > down.abs() {

@@ -1,4 +1,4 @@
-// Asks before a link takes the place of someone's edits.
+// Asks before a link replaces someone's edits.
 import widgets/dialog
 import ../state/visits
 
