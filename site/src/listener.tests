@@ -14,3 +14,11 @@ pub Listener is Speaker {
 
 // Every chord that has gone to the speaker, whether it has been heard yet or not.
 pub fn chords_queued() -> List<Chord> { Speaker.play.calls.map(it => it.args.chord) }
+
+fn letter(chord: Chord) -> Text {
+  if chord == Chord {} { return "." }
+  chord.tones.map(it => "{it.site / 2}").join("") + (if chord.spray > 0 { "C" } else { "" })
+}
+
+// Spells out the rows of `hands.turns` in each chord that has gone to the speaker, after this many chords.
+pub fn rows_queued(after: Size) -> Text { chords_queued()[after..].map(letter).join("") }

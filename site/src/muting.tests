@@ -5,20 +5,11 @@ import ./hands {
   add_place, agree_to_start_over, copy_link, download_recording, go_to, is_marked, open_phone,
   turns,
 }
-import ./listener { Listener, chords_queued }
-import ./rules/tone { Chord }
+import ./listener { Listener, rows_queued }
 
 with test_tabs, Speaker = Listener {}
 
 const all_three = "11....22....CC.."
-
-fn letter(chord: Chord) -> Text {
-  if chord == Chord {} { return "." }
-  chord.tones.map(it => "{it.site / 2}").join("") + (if chord.spray > 0 { "C" } else { "" })
-}
-
-// Spells out the rows in each chord that has gone to the speaker, after this many chords.
-fn rows_queued(after: Size) -> Text { chords_queued()[after..].map(letter).join("") }
 
 fn play_through(tab: BrowserTab, steps: Int = 16) -> Text {
   tab.click("Rewind")
