@@ -20,5 +20,6 @@ fn letter(chord: Chord) -> Text {
   chord.tones.map(it => "{it.site / 2}").join("") + (if chord.spray > 0 { "C" } else { "" })
 }
 
-// Spells out the rows of `hands.turns` in each chord that has gone to the speaker, after this many chords.
+// Spells out the rows of `hands.turns` in each chord that has gone to the speaker, after this many
+// chords.
 pub fn rows_queued(after: Size) -> Text { chords_queued()[after..].map(letter).join("") }
