@@ -55,6 +55,7 @@ test "the page fits a phone" {
 }
 
 test "nothing panics under random use" {
-  set_time_limit(120s)
+  // It makes real sound, which takes several times as long while other tests are running.
+  set_time_limit(480s)
   open_tab("/").run_random_steps(80)
 }
