@@ -212,10 +212,10 @@ These rules are only tested.
 - Repeat isn't saved, shared or recorded, and each tab has its own. It goes off with Start over in
   that tab, and on going to another street.
 - While the music plays, a grid that's too wide for the window scrolls sideways. Once the playhead
-  would be out of sight, it's put at the left edge. That holds off during any touch, press, scroll
-  or key in the grid, even on its Mute and Solo switches or by Space, and for three seconds
-  afterward. It never scrolls the page, and the grid stays where it's left while the music is
-  paused.
+  would be out of sight, it's put at the left edge. Any touch, press, scroll or key in the grid
+  holds that off while it lasts, and for three seconds afterward. Even Space does, or a press on
+  Mute or Solo. The page itself is never scrolled, and the grid stays where it's left while the
+  music is paused.
 - In a hidden tab, the song keeps time through rests of any length, and the rests are silent. Steps
   are queued by the sound card's clock as well as by the page's timers, which a browser slows there.
 
